@@ -30,12 +30,12 @@ test "only staff can tell what a member's email address is" with scenarios {
 // Each of these lists what a role may use after `except`, so a route that's added later is refused.
 const not_for_volunteers = """
   /_calls/* except /_calls/session /_calls/sign_out /_calls/account/* /_calls/reset/*
-  /_calls/profiles/*
+  /_calls/settings/shelter /_calls/profiles/*
   """
 
 const only_for_admins = """
-  /_calls/people/* except /_calls/people/list /_calls/people/invite /_calls/people/withdraw
-  /_calls/people/set_disabled
+  /_calls/people/* /_calls/settings/* except /_calls/settings/shelter
+  /_calls/people/list /_calls/people/invite /_calls/people/withdraw /_calls/people/set_disabled
   """
 
 fn set_up_team(name: Str) -> Customer {

@@ -1,9 +1,14 @@
-// What the server saves, and the rules that it follows. Rows are held in memory, and each change is
-// synced to a log on disk before the reply is sent.
+// What the server saves. Rows are held in memory, and each change is synced to a log on disk before
+// the reply is sent. rules.stet has the rules that each change follows.
+part rules
+
+import time
+import tzdata
 import server/members
-import server/saved_state
+import server/saved_state { Tx }
 import server/store
 import ../share/profile { Details }
+import ../share/shelter { Shelter }
 import ./roles { Role }
 
 // A form shows the message that follows each `where`.
@@ -15,6 +20,8 @@ pub data Profile { details: Details }
 pub data Animal { profile: Profile }
 
 pub type State {
+  pub shelter: Shelter = Shelter {},
+
   // By user id. Show these to others, and not email addresses.
   pub names: store.Table<Text, UserName> = store.Table(),
   pub animals: store.Table<Text, Animal> = store.Table(),  // by id, which sorts oldest first
@@ -39,16 +46,17 @@ pub State is saved_state.Stored {
   keeps_jobs = true
   staff_role = Role.staff.rank()  // The lowest rank for an export that takes `Staff`.
 
-  // This runs after every change, whichever mutation, job or sign-up made it. If a rule is broken,
-  // nothing is saved.
-  fn rules(before: State, after: State, edit tx: saved_state.Tx) {
-    // A new table won't compile until it's listed here.
-    State { names, animals: _ } = after
+  fn rules(before: State, after: State, edit tx: Tx) {
+    // A new table won't compile until it's listed here, which is a reminder to give it a rule.
+    State { shelter: _, names: _, animals: _ } = after
 
-    only_own_name = names.all_changes(before.names, (member_id, _, _) => member_id == tx.user_id)
-    tx.guard_rule(
-      "only staff can set someone else's name",
-      only_own_name or tx.role >= Role.staff.rank(),
-    )
+    check_accounts(before, after, edit tx)
   }
+}
+
+// Returns the date at the shelter.
+pub fn State.today(self, now: Moment) -> time.Date {
+  // A zone is checked when it's saved, and the tz database never drops a name.
+  zone = tzdata.load(@shelter.time_zone) else panic("the shelter's time zone is a known one")
+  zone.to_local(now).date
 }

@@ -15,3 +15,8 @@ test "only staff can set someone else's name" {
   expect not is_allowed("bo", current => current.names.put("ann", "Ann"))
   expect is_allowed("bo", Role.staff.rank(), current => current.names.put("ann", "Ann"))
 }
+
+test "only an admin can change the settings" {
+  expect is_allowed("ann", Role.admin.rank(), current => current.shelter.places = 5)
+  expect not is_allowed("bo", Role.staff.rank(), current => current.shelter.places = 5)
+}

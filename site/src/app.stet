@@ -5,6 +5,7 @@ import ./layout { Doorway }
 import ./account_screen
 import ./people_screen
 import ./reset_screens
+import ./settings_screen
 import ./sign_in { SignInForm }
 import ./today_screen
 

@@ -8,6 +8,7 @@ import ./layout { Layout }
 pub view TeamFrame(children: view()) in Layout {
   live name = await Server.account.my_name()
   live is_staff = await Server.account.is_staff()
+  live is_admin = await Server.account.is_admin()
 
   <div class="shell side">
     <header>
@@ -15,6 +16,9 @@ pub view TeamFrame(children: view()) in Layout {
       <nav>
         <NavLink to="/team" icon={icons.sun} label="Today"/>
         if @is_staff { <NavLink to="/people" icon={icons.users} label="People"/> }
+        if @is_admin {
+          <NavLink to="/team/settings" icon={icons.settings} label="Settings"/>
+        }
       </nav>
       <div class="row">
         <a class="me" href="/account" aria-label="Your account">

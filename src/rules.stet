@@ -1,0 +1,16 @@
+// The rules that every change has to follow, whichever mutation, job or sign-up made it. If one is
+// broken, nothing is saved. Mutations check first, so that they can explain a refusal.
+part of state
+
+fn check_accounts(before: State, after: State, edit tx: Tx) {
+  only_own_name = after.names.all_changes(before.names, (id, _, _) => id == tx.user_id)
+  tx.guard_rule(
+    "only staff can set someone else's name",
+    only_own_name or tx.role >= Role.staff.rank(),
+  )
+
+  tx.guard_rule(
+    "only an admin can change the settings",
+    after.shelter == before.shelter or tx.role >= Role.admin.rank(),
+  )
+}

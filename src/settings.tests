@@ -1,0 +1,55 @@
+import test_tabs
+import time
+import server/scenarios { anonymous }
+import ./account { signed_in }
+import ./main { play }
+import ./people { invited }
+
+with scenarios
+
+// Has the admin edit the settings.
+pub fn configure(make_edit: fn(edit Shelter)) {
+  before = anonymous().send(Server.settings.shelter())
+  var after = copy before
+  make_edit(edit after)
+  _ = signed_in("admin").send(Server.settings.update(Edit.of(before, after)))
+}
+
+test "an admin changes the settings, and is told of a mistake" with test_tabs {
+  play(() => {
+    tab = signed_in("admin").open_tab("/team")
+    tab.click("Settings")
+    tab.type("Shelter's name", "Willow Lane")
+    tab.type("Time zone", "America/Chicago")
+    tab.type("Featured places", "0")
+    tab.click("Save settings")
+    expect tab.is_visible("Choose from 1 to 12 places.")
+    tab.type("Featured places", "2")
+    tab.click("Save settings")
+    expect anonymous().send(Server.settings.shelter())
+      == Shelter { name: "Willow Lane", places: 2, time_zone: "America/Chicago" }
+  })
+}
+
+test "a time zone that doesn't exist is refused" {
+  play(() => {
+    expect configure(shelter => shelter.time_zone = "Mars/Olympus") fails e
+      and e.message == "Choose a time zone from the list."
+  })
+}
+
+test "staff aren't offered the settings, and can't change them" with test_tabs {
+  play(() => {
+    (sam, _) = invited("sam", :staff)
+    expect not sam.open_tab("/team").is_visible("Settings")
+    change = Edit.of(Shelter {}, Shelter { places: 12 })
+    expect sam.send(Server.settings.update(change)) fails e and e.kind is :forbidden
+  })
+}
+
+test "the day changes at the shelter's midnight" {
+  var db = State {}
+  db.shelter.time_zone = "America/Chicago"
+  expect "{db.today(time.parse("2027-03-02T05:59:59Z") else never)}" == "2027-03-01"
+  expect "{db.today(time.parse("2027-03-02T06:00:00Z") else never)}" == "2027-03-02"
+}
