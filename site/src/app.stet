@@ -4,6 +4,8 @@ import site
 import ./layout { Doorway }
 import ./account_screen
 import ./people_screen
+import ./profile_form
+import ./record_screen
 import ./reset_screens
 import ./settings_screen
 import ./sign_in { SignInForm }

@@ -1,0 +1,25 @@
+// A profile, as a page shows it.
+import time { Date }
+import ../share/profile { Details }
+import ./state { Profile }
+
+pub data Pet { key id: Text, details: Details, age: Text? }
+
+pub fn Pet.new(id: Str, profile: Profile, today: Date) -> Pet {
+  Pet { id, details: profile.details, age: profile.details.born.map(born => age(born, today)) }
+}
+
+// Gives an age in the unit that people would say it in.
+fn age(born: Date, today: Date) -> Text {
+  months = born.months_until(today)
+  weeks = (today.day_number() - born.day_number()) / 7
+  if months >= 12 {
+    (months / 12).with_noun("year", "years")
+  } else if months >= 3 {
+    months.with_noun("month", "months")
+  } else if weeks >= 1 {
+    weeks.with_noun("week", "weeks")
+  } else {
+    "Newborn"
+  }
+}
