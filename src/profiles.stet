@@ -24,7 +24,7 @@ export mutation update(
   var animal = access.animal(db, user, id)
   details = change.over(animal.profile.details)
   check_birthday(details, db.today(tx.now))
-  animal.profile.details = details
+  animal.revise(Profile { ..animal.profile, details })
   db.animals.put(id, animal)
   details
 }

@@ -56,6 +56,6 @@ test "one volunteer's edit doesn't silently overwrite another's" with test_tabs 
     wait(3s)
     his.click("Save profile")
     expect his.has_text(css("body"), "This changed to “All ears” while you were editing")
-    expect vera.send(Server.records.one(id)).pet.details.headline == "All ears"
+    expect vera.send(Server.records.one(id)).version.pet.details.headline == "All ears"
   })
 }

@@ -7,6 +7,7 @@ import ./profiles
 import ./people
 import ./records
 import ./reset
+import ./releases
 import ./settings
 import ./state { database }
 
@@ -24,6 +25,7 @@ pub fn add(edit router: backend.Router) {
   people.add_routes(edit router)
   records.add_routes(edit router)
   reset.add_routes(edit router)
+  releases.add_routes(edit router)
   settings.add_routes(edit router)
   backend.add_sign_out(edit router, database)
   router.background(() => account_mail.send_codes(database))

@@ -14,3 +14,14 @@ fn check_accounts(before: State, after: State, edit tx: Tx) {
     after.shelter == before.shelter or tx.role >= Role.admin.rank(),
   )
 }
+
+fn check_profiles(before: State, after: State, edit tx: Tx) {
+  is_release_unchanged = after.animals.all_changes(before.animals, (_, old_animal, new_animal) => {
+    old_animal?.released == new_animal?.released
+  })
+
+  tx.guard_rule(
+    "only staff can change what visitors read",
+    is_release_unchanged or tx.role >= Role.staff.rank(),
+  )
+}

@@ -8,6 +8,7 @@ import server/members
 import server/saved_state { Tx }
 import server/store
 import ../share/profile { Details }
+import ../share/review { Review }
 import ../share/shelter { Shelter }
 import ./roles { Role }
 
@@ -17,7 +18,18 @@ pub type UserName = Text
 
 pub data Profile { details: Details }
 
-pub data Animal { profile: Profile }
+pub data Animal {
+  profile: Profile,           // what the team is working on
+  released: Profile? = none,  // what visitors may see
+  review: Review = :draft,
+}
+
+// Replaces the team's version. Visitors go on seeing the released one.
+pub fn Animal.revise(edit self, take profile: Profile) {
+  if @released == profile { @review = :released } else if @review is :released { @review = :draft }
+
+  @profile = profile
+}
 
 pub type State {
   pub shelter: Shelter = Shelter {},
@@ -51,6 +63,7 @@ pub State is saved_state.Stored {
     State { shelter: _, names: _, animals: _ } = after
 
     check_accounts(before, after, edit tx)
+    check_profiles(before, after, edit tx)
   }
 }
 

@@ -1,9 +1,26 @@
 // These tests break each rule in `State.rules` on purpose. The mutations never do, so nothing else
 // would notice if a rule were weakened or removed.
 
-// Returns whether the rules let `user_id` make this edit.
+const staff = Role.staff.rank()
+
+fn released_animal() -> Animal {
+  profile = Profile { details: Details { name: "Someone" } }
+  Animal { profile, released: profile, review: :released }
+}
+
+fn sample_state() -> State {
+  var sample = State {}
+  for id in ["ace", "bea", "cub"] { sample.animals.insert(id, released_animal()) }
+  sample
+}
+
+fn change(edit current: State, id: Str, make_edit: fn(edit Animal)) {
+  expect current.animals.update(id, make_edit)
+}
+
+// Returns whether the rules let `user_id` make this edit, starting from `sample_state`.
 fn is_allowed(user_id: Str, role: Int = 0, make_edit: fn(edit State)) -> Bool {
-  before = State {}
+  before = sample_state()
   var after = copy before, tx = saved_state.fake_tx(user_id, Moment.epoch(), role)
   make_edit(edit after)
   saved_state.run_rules(before, after, edit tx)
@@ -13,10 +30,17 @@ fn is_allowed(user_id: Str, role: Int = 0, make_edit: fn(edit State)) -> Bool {
 test "only staff can set someone else's name" {
   expect is_allowed("ann", current => current.names.put("ann", "Ann"))
   expect not is_allowed("bo", current => current.names.put("ann", "Ann"))
-  expect is_allowed("bo", Role.staff.rank(), current => current.names.put("ann", "Ann"))
+  expect is_allowed("bo", staff, current => current.names.put("ann", "Ann"))
 }
 
 test "only an admin can change the settings" {
   expect is_allowed("ann", Role.admin.rank(), current => current.shelter.places = 5)
-  expect not is_allowed("bo", Role.staff.rank(), current => current.shelter.places = 5)
+  expect not is_allowed("bo", staff, current => current.shelter.places = 5)
+}
+
+test "only staff can change what visitors read" {
+  expect is_allowed("vera", current => change(edit current, "ace", it => it.review = :submitted))
+  expect is_allowed("sam", staff, current => current.animals.put("new", released_animal()))
+  expect not is_allowed("vera", current => current.animals.put("new", released_animal()))
+  expect not is_allowed("vera", current => change(edit current, "ace", it => it.released = none))
 }

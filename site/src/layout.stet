@@ -27,3 +27,9 @@ pub view Doorway(children: view()) in Layout { <main class="flow narrow">childre
 // An input and its label. If what's typed is refused, Stet puts the reason after the label, inside
 // the div.
 pub view Field(label: Str, ...input) {<div><label>{label} <input .../></label></div>}
+
+pub view FormDialog(title: Str, on.close, children: view()) {
+  <dialog.Dialog aria-label={title} on.close={on.close()}>
+    <div class="stack"><h2>{title}</h2>children()</div>
+  </dialog.Dialog>
+}

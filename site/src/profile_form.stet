@@ -31,11 +31,11 @@ view NewProfile() at "/team/animals/new" in TeamFrame {
 
 view EditProfile(id: Text) at "/team/animals/{id}/edit" in TeamFrame {
   live record = await Server.records.one(id)
-  var draft = Draft.of(@record.pet.details)
+  var draft = Draft.of(@record.version.pet.details)
 
-  <title>"Edit {@record.pet.details.name}"</title>
+  <title>"Edit {@record.version.pet.details.name}"</title>
   <hgroup>
-    <h1>"Edit {@record.pet.details.name}"</h1>
+    <h1>"Edit {@record.version.pet.details.name}"</h1>
     <p>"Visitors won't see your changes until staff release them."</p>
   </hgroup>
   <form

@@ -1,17 +1,21 @@
 // Everything that the team knows about one animal.
 import icons { Icon }
+import ../../src/account
 import ../../src/records
 import ./profile_view { ProfileText }
+import ./review_panel { ReviewPanel }
 import ./team_frame { TeamFrame }
 
 view RecordScreen(id: Text) at "/team/animals/{id}" in TeamFrame {
   live record = await Server.records.one(id)
-  live name = @record.pet.details.name
+  live is_staff = await Server.account.is_staff()
+  live name = @record.version.pet.details.name
 
   <title>{@name}</title>
   <header>
     <h1>{@name}</h1>
     <a class="button" href="/team/animals/{id}/edit"><Icon name={icons.pencil}/>"Edit profile"</a>
   </header>
-  <ProfileText pet={@record.pet}/>
+  <ReviewPanel version={@record.version} released={@record.released} is_staff={@is_staff}/>
+  <ProfileText pet={@record.version.pet}/>
 }

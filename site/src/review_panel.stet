@@ -1,0 +1,86 @@
+// What's next for a profile that visitors haven't been given yet.
+import calls
+import extra/diff_view
+import extra/prose_diff { Paragraph }
+import widgets/toasts
+import ../../share/profile { Details }
+import ../../src/releases
+import ../../src/releases { Version }
+import ./layout { FormDialog }
+
+// `released` is the version that visitors have, if there is one.
+pub view ReviewPanel(version: Version, released: Details?, is_staff: Bool) {
+  live decision = calls.deciding_on(version)
+  live name = version.pet.details.name
+  var is_sending_back = false
+
+  if version.review is :released { return }
+  <section class="card stack review" aria-label="Review">
+    <h2>{version.review.label()}</h2>
+    if version.review is :sent_back(advice) { <p class="alert warning">{advice}</p> }
+    if released is some(earlier) {
+      <p class="muted">"These changes won't reach visitors until staff release them."</p>
+      <diff_view.Prose before={paragraphs(earlier)} after={paragraphs(version.pet.details)}/>
+    } else {
+      <p class="muted">"Visitors won't see {@name} until staff release this profile."</p>
+    }
+    <div class="row">
+      if is_staff {
+        <button
+          class="primary"
+          on.click={
+            await Server.releases.release(@decision.seen)
+            toasts.show("{@name}'s profile has been released.", kind: :success)
+          }
+        >
+          "Release"
+        </button>
+      }
+      if version.review is not :submitted {
+        <button
+          class.primary={not is_staff}
+          on.click={await Server.releases.submit(version.pet.id)}
+        >
+          "Send for review"
+        </button>
+      } else if is_staff {
+        <button on.click={@is_sending_back = true}>"Send back"</button>
+      }
+    </div>
+  </section>
+
+  if @is_sending_back {
+    <FormDialog title="Send {@name}'s profile back" on.close={@is_sending_back = false}>
+      <form
+        on.submit={
+          await Server.releases.send_back(@decision.seen, form)
+          @is_sending_back = false
+        }
+      >
+        <label>"What should change?" <textarea name="advice" required autofocus></textarea></label>
+        <footer>
+          <button class="primary">"Send it back"</button>
+          <button type="button" on.click={@is_sending_back = false}>"Cancel"</button>
+        </footer>
+      </form>
+    </FormDialog>
+  }
+}
+
+// Writes out every field, so that no change can be released unseen.
+fn paragraphs(details: Details) -> List<Paragraph> {
+  Details { name, species, sex, coat, breed, born, good_with, headline, story } = details
+  lines: List<Text> = [
+    "Name: {name}",
+    "Species: {species.label}",
+    "Breed: {breed}",
+    "Sex: {sex.label}",
+    "Coat: {coat.label}",
+    "Born: {born.map(day => "{day}") else "not known"}",
+    "Good with: {good_with.map(companion => Text(companion.name)).join(", ")}",
+    headline,
+    story,
+  ]
+
+  prose_diff.from_text(lines.join("\n\n"))
+}

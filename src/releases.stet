@@ -1,0 +1,60 @@
+// Volunteers send profiles to staff, who release them to visitors or send them back.
+import calls { Seen }
+import time { Date }
+import server/backend { Staff, Tx, User }
+import ../share/profile { Details }
+import ../share/review { Advice, Review }
+import ./access
+import ./pets { Pet }
+import ./state { Animal, State }
+
+// The team's version of a profile. Staff pass back the one that they read, and it's refused if
+// someone has changed it since.
+pub data Version { pet: Pet, review: Review }
+
+pub fn Version.new(id: Str, animal: Animal, today: Date) -> Version {
+  Version { pet: Pet(id, animal.profile, today), review: animal.review }
+}
+
+export mutation submit(user: User, edit db: State, id: Text) {
+  var animal = access.animal(db, user, id)
+  if animal.review is :submitted | :released { return }
+  check_is_finished(animal.profile.details)
+  animal.review = :submitted
+  db.animals.put(id, animal)
+}
+
+export mutation release(staff: Staff, edit db: State, edit tx: Tx, seen: Seen<Version>) {
+  id = seen.value.pet.id
+  var animal = access.managed_animal(db, staff, id)
+  seen.check_unchanged(Version(id, animal, db.today(tx.now)))
+  if animal.review is :released { return }
+  check_is_finished(animal.profile.details)
+  animal.released = copy animal.profile
+  animal.review = :released
+  db.animals.put(id, animal)
+}
+
+export mutation send_back(
+  staff: Staff,
+  edit db: State,
+  edit tx: Tx,
+  seen: Seen<Version>,
+  advice: Advice,
+) {
+  id = seen.value.pet.id
+  var animal = access.managed_animal(db, staff, id)
+  seen.check_unchanged(Version(id, animal, db.today(tx.now)))
+  if animal.review is not :submitted {
+    fail calls.invalid("That profile isn't waiting for review.")
+  }
+
+  animal.review = :sent_back(advice)
+  db.animals.put(id, animal)
+}
+
+fn check_is_finished(details: Details) {
+  if details.headline.is_blank() or details.story.is_blank() {
+    fail calls.invalid("{details.name}'s profile needs a headline and a story first.")
+  }
+}

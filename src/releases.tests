@@ -1,0 +1,72 @@
+import test_tabs { css }
+import server/scenarios { wait }
+import ./main { play }
+import ./profiles
+import ./team { Team }
+
+with scenarios
+
+test "a profile is sent for review, sent back, sent again and released" with test_tabs {
+  play(() => {
+    team = Team()
+    screen = "/team/animals/{team.write("Biscuit")}"
+    (vera, sam) = (team.volunteer.open_tab(screen), team.staff.open_tab(screen))
+    expect not vera.is_visible("Release")
+    vera.click("Send for review")
+
+    sam.reload()
+    sam.click("Send back")
+    sam.type("What should change?", "Mention the cats.")
+    sam.click("Send it back")
+    wait(3s)
+    expect vera.is_visible("Sent back") and vera.is_visible("Mention the cats.")
+    vera.click("Send for review")
+
+    sam.reload()
+    sam.click("Release")
+    expect sam.is_visible("Biscuit's profile has been released.") and not sam.is_visible("Release")
+  })
+}
+
+test "a volunteer can't release a profile by calling the server" {
+  play(() => {
+    team = Team()
+    seen = Seen.of(team.record(team.write("Biscuit")).version)
+    expect team.volunteer.send(Server.releases.release(seen)) fails e and e.kind is :forbidden
+  })
+}
+
+test "a profile with no story can't be sent for review or released" {
+  play(() => {
+    team = Team()
+    id = team.volunteer.send(Server.profiles.add(Details { name: "Biscuit", headline: "Hi" }))
+    reason = "Biscuit's profile needs a headline and a story first."
+    expect team.volunteer.send(Server.releases.submit(id)) fails e and e.message == reason
+    expect team.release(id) fails e and e.message == reason
+  })
+}
+
+test "a profile isn't released if it has changed since staff read it" {
+  play(() => {
+    team = Team()
+    id = team.write("Biscuit")
+    seen = Seen.of(team.record(id).version)
+    team.rewrite(id, details => details.story = "Bites.")
+    expect team.staff.send(Server.releases.release(seen)) fails e and e.code == "changed_elsewhere"
+    expect team.record(id).released is none
+  })
+}
+
+test "an edit to a released profile is marked for staff, until it's undone" with test_tabs {
+  play(() => {
+    team = Team()
+    id = team.publish("Biscuit")
+    team.rewrite(id, details => details.story = "Likes a walk.")
+    expect team.record(id).version.review is :draft
+    tab = team.staff.open_tab("/team/animals/{id}")
+    expect tab.has_text(css("del"), "nap") and tab.has_text(css("ins"), "walk")
+
+    team.rewrite(id, details => details.story = "Likes a nap.")
+    expect team.record(id).version.review is :released
+  })
+}

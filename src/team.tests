@@ -1,0 +1,41 @@
+// What the scenes share: a small team, and the steps that most scenes start with.
+import calls { Edit, Seen }
+import server/scenarios { TestClient }
+import ../share/profile { Details, Name, Species }
+import ./people { invited }
+import ./profiles
+import ./records { Record }
+import ./releases
+
+pub data Team { volunteer: TestClient, staff: TestClient }
+
+// Vera is the volunteer, and Sam is staff.
+pub fn Team.new() -> Team {
+  Team { volunteer: invited("vera").0, staff: invited("sam", :staff).0 }
+}
+
+// Has the volunteer write a whole profile, and returns the animal's id.
+pub fn Team.write(self, name: Name, species: Species = :dog) -> Text {
+  details = Details { name, species, headline: "A good friend", story: "Likes a nap." }
+  @volunteer.send(Server.profiles.add(details))
+}
+
+pub fn Team.rewrite(self, id: Str, make_edit: fn(edit Details)) {
+  before = @record(id).version.pet.details
+  var after = copy before
+  make_edit(edit after)
+  _ = @volunteer.send(Server.profiles.update(id, Edit.of(before, after)))
+}
+
+pub fn Team.release(self, id: Str) {
+  @staff.send(Server.releases.release(Seen.of(@record(id).version)))
+}
+
+// Adds an animal whom visitors can see, and returns its id.
+pub fn Team.publish(self, name: Name, species: Species = :dog) -> Text {
+  id = @write(name, species: species)
+  @release(id)
+  id
+}
+
+pub fn Team.record(self, id: Str) -> Record { @staff.send(Server.records.one(id)) }
