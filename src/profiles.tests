@@ -20,6 +20,7 @@ test "a volunteer starts a profile, and finishes it later" with test_tabs {
     tab.type("Species", "rabbit")
     tab.click("Save profile")
     expect tab.texts(css("h1")) == ["Biscuit"] and tab.texts(css(".profile p")) == ["Rabbit"]
+    expect tab.count(css("svg.coat-brown[aria-label='A drawing of Biscuit']")) == 1
 
     tab.click("Edit profile")
     tab.type("Breed", "Lop")

@@ -2,6 +2,7 @@
 import icons { Icon }
 import ../../src/account
 import ../../src/records
+import ./portrait { Portrait }
 import ./profile_view { ProfileText }
 import ./review_panel { ReviewPanel }
 import ./team_frame { TeamFrame }
@@ -16,6 +17,13 @@ view RecordScreen(id: Text) at "/team/animals/{id}" in TeamFrame {
     <h1>{@name}</h1>
     <a class="button" href="/team/animals/{id}/edit"><Icon name={icons.pencil}/>"Edit profile"</a>
   </header>
-  <ReviewPanel version={@record.version} released={@record.released} is_staff={@is_staff}/>
-  <ProfileText pet={@record.version.pet}/>
+  <div class="columns">
+    <div class="wide stack">
+      <ReviewPanel version={@record.version} released={@record.released} is_staff={@is_staff}/>
+      <article class="card about">
+        <Portrait pet={@record.version.pet} class="picture"/>
+        <ProfileText pet={@record.version.pet}/>
+      </article>
+    </div>
+  </div>
 }
