@@ -1,4 +1,5 @@
-// Who may see which animals. Queries and mutations get their rows from these functions.
+// The team's queries and mutations get their rows from these functions. Visitors get theirs from
+// listings.stet.
 import calls
 import server/backend { Staff, User }
 import ./state { Animal, State }

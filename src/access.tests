@@ -4,6 +4,7 @@ import server/two_worlds
 import ./account { joined, signed_in }
 import ./main { play }
 import ./people { invited }
+import ./team { Team }
 
 // The team works on the same animals, so this is about roles. It finds each export by itself, and
 // fails if someone can use one that their role doesn't allow.
@@ -30,7 +31,7 @@ test "only staff can tell what a member's email address is" with scenarios {
 // Each of these lists what a role may use after `except`, so a route that's added later is refused.
 const not_for_volunteers = """
   /_calls/* except /_calls/session /_calls/sign_out /_calls/account/* /_calls/reset/*
-  /_calls/settings/shelter /_calls/profiles/* /_calls/records/* /_calls/releases/submit
+  /_calls/settings/shelter /_calls/gallery/* /_calls/profiles/* /_calls/records/* /_calls/releases/submit
   """
 
 const only_for_admins = """
@@ -43,6 +44,8 @@ fn set_up_team(name: Str) -> Customer {
   ((clerk, _), (leaver, leaver_id)) =
     (invited("clerk-{name}", :staff), invited("left-{name}", :staff))
   admin.send(Server.people.set_disabled(leaver_id, true))
+  team = Team { volunteer, staff: clerk }
+  _ = team.publish("Ace")
   Customer {
     people: [copy volunteer],
     staff: [admin, copy clerk],

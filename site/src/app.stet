@@ -3,7 +3,9 @@ import calls { CallError }
 import site
 import ./layout { Doorway }
 import ./account_screen
+import ./gallery_screen
 import ./people_screen
+import ./pet_screen
 import ./profile_form
 import ./record_screen
 import ./reset_screens

@@ -19,6 +19,7 @@ pub view TeamFrame(children: view()) in Layout {
         if @is_admin {
           <NavLink to="/team/settings" icon={icons.settings} label="Settings"/>
         }
+        <NavLink to="/" icon={icons.heart} label="Public page"/>
       </nav>
       <div class="row">
         <a class="me" href="/account" aria-label="Your account">

@@ -1,0 +1,56 @@
+// The adoption page.
+import text_search
+import ../../share/profile { Companion, Species }
+import ../../src/gallery
+import ../../src/gallery { Card }
+import ./pet_card { CardGrid }
+import ./public_frame { PublicFrame }
+
+view GalleryScreen(
+  edit species: Species? = none,
+  edit good_with: Companion? = none,
+  edit search: Text = "",
+) at "/" in PublicFrame {
+  live page = await Server.gallery.browse()
+  live found = @page.others.filter(card => suits(card, @species, @good_with, @search))
+
+  <section class="stack" aria-label="Everyone">
+    <h1>"Looking for a home"</h1>
+    <Filters species={edit @species} good_with={edit @good_with} search={edit @search}/>
+    if @page.others.is_empty() {
+      <p class="empty">"Nobody is listed right now. Please come back soon."</p>
+    } else if @found.is_empty() {
+      <p class="empty">"Nobody matches that today. Try a wider search."</p>
+    }
+    <CardGrid cards={@found} id="others"/>
+  </section>
+}
+
+view Filters(edit species: Species?, edit good_with: Companion?, edit search: Text) {
+  <div class="row filters">
+    <div class="segmented" role="group" aria-label="Species">
+      <button aria-pressed={@species is none} on.click={@species = none}>"All"</button>
+      for choice in Species.all {
+        <button aria-pressed={@species == choice} on.click={@species = choice}>
+          {choice.plural}
+        </button>
+      }
+    </div>
+    <select class="end" aria-label="Good with" value={edit @good_with}>
+      <option value="">"Any household"</option>
+      for choice in Companion.all { <option value={choice}>"Good with {choice.name}"</option> }
+    </select>
+    <input type="search" aria-label="Search" placeholder="Name or breed" value={edit @search}/>
+  </div>
+}
+
+// A household has to suit everyone on the card, since they come together.
+fn suits(card: Card, species: Species?, good_with: Companion?, search: Str) -> Bool {
+  all_details = card.pets.map(pet => copy pet.details)
+  if species is some(wanted) and not all_details.any(it => it.species == wanted) { return false }
+  if good_with is some(other) and not all_details.all(it => it.good_with.has(other)) {
+    return false
+  }
+
+  all_details.any(it => text_search.contains("{it.name} {it.breed}", search.trim()))
+}

@@ -1,0 +1,25 @@
+// The cards that visitors browse.
+import ../../src/gallery { Card }
+import ./portrait { Portrait }
+import ./profile_view { facts }
+
+pub view CardGrid(cards: [Card], ...ul) {
+  <ul class="cards" ...>
+    for card in cards { <PetCard card={card}/> }
+  </ul>
+}
+
+view PetCard(card: Card) {
+  <li class="pet-card">
+    <div class="pictures">
+      for pet in card.pets { <Portrait pet={pet}/> }
+    </div>
+    <div class="words">
+      <h3><a href="/animals/{card.id}">{names(card)}</a></h3>
+      for pet in card.pets { <p class="muted facts">{facts(pet)}</p> }
+      if card.pets.first() is some(pet) { <p class="headline">{pet.details.headline}</p> }
+    </div>
+  </li>
+}
+
+pub fn names(card: Card) -> Text { card.pets.map(pet => Text(pet.details.name)).join(" & ") }

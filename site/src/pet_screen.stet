@@ -1,0 +1,33 @@
+// The profile that a visitor reads.
+import icons { Icon }
+import ../../src/gallery
+import ../../src/settings
+import ./pet_card { names }
+import ./portrait { Portrait }
+import ./profile_view { ProfileText }
+import ./public_frame { PublicFrame }
+
+view PetScreen(id: Text) at "/animals/{id}" in PublicFrame {
+  live card = await Server.gallery.one(id)
+  live shelter = await Server.settings.shelter()
+
+  <title>"Meet {names(@card)} at {@shelter.name}"</title>
+  <header class="stack">
+    <a class="back" href="/"><Icon name={icons.arrow_left}/>"All the animals"</a>
+    <h1>"Meet {names(@card)}"</h1>
+  </header>
+  for pet in @card.pets {
+    <article>
+      <Portrait pet={pet} class="picture"/>
+      <div class="stack"><ProfileText pet={pet}/></div>
+    </article>
+  }
+  <section class="card stack adopt">
+    <h2>"Could yours be the home for {names(@card)}?"</h2>
+    if @shelter.how_to_adopt.is_blank() {
+      <p>"Come and say hello at {@shelter.name}."</p>
+    } else {
+      <p>{@shelter.how_to_adopt.trim()}</p>
+    }
+  </section>
+}

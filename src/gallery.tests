@@ -1,0 +1,59 @@
+import test_tabs { BrowserTab, css, open_tab }
+import server/scenarios { anonymous }
+import ./main { play }
+import ./settings { configure }
+import ./team { Team }
+
+with scenarios
+
+fn browsed(tab: BrowserTab) -> List<Text> { tab.texts(css("#others h3")) }
+
+test "a visitor is told when nobody is listed" with test_tabs {
+  play(() => {
+    expect open_tab("/").is_visible("Nobody is listed right now. Please come back soon.")
+  })
+}
+
+test "a visitor narrows the animals down, and reads how to adopt one" with test_tabs {
+  play(() => {
+    team = Team()
+    (_, _, cleo) =
+      (team.publish("Ace"), team.publish("Bea", species: :cat), team.write("Cléo", species: :cat))
+    team.rewrite(cleo, details => details.good_with = [:dogs])
+    team.release(cleo)
+    configure(shelter => shelter.how_to_adopt = "Ring the bell.")
+
+    tab = open_tab("/")
+    expect browsed(tab) == ["Ace", "Bea", "Cléo"]
+    tab.click("Cats")
+    expect browsed(tab) == ["Bea", "Cléo"]
+    tab.type("Good with", "dogs")
+    expect browsed(tab) == ["Cléo"]
+    tab.click("Dogs")
+    expect tab.is_visible("Nobody matches that today. Try a wider search.")
+
+    tab.visit("/")
+    tab.type("Search", "cleo")
+    expect browsed(tab) == ["Cléo"]
+    tab.click("Cléo")
+    expect tab.is_visible("Meet Cléo") and tab.is_visible("Ring the bell.")
+  })
+}
+
+test "visitors see a profile once it's released, and an edit once that is" with test_tabs {
+  play(() => {
+    team = Team()
+    id = team.write("Ace")
+    tab = open_tab("/animals/{id}")
+    expect tab.is_visible("This animal isn't listed right now.")
+    expect anonymous().send(Server.gallery.browse()).others.is_empty()
+
+    team.release(id)
+    team.rewrite(id, details => details.story = "Likes a walk.")
+    tab.reload()
+    expect tab.texts(css(".story")) == ["Likes a nap."]
+    team.release(id)
+    tab.reload()
+    expect tab.texts(css(".story")) == ["Likes a walk."]
+  })
+}
