@@ -31,7 +31,8 @@ test "only staff can tell what a member's email address is" with scenarios {
 // Each of these lists what a role may use after `except`, so a route that's added later is refused.
 const not_for_volunteers = """
   /_calls/* except /_calls/session /_calls/sign_out /_calls/account/* /_calls/reset/*
-  /_calls/settings/shelter /_calls/gallery/* /_calls/profiles/* /_calls/records/* /_calls/releases/submit
+  /_calls/settings/shelter /_calls/gallery/* /_calls/profiles/* /_calls/records/*
+  /_calls/releases/submit /_calls/history/of
   """
 
 const only_for_admins = """

@@ -4,6 +4,7 @@ import time { Date }
 import server/backend { Tx, User }
 import ../share/profile { Details }
 import ./access
+import ./history
 import ./state { Animal, Profile, State }
 
 // Returns the new animal's id.
@@ -11,6 +12,7 @@ export mutation add(_user: User, edit db: State, edit tx: Tx, details: Details) 
   check_birthday(details, db.today(tx.now))
   id = tx.new_id()
   db.animals.insert(id, Animal { profile: Profile { details } })
+  history.add(edit db, edit tx, id, :added)
   id
 }
 
@@ -23,9 +25,11 @@ export mutation update(
 ) -> Details {
   var animal = access.animal(db, user, id)
   details = change.over(animal.profile.details)
+  if details == animal.profile.details { return details }
   check_birthday(details, db.today(tx.now))
   animal.revise(Profile { ..animal.profile, details })
   db.animals.put(id, animal)
+  history.add(edit db, edit tx, id, :edited)
   details
 }
 

@@ -5,6 +5,7 @@ import server/backend { Staff, Tx, User }
 import ../share/profile { Details }
 import ../share/review { Advice, Review }
 import ./access
+import ./history
 import ./pets { Pet }
 import ./state { Animal, State }
 
@@ -16,12 +17,13 @@ pub fn Version.new(id: Str, animal: Animal, today: Date) -> Version {
   Version { pet: Pet(id, animal.profile, today), review: animal.review }
 }
 
-export mutation submit(user: User, edit db: State, id: Text) {
+export mutation submit(user: User, edit db: State, edit tx: Tx, id: Text) {
   var animal = access.animal(db, user, id)
   if animal.review is :submitted | :released { return }
   check_is_finished(animal.profile.details)
   animal.review = :submitted
   db.animals.put(id, animal)
+  history.add(edit db, edit tx, id, :submitted)
 }
 
 export mutation release(staff: Staff, edit db: State, edit tx: Tx, seen: Seen<Version>) {
@@ -33,6 +35,7 @@ export mutation release(staff: Staff, edit db: State, edit tx: Tx, seen: Seen<Ve
   animal.released = copy animal.profile
   animal.review = :released
   db.animals.put(id, animal)
+  history.add(edit db, edit tx, id, :released)
 }
 
 export mutation send_back(
@@ -51,6 +54,7 @@ export mutation send_back(
 
   animal.review = :sent_back(advice)
   db.animals.put(id, animal)
+  history.add(edit db, edit tx, id, :sent_back(advice))
 }
 
 fn check_is_finished(details: Details) {

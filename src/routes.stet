@@ -4,6 +4,7 @@ import server/http
 import ./account
 import ./account_mail
 import ./gallery
+import ./history
 import ./profiles
 import ./people
 import ./records
@@ -23,6 +24,7 @@ pub fn config() -> http.Config {
 pub fn add(edit router: backend.Router) {
   account.add_routes(edit router)
   gallery.add_routes(edit router)
+  history.add_routes(edit router)
   profiles.add_routes(edit router)
   people.add_routes(edit router)
   records.add_routes(edit router)

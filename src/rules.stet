@@ -25,3 +25,11 @@ fn check_profiles(before: State, after: State, edit tx: Tx) {
     is_release_unchanged or tx.role >= Role.staff.rank(),
   )
 }
+
+fn check_history(before: State, after: State, edit tx: Tx) {
+  is_only_added_to = after.history.all_changes(before.history, (_, old_event, new_event) => {
+    old_event is none and new_event?.user_id == tx.user_id
+  })
+
+  tx.guard_rule("history is only added to, in one's own name", is_only_added_to)
+}

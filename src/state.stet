@@ -7,6 +7,7 @@ import tzdata
 import server/members
 import server/saved_state { Tx }
 import server/store
+import ../share/happenings { Happening }
 import ../share/profile { Details }
 import ../share/review { Review }
 import ../share/shelter { Shelter }
@@ -31,12 +32,15 @@ pub fn Animal.revise(edit self, take profile: Profile) {
   @profile = profile
 }
 
+pub data Event { day: time.Date, user_id: Text, what: Happening }
+
 pub type State {
   pub shelter: Shelter = Shelter {},
 
   // By user id. Show these to others, and not email addresses.
   pub names: store.Table<Text, UserName> = store.Table(),
-  pub animals: store.Table<Text, Animal> = store.Table(),  // by id, which sorts oldest first
+  pub animals: store.Table<Text, Animal> = store.Table(),         // by id, which sorts oldest first
+  pub history: store.Table<(Text, Text), Event> = store.Table(),  // by animal and event
 }
 
 pub State is store.Tables
@@ -60,10 +64,11 @@ pub State is saved_state.Stored {
 
   fn rules(before: State, after: State, edit tx: Tx) {
     // A new table won't compile until it's listed here, which is a reminder to give it a rule.
-    State { shelter: _, names: _, animals: _ } = after
+    State { shelter: _, names: _, animals: _, history: _ } = after
 
     check_accounts(before, after, edit tx)
     check_profiles(before, after, edit tx)
+    check_history(before, after, edit tx)
   }
 }
 

@@ -8,9 +8,14 @@ fn released_animal() -> Animal {
   Animal { profile, released: profile, review: :released }
 }
 
+const today = time.date(Moment.epoch())
+
+fn event_by(user_id: Str) -> Event { Event { day: today, user_id, what: :added } }
+
 fn sample_state() -> State {
   var sample = State {}
   for id in ["ace", "bea", "cub"] { sample.animals.insert(id, released_animal()) }
+  sample.history.insert(("ace", "1"), event_by("vera"))
   sample
 }
 
@@ -43,4 +48,11 @@ test "only staff can change what visitors read" {
   expect is_allowed("sam", staff, current => current.animals.put("new", released_animal()))
   expect not is_allowed("vera", current => current.animals.put("new", released_animal()))
   expect not is_allowed("vera", current => change(edit current, "ace", it => it.released = none))
+}
+
+test "history is only added to, in one's own name" {
+  expect is_allowed("sam", staff, current => current.history.put(("ace", "2"), event_by("sam")))
+  expect not is_allowed("sam", staff, current => current.history.put(("ace", "2"), event_by("al")))
+  expect not is_allowed("sam", staff, current => current.history.put(("ace", "1"), event_by("sam")))
+  expect not is_allowed("sam", staff, current => current.history.remove(("ace", "1")))
 }

@@ -1,7 +1,9 @@
 // Everything that the team knows about one animal.
 import icons { Icon }
 import ../../src/account
+import ../../src/history
 import ../../src/records
+import ./history_panel { HistoryPanel }
 import ./portrait { Portrait }
 import ./profile_view { ProfileText }
 import ./review_panel { ReviewPanel }
@@ -9,6 +11,7 @@ import ./team_frame { TeamFrame }
 
 view RecordScreen(id: Text) at "/team/animals/{id}" in TeamFrame {
   live record = await Server.records.one(id)
+  live entries = await Server.history.of(id)
   live is_staff = await Server.account.is_staff()
   live name = @record.version.pet.details.name
 
@@ -24,6 +27,7 @@ view RecordScreen(id: Text) at "/team/animals/{id}" in TeamFrame {
         <Portrait pet={@record.version.pet} class="picture"/>
         <ProfileText pet={@record.version.pet}/>
       </article>
+      <HistoryPanel entries={@entries}/>
     </div>
   </div>
 }
