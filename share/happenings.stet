@@ -1,6 +1,16 @@
 // What an animal's history records.
+import ./status { Departure, HoldReason }
 
-pub type Happening = added | edited | submitted | sent_back(Text) | released
+pub type Happening =
+  | added
+  | edited
+  | submitted
+  | sent_back(Text)
+  | released
+  | held(HoldReason)
+  | hold_ended
+  | departed(Departure)
+  | returned
 
 pub fn Happening.sentence(self) -> Text {
   match self {
@@ -9,5 +19,10 @@ pub fn Happening.sentence(self) -> Text {
     :submitted => "Sent for review"
     :sent_back(advice) => "Sent back: {advice}"
     :released => "Profile released"
+    :held(reason) => "On hold: {reason.label.lower_ascii()}"
+    :hold_ended => "Hold ended"
+    :departed(:adopted) => "Adopted"
+    :departed(:other) => "Left the shelter"
+    :returned => "Back at the shelter"
   }
 }

@@ -11,5 +11,5 @@ pub fn animal(db: State, _user: User, id: Str) -> Animal { find(db, id) }
 pub fn managed_animal(db: State, _staff: Staff, id: Str) -> Animal { find(db, id) }
 
 fn find(db: State, id: Str) -> Animal {
-  db.animals.get(id) else fail calls.not_found("There's no such animal. It may have been deleted.")
+  db.animals.get(id) else fail calls.not_found("There's no such animal.")
 }

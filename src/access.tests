@@ -46,11 +46,13 @@ fn set_up_team(name: Str) -> Customer {
     (invited("clerk-{name}", :staff), invited("left-{name}", :staff))
   admin.send(Server.people.set_disabled(leaver_id, true))
   team = Team { volunteer, staff: clerk }
-  _ = team.publish("Ace")
+  ace = team.write("Ace")
+  team.rewrite(ace, details => details.good_with = [:cats])
+  team.release(ace)
   Customer {
     people: [copy volunteer],
     staff: [admin, copy clerk],
-    staff_only: ["/_calls/people/*"],
+    staff_only: ["/_calls/people/*", "/_calls/care/*"],
     refused: [
       (volunteer, not_for_volunteers),
       (clerk, only_for_admins),

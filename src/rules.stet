@@ -26,6 +26,17 @@ fn check_profiles(before: State, after: State, edit tx: Tx) {
   )
 }
 
+fn check_care(before: State, after: State, edit tx: Tx) {
+  is_status_unchanged = after.animals.all_changes(before.animals, (_, old_animal, new_animal) => {
+    new_animal?.status == some(old_animal?.status else :in_care)
+  })
+
+  tx.guard_rule(
+    "only staff can record a hold or an adoption",
+    is_status_unchanged or tx.role >= Role.staff.rank(),
+  )
+}
+
 fn check_history(before: State, after: State, edit tx: Tx) {
   is_only_added_to = after.history.all_changes(before.history, (_, old_event, new_event) => {
     old_event is none and new_event?.user_id == tx.user_id

@@ -11,6 +11,7 @@ import ../share/happenings { Happening }
 import ../share/profile { Details }
 import ../share/review { Review }
 import ../share/shelter { Shelter }
+import ../share/status { Status }
 import ./roles { Role }
 
 // A form shows the message that follows each `where`.
@@ -23,13 +24,25 @@ pub data Animal {
   profile: Profile,           // what the team is working on
   released: Profile? = none,  // what visitors may see
   review: Review = :draft,
+  status: Status = :in_care,
 }
+
+pub fn Animal.name(self) -> Text { copy @profile.details.name }
+
+pub fn Animal.is_here(self) -> Bool { @status is not :gone(_) }
 
 // Replaces the team's version. Visitors go on seeing the released one.
 pub fn Animal.revise(edit self, take profile: Profile) {
   if @released == profile { @review = :released } else if @review is :released { @review = :draft }
 
   @profile = profile
+}
+
+// Over the years most rows are of animals who have gone, and the daily work skips those.
+pub data AnimalIndexes { is_here: store.Index<Bool> }
+
+pub AnimalIndexes is store.Indexes<Text, Animal> {
+  fn add_keys(edit self, _id: Text, animal: Animal) { @is_here.add(animal.is_here()) }
 }
 
 pub data Event { day: time.Date, user_id: Text, what: Happening }
@@ -39,7 +52,9 @@ pub type State {
 
   // By user id. Show these to others, and not email addresses.
   pub names: store.Table<Text, UserName> = store.Table(),
-  pub animals: store.Table<Text, Animal> = store.Table(),         // by id, which sorts oldest first
+
+  // By id, which sorts oldest first.
+  pub animals: store.Table<Text, Animal, store.InMemory, AnimalIndexes> = store.Table(),
   pub history: store.Table<(Text, Text), Event> = store.Table(),  // by animal and event
 }
 
@@ -68,6 +83,7 @@ pub State is saved_state.Stored {
 
     check_accounts(before, after, edit tx)
     check_profiles(before, after, edit tx)
+    check_care(before, after, edit tx)
     check_history(before, after, edit tx)
   }
 }

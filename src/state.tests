@@ -56,3 +56,9 @@ test "history is only added to, in one's own name" {
   expect not is_allowed("sam", staff, current => current.history.put(("ace", "1"), event_by("sam")))
   expect not is_allowed("sam", staff, current => current.history.remove(("ace", "1")))
 }
+
+test "only staff can record a hold or an adoption" {
+  status: Status = :gone(:adopted)
+  expect is_allowed("sam", staff, current => change(edit current, "cub", it => it.status = status))
+  expect not is_allowed("vera", current => change(edit current, "cub", it => it.status = status))
+}

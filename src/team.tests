@@ -1,7 +1,10 @@
 // What the scenes share: a small team, and the steps that most scenes start with.
 import calls { Edit, Seen }
-import server/scenarios { TestClient }
+import time { Date }
+import server/scenarios { TestClient, anonymous }
 import ../share/profile { Details, Name, Species }
+import ./care { Situation }
+import ./gallery
 import ./people { invited }
 import ./profiles
 import ./records { Record }
@@ -39,3 +42,19 @@ pub fn Team.publish(self, name: Name, species: Species = :dog) -> Text {
 }
 
 pub fn Team.record(self, id: Str) -> Record { @staff.send(Server.records.one(id)) }
+
+pub fn Team.seen(self, id: Str) -> Seen<Situation> { Seen.of(@record(id).situation) }
+
+pub fn Team.hold(self, id: Str, check_on: Date? = none) {
+  @staff.send(Server.care.hold(@seen(id), :medical, check_on))
+}
+
+pub fn Team.end_hold(self, id: Str) { @staff.send(Server.care.end_hold(@seen(id))) }
+
+pub fn Team.adopt(self, id: Str) { @staff.send(Server.care.depart(@seen(id), :adopted)) }
+
+// Returns the names on each card that a visitor is sent, as in "Ace & Bea".
+pub fn shown_names() -> List<Text> {
+  cards = anonymous().send(Server.gallery.browse()).others
+  cards.map(card => card.pets.map(pet => Text(pet.details.name)).join(" & "))
+}

@@ -3,6 +3,7 @@ import icons { Icon }
 import ../../src/account
 import ../../src/history
 import ../../src/records
+import ./care_panel { CarePanel, StandingBadge }
 import ./history_panel { HistoryPanel }
 import ./portrait { Portrait }
 import ./profile_view { ProfileText }
@@ -17,7 +18,7 @@ view RecordScreen(id: Text) at "/team/animals/{id}" in TeamFrame {
 
   <title>{@name}</title>
   <header>
-    <h1>{@name}</h1>
+    <div class="row"><h1>{@name}</h1><StandingBadge standing={@record.standing}/></div>
     <a class="button" href="/team/animals/{id}/edit"><Icon name={icons.pencil}/>"Edit profile"</a>
   </header>
   <div class="columns">
@@ -29,5 +30,6 @@ view RecordScreen(id: Text) at "/team/animals/{id}" in TeamFrame {
       </article>
       <HistoryPanel entries={@entries}/>
     </div>
+    <div class="stack"><CarePanel record={@record} is_staff={@is_staff}/></div>
   </div>
 }

@@ -1,0 +1,28 @@
+// Where an animal stands, as staff have recorded it.
+import time { Date }
+
+pub table HoldReason | label: Str {
+  adoption           | "Adoption pending"
+  medical            | "Medical care"
+  behavior           | "Behavior"
+  other              | "Another reason"
+}
+
+// `check_on` is only a reminder. A hold lasts until staff end it.
+pub data Hold { reason: HoldReason, since: Moment, check_on: Date? = none }
+
+pub fn Hold.is_due(self, today: Date) -> Bool { @check_on is some(day) and day <= today }
+
+// `other` covers a transfer, a return to an owner, a death, and a record that was a mistake.
+pub type Departure = adopted | other
+
+pub type Status = in_care | on_hold(Hold) | gone(Departure)
+
+// The one word that the team's screens use for an animal. Only the available are shown to visitors.
+pub table Standing | label: Str     | tone: Literal {
+  available        | "Available"    | "success"
+  unreleased       | "Not released" | "hue-1"
+  on_hold          | "On hold"      | "warning"
+  adopted          | "Adopted"      | "primary"
+  left             | "Left"         | "muted"
+}

@@ -1,0 +1,57 @@
+// The forms on which staff record a hold or a departure.
+import calls { Seen }
+import ../../share/status { Departure, HoldReason }
+import ../../src/care
+import ../../src/care { Situation }
+
+pub view HoldForm(seen: Seen<Situation>, on.close) {
+  <form
+    on.submit={
+      await Server.care.hold(seen, form)
+      on.close()
+    }
+  >
+    <p class="muted">
+      "They'll be hidden from visitors at once. Days on hold don't count toward a share."
+    </p>
+    <label>
+      "Reason"
+      <select name="reason" autofocus>
+        for reason in HoldReason.all { <option value={reason}>{reason.label}</option> }
+      </select>
+    </label>
+    <div>
+      <label>
+        "Check back on"
+        <input name="check_on" type="date" aria-label="Check back on"/>
+        <small>"An optional reminder. The hold lasts until someone ends it."</small>
+      </label>
+    </div>
+    <footer>
+      <button class="primary">"Save hold"</button>
+      <button type="button" on.click={on.close()}>"Cancel"</button>
+    </footer>
+  </form>
+}
+
+pub view DepartureForm(seen: Seen<Situation>, how: Departure, on.close) {
+  <form
+    on.submit={
+      await Server.care.depart(seen, how)
+      on.close()
+    }
+  >
+    <p class="muted">
+      if how is :other {
+        "This is for a transfer, a return to an owner, a death or a duplicate. "
+      }
+      "They'll be taken off the adoption page, and their record will be kept."
+    </p>
+    <footer>
+      <button class="primary">
+        if how is :adopted { "Save adoption" } else { "Save" }
+      </button>
+      <button type="button" on.click={on.close()}>"Cancel"</button>
+    </footer>
+  </form>
+}

@@ -1,0 +1,93 @@
+import test_tabs { css, open_tab }
+import server/scenarios { anonymous, becomes_true, wait }
+import ./gallery
+import ./main { play }
+import ./team { Team, shown_names }
+
+with scenarios
+
+test "a hold takes an animal off a page that's open, until staff end it" with test_tabs {
+  play(() => {
+    team = Team()
+    (ace, _) = (team.publish("Ace"), team.publish("Bea"))
+    (visitor, sam) = (open_tab("/", browser: "visitor"), team.staff.open_tab("/team/animals/{ace}"))
+    expect visitor.texts(css("h3")) == ["Ace", "Bea"]
+
+    sam.click("Put on hold")
+    sam.type("Reason", "medical")
+    sam.type("Check back on", "2027-03-04")
+    sam.click("Save hold")
+    expect sam.texts(css("#status"))
+      == ["Hidden from visitors. Medical care. Check back on Mar 4, 2027."]
+    expect becomes_true(5s, () => visitor.texts(css("h3")) == ["Bea"])
+
+    sam.click("End hold")
+    expect becomes_true(5s, () => visitor.texts(css("h3")) == ["Ace", "Bea"])
+  })
+}
+
+test "to a visitor, an animal on hold is the same as one that never existed" {
+  play(() => {
+    team = Team()
+    ace = team.publish("Ace")
+    team.hold(ace)
+    expect anonymous().send(Server.gallery.one(each(ace, "no-such-id"))) fails e
+      and e.kind is :not_found
+      and e.message == "This animal isn't listed right now."
+  })
+}
+
+test "a hold's reminder can't be in the past, and the hold outlasts it" {
+  play(() => {
+    team = Team()
+    ace = team.publish("Ace")
+    expect team.hold(ace, check_on: Date.of(2027, 2, 28)) fails e
+      and e.message == "That date has already passed."
+    team.hold(ace, check_on: Date.of(2027, 3, 1))
+    wait(48h)
+    expect shown_names().is_empty()
+  })
+}
+
+test "an adopted animal leaves the page, and is back on it after a return" with test_tabs {
+  play(() => {
+    team = Team()
+    ace = team.publish("Ace")
+    sam = team.staff.open_tab("/team/animals/{ace}")
+    sam.click("Record adoption")
+    sam.click("Save adoption")
+    expect sam.texts(css("header .badge")) == ["Adopted"] and shown_names().is_empty()
+    expect team.hold(ace) fails e and e.message == "Ace has already left the shelter."
+
+    sam.click("Record a return")
+    sam.click("Yes, they're back")
+    expect sam.texts(css("header .badge")) == ["Available"] and shown_names() == ["Ace"]
+  })
+}
+
+test "a screen that's out of date can't end a newer hold, or adopt an animal who's now held" {
+  play(() => {
+    team = Team()
+    ace = team.publish("Ace")
+    when_free = team.seen(ace)
+    team.hold(ace)
+    at_first_hold = team.seen(ace)
+    team.end_hold(ace)
+    wait(1m)
+    team.hold(ace)
+    expect team.staff.send(Server.care.end_hold(at_first_hold)) fails e
+      and e.code == "changed_elsewhere"
+    expect team.staff.send(Server.care.depart(when_free, :adopted)) fails e
+      and e.code == "changed_elsewhere"
+  })
+}
+
+test "a volunteer isn't offered a hold, and can't make one" with test_tabs {
+  play(() => {
+    team = Team()
+    ace = team.publish("Ace")
+    expect not team.volunteer.open_tab("/team/animals/{ace}").is_visible("Put on hold")
+    expect team.volunteer.send(Server.care.hold(team.seen(ace), :other, none)) fails e
+      and e.kind is :forbidden
+  })
+}
