@@ -13,6 +13,8 @@ pub data Hold { reason: HoldReason, since: Moment, check_on: Date? = none }
 
 pub fn Hold.is_due(self, today: Date) -> Bool { @check_on is some(day) and day <= today }
 
+pub type NoteText = Text where it.char_count() <= 1_000, "Keep the note to 1,000 characters."
+
 // `other` covers a transfer, a return to an owner, a death, and a record that was a mistake.
 pub type Departure = adopted | other
 

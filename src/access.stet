@@ -2,6 +2,8 @@
 // listings.stet.
 import calls
 import server/backend { Staff, User }
+import server/private_rows
+import ./roles { Role }
 import ./state { Animal, State }
 
 // Everyone who has an account is on the team, and may see every animal.
@@ -12,4 +14,13 @@ pub fn managed_animal(db: State, _staff: Staff, id: Str) -> Animal { find(db, id
 
 fn find(db: State, id: Str) -> Animal {
   db.animals.get(id) else fail calls.not_found("There's no such animal.")
+}
+
+// Returns none if the event has no note, and also if the user isn't staff.
+pub fn private_note(db: State, user: User, animal_id: Str, event_id: Str) -> Text? {
+  claim if user.role < Role.staff.rank() { result is none }
+
+  if user.role < Role.staff.rank() { return none }
+  stored = try db.notes.get((animal_id, event_id))
+  stored.read(private_rows.read_as(stored.owner))?.text
 }

@@ -1,10 +1,14 @@
+import calls { Seen }
+import time { Date }
 import server/access_test { Customer }
-import server/scenarios { anonymous }
+import server/scenarios { TestClient, anonymous }
 import server/two_worlds
 import ./account { joined, signed_in }
 import ./main { play }
 import ./people { invited }
 import ./team { Team }
+import ./care
+import ./releases
 
 // The team works on the same animals, so this is about roles. It finds each export by itself, and
 // fails if someone can use one that their role doesn't allow.
@@ -13,19 +17,49 @@ test "each route refuses those who may not use it" with scenarios {
   access_test.run(play, set_up_team, [:shared("/*")])
 }
 
-// This plays a scene twice, changing only a secret, and fails if any route then sends an outsider
-// something different.
+// Each of the next tests plays a scene twice, changing only a secret, and fails if any route then
+// sends an outsider something different.
 test "only staff can tell what a member's email address is" with scenarios {
   set_time_limit(5m)
   two_worlds.run(play, worlds => {
-    (admin, (bo, _)) = (signed_in("admin"), invited("bo"))
+    (admin, team) = (signed_in("admin"), Team())
+    ace = team.publish("Ace")
     _ = worlds.secretly_either(
       owner: admin,
-      outsiders: [bo, anonymous()],
+      outsiders: [team.volunteer, anonymous()],
       () => admin.post_call(Server.people.invite("Ann", "ann@example.com", :volunteer)),
       () => admin.post_call(Server.people.invite("Ann", "amy@example.com", :volunteer)),
     )
+
+    try_decisions([team.volunteer, anonymous()], team, ace)
   })
+}
+
+test "only staff can tell what a private note says, or that there is one" with scenarios {
+  set_time_limit(5m)
+  two_worlds.run(play, worlds => {
+    team = Team()
+    ace = team.publish("Ace")
+    seen = team.seen(ace)
+    _ = worlds.secretly_either(
+      owner: team.staff,
+      outsiders: [team.volunteer, anonymous()],
+      () => team.staff.post_call(Server.care.depart(seen, :adopted, "To the Okafors")),
+      () => team.staff.post_call(Server.care.depart(seen, :adopted, "")),
+    )
+
+    try_decisions([team.volunteer, anonymous()], team, ace)
+  })
+}
+
+// two_worlds can't make up these calls, whose arguments have to agree with what's saved.
+fn try_decisions(outsiders: [TestClient], team: Team, id: Str) {
+  sending_back = Server.releases.send_back(Seen.of(team.record(id).version), "Say more.")
+  for outsider in outsiders {
+    expect outsider.send(sending_back) fails _
+    expect outsider.send(Server.care.end_hold(team.seen(id))) fails _
+    expect outsider.send(Server.care.take_back(team.seen(id))) fails _
+  }
 }
 
 // Each of these lists what a role may use after `except`, so a route that's added later is refused.
@@ -47,12 +81,16 @@ fn set_up_team(name: Str) -> Customer {
   admin.send(Server.people.set_disabled(leaver_id, true))
   team = Team { volunteer, staff: clerk }
   ace = team.write("Ace")
-  team.rewrite(ace, details => details.good_with = [:cats])
+  team.rewrite(ace, details => {
+    details.good_with = [:cats]
+    details.born = Date.of(2020, 1, 1)
+  })
+
   team.release(ace)
   Customer {
     people: [copy volunteer],
     staff: [admin, copy clerk],
-    staff_only: ["/_calls/people/*", "/_calls/care/*"],
+    staff_only: ["/_calls/people/*", "/_calls/care/*", "/_calls/notes/*"],
     refused: [
       (volunteer, not_for_volunteers),
       (clerk, only_for_admins),

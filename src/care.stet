@@ -2,7 +2,7 @@
 import calls { Seen }
 import time { Date }
 import server/backend { Staff, Tx }
-import ../share/status { Departure, Hold, HoldReason, Status }
+import ../share/status { Departure, Hold, HoldReason, NoteText, Status }
 import ./access
 import ./history
 import ./state { Animal, State }
@@ -23,6 +23,7 @@ export mutation hold(
   seen: Seen<Situation>,
   reason: HoldReason,
   check_on: Date?,
+  note: NoteText,
 ) {
   var animal = as_seen(db, staff, seen)
   check_is_here(animal)
@@ -32,7 +33,7 @@ export mutation hold(
 
   animal.status = :on_hold(Hold { reason, since: tx.now, check_on })
   db.animals.put(seen.value.id, animal)
-  history.add(edit db, edit tx, seen.value.id, :held(reason))
+  history.add(edit db, edit tx, seen.value.id, :held(reason), private_note: note)
 }
 
 export mutation end_hold(staff: Staff, edit db: State, edit tx: Tx, seen: Seen<Situation>) {
@@ -49,12 +50,13 @@ export mutation depart(
   edit tx: Tx,
   seen: Seen<Situation>,
   how: Departure,
+  note: NoteText,
 ) {
   var animal = as_seen(db, staff, seen)
   check_is_here(animal)
   animal.status = :gone(how)
   db.animals.put(seen.value.id, animal)
-  history.add(edit db, edit tx, seen.value.id, :departed(how))
+  history.add(edit db, edit tx, seen.value.id, :departed(how), private_note: note)
 }
 
 export mutation take_back(staff: Staff, edit db: State, edit tx: Tx, seen: Seen<Situation>) {

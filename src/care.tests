@@ -77,7 +77,7 @@ test "a screen that's out of date can't end a newer hold, or adopt an animal who
     team.hold(ace)
     expect team.staff.send(Server.care.end_hold(at_first_hold)) fails e
       and e.code == "changed_elsewhere"
-    expect team.staff.send(Server.care.depart(when_free, :adopted)) fails e
+    expect team.staff.send(Server.care.depart(when_free, :adopted, "")) fails e
       and e.code == "changed_elsewhere"
   })
 }
@@ -87,7 +87,7 @@ test "a volunteer isn't offered a hold, and can't make one" with test_tabs {
     team = Team()
     ace = team.publish("Ace")
     expect not team.volunteer.open_tab("/team/animals/{ace}").is_visible("Put on hold")
-    expect team.volunteer.send(Server.care.hold(team.seen(ace), :other, none)) fails e
+    expect team.volunteer.send(Server.care.hold(team.seen(ace), :other, none, "")) fails e
       and e.kind is :forbidden
   })
 }

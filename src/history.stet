@@ -2,20 +2,37 @@
 import time { Date }
 import server/backend { Tx, User }
 import ../share/happenings { Happening }
+import ../share/status { NoteText }
+import ./access
 import ./account
+import ./notes
 import ./state { Event, State }
 
-pub data Entry { key id: Text, day: Date, by: Text, what: Happening }
+pub data Entry { key id: Text, day: Date, by: Text, what: Happening, private_note: Text? }
 
 // Returns an animal's history, newest first.
-export query of(_user: User, db: State, animal_id: Text) -> List<Entry> {
+export query of(user: User, db: State, animal_id: Text) -> List<Entry> {
   db.history.all().under(animal_id).reversed().map(row => {
     ((_, id), event) = (row.key(), row.value())
-    Entry { id, day: event.day, by: account.name_of(db, event.user_id), what: event.what }
+    Entry {
+      id,
+      day: event.day,
+      by: account.name_of(db, event.user_id),
+      what: event.what,
+      private_note: access.private_note(db, user, animal_id, id),
+    }
   })
 }
 
-pub fn add(edit db: State, edit tx: Tx, animal_id: Str, what: Happening) {
+pub fn add(
+  edit db: State,
+  edit tx: Tx,
+  animal_id: Str,
+  what: Happening,
+  private_note: NoteText = "",
+) {
   event = Event { day: db.today(tx.now), user_id: tx.user_id, what }
-  db.history.insert((animal_id, tx.new_id()), event)
+  id = tx.new_id()
+  db.history.insert((animal_id, id), event)
+  notes.attach(edit db, animal_id, id, private_note)
 }

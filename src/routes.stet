@@ -6,6 +6,7 @@ import ./account_mail
 import ./care
 import ./gallery
 import ./history
+import ./notes
 import ./profiles
 import ./people
 import ./records
@@ -27,6 +28,7 @@ pub fn add(edit router: backend.Router) {
   care.add_routes(edit router)
   gallery.add_routes(edit router)
   history.add_routes(edit router)
+  notes.add_routes(edit router)
   profiles.add_routes(edit router)
   people.add_routes(edit router)
   records.add_routes(edit router)

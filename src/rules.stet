@@ -43,4 +43,10 @@ fn check_history(before: State, after: State, edit tx: Tx) {
   })
 
   tx.guard_rule("history is only added to, in one's own name", is_only_added_to)
+
+  are_notes_unchanged = after.notes.all_changes(before.notes, (_, _, _) => false)
+  tx.guard_rule(
+    "only staff can write or erase a private note",
+    are_notes_unchanged or tx.role >= Role.staff.rank(),
+  )
 }

@@ -5,13 +5,14 @@ part rules
 import time
 import tzdata
 import server/members
+import server/private_rows { Private }
 import server/saved_state { Tx }
 import server/store
 import ../share/happenings { Happening }
 import ../share/profile { Details }
 import ../share/review { Review }
 import ../share/shelter { Shelter }
-import ../share/status { Status }
+import ../share/status { NoteText, Status }
 import ./roles { Role }
 
 // A form shows the message that follows each `where`.
@@ -47,6 +48,8 @@ pub AnimalIndexes is store.Indexes<Text, Animal> {
 
 pub data Event { day: time.Date, user_id: Text, what: Happening }
 
+pub data Note { text: NoteText }
+
 pub type State {
   pub shelter: Shelter = Shelter {},
 
@@ -55,7 +58,8 @@ pub type State {
 
   // By id, which sorts oldest first.
   pub animals: store.Table<Text, Animal, store.InMemory, AnimalIndexes> = store.Table(),
-  pub history: store.Table<(Text, Text), Event> = store.Table(),  // by animal and event
+  pub history: store.Table<(Text, Text), Event> = store.Table(),        // by animal and event
+  pub notes: store.Table<(Text, Text), Private<Note>> = store.Table(),  // by the same key
 }
 
 pub State is store.Tables
@@ -79,7 +83,7 @@ pub State is saved_state.Stored {
 
   fn rules(before: State, after: State, edit tx: Tx) {
     // A new table won't compile until it's listed here, which is a reminder to give it a rule.
-    State { shelter: _, names: _, animals: _, history: _ } = after
+    State { shelter: _, names: _, animals: _, history: _, notes: _ } = after
 
     check_accounts(before, after, edit tx)
     check_profiles(before, after, edit tx)

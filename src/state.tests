@@ -62,3 +62,9 @@ test "only staff can record a hold or an adoption" {
   expect is_allowed("sam", staff, current => change(edit current, "cub", it => it.status = status))
   expect not is_allowed("vera", current => change(edit current, "cub", it => it.status = status))
 }
+
+test "only staff can write or erase a private note" {
+  note = Private("staff", Note { text: "For the Okafors" })
+  expect is_allowed("sam", staff, current => current.notes.put(("ace", "1"), note))
+  expect not is_allowed("vera", current => current.notes.put(("ace", "1"), note))
+}

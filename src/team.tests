@@ -46,12 +46,12 @@ pub fn Team.record(self, id: Str) -> Record { @staff.send(Server.records.one(id)
 pub fn Team.seen(self, id: Str) -> Seen<Situation> { Seen.of(@record(id).situation) }
 
 pub fn Team.hold(self, id: Str, check_on: Date? = none) {
-  @staff.send(Server.care.hold(@seen(id), :medical, check_on))
+  @staff.send(Server.care.hold(@seen(id), :medical, check_on, ""))
 }
 
 pub fn Team.end_hold(self, id: Str) { @staff.send(Server.care.end_hold(@seen(id))) }
 
-pub fn Team.adopt(self, id: Str) { @staff.send(Server.care.depart(@seen(id), :adopted)) }
+pub fn Team.adopt(self, id: Str) { @staff.send(Server.care.depart(@seen(id), :adopted, "")) }
 
 // Returns the names on each card that a visitor is sent, as in "Ace & Bea".
 pub fn shown_names() -> List<Text> {

@@ -27,6 +27,7 @@ pub view HoldForm(seen: Seen<Situation>, on.close) {
         <small>"An optional reminder. The hold lasts until someone ends it."</small>
       </label>
     </div>
+    <NoteField/>
     <footer>
       <button class="primary">"Save hold"</button>
       <button type="button" on.click={on.close()}>"Cancel"</button>
@@ -37,7 +38,7 @@ pub view HoldForm(seen: Seen<Situation>, on.close) {
 pub view DepartureForm(seen: Seen<Situation>, how: Departure, on.close) {
   <form
     on.submit={
-      await Server.care.depart(seen, how)
+      await Server.care.depart(seen, how, form)
       on.close()
     }
   >
@@ -47,6 +48,7 @@ pub view DepartureForm(seen: Seen<Situation>, how: Departure, on.close) {
       }
       "They'll be taken off the adoption page, and their record will be kept."
     </p>
+    <NoteField/>
     <footer>
       <button class="primary">
         if how is :adopted { "Save adoption" } else { "Save" }
@@ -54,4 +56,15 @@ pub view DepartureForm(seen: Seen<Situation>, how: Departure, on.close) {
       <button type="button" on.click={on.close()}>"Cancel"</button>
     </footer>
   </form>
+}
+
+// A note may name an adopter, so it's kept off the device, which volunteers may share.
+view NoteField() {
+  <div>
+    <label>
+      "Private note"
+      <textarea name="note" aria-label="Private note" data-never-store=""></textarea>
+      <small>"Only staff can read this."</small>
+    </label>
+  </div>
 }

@@ -28,7 +28,7 @@ view RecordScreen(id: Text) at "/team/animals/{id}" in TeamFrame {
         <Portrait pet={@record.version.pet} class="picture"/>
         <ProfileText pet={@record.version.pet}/>
       </article>
-      <HistoryPanel entries={@entries}/>
+      <HistoryPanel animal_id={id} entries={@entries}/>
     </div>
     <div class="stack"><CarePanel record={@record} is_staff={@is_staff}/></div>
   </div>
