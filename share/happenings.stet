@@ -11,6 +11,8 @@ pub type Happening =
   | hold_ended
   | departed(Departure)
   | returned
+  | bonded(partner: Text)
+  | bond_ended(partner: Text)
 
 pub fn Happening.sentence(self) -> Text {
   match self {
@@ -24,5 +26,7 @@ pub fn Happening.sentence(self) -> Text {
     :departed(:adopted) => "Adopted"
     :departed(:other) => "Left the shelter"
     :returned => "Back at the shelter"
+    :bonded(partner) => "Bonded with {partner}"
+    :bond_ended(partner) => "No longer bonded with {partner}"
   }
 }

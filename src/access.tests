@@ -7,6 +7,7 @@ import ./account { joined, signed_in }
 import ./main { play }
 import ./people { invited }
 import ./team { Team }
+import ./bonds
 import ./care
 import ./releases
 
@@ -59,6 +60,8 @@ fn try_decisions(outsiders: [TestClient], team: Team, id: Str) {
     expect outsider.send(sending_back) fails _
     expect outsider.send(Server.care.end_hold(team.seen(id))) fails _
     expect outsider.send(Server.care.take_back(team.seen(id))) fails _
+    expect outsider.send(Server.bonds.join(team.seen(id), id)) fails _
+    expect outsider.send(Server.bonds.end(team.seen(id))) fails _
   }
 }
 
@@ -90,7 +93,7 @@ fn set_up_team(name: Str) -> Customer {
   Customer {
     people: [copy volunteer],
     staff: [admin, copy clerk],
-    staff_only: ["/_calls/people/*", "/_calls/care/*", "/_calls/notes/*"],
+    staff_only: ["/_calls/people/*", "/_calls/care/*", "/_calls/notes/*", "/_calls/bonds/*"],
     refused: [
       (volunteer, not_for_volunteers),
       (clerk, only_for_admins),

@@ -9,10 +9,11 @@ import ./state { Animal, State }
 
 // What a decision about an animal depends on. Staff pass back the one that they saw, and it's
 // refused if someone has changed it since.
-pub data Situation { id: Text, status: Status }
+pub data Situation { id: Text, status: Status, partner: (Text, Status)? }
 
-pub fn Situation.new(id: Str, animal: Animal) -> Situation {
-  Situation { id, status: animal.status }
+pub fn Situation.new(db: State, id: Str, animal: Animal) -> Situation {
+  partner = db.partner_of(id).map(((partner_id, row)) => (copy partner_id, row.status))
+  Situation { id, status: animal.status, partner }
 }
 
 // Starts a hold, or replaces the one that's there.
@@ -52,27 +53,35 @@ export mutation depart(
   how: Departure,
   note: NoteText,
 ) {
-  var animal = as_seen(db, staff, seen)
-  check_is_here(animal)
-  animal.status = :gone(how)
-  db.animals.put(seen.value.id, animal)
-  history.add(edit db, edit tx, seen.value.id, :departed(how), private_note: note)
+  check_is_here(as_seen(db, staff, seen))
+  for id in move_together(edit db, seen.value.id, :gone(how)) {
+    history.add(edit db, edit tx, id, :departed(how), private_note: note)
+  }
 }
 
 export mutation take_back(staff: Staff, edit db: State, edit tx: Tx, seen: Seen<Situation>) {
-  var animal = as_seen(db, staff, seen)
+  animal = as_seen(db, staff, seen)
   if animal.is_here() {
     fail calls.invalid("{animal.name()} is already at the shelter.")
   }
 
-  animal.status = :in_care
-  db.animals.put(seen.value.id, animal)
-  history.add(edit db, edit tx, seen.value.id, :returned)
+  for id in move_together(edit db, seen.value.id, :in_care) {
+    history.add(edit db, edit tx, id, :returned)
+  }
+}
+
+// Gives the status to an animal and to any partner, and returns their ids.
+fn move_together(edit db: State, id: Str, status: Status) -> List<Text> {
+  partner = db.partner_of(id)
+  _ = db.animals.update(id, animal => animal.status = status)
+  (partner_id, _) = partner else return [id]
+  _ = db.animals.update(partner_id, animal => animal.status = status)
+  [id, partner_id]
 }
 
 pub fn as_seen(db: State, staff: Staff, seen: Seen<Situation>) -> Animal {
   animal = access.managed_animal(db, staff, seen.value.id)
-  seen.check_unchanged(Situation(seen.value.id, animal))
+  seen.check_unchanged(Situation(db, seen.value.id, animal))
   animal
 }
 

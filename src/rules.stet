@@ -29,12 +29,31 @@ fn check_profiles(before: State, after: State, edit tx: Tx) {
 fn check_care(before: State, after: State, edit tx: Tx) {
   is_status_unchanged = after.animals.all_changes(before.animals, (_, old_animal, new_animal) => {
     new_animal?.status == some(old_animal?.status else :in_care)
+      and new_animal?.partner_id == old_animal?.partner_id
   })
 
   tx.guard_rule(
-    "only staff can record a hold or an adoption",
+    "only staff can record a hold, an adoption or a bond",
     is_status_unchanged or tx.role >= Role.staff.rank(),
   )
+}
+
+fn check_pairs(before: State, after: State, edit checks: saved_state.Checks) {
+  // A change to one animal can also strand the partner that it had before.
+  are_pairs_whole = after.animals.all_changes(before.animals, (id, old_animal, _) => {
+    after.is_properly_paired(id)
+      and (old_animal?.partner_id is not some(former) or after.is_properly_paired(former))
+  })
+
+  checks.guard_rule("partners name each other, and leave the shelter together", are_pairs_whole)
+}
+
+// This is also true of an animal who has no partner.
+fn State.is_properly_paired(self, id: Str) -> Bool {
+  animal = @animals.get(id) else return true
+  partner_id = animal.partner_id else return true
+  partner = @animals.get(partner_id) else return false
+  partner_id != id and partner.partner_id == id and partner.is_here() == animal.is_here()
 }
 
 fn check_history(before: State, after: State, edit tx: Tx) {

@@ -26,6 +26,7 @@ pub data Animal {
   released: Profile? = none,  // what visitors may see
   review: Review = :draft,
   status: Status = :in_care,
+  partner_id: Text? = none,
 }
 
 pub fn Animal.name(self) -> Text { copy @profile.details.name }
@@ -90,6 +91,10 @@ pub State is saved_state.Stored {
     check_care(before, after, edit tx)
     check_history(before, after, edit tx)
   }
+
+  fn invariants(before: State, after: State, edit checks: saved_state.Checks) {
+    check_pairs(before, after, edit checks)
+  }
 }
 
 // Returns the date at the shelter.
@@ -97,4 +102,15 @@ pub fn State.today(self, now: Moment) -> time.Date {
   // A zone is checked when it's saved, and the tz database never drops a name.
   zone = tzdata.load(@shelter.time_zone) else panic("the shelter's time zone is a known one")
   zone.to_local(now).date
+}
+
+// Returns the ids of the animals who are at the shelter, oldest first.
+pub fn State.ids_here(self) -> List<Text> { @animals.all_with_key(it => it.is_here, true).keys() }
+
+// Returns the id and the row of an animal's partner, if it has one.
+pub fn State.partner_of(self, id: Str) -> (Text, Animal)? {
+  partner_id = try @animals.get(id)?.partner_id
+  partner = @animals.get(partner_id) else panic("an animal's partner exists")
+  if partner_id == id or partner.partner_id != id { panic("partners name each other") }
+  (partner_id, partner)
 }

@@ -12,15 +12,22 @@ const today = time.date(Moment.epoch())
 
 fn event_by(user_id: Str) -> Event { Event { day: today, user_id, what: :added } }
 
+// Ace and Bea are a pair, and Cub is single.
 fn sample_state() -> State {
   var sample = State {}
   for id in ["ace", "bea", "cub"] { sample.animals.insert(id, released_animal()) }
+  set_partners(edit sample, "bea", "ace")
   sample.history.insert(("ace", "1"), event_by("vera"))
   sample
 }
 
 fn change(edit current: State, id: Str, make_edit: fn(edit Animal)) {
   expect current.animals.update(id, make_edit)
+}
+
+fn set_partners(edit current: State, of_ace: Text?, of_bea: Text?) {
+  change(edit current, "ace", it => it.partner_id = of_ace)
+  change(edit current, "bea", it => it.partner_id = of_bea)
 }
 
 // Returns whether the rules let `user_id` make this edit, starting from `sample_state`.
@@ -57,10 +64,21 @@ test "history is only added to, in one's own name" {
   expect not is_allowed("sam", staff, current => current.history.remove(("ace", "1")))
 }
 
-test "only staff can record a hold or an adoption" {
+test "only staff can record a hold, an adoption or a bond" {
   status: Status = :gone(:adopted)
   expect is_allowed("sam", staff, current => change(edit current, "cub", it => it.status = status))
   expect not is_allowed("vera", current => change(edit current, "cub", it => it.status = status))
+  expect is_allowed("sam", staff, current => set_partners(edit current, none, none))
+  expect not is_allowed("vera", current => set_partners(edit current, none, none))
+}
+
+test "partners name each other, and leave the shelter together" {
+  expect not is_allowed("sam", staff, current => set_partners(edit current, none, "ace"))
+  expect not is_allowed("sam", staff, current => set_partners(edit current, "cub", none))
+  expect not is_allowed("sam", staff, current => set_partners(edit current, "ace", none))
+  expect not is_allowed("sam", staff, current => {
+    change(edit current, "ace", it => it.status = :gone(:adopted))
+  })
 }
 
 test "only staff can write or erase a private note" {

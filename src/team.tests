@@ -3,6 +3,7 @@ import calls { Edit, Seen }
 import time { Date }
 import server/scenarios { TestClient, anonymous }
 import ../share/profile { Details, Name, Species }
+import ./bonds
 import ./care { Situation }
 import ./gallery
 import ./people { invited }
@@ -52,6 +53,10 @@ pub fn Team.hold(self, id: Str, check_on: Date? = none) {
 pub fn Team.end_hold(self, id: Str) { @staff.send(Server.care.end_hold(@seen(id))) }
 
 pub fn Team.adopt(self, id: Str) { @staff.send(Server.care.depart(@seen(id), :adopted, "")) }
+
+pub fn Team.bond(self, id: Str, partner_id: Str) {
+  @staff.send(Server.bonds.join(@seen(id), partner_id))
+}
 
 // Returns the names on each card that a visitor is sent, as in "Ace & Bea".
 pub fn shown_names() -> List<Text> {

@@ -14,6 +14,7 @@ pub view HoldForm(seen: Seen<Situation>, on.close) {
     <p class="muted">
       "They'll be hidden from visitors at once. Days on hold don't count toward a share."
     </p>
+    if seen.value.partner is not none { <p class="alert">"Their partner will be hidden too."</p> }
     <label>
       "Reason"
       <select name="reason" autofocus>
@@ -48,6 +49,12 @@ pub view DepartureForm(seen: Seen<Situation>, how: Departure, on.close) {
       }
       "They'll be taken off the adoption page, and their record will be kept."
     </p>
+    if seen.value.partner is some((_, status)) {
+      <p class="alert warning">
+        if status is :on_hold(_) { "Their partner is on hold. " }
+        "A bonded pair leave together. If only one is leaving, end their bond first."
+      </p>
+    }
     <NoteField/>
     <footer>
       <button class="primary">

@@ -13,6 +13,7 @@ type Step = hold | depart(Departure)
 pub view CarePanel(record: Record, is_staff: Bool) {
   live decision = calls.deciding_on(record.situation)
   live name = record.version.pet.details.name
+  live names = if record.partner is some(it) { "{@name} and {it.details.name}" } else { "{@name}" }
   var step: Step? = none
 
   <section class="card stack" aria-label="Status">
@@ -21,7 +22,7 @@ pub view CarePanel(record: Record, is_staff: Bool) {
     if is_staff and record.situation.status is :gone(_) {
       <button
         on.click={
-          question = "Is {@name} back at the shelter?"
+          question = "Record the return of {@names}?"
           detail = "A profile that was released will be shown to visitors again."
           if await dialog.confirm(question, detail: detail, accept: "Yes, they're back") {
             await Server.care.take_back(@decision.seen)
@@ -52,7 +53,7 @@ pub view CarePanel(record: Record, is_staff: Bool) {
     }
     some(:depart(how)) => {
       verb = if how is :adopted { "Adoption" } else { "Departure" }
-      <FormDialog title="{verb} of {@name}" on.close={@step = none}>
+      <FormDialog title="{verb} of {@names}" on.close={@step = none}>
         <DepartureForm seen={@decision.seen} how={how} on.close={@step = none}/>
       </FormDialog>
     }
@@ -68,6 +69,7 @@ fn explanation(record: Record) -> Text {
   match record.standing {
     :available => "Shown to visitors, and taking turns at being featured."
     :unreleased => "Hidden from visitors until the profile is released."
+    :waiting => "Hidden from visitors while their partner is on hold or not released."
     :on_hold => "Hidden from visitors. {hold_terms(record.situation.status)}"
     :adopted => "Gone to a new home."
     :left => "No longer at the shelter."

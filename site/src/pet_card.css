@@ -3,6 +3,7 @@
 .pet-card { position: relative; overflow: hidden; margin: 0; border: 1px solid var(--border); border-radius: 1rem; background: var(--card); transition: box-shadow 150ms }
 .pet-card:hover, .pet-card:focus-within { box-shadow: 0 0.5rem 1.5rem #0002 }
 .pictures { display: grid; grid-auto-flow: column; grid-auto-columns: 1fr; aspect-ratio: 4 / 3 }
+.pair { position: absolute; inset: 0.6rem auto auto 0.6rem; display: flex; align-items: center; gap: 0.3rem; padding: 0.15rem 0.6rem; border-radius: 1rem; background: var(--card); color: var(--primary-text); font-size: 0.8rem; font-weight: 600 }
 .words { display: grid; gap: 0.15rem; padding: 0.9rem 1rem 1.1rem; overflow-wrap: anywhere }
 h3 { font: 700 1.3rem/1.25 var(--font-heading) }
 .facts { font-size: 0.85rem }

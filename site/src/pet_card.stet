@@ -1,4 +1,5 @@
 // The cards that visitors browse.
+import icons { Icon }
 import ../../src/gallery { Card }
 import ./portrait { Portrait }
 import ./profile_view { facts }
@@ -14,6 +15,9 @@ view PetCard(card: Card) {
     <div class="pictures">
       for pet in card.pets { <Portrait pet={pet}/> }
     </div>
+    if card.pets.size > 1 {
+      <span class="pair"><Icon name={icons.heart_handshake}/>"Bonded pair"</span>
+    }
     <div class="words">
       <h3><a href="/animals/{card.id}">{names(card)}</a></h3>
       for pet in card.pets { <p class="muted facts">{facts(pet)}</p> }

@@ -15,11 +15,17 @@ view PetScreen(id: Text) at "/animals/{id}" in PublicFrame {
   <header class="stack">
     <a class="back" href="/"><Icon name={icons.arrow_left}/>"All the animals"</a>
     <h1>"Meet {names(@card)}"</h1>
+    if @card.pets.size > 1 {
+      <p class="muted">"These two are a bonded pair, and are looking for one home together."</p>
+    }
   </header>
   for pet in @card.pets {
     <article>
       <Portrait pet={pet} class="picture"/>
-      <div class="stack"><ProfileText pet={pet}/></div>
+      <div class="stack">
+        if @card.pets.size > 1 { <h2>{pet.details.name}</h2> }
+        <ProfileText pet={pet}/>
+      </div>
     </article>
   }
   <section class="card stack adopt">

@@ -3,6 +3,7 @@ import icons { Icon }
 import ../../src/account
 import ../../src/history
 import ../../src/records
+import ./bond_panel { BondPanel }
 import ./care_panel { CarePanel, StandingBadge }
 import ./history_panel { HistoryPanel }
 import ./portrait { Portrait }
@@ -30,6 +31,9 @@ view RecordScreen(id: Text) at "/team/animals/{id}" in TeamFrame {
       </article>
       <HistoryPanel animal_id={id} entries={@entries}/>
     </div>
-    <div class="stack"><CarePanel record={@record} is_staff={@is_staff}/></div>
+    <div class="stack">
+      <CarePanel record={@record} is_staff={@is_staff}/>
+      <BondPanel record={@record} is_staff={@is_staff}/>
+    </div>
   </div>
 }

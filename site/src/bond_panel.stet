@@ -1,0 +1,84 @@
+// An animal's partner, and the staff's buttons to make or end a bond.
+import calls { Seen }
+import icons { Icon }
+import text_search
+import widgets/combobox
+import widgets/dialog
+import ../../src/bonds
+import ../../src/care { Situation }
+import ../../src/records { Record }
+import ./layout { FormDialog }
+import ./pet_chip { PetChip }
+
+pub view BondPanel(record: Record, is_staff: Bool) {
+  live decision = calls.deciding_on(record.situation)
+  live name = record.version.pet.details.name
+  var is_choosing = false
+
+  if record.partner is some(partner) {
+    <section class="card stack" aria-label="Bond">
+      <h2>"Bonded with"</h2>
+      <PetChip pet={partner}/>
+      <p class="muted">"They're shown, featured and adopted together."</p>
+      if is_staff {
+        <button
+          on.click={
+            question = "End the bond between {@name} and {partner.details.name}?"
+            detail = "Each could then be shown and adopted without the other."
+            if await dialog.confirm(
+              question,
+              detail: detail,
+              accept: "End it",
+              is_destructive: true,
+            ) {
+              await Server.bonds.end(@decision.seen)
+            }
+          }
+        >
+          "End bond"
+        </button>
+      }
+    </section>
+  } else if is_staff and record.situation.status is not :gone(_) {
+    <button on.click={@is_choosing = true}>
+      <Icon name={icons.heart_handshake}/>"Bond with another animal"
+    </button>
+  }
+
+  if @is_choosing {
+    <FormDialog title="Who must {@name} stay with?" on.close={@is_choosing = false}>
+      <BondForm seen={@decision.seen} on.close={@is_choosing = false}/>
+    </FormDialog>
+  }
+}
+
+view BondForm(seen: Seen<Situation>, on.close) {
+  var search = ""
+  live singles = Server.bonds.singles()
+  live options = @singles.map(
+    all => all
+      .filter(it => it.id != seen.value.id and text_search.contains(it.name, @search))
+      .map(it => combobox.Option { value: it.id, label: "{it.name} ({it.species.lower_ascii()})" })
+  )
+
+  <form
+    on.submit={
+      await Server.bonds.join(seen, form)
+      on.close()
+    }
+  >
+    <p class="muted">"Visitors will see the two together, and neither while one is hidden."</p>
+    <combobox.SearchableSelect
+      name="partner_id"
+      aria-label="Partner"
+      placeholder="Type a name"
+      options={@options}
+      on.search={@search = value}
+      required
+    />
+    <footer>
+      <button class="primary">"Save bond"</button>
+      <button type="button" on.click={on.close()}>"Cancel"</button>
+    </footer>
+  </form>
+}

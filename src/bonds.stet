@@ -1,0 +1,62 @@
+// Pairs who must stay together. Each of the two names the other as its partner.
+import calls { Seen }
+import server/backend { Staff, Tx }
+import ./access
+import ./care
+import ./care { Situation }
+import ./history
+import ./state { Animal, State }
+
+pub data Single { key id: Text, name: Text, species: Text }
+
+// Returns the animals at the shelter who have no partner.
+export query singles(staff: Staff, db: State) -> List<Single> {
+  db.ids_here().filter_map(id => {
+    animal = access.managed_animal(db, staff, id)
+    if animal.partner_id is not none { return none }
+    some(Single { id, name: animal.name(), species: animal.profile.details.species.label })
+  })
+}
+
+export mutation join(
+  staff: Staff,
+  edit db: State,
+  edit tx: Tx,
+  seen: Seen<Situation>,
+  partner_id: Text,
+) {
+  id = seen.value.id
+  if partner_id == id {
+    fail calls.invalid("Choose another animal.", field: "partner_id")
+  }
+
+  var animal = care.as_seen(db, staff, seen), partner = access.managed_animal(db, staff, partner_id)
+  check_is_single(animal)
+  check_is_single(partner)
+
+  animal.partner_id = partner_id
+  partner.partner_id = id
+  db.animals.put(id, animal)
+  db.animals.put(partner_id, partner)
+  history.add(edit db, edit tx, id, :bonded(partner.name()))
+  history.add(edit db, edit tx, partner_id, :bonded(animal.name()))
+}
+
+export mutation end(staff: Staff, edit db: State, edit tx: Tx, seen: Seen<Situation>) {
+  id = seen.value.id
+  var animal = care.as_seen(db, staff, seen)
+  var (partner_id, partner) =
+    db.partner_of(id) else fail calls.invalid("{animal.name()} isn't in a pair.")
+
+  animal.partner_id = none
+  partner.partner_id = none
+  db.animals.put(id, animal)
+  db.animals.put(partner_id, partner)
+  history.add(edit db, edit tx, id, :bond_ended(partner.name()))
+  history.add(edit db, edit tx, partner_id, :bond_ended(animal.name()))
+}
+
+fn check_is_single(animal: Animal) {
+  care.check_is_here(animal)
+  if animal.partner_id is not none { fail calls.invalid("{animal.name()} is already in a pair.") }
+}

@@ -1,0 +1,93 @@
+import test_tabs { css, open_tab, role }
+import server/scenarios { anonymous }
+import ./gallery
+import ./main { play }
+import ./team { Team, shown_names }
+
+with scenarios
+
+test "staff bond two animals, who share a card and a page until the bond ends" with test_tabs {
+  play(() => {
+    team = Team()
+    (ace, _, cub) = (team.publish("Ace"), team.publish("Bea"), team.publish("Cub", species: :cat))
+    sam = team.staff.open_tab("/team/animals/{ace}")
+    sam.click("Bond with another animal")
+    sam.type("Partner", "cu")
+    expect sam.texts(role(:option)) == ["Cub (cat)"]
+    sam.click(role(:option, "Cub (cat)"))
+    sam.click("Save bond")
+
+    visitor = open_tab("/?search=cub", browser: "visitor")
+    expect visitor.texts(css("h3")) == ["Ace & Cub"]
+    visitor.visit("/animals/{cub}")
+    expect visitor.texts(css("article h2")) == ["Cub", "Ace"]
+
+    sam.click("End bond")
+    sam.click("End it")
+    expect shown_names() == ["Ace", "Bea", "Cub"]
+  })
+}
+
+test "a hold on either partner hides both" {
+  play(() => {
+    team = Team()
+    (ace, bea) = (team.publish("Ace"), team.publish("Bea"))
+    team.bond(ace, bea)
+    (held, other) = each((ace, bea), (bea, ace))
+    team.hold(held)
+    expect shown_names().is_empty() and team.record(other).standing is :waiting
+    expect anonymous().send(Server.gallery.one(other)) fails e and e.kind is :not_found
+    team.end_hold(held)
+    expect shown_names() == ["Ace & Bea"]
+  })
+}
+
+test "an animal waits for its partner's profile to be released" {
+  play(() => {
+    team = Team()
+    (ace, bea) = (team.publish("Ace"), team.write("Bea"))
+    team.bond(ace, bea)
+    expect shown_names().is_empty()
+    team.release(bea)
+    expect shown_names() == ["Ace & Bea"]
+  })
+}
+
+test "a pair are adopted together, and come back together" {
+  play(() => {
+    team = Team()
+    (ace, bea) = (team.publish("Ace"), team.publish("Bea"))
+    team.bond(ace, bea)
+    team.adopt(ace)
+    expect team.record(bea).standing is :adopted
+    team.staff.send(Server.care.take_back(team.seen(bea)))
+    expect shown_names() == ["Ace & Bea"]
+  })
+}
+
+test "an adoption is refused if the animal has been bonded, or its partner held, since it was seen" {
+  play(() => {
+    team = Team()
+    (ace, bea) = (team.publish("Ace"), team.publish("Bea"))
+    when_single = team.seen(ace)
+    team.bond(bea, ace)
+    when_both_free = team.seen(ace)
+    team.hold(bea)
+    expect team.staff.send(
+      Server.care.depart(each(when_single, when_both_free), :adopted, "")
+    ) fails e and e.code == "changed_elsewhere"
+  })
+}
+
+test "nobody is bonded to itself, to half of a pair, or to an animal who has left" {
+  play(() => {
+    team = Team()
+    [ace, bea, cub, dot] = ["Ace", "Bea", "Cub", "Dot"].map(name => team.publish(name)) else never
+    team.bond(ace, bea)
+    team.adopt(dot)
+    expect team.bond(cub, cub) fails e and e.message == "Choose another animal."
+    expect team.bond(cub, bea) fails e and e.message == "Bea is already in a pair."
+    expect team.bond(ace, cub) fails e and e.message == "Ace is already in a pair."
+    expect team.bond(cub, dot) fails e and e.message == "Dot has already left the shelter."
+  })
+}
