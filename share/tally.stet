@@ -1,0 +1,35 @@
+// An animal's featured days, beside its fair share of them.
+import json { Json }
+import time { Date }
+
+// Shares are counted in millionths of a day, so that adding them up is exact.
+pub const whole_day = 1_000_000
+
+pub data Tally {
+  days_available: Int = 0,
+  days_featured: Int = 0,
+  share: Int = 0,
+  last_featured: Date? = none,
+}
+
+pub Tally is Json
+
+// Returns how far the animal is behind its share, which is negative if it's ahead.
+pub fn Tally.behind(self) -> Int {
+  claim result == @share - @days_featured * 1_000_000
+
+  @share - @days_featured * whole_day
+}
+
+// Counts a day on which the animal was available.
+pub fn Tally.after(self, day: Date, share: Int, is_featured: Bool) -> Tally {
+  claim result.days_available == @days_available + 1 and result.share == @share + share
+  claim result.days_featured == @days_featured + if is_featured { 1 } else { 0 }
+
+  Tally {
+    days_available: @days_available + 1,
+    days_featured: @days_featured + if is_featured { 1 } else { 0 },
+    share: @share + share,
+    last_featured: if is_featured { day } else { @last_featured },
+  }
+}

@@ -1,0 +1,87 @@
+// Whose turn it is. Each day's places are shared equally among the candidates for them, and go to
+// those whose featured days are furthest behind the sum of their shares.
+import time { Date }
+import ../share/shelter { Places }
+import ../share/tally { Tally, whole_day }
+
+pub data Entrant { id: Text, tally: Tally = Tally {} }
+
+// An available animal or a bonded pair, either of which takes one place.
+pub data Candidate { first: Entrant, partner: Entrant? = none }
+
+pub fn Candidate.entrants(self) -> List<Entrant> {
+  if @partner is some(partner) { [@first, partner] } else { [@first] }
+}
+
+// A pair goes by the one who is further behind, so that a bond never costs an animal its turn.
+pub fn Candidate.behind(self) -> Int {
+  claim every entrant in @entrants() { entrant.tally.behind() <= result }
+  claim any entrant in @entrants() { entrant.tally.behind() == result }
+
+  partner = @partner else return @first.tally.behind()
+  max(@first.tally.behind(), partner.tally.behind())
+}
+
+// A tie goes to whoever has waited longest for a turn, and then to whoever came first.
+fn Candidate.place_in_line(self) -> (Int, Int, Text) {
+  last_turn = min(@first.last_turn(), (@partner else @first).last_turn())
+  (-@behind(), last_turn, @first.id)
+}
+
+fn Entrant.last_turn(self) -> Int { @tally.last_featured?.day_number() else Int.min_value() }
+
+// One day's outcome. Both lists start with whoever is furthest behind.
+pub data Round { featured: List<Candidate>, waiting: List<Candidate> }
+
+pub fn choose(candidates: [Candidate], places: Places) -> Round {
+  claim is_permutation(result.featured + result.waiting, candidates)
+  claim result.featured.size == min(places, candidates.size)
+  claim every chosen in result.featured {
+    every other in result.waiting { chosen.behind() >= other.behind() }
+  }
+
+  line = candidates.sorted_by(candidate => candidate.place_in_line())
+  filled = min(places, line.size)
+  Round { featured: line[..filled], waiting: line[filled..] }
+}
+
+// Returns what the day adds to each candidate's share.
+pub fn Round.share(self) -> Int {
+  // No share is more than a day, and together they come to the places filled, but for rounding.
+  spec count = @featured.size + @waiting.size
+  claim 0 <= result <= whole_day
+  claim if count > 0 { 0 <= @featured.size * whole_day - result * count < count }
+
+  if @featured.is_empty() { return 0 }
+  @featured.size * whole_day / (@featured.size + @waiting.size)
+}
+
+// Returns the candidates with the day counted in their tallies.
+pub fn Round.settle(self, day: Date) -> List<Candidate> {
+  share = @share()
+  featured = @featured.map(candidate => candidate.after(day, share, is_featured: true))
+  featured + @waiting.map(candidate => candidate.after(day, share, is_featured: false))
+}
+
+fn Candidate.after(self, day: Date, share: Int, is_featured: Bool) -> Candidate {
+  Candidate {
+    first: Entrant { ..@first, tally: @first.tally.after(day, share, is_featured) },
+    partner: @partner.map(it => Entrant { ..it, tally: it.tally.after(day, share, is_featured) }),
+  }
+}
+
+// Returns a round for each of the days, supposing that nobody comes or goes.
+pub fn forecast(candidates: [Candidate], places: Places, days: [Date]) -> List<Round> {
+  var rounds = List<Round>(), current: List<Candidate> = candidates
+  for day in days {
+    round = choose(current, places)
+    current = round.settle(day)
+    rounds.push(round)
+  }
+
+  rounds
+}
+
+pub fn ids(candidates: [Candidate]) -> List<Text> {
+  candidates.flat_map(candidate => candidate.entrants().map(entrant => copy entrant.id))
+}
