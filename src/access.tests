@@ -4,6 +4,7 @@ import server/access_test { Customer }
 import server/scenarios { TestClient, anonymous }
 import server/two_worlds
 import ./account { joined, signed_in }
+import ./featured
 import ./main { play }
 import ./people { invited }
 import ./team { Team }
@@ -62,6 +63,7 @@ fn try_decisions(outsiders: [TestClient], team: Team, id: Str) {
     expect outsider.send(Server.care.take_back(team.seen(id))) fails _
     expect outsider.send(Server.bonds.join(team.seen(id), id)) fails _
     expect outsider.send(Server.bonds.end(team.seen(id))) fails _
+    expect outsider.send(Server.featured.confirm(Seen.of(team.proposal()))) fails _
   }
 }
 
@@ -69,7 +71,7 @@ fn try_decisions(outsiders: [TestClient], team: Team, id: Str) {
 const not_for_volunteers = """
   /_calls/* except /_calls/session /_calls/sign_out /_calls/account/* /_calls/reset/*
   /_calls/settings/shelter /_calls/gallery/* /_calls/profiles/* /_calls/records/*
-  /_calls/releases/submit /_calls/history/of
+  /_calls/releases/submit /_calls/history/of /_calls/featured/proposal
   """
 
 const only_for_admins = """

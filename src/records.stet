@@ -2,6 +2,7 @@
 import server/backend { Now, User }
 import ../share/profile { Details }
 import ../share/status { Standing }
+import ../share/tally { Tally }
 import ./access
 import ./care { Situation }
 import ./listings
@@ -15,6 +16,7 @@ pub data Record {
   situation: Situation,
   standing: Standing,
   partner: Pet?,
+  tally: Tally,
 }
 
 export query one(user: User, db: State, now: Now, id: Text) -> Record {
@@ -26,6 +28,7 @@ export query one(user: User, db: State, now: Now, id: Text) -> Record {
     situation: Situation(db, id, animal),
     standing: standing(db, id, animal),
     partner: db.partner_of(id).map(((partner_id, row)) => Pet(partner_id, row.profile, today)),
+    tally: db.tally(id),
   }
 }
 

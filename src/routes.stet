@@ -5,6 +5,7 @@ import ./account
 import ./account_mail
 import ./bonds
 import ./care
+import ./featured
 import ./gallery
 import ./history
 import ./notes
@@ -28,6 +29,7 @@ pub fn add(edit router: backend.Router) {
   account.add_routes(edit router)
   bonds.add_routes(edit router)
   care.add_routes(edit router)
+  featured.add_routes(edit router)
   gallery.add_routes(edit router)
   history.add_routes(edit router)
   notes.add_routes(edit router)

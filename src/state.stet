@@ -13,6 +13,7 @@ import ../share/profile { Details }
 import ../share/review { Review }
 import ../share/shelter { Shelter }
 import ../share/status { NoteText, Status }
+import ../share/tally { Tally }
 import ./roles { Role }
 
 // A form shows the message that follows each `where`.
@@ -51,6 +52,16 @@ pub data Event { day: time.Date, user_id: Text, what: Happening }
 
 pub data Note { text: NoteText }
 
+// A confirmed list. `waiting` has the other animals who were available at that moment, and `share`
+// is what the day added to the share of each animal in either list.
+pub data DayList {
+  featured: List<Text>,
+  waiting: List<Text>,
+  share: Int,
+  confirmed_by: Text,
+  confirmed_at: Moment,
+}
+
 pub type State {
   pub shelter: Shelter = Shelter {},
 
@@ -61,6 +72,10 @@ pub type State {
   pub animals: store.Table<Text, Animal, store.InMemory, AnimalIndexes> = store.Table(),
   pub history: store.Table<(Text, Text), Event> = store.Table(),        // by animal and event
   pub notes: store.Table<(Text, Text), Private<Note>> = store.Table(),  // by the same key
+  pub lists: store.Table<time.Date, DayList> = store.Table(),
+
+  // What the lists add up to, by animal.
+  pub tallies: store.Table<Text, Tally> = store.Table(),
 }
 
 pub State is store.Tables
@@ -84,7 +99,7 @@ pub State is saved_state.Stored {
 
   fn rules(before: State, after: State, edit tx: Tx) {
     // A new table won't compile until it's listed here, which is a reminder to give it a rule.
-    State { shelter: _, names: _, animals: _, history: _, notes: _ } = after
+    State { shelter: _, names: _, animals: _, history: _, notes: _, lists: _, tallies: _ } = after
 
     check_accounts(before, after, edit tx)
     check_profiles(before, after, edit tx)
@@ -114,3 +129,5 @@ pub fn State.partner_of(self, id: Str) -> (Text, Animal)? {
   if partner_id == id or partner.partner_id != id { panic("partners name each other") }
   (partner_id, partner)
 }
+
+pub fn State.tally(self, id: Str) -> Tally { @tallies.get(id) else Tally {} }

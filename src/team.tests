@@ -5,6 +5,7 @@ import server/scenarios { TestClient, anonymous }
 import ../share/profile { Details, Name, Species }
 import ./bonds
 import ./care { Situation }
+import ./featured { Proposal }
 import ./gallery
 import ./people { invited }
 import ./profiles
@@ -57,6 +58,10 @@ pub fn Team.adopt(self, id: Str) { @staff.send(Server.care.depart(@seen(id), :ad
 pub fn Team.bond(self, id: Str, partner_id: Str) {
   @staff.send(Server.bonds.join(@seen(id), partner_id))
 }
+
+pub fn Team.proposal(self) -> Proposal { @staff.send(Server.featured.proposal()) }
+
+pub fn Team.confirm(self) { @staff.send(Server.featured.confirm(Seen.of(@proposal()))) }
 
 // Returns the names on each card that a visitor is sent, as in "Ace & Bea".
 pub fn shown_names() -> List<Text> {
