@@ -1,5 +1,6 @@
 // What the server saves. Rows are held in memory, and each change is synced to a log on disk before
-// the reply is sent. rules.stet has the rules that each change follows.
+// the reply is sent. rules.stet and list_rules.stet have the rules that each change follows.
+part list_rules
 part rules
 
 import time
@@ -13,7 +14,7 @@ import ../share/profile { Details }
 import ../share/review { Review }
 import ../share/shelter { Shelter }
 import ../share/status { NoteText, Status }
-import ../share/tally { Tally }
+import ../share/tally { Tally, whole_day }
 import ./roles { Role }
 
 // A form shows the message that follows each `where`.
@@ -105,6 +106,7 @@ pub State is saved_state.Stored {
     check_profiles(before, after, edit tx)
     check_care(before, after, edit tx)
     check_history(before, after, edit tx)
+    check_lists(before, after, edit tx)
   }
 
   fn invariants(before: State, after: State, edit checks: saved_state.Checks) {

@@ -1,5 +1,6 @@
 // These tests break each rule in `State.rules` on purpose. The mutations never do, so nothing else
 // would notice if a rule were weakened or removed.
+import ../share/status { Hold }
 
 const staff = Role.staff.rank()
 
@@ -30,13 +31,21 @@ fn set_partners(edit current: State, of_ace: Text?, of_bea: Text?) {
   change(edit current, "bea", it => it.partner_id = of_bea)
 }
 
-// Returns whether the rules let `user_id` make this edit, starting from `sample_state`.
-fn is_allowed(user_id: Str, role: Int = 0, make_edit: fn(edit State)) -> Bool {
-  before = sample_state()
+// Returns the name of the first rule that the edit breaks, or "" if it breaks none.
+fn broken_rule(
+  before: State,
+  user_id: Str = "sam",
+  role: Int = staff,
+  make_edit: fn(edit State),
+) -> Text {
   var after = copy before, tx = saved_state.fake_tx(user_id, Moment.epoch(), role)
   make_edit(edit after)
   saved_state.run_rules(before, after, edit tx)
-  tx.broken_rule is none  // It's an Error, whose text() is the rule's message, or else its name.
+  tx.broken_rule.map(rule => Text(rule.text())) else ""
+}
+
+fn is_allowed(user_id: Str, role: Int = 0, make_edit: fn(edit State)) -> Bool {
+  broken_rule(sample_state(), user_id, role, make_edit).is_empty()
 }
 
 test "only staff can set someone else's name" {
@@ -85,4 +94,72 @@ test "only staff can write or erase a private note" {
   note = Private("staff", Note { text: "For the Okafors" })
   expect is_allowed("sam", staff, current => current.notes.put(("ace", "1"), note))
   expect not is_allowed("vera", current => current.notes.put(("ace", "1"), note))
+}
+
+// ## Featured lists
+
+// There's one place, and Cub is further behind than the pair.
+fn morning() -> State {
+  var sample = sample_state()
+  sample.shelter.places = 1
+  sample.tallies.put("cub", Tally { share: 1 })
+  sample
+}
+
+// Saves a list and counts it, with none of the mutation's checks.
+fn force_list(
+  edit current: State,
+  featured: List<Text>,
+  waiting: List<Text>,
+  share: Int = 500_000,
+  day: time.Date = today,
+) {
+  list = DayList { featured, waiting, share, confirmed_by: "sam", confirmed_at: Moment.epoch() }
+  current.lists.put(day, list)
+  for id in featured + waiting {
+    current.tallies.put(id, current.tally(id).after(day, share, featured.has(id)))
+  }
+}
+
+fn force_fair_list(edit current: State) { force_list(edit current, ["cub"], ["ace", "bea"]) }
+
+test "a day's list is never changed or replaced" {
+  rule = "a day's list is never changed or replaced"
+  var noon = morning()
+  force_fair_list(edit noon)
+  expect broken_rule(noon, it => force_list(edit it, ["ace", "bea"], ["cub"])) == rule
+  expect broken_rule(noon, it => it.lists.remove(today)) == rule
+}
+
+test "only staff confirm a list, and only on its day" {
+  rule = "only staff confirm a list, and only on its day"
+  day = today.plus_days(each(-1, 1)) else never
+  expect broken_rule(morning(), it => force_fair_list(edit it)) == ""
+  expect broken_rule(morning(), role: 0, it => force_fair_list(edit it)) == rule
+  expect broken_rule(morning(), it => force_list(edit it, ["cub"], ["ace", "bea"], day: day))
+    == rule
+}
+
+test "a list features those who are furthest behind" {
+  rule = "a list features those who are furthest behind"
+  expect broken_rule(morning(), it => force_list(edit it, ["ace", "bea"], ["cub"])) == rule
+  expect broken_rule(morning(), it => force_list(edit it, ["cub", "bea"], ["ace"])) == rule
+  expect broken_rule(morning(), it => force_list(edit it, ["cub"], [], whole_day)) == rule
+  expect broken_rule(morning(), it => force_list(edit it, ["cub"], ["ace", "bea"], 1)) == rule
+  expect broken_rule(morning(), it => force_list(edit it, ["cub", "ace", "bea"], [], whole_day))
+    == rule
+
+  var with_hold = morning()
+  hold = Hold { reason: :medical, since: Moment.epoch() }
+  change(edit with_hold, each("ace", "cub"), it => it.status = :on_hold(hold))
+  expect broken_rule(with_hold, it => force_fair_list(edit it)) == rule
+}
+
+test "tallies count each list once, and nothing else" {
+  rule = "tallies count each list once, and nothing else"
+  expect broken_rule(morning(), it => it.tallies.remove("cub")) == rule
+  expect rule == broken_rule(morning(), it => {
+    force_fair_list(edit it)
+    it.tallies.put(each("ace", "cub", "absent"), Tally { share: 7 })
+  })
 }

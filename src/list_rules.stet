@@ -1,0 +1,70 @@
+// The rules about featured lists. They judge a list by the saved rows, and on purpose share no code
+// with fairness.stet or listings.stet, so that a slip there can't save an unfair list.
+part of state
+
+fn check_lists(before: State, after: State, edit tx: Tx) {
+  are_lists_final = after.lists.all_old_rows(before.lists, _ => false)
+  tx.guard_rule("a day's list is never changed or replaced", are_lists_final)
+
+  is_todays = after.lists.all_changes(before.lists, (day, _, _) => {
+    day == before.today(tx.now) and tx.role >= Role.staff.rank()
+  })
+
+  tx.guard_rule("only staff confirm a list, and only on its day", is_todays)
+
+  is_fair = after.lists.all_changes(before.lists, (_, _, new_list) => {
+    list = new_list else return true
+    counts_the_available(before, list)
+      and fills_the_places(before, list)
+      and is_in_turn(before, list)
+  })
+
+  tx.guard_rule("a list features those who are furthest behind", is_fair)
+
+  tx.guard_rule("tallies count each list once, and nothing else", tallies_follow(before, after, tx))
+}
+
+fn counts_the_available(db: State, list: DayList) -> Bool {
+  available = db.ids_here().filter(id => is_ready(db, id) and is_ready(db, partner_or_self(db, id)))
+  (list.featured + list.waiting).sorted() == available
+}
+
+// Pairs are whole, no place is left empty while someone waits, and the places are shared equally.
+fn fills_the_places(db: State, list: DayList) -> Bool {
+  filled = count_places(db, list.featured)
+  candidates = filled + count_places(db, list.waiting)
+  list.featured.all(id => list.featured.has(partner_or_self(db, id)))
+    and filled > 0
+    and filled == min(db.shelter.places, candidates)
+    and list.share == filled * whole_day / candidates
+}
+
+// Each place has an animal who is at least as far behind as everyone who is left waiting.
+fn is_in_turn(db: State, list: DayList) -> Bool {
+  worst_wait = list.waiting.map(id => db.tally(id).behind()).max() else return true
+  list.featured.all(id => {
+    max(db.tally(id).behind(), db.tally(partner_or_self(db, id)).behind()) >= worst_wait
+  })
+}
+
+fn tallies_follow(before: State, after: State, tx: Tx) -> Bool {
+  if after.lists.size() == before.lists.size() {
+    return after.tallies.all_changes(before.tallies, (_, _, _) => false)
+  }
+
+  today = before.today(tx.now)
+  list = after.lists.get(today) else return false
+  counted = Set.of(list.featured + list.waiting)
+  after.tallies.all_changes(before.tallies, (id, _, _) => counted.has(id)) and counted.all(id => {
+    after.tally(id) == before.tally(id).after(today, list.share, list.featured.has(id))
+  })
+}
+
+fn is_ready(db: State, id: Str) -> Bool {
+  db.animals.get(id) is some(animal) and animal.status is :in_care and animal.released is not none
+}
+
+fn partner_or_self(db: State, id: Str) -> Text { db.animals.get(id)?.partner_id else id }
+
+// A pair is counted at the one whose id comes first.
+fn count_places(db: State, ids: [Text]) -> Int { ids.count(id => id <= partner_or_self(db, id)) }
