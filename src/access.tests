@@ -1,7 +1,7 @@
 import calls { Seen }
 import time { Date }
 import server/access_test { Customer }
-import server/scenarios { TestClient, anonymous }
+import server/scenarios { TestClient, anonymous, wait }
 import server/two_worlds
 import ./account { joined, signed_in }
 import ./featured
@@ -71,7 +71,7 @@ fn try_decisions(outsiders: [TestClient], team: Team, id: Str) {
 const not_for_volunteers = """
   /_calls/* except /_calls/session /_calls/sign_out /_calls/account/* /_calls/reset/*
   /_calls/settings/shelter /_calls/gallery/* /_calls/profiles/* /_calls/records/*
-  /_calls/releases/submit /_calls/history/of /_calls/featured/proposal
+  /_calls/releases/submit /_calls/history/of /_calls/roster/list /_calls/featured/proposal
   """
 
 const only_for_admins = """
@@ -92,6 +92,9 @@ fn set_up_team(name: Str) -> Customer {
   })
 
   team.release(ace)
+  for other in ["Bea", "Cub", "Dot"] { _ = team.publish(other) }
+  wait(24h)  // Both set-ups run on one server, and each needs a day of its own.
+  team.confirm()
   Customer {
     people: [copy volunteer],
     staff: [admin, copy clerk],

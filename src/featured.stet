@@ -6,7 +6,7 @@ import ./account
 import ./fairness
 import ./fairness { Candidate, Entrant, Round }
 import ./listings
-import ./listings { Listed }
+import ./listings { Listed, Listing }
 import ./state { DayList, State }
 
 // Staff pass back the one that they saw, and it's refused if today's would now be different. Each
@@ -14,7 +14,7 @@ import ./state { DayList, State }
 pub data Proposal { day: Date, places: List<List<Text>> }
 
 fn Proposal.new(day: Date, round: Round) -> Proposal {
-  Proposal { day, places: round.featured.map(candidate => fairness.ids([candidate])) }
+  Proposal { day, places: round.featured.map(chosen => fairness.ids([chosen])) }
 }
 
 export query proposal(_user: User, db: State, now: Now) -> Proposal {
@@ -53,7 +53,7 @@ fn save(edit db: State, tx: Tx, day: Date, round: Round) {
   }
 
   db.lists.insert(day, list)
-  for entrant in round.settle(day).flat_map(candidate => candidate.entrants()) {
+  for entrant in round.settle(day).flat_map(settled => settled.entrants()) {
     db.tallies.put(entrant.id, entrant.tally)
   }
 }
@@ -63,10 +63,14 @@ pub fn next_round(db: State) -> Round { fairness.choose(candidates(db), db.shelt
 
 // The candidates are just those whom visitors can see.
 pub fn candidates(db: State) -> List<Candidate> {
-  listings.all(db).map(listing => Candidate {
+  listings.all(db).map(listing => candidate(db, listing))
+}
+
+pub fn candidate(db: State, listing: Listing) -> Candidate {
+  Candidate {
     first: entrant(db, listing.first),
     partner: listing.partner.map(partner => entrant(db, partner)),
-  })
+  }
 }
 
 fn entrant(db: State, listed: Listed) -> Entrant {

@@ -1,5 +1,6 @@
 import test_tabs { BrowserTab, css, open_tab }
-import server/scenarios { anonymous }
+import server/scenarios { anonymous, wait }
+import ../share/shelter { Shelter }
 import ./main { play }
 import ./settings { configure }
 import ./team { Team }
@@ -7,6 +8,7 @@ import ./team { Team }
 with scenarios
 
 fn browsed(tab: BrowserTab) -> List<Text> { tab.texts(css("#others h3")) }
+fn spotlit(tab: BrowserTab) -> List<Text> { tab.texts(css("#featured h3")) }
 
 test "a visitor is told when nobody is listed" with test_tabs {
   play(() => {
@@ -55,5 +57,44 @@ test "visitors see a profile once it's released, and an edit once that is" with 
     team.release(id)
     tab.reload()
     expect tab.texts(css(".story")) == ["Likes a walk."]
+  })
+}
+
+test "the featured come first, from when the list is confirmed until the shelter's midnight"
+    with test_tabs {
+  play(() => {
+    team = Team()
+    configure(shelter => shelter = Shelter { places: 1, time_zone: "America/Chicago" })
+    for name in ["Ace", "Bea", "Cub"] { _ = team.publish(name) }
+    tab = open_tab("/")
+    expect spotlit(tab).is_empty() and browsed(tab) == ["Ace", "Bea", "Cub"]
+    team.confirm()
+    tab.reload()
+    expect tab.texts(css("h3")) == ["Ace", "Bea", "Cub"] and spotlit(tab) == ["Ace"]
+    tab.type("Search", "ace")
+    expect browsed(tab) == ["Ace"]
+    tab.close()
+
+    wait(20h)  // It's after 23:00 in Chicago.
+    expect spotlit(open_tab("/", browser: "late")) == ["Ace"]
+    wait(1h)
+    next_day = open_tab("/", browser: "early")
+    expect spotlit(next_day).is_empty() and browsed(next_day) == ["Bea", "Cub", "Ace"]
+  })
+}
+
+test "a hold or a new bond after the list is confirmed still shows pairs whole" with test_tabs {
+  play(() => {
+    team = Team()
+    configure(shelter => shelter.places = 2)
+    [ace, bea, cub, _] = ["Ace", "Bea", "Cub", "Dot"].map(name => team.publish(name)) else never
+    team.confirm()
+    team.hold(ace)
+    team.bond(bea, cub)
+    tab = open_tab("/")
+    expect spotlit(tab) == ["Bea & Cub"] and browsed(tab) == ["Dot"]
+    team.hold(cub)
+    tab.reload()
+    expect spotlit(tab).is_empty() and browsed(tab) == ["Dot"]
   })
 }

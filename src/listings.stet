@@ -9,6 +9,8 @@ pub fn Listing.animals(self) -> List<Listed> {
   if @partner is some(partner) { [@first, partner] } else { [@first] }
 }
 
+pub fn Listing.has_any(self, ids: [Text]) -> Bool { @animals().any(animal => ids.has(animal.id)) }
+
 // Returns every listing, oldest first. A pair is listed once, under the one who came first.
 pub fn all(db: State) -> List<Listing> {
   db.ids_here()

@@ -1,11 +1,11 @@
-// A profile, as a page shows it.
+// Turns a saved profile into what a page shows.
 import time { Date }
-import ../share/profile { Details }
+import ../share/pet { Face, Pet }
 import ./state { Profile }
 
-pub data Pet { key id: Text, details: Details, age: Text? }
+pub fn face(id: Str, profile: Profile) -> Face { Face(id, profile.details) }
 
-pub fn Pet.new(id: Str, profile: Profile, today: Date) -> Pet {
+pub fn whole(id: Str, profile: Profile, today: Date) -> Pet {
   Pet { id, details: profile.details, age: profile.details.born.map(born => age(born, today)) }
 }
 

@@ -1,12 +1,13 @@
 // What the team sees of the animals.
 import server/backend { Now, User }
+import ../share/pet { Face }
 import ../share/profile { Details }
 import ../share/status { Standing }
 import ../share/tally { Tally }
 import ./access
 import ./care { Situation }
 import ./listings
-import ./pets { Pet }
+import ./pets
 import ./releases { Version }
 import ./state { Animal, State }
 
@@ -15,24 +16,23 @@ pub data Record {
   released: Details?,
   situation: Situation,
   standing: Standing,
-  partner: Pet?,
+  partner: Face?,
   tally: Tally,
 }
 
 export query one(user: User, db: State, now: Now, id: Text) -> Record {
   animal = access.animal(db, user, id)
-  today = db.today(now)
   Record {
-    version: Version(id, animal, today),
+    version: Version(id, animal, db.today(now)),
     released: animal.released?.details,
     situation: Situation(db, id, animal),
     standing: standing(db, id, animal),
-    partner: db.partner_of(id).map(((partner_id, row)) => Pet(partner_id, row.profile, today)),
+    partner: db.partner_of(id).map(((partner_id, row)) => pets.face(partner_id, row.profile)),
     tally: db.tally(id),
   }
 }
 
-fn standing(db: State, id: Str, animal: Animal) -> Standing {
+pub fn standing(db: State, id: Str, animal: Animal) -> Standing {
   match animal.status {
     :gone(:adopted) => :adopted
     :gone(:other) => :left

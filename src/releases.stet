@@ -2,11 +2,12 @@
 import calls { Seen }
 import time { Date }
 import server/backend { Staff, Tx, User }
+import ../share/pet { Pet }
 import ../share/profile { Details }
 import ../share/review { Advice, Review }
 import ./access
 import ./history
-import ./pets { Pet }
+import ./pets
 import ./state { Animal, State }
 
 // The team's version of a profile. Staff pass back the one that they read, and it's refused if
@@ -14,7 +15,7 @@ import ./state { Animal, State }
 pub data Version { pet: Pet, review: Review }
 
 pub fn Version.new(id: Str, animal: Animal, today: Date) -> Version {
-  Version { pet: Pet(id, animal.profile, today), review: animal.review }
+  Version { pet: pets.whole(id, animal.profile, today), review: animal.review }
 }
 
 export mutation submit(user: User, edit db: State, edit tx: Tx, id: Text) {

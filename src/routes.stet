@@ -14,6 +14,7 @@ import ./people
 import ./records
 import ./reset
 import ./releases
+import ./roster
 import ./settings
 import ./state { database }
 
@@ -38,6 +39,7 @@ pub fn add(edit router: backend.Router) {
   records.add_routes(edit router)
   reset.add_routes(edit router)
   releases.add_routes(edit router)
+  roster.add_routes(edit router)
   settings.add_routes(edit router)
   backend.add_sign_out(edit router, database)
   router.background(() => account_mail.send_codes(database))

@@ -65,6 +65,8 @@ pub fn Team.confirm(self) { @staff.send(Server.featured.confirm(Seen.of(@proposa
 
 // Returns the names on each card that a visitor is sent, as in "Ace & Bea".
 pub fn shown_names() -> List<Text> {
-  cards = anonymous().send(Server.gallery.browse()).others
-  cards.map(card => card.pets.map(pet => Text(pet.details.name)).join(" & "))
+  page = anonymous().send(Server.gallery.browse())
+  (page.featured + page.others).map(
+    card => card.pets.map(pet => Text(pet.details.name)).join(" & ")
+  )
 }

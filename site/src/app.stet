@@ -9,6 +9,7 @@ import ./pet_screen
 import ./profile_form
 import ./record_screen
 import ./reset_screens
+import ./roster_screen
 import ./settings_screen
 import ./sign_in { SignInForm }
 import ./today_screen

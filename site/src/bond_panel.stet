@@ -18,12 +18,12 @@ pub view BondPanel(record: Record, is_staff: Bool) {
   if record.partner is some(partner) {
     <section class="card stack" aria-label="Bond">
       <h2>"Bonded with"</h2>
-      <PetChip pet={partner}/>
+      <PetChip face={partner}/>
       <p class="muted">"They're shown, featured and adopted together."</p>
       if is_staff {
         <button
           on.click={
-            question = "End the bond between {@name} and {partner.details.name}?"
+            question = "End the bond between {@name} and {partner.name}?"
             detail = "Each could then be shown and adopted without the other."
             if await dialog.confirm(
               question,

@@ -13,7 +13,7 @@ type Step = hold | depart(Departure)
 pub view CarePanel(record: Record, is_staff: Bool) {
   live decision = calls.deciding_on(record.situation)
   live name = record.version.pet.details.name
-  live names = if record.partner is some(it) { "{@name} and {it.details.name}" } else { "{@name}" }
+  live names = if record.partner is some(it) { "{@name} and {it.name}" } else { "{@name}" }
   var step: Step? = none
 
   <section class="card stack" aria-label="Status">

@@ -1,4 +1,5 @@
 // The adoption page.
+import icons { Icon }
 import text_search
 import ../../share/profile { Companion, Species }
 import ../../src/gallery
@@ -12,18 +13,39 @@ view GalleryScreen(
   edit search: Text = "",
 ) at "/" in PublicFrame {
   live page = await Server.gallery.browse()
-  live found = @page.others.filter(card => suits(card, @species, @good_with, @search))
+  live is_filtered = @species is not none or @good_with is not none or not @search.is_blank()
 
-  <section class="stack" aria-label="Everyone">
-    <h1>"Looking for a home"</h1>
-    <Filters species={edit @species} good_with={edit @good_with} search={edit @search}/>
-    if @page.others.is_empty() {
-      <p class="empty">"Nobody is listed right now. Please come back soon."</p>
-    } else if @found.is_empty() {
-      <p class="empty">"Nobody matches that today. Try a wider search."</p>
-    }
-    <CardGrid cards={@found} id="others"/>
-  </section>
+  // A search looks through the featured animals too, so that it misses nobody.
+  live found = if @is_filtered {
+    (@page.featured + @page.others).filter(card => suits(card, @species, @good_with, @search))
+  } else {
+    @page.others
+  }
+
+  <hgroup>
+    <h1>"Someone here is waiting for you"</h1>
+    <p>"Every animal takes a turn at the top of this page, the shy ones and the old ones too."</p>
+  </hgroup>
+  if not @page.featured.is_empty() {
+    <section class="stack spotlight" aria-label="Featured today">
+      <h2><Icon name={icons.sun}/>"Featured today"</h2>
+      <CardGrid cards={@page.featured} is_large={true} id="featured"/>
+    </section>
+  }
+  if @page.featured.is_empty() and @page.others.is_empty() {
+    <p class="empty">"Nobody is listed right now. Please come back soon."</p>
+  } else if not @page.others.is_empty() {
+    <section class="stack" aria-label="Browse">
+      <h2>
+        if @page.featured.is_empty() { "Looking for a home" } else { "Also looking for a home" }
+      </h2>
+      <Filters species={edit @species} good_with={edit @good_with} search={edit @search}/>
+      if @found.is_empty() {
+        <p class="empty">"Nobody matches that today. Try a wider search."</p>
+      }
+      <CardGrid cards={@found} id="others"/>
+    </section>
+  }
 }
 
 view Filters(edit species: Species?, edit good_with: Companion?, edit search: Text) {

@@ -1,4 +1,7 @@
 .cards { display: grid; grid-template-columns: repeat(auto-fill, minmax(min(14.5rem, 100%), 1fr)); gap: 1.25rem; padding: 0; list-style: none }
+.large { grid-template-columns: repeat(auto-fit, minmax(min(15rem, 100%), 1fr)) }
+.large .pet-card { max-width: 34rem }
+.large h3 { font-size: 1.6rem }
 
 .pet-card { position: relative; overflow: hidden; margin: 0; border: 1px solid var(--border); border-radius: 1rem; background: var(--card); transition: box-shadow 150ms }
 .pet-card:hover, .pet-card:focus-within { box-shadow: 0 0.5rem 1.5rem #0002 }

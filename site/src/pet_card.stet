@@ -4,8 +4,8 @@ import ../../src/gallery { Card }
 import ./portrait { Portrait }
 import ./profile_view { facts }
 
-pub view CardGrid(cards: [Card], ...ul) {
-  <ul class="cards" ...>
+pub view CardGrid(cards: [Card], is_large: Bool = false, ...ul) {
+  <ul class="cards" class.large={is_large} ...>
     for card in cards { <PetCard card={card}/> }
   </ul>
 }
@@ -13,7 +13,7 @@ pub view CardGrid(cards: [Card], ...ul) {
 view PetCard(card: Card) {
   <li class="pet-card">
     <div class="pictures">
-      for pet in card.pets { <Portrait pet={pet}/> }
+      for pet in card.pets { <Portrait face={pet.face()}/> }
     </div>
     if card.pets.size > 1 {
       <span class="pair"><Icon name={icons.heart_handshake}/>"Bonded pair"</span>

@@ -1,10 +1,10 @@
 // An animal's face and name, which lead to its record.
-import ../../src/pets { Pet }
+import ../../share/pet { Face }
 import ./portrait { Portrait }
 
-pub view PetChip(pet: Pet) {
-  <a class="pet-chip" href="/team/animals/{pet.id}">
-    <Portrait pet={pet} class="face" aria-hidden="true"/>
-    <span>{pet.details.name}</span>
+pub view PetChip(face: Face) {
+  <a class="pet-chip" href="/team/animals/{face.id}">
+    <Portrait face={face} class="face" aria-hidden="true"/>
+    <span>{face.name}</span>
   </a>
 }

@@ -1,25 +1,22 @@
 // A drawing of an animal, so that one who has no photo yet still catches the eye.
-import ../../share/profile { Details }
-import ../../src/pets { Pet }
+import ../../share/pet { Face }
 
-pub view Portrait(pet: Pet, ...div) {
-  <div class="portrait" ...><Drawing details={pet.details}/></div>
-}
+pub view Portrait(face: Face, ...div) {<div class="portrait" ...><Drawing face={face}/></div>}
 
 // The name picks the backdrop and the markings, so two brown dogs rarely look the same.
-view Drawing(details: Details) {
-  live look = details.name.bytes.sum(byte => Int(byte))
+view Drawing(face: Face) {
+  live look = face.name.bytes.sum(byte => Int(byte))
   live has_patch = @look / 6 % 2 == 0
 
   <svg
-    class="coat-{details.coat.name} backdrop-{@look % 6}"
+    class="coat-{face.coat.name} backdrop-{@look % 6}"
     viewBox="0 0 200 200"
     preserveAspectRatio="xMidYMax meet"
     role="img"
-    aria-label="A drawing of {details.name}"
+    aria-label="A drawing of {face.name}"
   >
     <circle class="halo" cx="100" cy="112" r="88"/>
-    match details.species {
+    match face.species {
       :dog => <Dog has_patch={@has_patch} has_floppy_ears={@look % 5 < 3}/>
       :cat => <Cat has_stripes={@has_patch}/>
       :rabbit => <Rabbit has_patch={@has_patch}/>

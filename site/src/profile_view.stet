@@ -1,7 +1,7 @@
 // An animal's profile, which looks the same to the team as it will to visitors.
 import icons { Icon }
+import ../../share/pet { Pet }
 import ../../share/profile { Companion }
-import ../../src/pets { Pet }
 
 pub view ProfileText(pet: Pet) {
   live details = pet.details

@@ -26,7 +26,7 @@ view RecordScreen(id: Text) at "/team/animals/{id}" in TeamFrame {
     <div class="wide stack">
       <ReviewPanel version={@record.version} released={@record.released} is_staff={@is_staff}/>
       <article class="card about">
-        <Portrait pet={@record.version.pet} class="picture"/>
+        <Portrait face={@record.version.pet.face()} class="picture"/>
         <ProfileText pet={@record.version.pet}/>
       </article>
       <HistoryPanel animal_id={id} entries={@entries}/>

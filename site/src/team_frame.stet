@@ -15,6 +15,7 @@ pub view TeamFrame(children: view()) in Layout {
       <a class="brand" href="/team"><Icon name={icons.paw_print}/>"Fair Turns"</a>
       <nav>
         <NavLink to="/team" icon={icons.sun} label="Today"/>
+        <NavLink to="/team/animals" icon={icons.dog} label="Animals"/>
         if @is_staff { <NavLink to="/people" icon={icons.users} label="People"/> }
         if @is_admin {
           <NavLink to="/team/settings" icon={icons.settings} label="Settings"/>

@@ -1,0 +1,33 @@
+import test_tabs { BrowserTab, css }
+import server/scenarios
+import ./main { play }
+import ./releases
+import ./team { Team }
+
+fn column(tab: BrowserTab, number: Int) -> List<Text> {
+  tab.texts(css("tbody tr > :nth-child({number})"))
+}
+
+test "the team's table says where each animal stands" with scenarios, test_tabs {
+  play(() => {
+    team = Team()
+    [ace, bea, cub, _] = ["Ace", "Bea", "Cub", "Dot"].map(name => team.publish(name)) else never
+    team.volunteer.send(Server.releases.submit(team.write("Eve", species: :cat)))
+    team.bond(ace, bea)
+    team.hold(bea)
+    team.confirm()
+    team.adopt(cub)
+
+    tab = team.volunteer.open_tab("/team")
+    tab.click("Animals")
+    expect column(tab, 1) == ["Eve", "Dot", "Bea", "Ace"]
+    expect column(tab, 2) == ["Cat", "Dog", "Dog", "Dog"]
+    expect column(tab, 4) == ["Not released", "Available", "On hold", "Waiting for partner"]
+    expect column(tab, 5) == ["Ready for review", "Released", "Released", "Released"]
+    expect column(tab, 6) == ["", "", "Ace", "Bea"]
+    expect column(tab, 7) == ["0", "1", "0", "0"]
+
+    tab.click("Adopted or left")
+    expect column(tab, 1) == ["Cub"] and column(tab, 4) == ["Adopted"]
+  })
+}
