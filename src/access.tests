@@ -71,7 +71,7 @@ fn try_decisions(outsiders: [TestClient], team: Team, id: Str) {
 const not_for_volunteers = """
   /_calls/* except /_calls/session /_calls/sign_out /_calls/account/* /_calls/reset/*
   /_calls/settings/shelter /_calls/gallery/* /_calls/profiles/* /_calls/records/*
-  /_calls/releases/submit /_calls/history/of /_calls/roster/list /_calls/featured/proposal
+  /_calls/releases/submit /_calls/history/of /_calls/roster/list /_calls/today/*
   """
 
 const only_for_admins = """

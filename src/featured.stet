@@ -1,7 +1,7 @@
 // Each day's featured list, which the app proposes and a staff member confirms.
 import calls { Seen }
 import time { Date }
-import server/backend { Now, Staff, Tx, User }
+import server/backend { Staff, Tx }
 import ./account
 import ./fairness
 import ./fairness { Candidate, Entrant, Round }
@@ -13,12 +13,8 @@ import ./state { DayList, State }
 // place has the id of one animal, or those of a pair.
 pub data Proposal { day: Date, places: List<List<Text>> }
 
-fn Proposal.new(day: Date, round: Round) -> Proposal {
+pub fn Proposal.new(day: Date, round: Round) -> Proposal {
   Proposal { day, places: round.featured.map(chosen => fairness.ids([chosen])) }
-}
-
-export query proposal(_user: User, db: State, now: Now) -> Proposal {
-  Proposal(db.today(now), next_round(db))
 }
 
 // Changes are made one at a time, so of two staff who confirm at once, the second finds the list.

@@ -30,6 +30,7 @@ test "days on hold, days before release and days with no list don't count toward
     expect figures(team, ace) == (3, 2, 183)
     expect figures(team, bea) == (2, 1, 83)
     expect figures(team, cub) == (1, 0, 33)
+    wait(24h)
     expect team.proposal().places == [[cub]]
   })
 }
@@ -82,10 +83,12 @@ test "a restart doesn't allow a second list" {
   play(() => {
     team = Team()
     _ = team.publish("Ace")
-    team.confirm()
+    confirming = Server.featured.confirm(Seen.of(team.proposal()))
+    team.staff.send(confirming)
     kill()
     start([])
-    expect team.confirm() fails e and e.message == "sam has already confirmed today's list."
+    expect team.staff.send(confirming) fails e
+      and e.message == "sam has already confirmed today's list."
   })
 }
 

@@ -17,6 +17,7 @@ import ./releases
 import ./roster
 import ./settings
 import ./state { database }
+import ./today
 
 // To keep one user from filling the server, add `calls_per_tenant` (`stet doc OVERLOAD`).
 pub fn config() -> http.Config {
@@ -41,6 +42,7 @@ pub fn add(edit router: backend.Router) {
   releases.add_routes(edit router)
   roster.add_routes(edit router)
   settings.add_routes(edit router)
+  today.add_routes(edit router)
   backend.add_sign_out(edit router, database)
   router.background(() => account_mail.send_codes(database))
   router.background(() => account_mail.send_links(database))

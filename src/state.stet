@@ -5,6 +5,7 @@ part rules
 
 import time
 import tzdata
+import zone
 import server/members
 import server/private_rows { Private }
 import server/saved_state { Tx }
@@ -114,12 +115,14 @@ pub State is saved_state.Stored {
   }
 }
 
-// Returns the date at the shelter.
-pub fn State.today(self, now: Moment) -> time.Date {
+// Returns what the shelter's calendar and clock show at a moment.
+pub fn State.local_time(self, at: Moment) -> zone.LocalTime {
   // A zone is checked when it's saved, and the tz database never drops a name.
-  zone = tzdata.load(@shelter.time_zone) else panic("the shelter's time zone is a known one")
-  zone.to_local(now).date
+  local = tzdata.load(@shelter.time_zone) else panic("the shelter's time zone is a known one")
+  local.to_local(at)
 }
+
+pub fn State.today(self, now: Moment) -> time.Date { @local_time(now).date }
 
 // Returns the ids of the animals who are at the shelter, oldest first.
 pub fn State.ids_here(self) -> List<Text> { @animals.all_with_key(it => it.is_here, true).keys() }

@@ -11,6 +11,7 @@ import ./people { invited }
 import ./profiles
 import ./records { Record }
 import ./releases
+import ./today
 
 pub data Team { volunteer: TestClient, staff: TestClient }
 
@@ -59,7 +60,10 @@ pub fn Team.bond(self, id: Str, partner_id: Str) {
   @staff.send(Server.bonds.join(@seen(id), partner_id))
 }
 
-pub fn Team.proposal(self) -> Proposal { @staff.send(Server.featured.proposal()) }
+pub fn Team.proposal(self) -> Proposal {
+  :proposed(proposal) = @staff.send(Server.today.list()).stage else panic("it's been confirmed")
+  proposal
+}
 
 pub fn Team.confirm(self) { @staff.send(Server.featured.confirm(Seen.of(@proposal()))) }
 
