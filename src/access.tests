@@ -7,6 +7,7 @@ import ./account { joined, signed_in }
 import ./featured
 import ./main { play }
 import ./people { invited }
+import ./samples
 import ./team { Team }
 import ./bonds
 import ./care
@@ -16,7 +17,10 @@ import ./releases
 // fails if someone can use one that their role doesn't allow.
 test "each route refuses those who may not use it" with scenarios {
   set_time_limit(5m)
-  access_test.run(play, set_up_team, [:shared("/*")])
+  access_test.run(play, set_up_team, [
+    :shared("/*"),
+    :untested("/_calls/samples/load"),  // It needs an empty shelter, so samples.tests tries it.
+  ])
 }
 
 // Each of the next tests plays a scene twice, changing only a secret, and fails if any route then
@@ -64,6 +68,7 @@ fn try_decisions(outsiders: [TestClient], team: Team, id: Str) {
     expect outsider.send(Server.bonds.join(team.seen(id), id)) fails _
     expect outsider.send(Server.bonds.end(team.seen(id))) fails _
     expect outsider.send(Server.featured.confirm(Seen.of(team.proposal()))) fails _
+    expect outsider.send(Server.samples.load()) fails _
   }
 }
 
@@ -75,7 +80,7 @@ const not_for_volunteers = """
   """
 
 const only_for_admins = """
-  /_calls/people/* /_calls/settings/* except /_calls/settings/shelter
+  /_calls/people/* /_calls/samples/* /_calls/settings/* except /_calls/settings/shelter
   /_calls/people/list /_calls/people/invite /_calls/people/withdraw /_calls/people/set_disabled
   """
 

@@ -15,6 +15,7 @@ import ./records
 import ./reset
 import ./releases
 import ./roster
+import ./samples
 import ./settings
 import ./state { database }
 import ./today
@@ -41,6 +42,7 @@ pub fn add(edit router: backend.Router) {
   reset.add_routes(edit router)
   releases.add_routes(edit router)
   roster.add_routes(edit router)
+  samples.add_routes(edit router)
   settings.add_routes(edit router)
   today.add_routes(edit router)
   backend.add_sign_out(edit router, database)

@@ -1,8 +1,9 @@
 // What the scenes share: a small team, and the steps that most scenes start with.
 import calls { Edit, Seen }
 import time { Date }
-import server/scenarios { TestClient, anonymous }
+import server/scenarios { TestClient, anonymous, wait }
 import ../share/profile { Details, Name, Species }
+import ./account { signed_in }
 import ./bonds
 import ./care { Situation }
 import ./featured { Proposal }
@@ -11,6 +12,7 @@ import ./people { invited }
 import ./profiles
 import ./records { Record }
 import ./releases
+import ./samples
 import ./today
 
 pub data Team { volunteer: TestClient, staff: TestClient }
@@ -73,4 +75,13 @@ pub fn shown_names() -> List<Text> {
   (page.featured + page.others).map(
     card => card.pets.map(pet => Text(pet.details.name)).join(" & ")
   )
+}
+
+// Fills the shelter with the samples, and has staff confirm a list on each of several days.
+pub fn Team.run_samples(self, days: Int) {
+  signed_in("admin").send(Server.samples.load())
+  for _ in 0..days {
+    @confirm()
+    wait(24h)
+  }
 }

@@ -11,16 +11,19 @@ import ./care_panel { StandingBadge }
 import ./figures
 import ./portrait { Portrait }
 import ./team_frame { TeamFrame }
+import ./welcome_panel { WelcomePanel }
 
 view TodayScreen() at "/team" in TeamFrame {
   live list = await Server.today.list()
   live is_staff = await Server.account.is_staff()
+  live is_admin = await Server.account.is_admin()
 
   <title>"Today"</title>
   <header>
     <hgroup><h1>"Today"</h1><p>{locale.date(@list.day, :full)}</p></hgroup>
     <a class="button" href="/team/animals/new"><Icon name={icons.plus}/>"Add an animal"</a>
   </header>
+  if @is_admin { <WelcomePanel/> }
   if @list.places.is_empty() {
     <p class="empty">
       "Nobody is available yet. A list will be proposed once a profile is released."

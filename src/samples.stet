@@ -1,0 +1,50 @@
+// Made-up animals, with which an admin can try the app out.
+import calls
+import time { Date }
+import server/backend { Staff, Tx }
+import ../share/profile { Details }
+import ../share/status { Hold }
+import ./history
+import ./roles
+import ./sample_profiles { Sample }
+import ./state { Animal, Profile, State }
+
+export query can_load(staff: Staff, db: State) -> Bool {
+  roles.check_at_least(staff.role, :admin)
+  db.animals.size() == 0
+}
+
+export mutation load(staff: Staff, edit db: State, edit tx: Tx) {
+  roles.check_at_least(staff.role, :admin)
+  if db.animals.size() > 0 {
+    fail calls.invalid("Samples can only go in an empty shelter.")
+  }
+
+  today = db.today(tx.now)
+  var ids = Map<Text, Text>()
+  for sample in sample_profiles.all { ids[sample.details.name] = tx.new_id() }
+  for sample in sample_profiles.all {
+    id = ids.get(sample.details.name) else never
+    partner_id =
+      sample.partner.map(name => copy (ids.get(name) else panic("a partner is a sample")))
+    db.animals.insert(id, Animal { ..animal(sample, today, tx.now), partner_id })
+    history.add(edit db, edit tx, id, :added)
+  }
+}
+
+fn animal(sample: Sample, today: Date, now: Moment) -> Animal {
+  profile = Profile {
+    details: Details { ..sample.details, born: today.plus_months(-sample.months) },
+  }
+
+  released = Animal { profile, released: profile, review: :released }
+  match sample.stage {
+    :draft => Animal { profile }
+    :submitted => Animal { profile, review: :submitted }
+    :available => released
+    :held => Animal {
+      ..released,
+      status: :on_hold(Hold { reason: :medical, since: now, check_on: today }),
+    }
+  }
+}

@@ -1,0 +1,29 @@
+import test_tabs { css }
+import server/scenarios
+import ./account { signed_in }
+import ./main { play }
+import ./team { Team, shown_names }
+
+with scenarios
+
+test "an admin fills an empty shelter with samples, once" with test_tabs {
+  play(() => {
+    admin = signed_in("admin")
+    tab = admin.open_tab("/team")
+    tab.click("Load sample animals")
+    tab.click("Load them")
+    expect tab.texts(css(".places a")) == ["Barnaby", "Miso", "Tofu", "Clover"]
+    expect shown_names().size == 10 and not tab.is_visible("Load sample animals")
+    expect admin.send(Server.samples.load()) fails e
+      and e.message == "Samples can only go in an empty shelter."
+  })
+}
+
+test "nobody but an admin can load the samples" {
+  play(() => {
+    team = Team()
+    for member in [copy team.volunteer, copy team.staff] {
+      expect member.send(Server.samples.load()) fails e and e.kind is :forbidden
+    }
+  })
+}
