@@ -4,12 +4,13 @@
 @palette { color: #b4491f; gray: warm }
 
 :root {
-  --radius: 0.75rem;
+  --radius: 0.625rem;
+  --font-size: 0.9375rem;
   --font-heading: "Iowan Old Style", "Palatino Linotype", Palatino, Georgia, "Liberation Serif", serif;
 }
 
 h1 { font-size: 2rem }
-h2 { font-size: 1.4rem }
+h2 { font-family: var(--font-heading); font-size: 1.35rem }
 
 .short-form { max-width: 30rem }
 

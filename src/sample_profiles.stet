@@ -18,7 +18,7 @@ pub const all: List<Sample> = [
       headline: "Ten years of practice at being a good boy",
       story: "Barnaby walks slowly, smells everything and sleeps with one paw over his nose. He'd like a garden and someone who is home for lunch.",
     },
-    months: 118,
+    months: 123,
   },
   Sample {
     details: Details {

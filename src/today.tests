@@ -22,17 +22,19 @@ test "staff see why each animal is proposed, and confirm the list" {
     sam = team.staff.open_tab("/team")
     expect sam.is_visible("Furthest behind their fair share, out of 6 available animals.")
     expect listed(sam) == ["Cub", "Dot", "Eve"] and sam.count(css(".places li")) == 2
-    expect sam.texts(css(".places .badge")) == ["0.40 behind", "0.40 behind", "0.40 behind"]
+    expect sam.texts(css(".places .badge"))
+      == ["0.40 days behind", "0.40 days behind", "0.40 days behind"]
     expect sam.texts(css(".places small"))[0] == "Featured 0 of 1 day"
 
     sam.click("Confirm today's list")
     expect sam.has_text(css(".day-list"), "Confirmed by sam at 9:00")
     expect listed(sam) == ["Cub", "Dot", "Eve"] and sam.count(css(".places li")) == 2
-    expect sam.texts(css(".places .badge")) == ["0.20 ahead", "0.20 ahead", "0.20 ahead"]
+    expect sam.texts(css(".places .badge"))
+      == ["0.20 days ahead", "0.20 days ahead", "0.20 days ahead"]
 
     team.hold(dot)
     sam.reload()
-    expect sam.texts(css(".places .badge")) == ["Waiting for partner", "On hold", "0.20 ahead"]
+    expect sam.texts(css(".places .badge")) == ["Waiting for partner", "On hold", "0.20 days ahead"]
   })
 }
 

@@ -9,7 +9,7 @@ pub fn days(amount: Int) -> Text { (F64(amount) / F64(whole_day)).to_fixed(2) }
 pub fn balance(tally: Tally) -> Text {
   gap = days(tally.behind().abs())
   if gap == days(0) { return "Level" }
-  if tally.behind() > 0 { "{gap} behind" } else { "{gap} ahead" }
+  if tally.behind() > 0 { "{gap} days behind" } else { "{gap} days ahead" }
 }
 
 // Writes a day as in "Mon, Mar 1".

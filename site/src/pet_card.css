@@ -9,8 +9,10 @@
 .pair { position: absolute; inset: 0.6rem auto auto 0.6rem; display: flex; align-items: center; gap: 0.3rem; padding: 0.15rem 0.6rem; border-radius: 1rem; background: var(--card); color: var(--primary-text); font-size: 0.8rem; font-weight: 600 }
 .words { display: grid; gap: 0.15rem; padding: 0.9rem 1rem 1.1rem; overflow-wrap: anywhere }
 h3 { font: 700 1.3rem/1.25 var(--font-heading) }
+h3, p { margin: 0 }
 .facts { font-size: 0.85rem }
-.headline { margin-top: 0.35rem }
+.headline { line-height: 1.35 }
+.headline + .facts { margin-top: 0.5rem }
 
 /* The name's link covers the whole card. */
 h3 a { color: inherit; text-decoration: none }

@@ -20,8 +20,10 @@ view PetCard(card: Card) {
     }
     <div class="words">
       <h3><a href="/animals/{card.id}">{names(card)}</a></h3>
-      for pet in card.pets { <p class="muted facts">{facts(pet)}</p> }
-      if card.pets.first() is some(pet) { <p class="headline">{pet.details.headline}</p> }
+      for pet in card.pets {
+        <p class="muted facts">{facts(pet)}</p>
+        <p class="headline">{pet.details.headline}</p>
+      }
     </div>
   </li>
 }

@@ -31,7 +31,7 @@ view PetScreen(id: Text) at "/animals/{id}" in PublicFrame {
   <section class="card stack adopt">
     <h2>"Could yours be the home for {names(@card)}?"</h2>
     if @shelter.how_to_adopt.is_blank() {
-      <p>"Come and say hello at {@shelter.name}."</p>
+      <p>"Come and say hello. We'd love to introduce you."</p>
     } else {
       <p>{@shelter.how_to_adopt.trim()}</p>
     }

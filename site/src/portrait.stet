@@ -10,7 +10,7 @@ view Drawing(face: Face) {
 
   <svg
     class="coat-{face.coat.name} backdrop-{@look % 6}"
-    viewBox="0 0 200 200"
+    viewBox="24 0 152 200"
     preserveAspectRatio="xMidYMax meet"
     role="img"
     aria-label="A drawing of {face.name}"
