@@ -11,8 +11,6 @@ pub table HoldReason | label: Str {
 // `check_on` is only a reminder. A hold lasts until staff end it.
 pub data Hold { reason: HoldReason, since: Moment, check_on: Date? = none }
 
-pub fn Hold.is_due(self, today: Date) -> Bool { @check_on is some(day) and day <= today }
-
 pub type NoteText = Text where it.char_count() <= 1_000, "Keep the note to 1,000 characters."
 
 // `other` covers a transfer, a return to an owner, a death, and a record that was a mistake.

@@ -5,10 +5,12 @@ import ./account
 import ./account_mail
 import ./bonds
 import ./care
+import ./chores
 import ./featured
 import ./gallery
 import ./history
 import ./notes
+import ./outlook
 import ./profiles
 import ./people
 import ./records
@@ -32,10 +34,12 @@ pub fn add(edit router: backend.Router) {
   account.add_routes(edit router)
   bonds.add_routes(edit router)
   care.add_routes(edit router)
+  chores.add_routes(edit router)
   featured.add_routes(edit router)
   gallery.add_routes(edit router)
   history.add_routes(edit router)
   notes.add_routes(edit router)
+  outlook.add_routes(edit router)
   profiles.add_routes(edit router)
   people.add_routes(edit router)
   records.add_routes(edit router)

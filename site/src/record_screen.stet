@@ -20,7 +20,9 @@ view RecordScreen(id: Text) at "/team/animals/{id}" in TeamFrame {
   <title>{@name}</title>
   <header>
     <div class="row"><h1>{@name}</h1><StandingBadge standing={@record.standing}/></div>
-    <a class="button end" href="/team/animals/{id}/edit"><Icon name={icons.pencil}/>"Edit profile"</a>
+    <a class="button end" href="/team/animals/{id}/edit">
+      <Icon name={icons.pencil}/>"Edit profile"
+    </a>
   </header>
   <div class="columns">
     <div class="wide stack">

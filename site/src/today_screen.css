@@ -8,3 +8,5 @@
 .member a { color: inherit; font: 700 1.15rem var(--font-heading); text-decoration: none; overflow-wrap: anywhere }
 .member a:hover { text-decoration: underline }
 .member small { grid-column: 1 / -1 }
+
+.columns { --column-width: 22rem }

@@ -3,18 +3,24 @@ import calls
 import icons { Icon }
 import locale
 import ../../src/account
+import ../../src/chores
 import ../../src/featured
 import ../../src/featured { Proposal }
+import ../../src/outlook
 import ../../src/today
 import ../../src/today { Member, Place, Today }
 import ./care_panel { StandingBadge }
+import ./chores_panel { ChoresPanel }
 import ./figures
+import ./outlook_panel { OutlookPanel }
 import ./portrait { Portrait }
 import ./team_frame { TeamFrame }
 import ./welcome_panel { WelcomePanel }
 
 view TodayScreen() at "/team" in TeamFrame {
   live list = await Server.today.list()
+  live to_do = await Server.chores.list()
+  live coming_days = await Server.outlook.coming_days()
   live is_staff = await Server.account.is_staff()
   live is_admin = await Server.account.is_admin()
 
@@ -31,6 +37,7 @@ view TodayScreen() at "/team" in TeamFrame {
   } else {
     <ListPanel list={@list} is_staff={@is_staff}/>
   }
+  <div class="columns"><ChoresPanel chores={@to_do}/><OutlookPanel days={@coming_days}/></div>
 }
 
 view ListPanel(list: Today, is_staff: Bool) {

@@ -1,0 +1,30 @@
+// The holds and profiles that are waiting for someone.
+import locale
+import ../../share/pet { Face }
+import ../../src/chores { Chores }
+import ./pet_chip { PetChip }
+
+pub view ChoresPanel(chores: Chores) {
+  <div class="card stack">
+    <h2>"Needs attention"</h2>
+    if chores == (Chores {}) {
+      <p class="muted">"Every profile is released, and no hold is due for a check."</p>
+    } else {
+      <ul class="list" id="chores">
+        for hold in chores.holds_to_check key hold.face.id {
+          due = locale.date(hold.check_on, :month_and_day)
+          <Chore face={hold.face} tone="warning" label="Check hold, due {due}"/>
+        }
+        for face in chores.to_review {
+          <Chore face={face} tone="primary" label="Ready for review"/>
+        }
+        for face in chores.sent_back { <Chore face={face} tone="danger" label="Sent back"/> }
+        for face in chores.to_finish { <Chore face={face} tone="muted" label="Draft to finish"/> }
+      </ul>
+    }
+  </div>
+}
+
+view Chore(face: Face, tone: Literal, label: Str) {
+  <li><div><PetChip face={face}/></div><span class="badge {tone}">{label}</span></li>
+}
