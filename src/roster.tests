@@ -4,7 +4,8 @@ import ./main { play }
 import ./releases
 import ./team { Team }
 
-fn column(tab: BrowserTab, number: Int) -> List<Text> {
+// Returns the cells in one column of a table, counting from 1.
+pub fn column(tab: BrowserTab, number: Int) -> List<Text> {
   tab.texts(css("tbody tr > :nth-child({number})"))
 }
 

@@ -19,6 +19,7 @@ import ./releases
 import ./roster
 import ./samples
 import ./settings
+import ./shares
 import ./state { database }
 import ./today
 
@@ -48,6 +49,7 @@ pub fn add(edit router: backend.Router) {
   roster.add_routes(edit router)
   samples.add_routes(edit router)
   settings.add_routes(edit router)
+  shares.add_routes(edit router)
   today.add_routes(edit router)
   backend.add_sign_out(edit router, database)
   router.background(() => account_mail.send_codes(database))

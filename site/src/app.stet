@@ -11,6 +11,7 @@ import ./record_screen
 import ./reset_screens
 import ./roster_screen
 import ./settings_screen
+import ./shares_screen
 import ./sign_in { SignInForm }
 import ./today_screen
 

@@ -10,6 +10,7 @@ import ./portrait { Portrait }
 import ./profile_view { ProfileText }
 import ./review_panel { ReviewPanel }
 import ./team_frame { TeamFrame }
+import ./turns_panel { TurnsPanel }
 
 view RecordScreen(id: Text) at "/team/animals/{id}" in TeamFrame {
   live record = await Server.records.one(id)
@@ -35,6 +36,7 @@ view RecordScreen(id: Text) at "/team/animals/{id}" in TeamFrame {
     </div>
     <div class="stack">
       <CarePanel record={@record} is_staff={@is_staff}/>
+      <TurnsPanel tally={@record.tally}/>
       <BondPanel record={@record} is_staff={@is_staff}/>
     </div>
   </div>

@@ -1,0 +1,62 @@
+import test_tabs { css }
+import server/scenarios { wait }
+import ./main { play }
+import ./roster { column }
+import ./settings { configure }
+import ./team { Team }
+
+with scenarios, test_tabs
+
+// There's one place. Ace has it on Monday, out of four, and Bea on Tuesday, when Cub and Dot are on
+// hold. It's now Wednesday, and Cub is back. Returns Bea's id.
+fn run_two_days(team: Team) -> Text {
+  configure(shelter => shelter.places = 1)
+  [_, bea, cub, dot] = ["Ace", "Bea", "Cub", "Dot"].map(name => team.publish(name)) else never
+  _ = team.write("Eve")
+  team.confirm()
+  wait(24h)
+  team.hold(cub)
+  team.hold(dot)
+  team.confirm()
+  wait(24h)
+  team.end_hold(cub)
+  bea
+}
+
+test "the table compares each animal's featured days with its share" {
+  play(() => {
+    team = Team()
+    _ = run_two_days(team)
+    tab = team.volunteer.open_tab("/team/shares")
+    expect column(tab, 1) == ["Cub", "Dot", "Ace", "Bea"]
+    expect column(tab, 2) == ["1", "1", "2", "2"]
+    expect column(tab, 3) == ["0.25", "0.25", "0.75", "0.75"]
+    expect column(tab, 4) == ["0", "0", "1", "1"]
+    expect column(tab, 5)
+      == ["0.25 days behind", "0.25 days behind", "0.25 days ahead", "0.25 days ahead"]
+    expect column(tab, 7) == ["Today", "On hold", "Thu, Mar 4", "Fri, Mar 5"]
+
+    (cub, bea) = ("tbody tr:nth-of-type(1)", "tbody tr:nth-of-type(4)")
+    expect tab.attribute(css("{cub} .behind"), "style")?.contains("12%") == true
+    expect tab.count(css("{bea} .ahead")) == 1
+    expect tab.count(css("{cub} .mark")) == 14 and tab.count(css("{cub} .not_counted")) == 13
+    expect tab.attribute(css("{bea} .waited"), "title") == "Mon, Mar 1: Available"
+    expect tab.attribute(css("{bea} .featured"), "title") == "Tue, Mar 2: Featured"
+  })
+}
+
+test "an animal's record has its own figures" {
+  play(() => {
+    team = Team()
+    tab = team.volunteer.open_tab("/team/animals/{run_two_days(team)}")
+    expect tab.texts(css("#turns dd"))
+      == ["2", "0.75 days", "1 day", "0.25 days ahead", "Mar 2, 2027"]
+  })
+}
+
+test "the table says so when it's empty" {
+  play(() => {
+    tab = Team().volunteer.open_tab("/team/shares")
+    expect tab.is_visible("Nobody's profile has been released yet.")
+  })
+}
