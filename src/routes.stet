@@ -11,6 +11,7 @@ import ./gallery
 import ./history
 import ./notes
 import ./outlook
+import ./past_lists
 import ./profiles
 import ./people
 import ./records
@@ -41,6 +42,7 @@ pub fn add(edit router: backend.Router) {
   history.add_routes(edit router)
   notes.add_routes(edit router)
   outlook.add_routes(edit router)
+  past_lists.add_routes(edit router)
   profiles.add_routes(edit router)
   people.add_routes(edit router)
   records.add_routes(edit router)

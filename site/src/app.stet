@@ -4,6 +4,7 @@ import site
 import ./layout { Doorway }
 import ./account_screen
 import ./gallery_screen
+import ./past_lists_screen
 import ./people_screen
 import ./pet_screen
 import ./profile_form

@@ -14,12 +14,15 @@ view SharesScreen() at "/team/shares" in TeamFrame {
   live table = data_table.table(@page.rows, row => row.face.id, columns())
 
   <title>"Fair shares"</title>
-  <hgroup>
-    <h1>"Fair shares"</h1>
-    <p class="explainer">
-      "Each day's places are split equally among those who are available. With 3 places and 12 animals, everyone's share grows by 0.25 days. A bonded pair counts as one, and days on hold don't count."
-    </p>
-  </hgroup>
+  <header>
+    <hgroup>
+      <h1>"Fair shares"</h1>
+      <p class="explainer">
+        "Each day's places are split equally among those who are available. With 3 places and 12 animals, everyone's share grows by 0.25 days. A bonded pair counts as one, and days on hold don't count."
+      </p>
+    </hgroup>
+    <a class="button" href="/team/shares/lists">"Past lists"</a>
+  </header>
   <DataTable table={@table} label="Fair shares" empty="Nobody's profile has been released yet.">
     view buttons() { <Legend/> }
     view cell(row, field) {
