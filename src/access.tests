@@ -7,6 +7,7 @@ import ./account { joined, signed_in }
 import ./featured
 import ./main { play }
 import ./people { invited }
+import ./photos { add_photo, uploading }
 import ./samples
 import ./team { Team }
 import ./bonds
@@ -37,7 +38,7 @@ test "only staff can tell what a member's email address is" with scenarios {
       () => admin.post_call(Server.people.invite("Ann", "amy@example.com", :volunteer)),
     )
 
-    try_decisions([team.volunteer, anonymous()], team, ace)
+    try_awkward_calls([team.volunteer, anonymous()], team, ace)
   })
 }
 
@@ -54,12 +55,12 @@ test "only staff can tell what a private note says, or that there is one" with s
       () => team.staff.post_call(Server.care.depart(seen, :adopted, "")),
     )
 
-    try_decisions([team.volunteer, anonymous()], team, ace)
+    try_awkward_calls([team.volunteer, anonymous()], team, ace)
   })
 }
 
 // two_worlds can't make up these calls, whose arguments have to agree with what's saved.
-fn try_decisions(outsiders: [TestClient], team: Team, id: Str) {
+fn try_awkward_calls(outsiders: [TestClient], team: Team, id: Str) {
   sending_back = Server.releases.send_back(Seen.of(team.record(id).version), "Say more.")
   for outsider in outsiders {
     expect outsider.send(sending_back) fails _
@@ -69,6 +70,7 @@ fn try_decisions(outsiders: [TestClient], team: Team, id: Str) {
     expect outsider.send(Server.bonds.end(team.seen(id))) fails _
     expect outsider.send(Server.featured.confirm(Seen.of(team.proposal()))) fails _
     expect outsider.send(Server.samples.load()) fails _
+    expect outsider.send(uploading(id, "not a picture")) fails _
   }
 }
 
@@ -78,6 +80,7 @@ const not_for_volunteers = """
   /_calls/settings/shelter /_calls/gallery/* /_calls/profiles/* /_calls/records/*
   /_calls/releases/submit /_calls/history/of /_calls/roster/list /_calls/today/*
   /_calls/chores/list /_calls/outlook/coming_days /_calls/shares/list /_calls/past_lists/*
+  /_calls/photos/*
   """
 
 const only_for_admins = """
@@ -97,6 +100,7 @@ fn set_up_team(name: Str) -> Customer {
     details.born = Date.of(2020, 1, 1)
   })
 
+  add_photo(team, ace)
   team.release(ace)
   for other in ["Bea", "Cub", "Dot"] { _ = team.publish(other) }
   wait(24h)  // Both set-ups run on one server, and each needs a day of its own.
@@ -108,7 +112,7 @@ fn set_up_team(name: Str) -> Customer {
     refused: [
       (volunteer, not_for_volunteers),
       (clerk, only_for_admins),
-      (leaver, "/_calls/profiles/* /_calls/records/* /_calls/people/*"),
+      (leaver, "/_calls/profiles/* /_calls/records/* /_calls/people/* /team/photos/*"),
     ],
   }
 }

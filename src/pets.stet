@@ -3,10 +3,11 @@ import time { Date }
 import ../share/pet { Face, Pet }
 import ./state { Profile }
 
-pub fn face(id: Str, profile: Profile) -> Face { Face(id, profile.details) }
+pub fn face(id: Str, profile: Profile) -> Face { Face(id, profile.details, profile.photo?.id) }
 
 pub fn whole(id: Str, profile: Profile, today: Date) -> Pet {
-  Pet { id, details: profile.details, age: profile.details.born.map(born => age(born, today)) }
+  Profile { details, photo } = profile
+  Pet { id, details, age: details.born.map(born => age(born, today)), photo_id: photo?.id }
 }
 
 // Gives an age in the unit that people would say it in.

@@ -1,7 +1,6 @@
 // What the team sees of the animals.
 import server/backend { Now, User }
-import ../share/pet { Face }
-import ../share/profile { Details }
+import ../share/pet { Face, Pet }
 import ../share/status { Standing }
 import ../share/tally { Tally }
 import ./access
@@ -13,7 +12,7 @@ import ./state { Animal, State }
 
 pub data Record {
   version: Version,
-  released: Details?,
+  released: Pet?,
   situation: Situation,
   standing: Standing,
   partner: Face?,
@@ -22,9 +21,10 @@ pub data Record {
 
 export query one(user: User, db: State, now: Now, id: Text) -> Record {
   animal = access.animal(db, user, id)
+  today = db.today(now)
   Record {
-    version: Version(id, animal, db.today(now)),
-    released: animal.released?.details,
+    version: Version(id, animal, today),
+    released: animal.released.map(profile => pets.whole(id, profile, today)),
     situation: Situation(db, id, animal),
     standing: standing(db, id, animal),
     partner: db.partner_of(id).map(((partner_id, row)) => pets.face(partner_id, row.profile)),

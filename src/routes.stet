@@ -1,6 +1,7 @@
 // The server's routes.
 import server/backend
 import server/http
+import server/verbs { Verbs }
 import ./account
 import ./account_mail
 import ./bonds
@@ -12,6 +13,7 @@ import ./history
 import ./notes
 import ./outlook
 import ./past_lists
+import ./photos
 import ./profiles
 import ./people
 import ./records
@@ -43,6 +45,7 @@ pub fn add(edit router: backend.Router) {
   notes.add_routes(edit router)
   outlook.add_routes(edit router)
   past_lists.add_routes(edit router)
+  photos.add_routes(edit router)
   profiles.add_routes(edit router)
   people.add_routes(edit router)
   records.add_routes(edit router)
@@ -53,6 +56,8 @@ pub fn add(edit router: backend.Router) {
   settings.add_routes(edit router)
   shares.add_routes(edit router)
   today.add_routes(edit router)
+  router.stream("GET /photos/:id", photos.send_released)
+  router.stream("GET /team/photos/:id", photos.send_to_team)
   backend.add_sign_out(edit router, database)
   router.background(() => account_mail.send_codes(database))
   router.background(() => account_mail.send_links(database))

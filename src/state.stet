@@ -6,6 +6,7 @@ part rules
 import time
 import tzdata
 import zone
+import server/backend_uploads { SavedFile }
 import server/members
 import server/private_rows { Private }
 import server/saved_state { Tx }
@@ -22,7 +23,10 @@ import ./roles { Role }
 pub type UserName = Text
   where not it.is_blank() and it.char_count() <= 100, "Enter a name of up to 100 characters."
 
-pub data Profile { details: Details }
+// Each upload gets a new id, so that a page can tell when the photo has changed.
+pub data Photo { id: Text, file: SavedFile }
+
+pub data Profile { details: Details, photo: Photo? = none }
 
 pub data Animal {
   profile: Profile,           // what the team is working on
@@ -97,6 +101,7 @@ pub const store_options: saved_state.Options = saved_state.Options {
 pub State is saved_state.Stored {
   keeps_members = true
   keeps_jobs = true
+  keeps_files = true
   staff_role = Role.staff.rank()  // The lowest rank for an export that takes `Staff`.
 
   fn rules(before: State, after: State, edit tx: Tx) {

@@ -13,7 +13,7 @@ pub view CardGrid(cards: [Card], is_large: Bool = false, ...ul) {
 view PetCard(card: Card) {
   <li class="pet-card">
     <div class="pictures">
-      for pet in card.pets { <Portrait face={pet.face()}/> }
+      for pet in card.pets { <Portrait face={pet.face()} is_public={true}/> }
     </div>
     if card.pets.size > 1 {
       <span class="pair"><Icon name={icons.heart_handshake}/>"Bonded pair"</span>

@@ -21,7 +21,7 @@ view PetScreen(id: Text) at "/animals/{id}" in PublicFrame {
   </header>
   for pet in @card.pets {
     <article>
-      <Portrait face={pet.face()} class="picture"/>
+      <Portrait face={pet.face()} is_public={true} class="picture"/>
       <div class="stack">
         if @card.pets.size > 1 { <h2>{pet.details.name}</h2> }
         <ProfileText pet={pet}/>

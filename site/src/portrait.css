@@ -1,5 +1,7 @@
 .portrait { position: relative; overflow: hidden }
-svg { position: absolute; inset: 0; width: 100%; height: 100%; max-width: none; background: var(--backdrop) }
+img, svg { position: absolute; inset: 0; width: 100%; height: 100%; max-width: none }
+img { border-radius: 0; object-fit: cover; object-position: 50% 35% }
+svg { background: var(--backdrop) }
 
 .backdrop-0 { --backdrop: #f6d7a7 }
 .backdrop-1 { --backdrop: #bfdcc8 }

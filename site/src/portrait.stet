@@ -1,7 +1,20 @@
-// A drawing of an animal, so that one who has no photo yet still catches the eye.
+// An animal's photo, or else a drawing, so that one who has no photo yet still catches the eye.
 import ../../share/pet { Face }
 
-pub view Portrait(face: Face, ...div) {<div class="portrait" ...><Drawing face={face}/></div>}
+// Visitors get the released photo, and the team gets the one that it's working on.
+pub view Portrait(face: Face, is_public: Bool = false, ...div) {
+  <div class="portrait" ...>
+    match face.photo_id {
+      none => <Drawing face={face}/>
+      some(photo) if is_public => <img
+        src="/photos/{face.id}?v={photo}"
+        alt={face.name}
+        loading="lazy"
+      />
+      some(photo) => <img src="/team/photos/{face.id}?v={photo}" alt={face.name} loading="lazy"/>
+    }
+  </div>
+}
 
 // The name picks the backdrop and the markings, so two brown dogs rarely look the same.
 view Drawing(face: Face) {

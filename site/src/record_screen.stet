@@ -6,7 +6,7 @@ import ../../src/records
 import ./bond_panel { BondPanel }
 import ./care_panel { CarePanel, StandingBadge }
 import ./history_panel { HistoryPanel }
-import ./portrait { Portrait }
+import ./photo_picker { PhotoPicker }
 import ./profile_view { ProfileText }
 import ./review_panel { ReviewPanel }
 import ./team_frame { TeamFrame }
@@ -29,7 +29,7 @@ view RecordScreen(id: Text) at "/team/animals/{id}" in TeamFrame {
     <div class="wide stack">
       <ReviewPanel version={@record.version} released={@record.released} is_staff={@is_staff}/>
       <article class="card about">
-        <Portrait face={@record.version.pet.face()} class="picture"/>
+        <PhotoPicker face={@record.version.pet.face()}/>
         <ProfileText pet={@record.version.pet}/>
       </article>
       <HistoryPanel animal_id={id} entries={@entries}/>

@@ -3,13 +3,14 @@ import calls
 import extra/diff_view
 import extra/prose_diff { Paragraph }
 import widgets/toasts
+import ../../share/pet { Pet }
 import ../../share/profile { Details }
 import ../../src/releases
 import ../../src/releases { Version }
 import ./layout { FormDialog }
 
 // `released` is the version that visitors have, if there is one.
-pub view ReviewPanel(version: Version, released: Details?, is_staff: Bool) {
+pub view ReviewPanel(version: Version, released: Pet?, is_staff: Bool) {
   live decision = calls.deciding_on(version)
   live name = version.pet.details.name
   var is_sending_back = false
@@ -20,7 +21,13 @@ pub view ReviewPanel(version: Version, released: Details?, is_staff: Bool) {
     if version.review is :sent_back(advice) { <p class="alert warning">{advice}</p> }
     if released is some(earlier) {
       <p class="muted">"These changes won't reach visitors until staff release them."</p>
-      <diff_view.Prose before={paragraphs(earlier)} after={paragraphs(version.pet.details)}/>
+      if earlier.photo_id != version.pet.photo_id { <p>"The photo has changed."</p> }
+      if earlier.details != version.pet.details {
+        <diff_view.Prose
+          before={paragraphs(earlier.details)}
+          after={paragraphs(version.pet.details)}
+        />
+      }
     } else {
       <p class="muted">"Visitors won't see {@name} until staff release this profile."</p>
     }

@@ -1,0 +1,57 @@
+// An animal's photo. It's part of the profile, so visitors only get it once that's released.
+import calls { Seen }
+import error
+import server/backend { After, Request, Tx, User }
+import server/backend_uploads { SavedFile }
+import server/http
+import ../share/pet { Face }
+import ./access
+import ./history
+import ./listings
+import ./pets
+import ./state { database, Photo, Profile, State }
+
+export mutation set(_user: User, id: Text, photo: calls.Upload<4_000_000>) -> After<NewPhoto, ()> {
+  run in background
+
+  After(NewPhoto { id, photo })
+}
+
+data NewPhoto { id: Text, photo: calls.Upload<4_000_000> }
+
+NewPhoto is backend_uploads.Change {
+  fn save(self, user: User, edit db: State, edit tx: Tx, file: SavedFile) {
+    var animal = access.animal(db, user, @id)
+    if not file.is_picture() { fail calls.invalid("That file isn't a picture.") }
+
+    // The sender's name for the file would reach visitors without staff having read it.
+    photo = Photo { id: tx.new_id(), file: SavedFile { ..file, name: "photo" } }
+    animal.revise(Profile { ..animal.profile, photo })
+    db.animals.put(@id, animal)
+    history.add(edit db, edit tx, @id, :edited)
+  }
+}
+
+export mutation remove(user: User, edit db: State, edit tx: Tx, seen: Seen<Face>) {
+  id = seen.value.id
+  var animal = access.animal(db, user, id)
+  if animal.profile.photo is none { return }
+  seen.check_unchanged(pets.face(id, animal.profile))
+  animal.revise(Profile { ..animal.profile, photo: none })
+  db.animals.put(id, animal)
+  history.add(edit db, edit tx, id, :edited)
+}
+
+// This goes by the listing, so a hold hides the photo too, even from someone who has its address.
+pub fn send_released(_: http.Anyone, edit out: http.Stream, request: Request, id: Str) {
+  photo = database.read(request, db => listings.of(db, id)?.first.profile.photo)
+    else fail error.not_found()
+  backend_uploads.send_unchecked(request, database.upload_folder(), photo.file, edit out)
+}
+
+pub fn send_to_team(caller: http.SignedIn<Text>, edit out: http.Stream, request: Request, id: Str) {
+  folder = database.upload_folder()
+  backend_uploads.send(request, caller, database.state(), folder, edit out, (db, user) => {
+    access.animal(db, user, id).profile.photo?.file else fail calls.not_found()
+  })
+}

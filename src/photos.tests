@@ -1,0 +1,85 @@
+import calls { ExportCall }
+import codec
+import test_tabs { css }
+import server/scenarios { anonymous, becomes_true }
+import ./main { play }
+import ./releases
+import ./team { Team }
+
+with scenarios
+
+const one_pixel =
+  "iVBORw0KGgoAAAANSUhEUgAAAAEAAAABCAIAAACQd1PeAAAADElEQVR4nGM4kKAAAAMkAUFJ1MklAAAAAElFTkSuQmCC"
+
+// Returns a PNG that ends in some text, by which a test can tell it from another.
+fn picture(mark: Str) -> List<u8> { concat([codec.from_base64(one_pixel) else never, mark]) }
+
+pub fn uploading(id: Str, bytes: [u8]) -> ExportCall<()> {
+  Server.photos.set(id, calls.Upload {
+    client_file_name: "a.png",
+    client_content_type: "image/png",
+    bytes,
+  })
+}
+
+pub fn add_photo(team: Team, id: Str, mark: Str = "") {
+  team.volunteer.send(uploading(id, picture(mark)))
+}
+
+test "visitors get a photo once it's released, and not while the animal or its partner is held" {
+  play(() => {
+    team = Team()
+    (ace, bea) = (team.publish("Ace"), team.publish("Bea"))
+    (public, for_team) = ("/photos/{ace}", "/team/photos/{ace}")
+    add_photo(team, ace, mark: "first")
+    expect anonymous().get(public).status() == 404 and anonymous().get(for_team).status() == 401
+
+    team.release(ace)
+    add_photo(team, ace, mark: "second")
+    expect anonymous().get(public).contains("first")
+    expect team.volunteer.get(for_team).contains("second")
+
+    team.bond(ace, bea)
+    team.hold(each(ace, bea))
+    expect anonymous().get(public).status() == 404
+  })
+}
+
+test "a profile isn't released if its photo has changed since staff saw it" {
+  play(() => {
+    team = Team()
+    ace = team.write("Ace")
+    add_photo(team, ace)
+    seen = Seen.of(team.record(ace).version)
+    add_photo(team, ace)
+    expect team.staff.send(Server.releases.release(seen)) fails e and e.code == "changed_elsewhere"
+  })
+}
+
+test "a file that only claims to be a picture is refused" {
+  play(() => {
+    team = Team()
+    expect team.volunteer.send(uploading(team.write("Ace"), "<script>")) fails e
+      and e.message == "That file isn't a picture."
+  })
+}
+
+test "the page leaves out what a photo's file says besides its pixels" with test_tabs {
+  play(() => {
+    team = Team()
+    ace = team.publish("Ace")
+    tab = team.volunteer.open_tab("/team/animals/{ace}")
+    tab.add_file("notes.png", "image/png", "not a picture")
+    tab.drop_files(css(".picker"), ["notes.png"])
+    expect becomes_true(5s, () => tab.has_text(css("body"), "couldn't be read as a picture"))
+
+    tab.add_file("ace.png", "image/png", picture("12 Foster Lane"))
+    tab.drop_files(css(".picker"), ["ace.png"])
+    expect becomes_true(5s, () => tab.is_visible("The photo has changed."))
+    saved = team.volunteer.get("/team/photos/{ace}")
+    expect saved.contains("JFIF") and not saved.contains("Foster Lane")
+
+    tab.click("Remove photo")
+    expect tab.is_visible("Add a photo") and team.record(ace).version.review is :released
+  })
+}
