@@ -19,11 +19,11 @@ pub type Departure = adopted | other
 pub type Status = in_care | on_hold(Hold) | gone(Departure)
 
 // The one word that the team's screens use for an animal. Only the available are shown to visitors.
-pub table Standing | label: Str            | tone: Literal {
-  available        | "Available"           | "success"
-  unreleased       | "Not released"        | "hue-1"
-  waiting          | "Waiting for partner" | "hue-2"
-  on_hold          | "On hold"             | "warning"
-  adopted          | "Adopted"             | "primary"
-  left             | "Left"                | "muted"
+pub table Standing | label: Str       | tone: Literal {
+  available        | "Available"      | "success"
+  unreleased       | "Not released"   | "hue-1"
+  waiting          | "Partner hidden" | "hue-2"
+  on_hold          | "On hold"        | "warning"
+  adopted          | "Adopted"        | "primary"
+  left             | "Left"           | "muted"
 }

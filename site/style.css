@@ -12,9 +12,12 @@
 h1 { font-size: 2rem }
 h2 { font-family: var(--font-heading); font-size: 1.35rem }
 
+dialog form > p { margin: 0 }
+
 .short-form { max-width: 30rem }
 
 .sign-in { width: 100%; max-width: 24rem; margin-inline: auto }
+.entrance { display: grid; justify-items: center; gap: 1.25rem; padding: 12vh 1rem 2rem }
 .signed-out { visibility: hidden }
 .sign-in-again { width: 26rem; border: 0; background: none; box-shadow: none }
 .sign-in-again[open] { display: grid; gap: 1rem }

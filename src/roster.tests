@@ -23,7 +23,7 @@ test "the team's table says where each animal stands" with scenarios, test_tabs 
     tab.click("Animals")
     expect column(tab, 1) == ["Eve", "Dot", "Bea", "Ace"]
     expect column(tab, 2) == ["Cat", "Dog", "Dog", "Dog"]
-    expect column(tab, 4) == ["Not released", "Available", "On hold", "Waiting for partner"]
+    expect column(tab, 4) == ["Not released", "Available", "On hold", "Partner hidden"]
     expect column(tab, 5) == ["Ready for review", "Released", "Released", "Released"]
     expect column(tab, 6) == ["", "", "Ace", "Bea"]
     expect column(tab, 7) == ["0", "1", "0", "0"]

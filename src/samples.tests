@@ -2,6 +2,7 @@ import test_tabs { css }
 import server/scenarios
 import ./account { signed_in }
 import ./main { play }
+import ./roster
 import ./team { Team, shown_names }
 
 with scenarios
@@ -24,6 +25,35 @@ test "nobody but an admin can load the samples" {
     team = Team()
     for member in [copy team.volunteer, copy team.staff] {
       expect member.send(Server.samples.load()) fails e and e.kind is :forbidden
+    }
+  })
+}
+
+test "every screen fits a phone, and the tables fit a laptop" with test_tabs {
+  set_time_limit(3m)
+  play(() => {
+    team = Team()
+    team.run_samples(3)
+    team.confirm()
+    rows = team.staff.send(Server.roster.list(true))
+    (miso, tofu) = (rows[13].face.id, rows[12].face.id)
+    tab = signed_in("admin").open_tab("/")
+    tab.resize(360, 800)
+    screens: List<Text> = [
+      "/", "/animals/{miso}", "/team", "/team/animals", "/team/animals/new", "/team/animals/{miso}",
+      "/team/shares", "/team/shares/lists", "/team/settings", "/people",
+    ]
+
+    for screen in screens {
+      tab.visit(screen)
+      expect not tab.overflows_horizontally(css("html"))
+    }
+
+    team.hold(tofu)
+    tab.resize(1280, 800)
+    for screen in ["/team/animals", "/team/shares"] {
+      tab.visit(screen)
+      expect not tab.overflows_horizontally(css(":has(> table)"))
     }
   })
 }

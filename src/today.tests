@@ -34,7 +34,7 @@ test "staff see why each animal is proposed, and confirm the list" {
 
     team.hold(dot)
     sam.reload()
-    expect sam.texts(css(".places .badge")) == ["Waiting for partner", "On hold", "0.20 days ahead"]
+    expect sam.texts(css(".places .badge")) == ["Partner hidden", "On hold", "0.20 days ahead"]
   })
 }
 

@@ -1,5 +1,6 @@
 // The page. Each screen is a view with an address, in one of the files that's imported here.
 import calls { CallError }
+import icons { Icon }
 import site
 import ./layout { Doorway }
 import ./account_screen
@@ -23,9 +24,15 @@ const config = site.Config {}
 view ErrorPage(error: CallError) at else in Doorway {
   // If a session has just ended, the layout is already offering a sign-in.
   if error.kind is :signed_out and not Server.session_ended {
-    <SignInForm/>
+    <div class="entrance">
+      <SignInForm/>
+      <a href="/">"Looking to adopt? You don't need an account."</a>
+    </div>
   } else {
-    <h1>{error.message}</h1>
-    <a href="/">"See who is looking for a home"</a>
+    <div class="empty">
+      <Icon name={icons.paw_print}/>
+      <h1>{error.message}</h1>
+      <a class="button primary" href="/">"See who is looking for a home"</a>
+    </div>
   }
 }

@@ -12,6 +12,7 @@ view PetScreen(id: Text) at "/animals/{id}" in PublicFrame {
   live shelter = await Server.settings.shelter()
 
   <title>"Meet {names(@card)} at {@shelter.name}"</title>
+  <meta name="description" content={@card.pets.map(pet => Text(pet.details.headline)).join(". ")}/>
   <header class="stack">
     <a class="back" href="/"><Icon name={icons.arrow_left}/>"All the animals"</a>
     <h1>"Meet {names(@card)}"</h1>

@@ -89,5 +89,5 @@ fn paragraphs(details: Details) -> List<Paragraph> {
     story,
   ]
 
-  prose_diff.from_text(lines.join("\n\n"))
+  prose_diff.from_text(lines.join("\n"))
 }

@@ -41,8 +41,8 @@ view SharesScreen() at "/team/shares" in TeamFrame {
 fn columns() -> List<Column> {
   [
     column("face.name", "Name"),
-    column("tally.days_available", "Days counted", searchable: false),
-    column("tally.share", "Fair share", searchable: false),
+    column("tally.days_available", "Counted", searchable: false),
+    column("tally.share", "Share", searchable: false),
     column("tally.days_featured", "Featured", searchable: false),
     column("behind", "Balance", searchable: false),
     column("recent", "Last 14 days", sortable: false, searchable: false),

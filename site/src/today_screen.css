@@ -9,4 +9,4 @@
 .member a:hover { text-decoration: underline }
 .member small { grid-column: 1 / -1 }
 
-.columns { --column-width: 22rem }
+.columns { --column-width: 22rem; align-items: start }

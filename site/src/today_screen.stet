@@ -31,9 +31,7 @@ view TodayScreen() at "/team" in TeamFrame {
   </header>
   if @is_admin { <WelcomePanel/> }
   if @list.places.is_empty() {
-    <p class="empty">
-      "Nobody is available yet. A list will be proposed once a profile is released."
-    </p>
+    <p class="empty">"Nobody is available yet. A list will be proposed as soon as someone is."</p>
   } else {
     <ListPanel list={@list} is_staff={@is_staff}/>
   }

@@ -9,7 +9,7 @@ pub view WelcomePanel() {
   live can_load_samples = Server.samples.can_load()
 
   if @shelter == (Shelter {}) {
-    <div class="alert row">
+    <div class="card row">
       <p>
         "Give the shelter its name and time zone, so that each day's list ends at your midnight."
       </p>
@@ -17,7 +17,7 @@ pub view WelcomePanel() {
     </div>
   }
   if @can_load_samples == true {
-    <div class="alert row">
+    <div class="card row">
       <p>"Just looking around? You can fill the shelter with made-up animals."</p>
       <button
         class="end"

@@ -1,0 +1,1 @@
+li > .badge { align-self: center }

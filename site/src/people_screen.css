@@ -1,0 +1,2 @@
+.columns { --column-width: 18rem; align-items: start }
+li { flex-wrap: wrap; align-items: center }
