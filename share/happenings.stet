@@ -7,6 +7,7 @@ pub type Happening =
   | submitted
   | sent_back(Text)
   | released
+  | discarded
   | held(HoldReason)
   | hold_ended
   | departed(Departure)
@@ -21,6 +22,7 @@ pub fn Happening.sentence(self) -> Text {
     :submitted => "Sent for review"
     :sent_back(advice) => "Sent back: {advice}"
     :released => "Profile released"
+    :discarded => "Changes discarded"
     :held(reason) => "On hold: {reason.label.lower_ascii()}"
     :hold_ended => "Hold ended"
     :departed(:adopted) => "Adopted"

@@ -61,9 +61,10 @@ test "only staff can tell what a private note says, or that there is one" with s
 
 // two_worlds can't make up these calls, whose arguments have to agree with what's saved.
 fn try_awkward_calls(outsiders: [TestClient], team: Team, id: Str) {
-  sending_back = Server.releases.send_back(Seen.of(team.record(id).version), "Say more.")
+  version = Seen.of(team.record(id).version)
   for outsider in outsiders {
-    expect outsider.send(sending_back) fails _
+    expect outsider.send(Server.releases.send_back(version, "Say more.")) fails _
+    expect outsider.send(Server.releases.discard(version)) fails _
     expect outsider.send(Server.care.end_hold(team.seen(id))) fails _
     expect outsider.send(Server.care.take_back(team.seen(id))) fails _
     expect outsider.send(Server.bonds.join(team.seen(id), id)) fails _

@@ -91,3 +91,18 @@ test "a volunteer isn't offered a hold, and can't make one" with test_tabs {
       and e.kind is :forbidden
   })
 }
+
+test "changing a hold starts from what it says now" with test_tabs {
+  play(() => {
+    team = Team()
+    ace = team.publish("Ace")
+    team.hold(ace, check_on: Date.of(2027, 3, 4))
+    sam = team.staff.open_tab("/team/animals/{ace}")
+    sam.click("Change hold")
+    expect sam.value("Check back on") == "2027-03-04"
+    sam.type("Check back on", "2027-03-09")
+    sam.click("Save hold")
+    expect sam.texts(css("#status"))
+      == ["Hidden from visitors. Medical care. Check back on Mar 9, 2027."]
+  })
+}

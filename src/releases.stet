@@ -58,6 +58,19 @@ export mutation send_back(
   history.add(edit db, edit tx, id, :sent_back(advice))
 }
 
+// Puts back the version that visitors have.
+export mutation discard(staff: Staff, edit db: State, edit tx: Tx, seen: Seen<Version>) {
+  id = seen.value.pet.id
+  var animal = access.managed_animal(db, staff, id)
+  seen.check_unchanged(Version(id, animal, db.today(tx.now)))
+  if animal.review is :released { return }
+  released =
+    copy (animal.released else fail calls.invalid("There's no released profile to go back to."))
+  animal.revise(released)
+  db.animals.put(id, animal)
+  history.add(edit db, edit tx, id, :discarded)
+}
+
 fn check_is_finished(details: Details) {
   if details.headline.is_blank() or details.story.is_blank() {
     fail calls.invalid("{details.name}'s profile needs a headline and a story first.")

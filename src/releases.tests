@@ -70,3 +70,18 @@ test "an edit to a released profile is marked for staff, until it's undone" with
     expect team.record(id).version.review is :released
   })
 }
+
+test "staff discard an edit, which a volunteer can't" with test_tabs {
+  play(() => {
+    team = Team()
+    id = team.publish("Biscuit")
+    team.rewrite(id, details => details.story = "Bites.")
+    discarding = Server.releases.discard(Seen.of(team.record(id).version))
+    expect team.volunteer.send(discarding) fails e and e.kind is :forbidden
+
+    tab = team.staff.open_tab("/team/animals/{id}")
+    tab.click("Discard changes")
+    tab.click("Discard")
+    expect tab.texts(css(".story")) == ["Likes a nap."] and not tab.is_visible("Release")
+  })
+}

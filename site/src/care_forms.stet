@@ -5,6 +5,8 @@ import ../../src/care
 import ../../src/care { Situation }
 
 pub view HoldForm(seen: Seen<Situation>, on.close) {
+  live current = if seen.value.status is :on_hold(hold) { some(hold) } else { none }
+
   <form
     on.submit={
       await Server.care.hold(seen, form)
@@ -17,14 +19,14 @@ pub view HoldForm(seen: Seen<Situation>, on.close) {
     if seen.value.partner is not none { <p class="alert">"Their partner will be hidden too."</p> }
     <label>
       "Reason"
-      <select name="reason" autofocus>
+      <select name="reason" value={@current?.reason else HoldReason.adoption} autofocus>
         for reason in HoldReason.all { <option value={reason}>{reason.label}</option> }
       </select>
     </label>
     <div>
       <label>
         "Check back on"
-        <input name="check_on" type="date" aria-label="Check back on"/>
+        <input name="check_on" type="date" value={@current?.check_on} aria-label="Check back on"/>
         <small>"An optional reminder. The hold lasts until someone ends it."</small>
       </label>
     </div>

@@ -2,6 +2,7 @@
 import calls
 import extra/diff_view
 import extra/prose_diff { Paragraph }
+import widgets/dialog
 import widgets/toasts
 import ../../share/pet { Pet }
 import ../../share/profile { Details }
@@ -52,6 +53,19 @@ pub view ReviewPanel(version: Version, released: Pet?, is_staff: Bool) {
         </button>
       } else if is_staff {
         <button on.click={@is_sending_back = true}>"Send back"</button>
+      }
+      if is_staff and released is not none {
+        <button
+          class="ghost end"
+          on.click={
+            question = "Discard the changes to {@name}'s profile?"
+            if await dialog.confirm(question, accept: "Discard", is_destructive: true) {
+              await Server.releases.discard(@decision.seen)
+            }
+          }
+        >
+          "Discard changes"
+        </button>
       }
     </div>
   </section>
