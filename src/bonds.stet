@@ -25,12 +25,17 @@ export mutation join(
   seen: Seen<Situation>,
   partner_id: Text,
 ) {
-  id = seen.value.id
+  _ = care.as_seen(db, staff, seen)
+  pair_up(staff, edit db, edit tx, seen.value.id, partner_id)
+}
+
+pub fn pair_up(staff: Staff, edit db: State, edit tx: Tx, id: Str, partner_id: Str) {
   if partner_id == id {
     fail calls.invalid("Choose another animal.", field: "partner_id")
   }
 
-  var animal = care.as_seen(db, staff, seen), partner = access.managed_animal(db, staff, partner_id)
+  var animal = access.managed_animal(db, staff, id)
+  var partner = access.managed_animal(db, staff, partner_id)
   check_is_single(animal)
   check_is_single(partner)
 

@@ -1,27 +1,15 @@
-// The rules about featured lists. They judge a list by the saved rows, and on purpose share no code
-// with fairness.stet or listings.stet, so that a slip there can't save an unfair list.
+// The tests behind the rules about featured lists. They judge a list by the saved rows, and on
+// purpose call nothing in fairness.stet or listings.stet, so a slip there can't save an unfair
+// list.
 part of state
 
-fn check_lists(before: State, after: State, edit tx: Tx) {
-  are_lists_final = after.lists.all_old_rows(before.lists, _ => false)
-  tx.guard_rule("a day's list is never changed or replaced", are_lists_final)
-
-  is_todays = after.lists.all_changes(before.lists, (day, _, _) => {
-    day == before.today(tx.now) and tx.role >= Role.staff.rank()
-  })
-
-  tx.guard_rule("only staff confirm a list, and only on its day", is_todays)
-
-  is_fair = after.lists.all_changes(before.lists, (_, _, new_list) => {
+fn adds_only_fair_lists(before: State, after: State) -> Bool {
+  after.lists.all_changes(before.lists, (_, _, new_list) => {
     list = new_list else return true
     counts_the_available(before, list)
       and fills_the_places(before, list)
       and is_in_turn(before, list)
   })
-
-  tx.guard_rule("a list features those who are furthest behind", is_fair)
-
-  tx.guard_rule("tallies count each list once, and nothing else", tallies_follow(before, after, tx))
 }
 
 fn counts_the_available(db: State, list: DayList) -> Bool {

@@ -3,8 +3,8 @@ import ../share/profile { Details }
 
 pub type Stage = draft | submitted | available | held
 
-// `months` is the animal's age, and `partner` is another sample's name.
-pub data Sample { details: Details, months: Int, partner: Text? = none, stage: Stage = :available }
+// `months` is the animal's age.
+pub data Sample { details: Details, months: Int, stage: Stage = :available }
 
 pub const all: List<Sample> = [
   Sample {
@@ -32,7 +32,6 @@ pub const all: List<Sample> = [
       story: "Miso greets everyone at the door and narrates her day. She won't settle at night until Tofu is in the basket too.",
     },
     months: 50,
-    partner: "Tofu",
   },
   Sample {
     details: Details {
@@ -46,7 +45,6 @@ pub const all: List<Sample> = [
       story: "Tofu lets his sister go first. Give him a week and a warm radiator, and he'll be asleep on your knees.",
     },
     months: 50,
-    partner: "Miso",
   },
   Sample {
     details: Details {
@@ -98,7 +96,6 @@ pub const all: List<Sample> = [
       story: "Pickle is the brave one, and the first to the cucumber. He and Bean have shared a hutch all their lives.",
     },
     months: 14,
-    partner: "Bean",
   },
   Sample {
     details: Details {
@@ -112,7 +109,6 @@ pub const all: List<Sample> = [
       story: "Bean follows Pickle everywhere, about a nose behind. He'll take parsley from your hand if you sit still.",
     },
     months: 14,
-    partner: "Pickle",
   },
   Sample {
     details: Details {

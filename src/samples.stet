@@ -4,6 +4,7 @@ import time { Date }
 import server/backend { Staff, Tx }
 import ../share/profile { Details }
 import ../share/status { Hold }
+import ./bonds
 import ./history
 import ./roles
 import ./sample_profiles { Sample }
@@ -20,16 +21,16 @@ export mutation load(staff: Staff, edit db: State, edit tx: Tx) {
     fail calls.invalid("Samples can only go in an empty shelter.")
   }
 
-  today = db.today(tx.now)
   var ids = Map<Text, Text>()
-  for sample in sample_profiles.all { ids[sample.details.name] = tx.new_id() }
   for sample in sample_profiles.all {
-    id = ids.get(sample.details.name) else never
-    partner_id =
-      sample.partner.map(name => copy (ids.get(name) else panic("a partner is a sample")))
-    db.animals.insert(id, Animal { ..animal(sample, today, tx.now), partner_id })
+    id = tx.new_id()
+    db.animals.insert(id, animal(sample, db.today(tx.now), tx.now))
     history.add(edit db, edit tx, id, :added)
+    ids[sample.details.name] = id
   }
+
+  bonds.pair_up(staff, edit db, edit tx, ids.get("Miso") else never, ids.get("Tofu") else never)
+  bonds.pair_up(staff, edit db, edit tx, ids.get("Pickle") else never, ids.get("Bean") else never)
 }
 
 fn animal(sample: Sample, today: Date, now: Moment) -> Animal {

@@ -1,5 +1,5 @@
-// What the server saves. Rows are held in memory, and each change is synced to a log on disk before
-// the reply is sent. rules.stet and list_rules.stet have the rules that each change follows.
+// What the server saves, and the rules that it follows. Rows are held in memory, and each change is
+// synced to a log on disk before the reply is sent.
 part list_rules
 part rules
 
@@ -104,19 +104,74 @@ pub State is saved_state.Stored {
   keeps_files = true
   staff_role = Role.staff.rank()  // The lowest rank for an export that takes `Staff`.
 
+  // This runs after every change, and nothing is saved if a rule is broken. Those that say
+  // `keeps_rule` are also proved for every mutation. Mutations check first, to explain a refusal.
   fn rules(before: State, after: State, edit tx: Tx) {
     // A new table won't compile until it's listed here, which is a reminder to give it a rule.
-    State { shelter: _, names: _, animals: _, history: _, notes: _, lists: _, tallies: _ } = after
+    State { shelter, lists, names: _, animals: _, history: _, notes: _, tallies: _ } = after
+    (is_staff, is_admin) = (tx.role >= Role.staff.rank(), tx.role >= Role.admin.rank())
 
-    check_accounts(before, after, edit tx)
-    check_profiles(before, after, edit tx)
-    check_care(before, after, edit tx)
-    check_history(before, after, edit tx)
-    check_lists(before, after, edit tx)
+    tx.guard_rule(
+      "only staff can set someone else's name",
+      is_staff or sets_only_own_name(before, after, tx.user_id),
+    )
+
+    kept_settings =
+      tx.keeps_rule("only an admin can change the settings", is_admin or shelter == before.shelter)
+    proved require kept_settings
+
+    kept_releases = tx.keeps_rule(
+      "only staff can change what visitors read",
+      is_staff or leaves_releases_alone(before, after),
+    )
+    proved require kept_releases
+
+    kept_care = tx.keeps_rule(
+      "only staff can record a hold, an adoption or a bond",
+      is_staff or leaves_care_alone(before, after),
+    )
+    proved require kept_care
+
+    kept_notes = tx.keeps_rule(
+      "only staff can write or erase a private note",
+      is_staff or leaves_notes_alone(before, after),
+    )
+    proved require kept_notes
+
+    kept_history = tx.keeps_rule(
+      "history is only added to, in one's own name",
+      only_adds_history(before, after, tx.user_id),
+    )
+    proved require kept_history
+
+    kept_lists = tx.keeps_rule(
+      "a day's list is never changed or replaced",
+      lists.all_old_rows(before.lists, _ => false),
+    )
+    proved require kept_lists
+
+    kept_days = tx.keeps_rule(
+      "only staff confirm a list, and only on its day",
+      lists.all_changes(before.lists, (day, _, _) => is_staff and day == before.today(tx.now)),
+    )
+    proved require kept_days
+
+    tx.guard_rule(
+      "a list features those who are furthest behind",
+      adds_only_fair_lists(before, after),
+    )
+    tx.guard_rule(
+      "tallies count each list once, and nothing else",
+      tallies_follow(before, after, tx),
+    )
   }
 
   fn invariants(before: State, after: State, edit checks: saved_state.Checks) {
-    check_pairs(before, after, edit checks)
+    kept_pairs = checks.keeps_rule(
+      "partners name each other, and leave the shelter together",
+      keeps_pairs_whole(before, after),
+    )
+    proved require kept_pairs
   }
 }
 
