@@ -40,6 +40,15 @@ pub fn choose(candidates: [Candidate], places: Places) -> Round {
     every other in result.waiting { chosen.behind() >= other.behind() }
   }
 
+  // No animal is passed over for a place that goes only to animals who have been better treated.
+  claim every chosen in result.featured {
+    every other in result.waiting {
+      every left_out in other.entrants() {
+        any picked in chosen.entrants() { picked.tally.behind() >= left_out.tally.behind() }
+      }
+    }
+  }
+
   line = candidates.sorted_by(candidate => candidate.place_in_line())
   filled = min(places, line.size)
   Round { featured: line[..filled], waiting: line[filled..] }

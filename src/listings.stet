@@ -13,13 +13,37 @@ pub fn Listing.has_any(self, ids: [Text]) -> Bool { @animals().any(animal => ids
 
 // Returns every listing, oldest first. A pair is listed once, under the one who came first.
 pub fn all(db: State) -> List<Listing> {
-  db.ids_here()
-    .filter_map(id => of(db, id))
-    .filter(listing => listing.partner is not some(partner) or listing.first.id < partner.id)
+  claim every listing in result { is_sound(db, listing) }
+
+  // No available animal is left out.
+  claim every id: Text {
+    if heads_a_listing(db, id) {
+      any listing in result { listing.first.id == id }
+    }
+  }
+
+  ids = db.ids_here()
+  var found = List<Listing>()
+  for done, id in ids {
+    invariant every listing in found { is_sound(db, listing) }
+    invariant every earlier in ids[..done] {
+      if heads_a_listing(db, earlier) {
+        any listing in found { listing.first.id == earlier }
+      }
+    }
+
+    listing = of(db, id) else continue
+    if listing.partner is not some(partner) or id < partner.id { found.push(listing) }
+  }
+
+  found
 }
 
 // Returns none if visitors may not see that animal, or may not see its partner.
 pub fn of(db: State, id: Str) -> Listing? {
+  claim (result is not none) == is_available(db, id)
+  claim if result is some(listing) { listing.first.id == id and is_sound(db, listing) }
+
   first = try listed(id, try db.animals.get(id))
   (partner_id, partner) = db.partner_of(id) else return Listing { first }
   Listing { first, partner: try listed(partner_id, partner) }
@@ -28,4 +52,34 @@ pub fn of(db: State, id: Str) -> Listing? {
 fn listed(id: Str, animal: Animal) -> Listed? {
   if animal.status is not :in_care { return none }
   Listed { id, profile: try animal.released }
+}
+
+// ## What the claims mean
+
+pub spec fn is_available(db: State, id: Str) -> Bool {
+  is_ready(db, id)
+    and (db.animals.row(id)?.partner_id is not some(partner_id) or is_ready(db, partner_id))
+}
+
+spec fn is_ready(db: State, id: Str) -> Bool {
+  db.animals.row(id) is some(animal) and animal.status is :in_care and animal.released is not none
+}
+
+// The listing has its animals' released profiles, and has either both of a pair or a single animal.
+pub spec fn is_sound(db: State, listing: Listing) -> Bool {
+  is_released(db, listing.first, listing.partner?.id)
+    and (listing.partner is not some(partner) or is_released(db, partner, listing.first.id))
+}
+
+spec fn is_released(db: State, entry: Listed, partner_id: Text?) -> Bool {
+  db.animals.row(entry.id) is some(animal)
+    and animal.status is :in_care
+    and animal.released == entry.profile
+    and animal.partner_id == partner_id
+}
+
+// The animal is available, and is single or else the first of its pair.
+pub spec fn heads_a_listing(db: State, id: Text) -> Bool {
+  is_available(db, id)
+    and (db.animals.row(id)?.partner_id is not some(partner_id) or id < partner_id)
 }
