@@ -1,8 +1,9 @@
-import calls { Seen }
+import calls { Edit, Seen }
 import time { Date }
 import server/access_test { Customer }
 import server/scenarios { TestClient, anonymous, wait }
 import server/two_worlds
+import ../share/profile { Details }
 import ./account { joined, signed_in }
 import ./featured
 import ./main { play }
@@ -13,6 +14,7 @@ import ./team { Team }
 import ./bonds
 import ./care
 import ./releases
+import ./profiles
 
 // The team works on the same animals, so this is about roles. It finds each export by itself, and
 // fails if someone can use one that their role doesn't allow.
@@ -59,6 +61,22 @@ test "only staff can tell what a private note says, or that there is one" with s
   })
 }
 
+test "a visitor can't tell what an unreleased edit says, even of an animal they can see"
+    with scenarios {
+  set_time_limit(5m)
+  two_worlds.run(play, worlds => {
+    team = Team()
+    ace = team.publish("Ace")
+    before = team.record(ace).version.pet.details
+    edit_to = Edit.of(before, Details { ..before, name: "Zed", story: "Bites." })
+    _ = worlds.secretly(
+      owner: team.volunteer,
+      outsiders: [anonymous()],
+      () => team.volunteer.post_call(Server.profiles.update(ace, edit_to)),
+    )
+  })
+}
+
 // two_worlds can't make up these calls, whose arguments have to agree with what's saved.
 fn try_awkward_calls(outsiders: [TestClient], team: Team, id: Str) {
   version = Seen.of(team.record(id).version)
@@ -73,6 +91,8 @@ fn try_awkward_calls(outsiders: [TestClient], team: Team, id: Str) {
     expect outsider.send(Server.samples.load()) fails _
     expect outsider.send(uploading(id, "not a picture")) fails _
   }
+
+  add_photo(team, id)
 }
 
 // Each of these lists what a role may use after `except`, so a route that's added later is refused.
