@@ -1,20 +1,22 @@
 // Pairs who must stay together. Each of the two names the other as its partner.
 import calls { Seen }
 import server/backend { Staff, Tx }
+import ../share/profile { Details, Species }
 import ./access
 import ./care
 import ./care { Situation }
 import ./history
 import ./state { Animal, State }
 
-pub data Single { key id: Text, name: Text, species: Text }
+pub data Single { key id: Text, name: Text, species: Species, breed: Text }
 
 // Returns the animals at the shelter who have no partner.
 export query singles(staff: Staff, db: State) -> List<Single> {
   db.ids_here().filter_map(id => {
     animal = access.managed_animal(db, staff, id)
     if animal.partner_id is not none { return none }
-    some(Single { id, name: animal.name(), species: animal.profile.details.species.label })
+    Details { name, species, breed, .. } = animal.profile.details
+    some(Single { id, name, species, breed })
   })
 }
 

@@ -10,11 +10,12 @@ test "staff bond two animals, who share a card and a page until the bond ends" w
   play(() => {
     team = Team()
     (ace, _, cub) = (team.publish("Ace"), team.publish("Bea"), team.publish("Cub", species: :cat))
+    team.rewrite(cub, details => details.breed = "Tabby")
     sam = team.staff.open_tab("/team/animals/{ace}")
     sam.click("Bond with another animal")
     sam.type("Partner", "cu")
-    expect sam.texts(role(:option)) == ["Cub (cat)"]
-    sam.click(role(:option, "Cub (cat)"))
+    expect sam.texts(role(:option)) == ["Cub (cat, Tabby)"]
+    sam.click(role(:option, "Cub (cat, Tabby)"))
     sam.click("Save bond")
 
     visitor = open_tab("/?search=cub", browser: "visitor")

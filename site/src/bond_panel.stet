@@ -5,6 +5,7 @@ import text_search
 import widgets/combobox
 import widgets/dialog
 import ../../src/bonds
+import ../../src/bonds { Single }
 import ../../src/care { Situation }
 import ../../src/records { Record }
 import ./layout { FormDialog }
@@ -58,7 +59,7 @@ view BondForm(seen: Seen<Situation>, on.close) {
   live options = @singles.map(
     all => all
       .filter(it => it.id != seen.value.id and text_search.contains(it.name, @search))
-      .map(it => combobox.Option { value: it.id, label: "{it.name} ({it.species.lower_ascii()})" })
+      .map(it => combobox.Option { value: it.id, label: label(it) })
   )
 
   <form
@@ -81,4 +82,10 @@ view BondForm(seen: Seen<Situation>, on.close) {
       <button type="button" on.click={on.close()}>"Cancel"</button>
     </footer>
   </form>
+}
+
+// A busy shelter may have two dogs called Max.
+fn label(single: Single) -> Text {
+  breed = if single.breed.is_blank() { "" } else { ", {single.breed.trim()}" }
+  "{single.name} ({single.species.label.lower_ascii()}{breed})"
 }
