@@ -42,6 +42,21 @@ test "a visitor narrows the animals down, and reads how to adopt one" with test_
   })
 }
 
+test "a pair is found by either species, but only for a household that suits both" with test_tabs {
+  play(() => {
+    team = Team()
+    (ace, bea) = (team.write("Ace"), team.write("Bea", species: :cat))
+    team.rewrite(ace, details => details.good_with = [:children, :cats])
+    team.rewrite(bea, details => details.good_with = [:children])
+    for id in [copy ace, copy bea] { team.release(id) }
+    team.bond(ace, bea)
+    tab = open_tab("/?species=cat&good_with=children")
+    expect browsed(tab) == ["Ace & Bea"]
+    tab.type("Good with", "cats")
+    expect browsed(tab).is_empty()
+  })
+}
+
 test "visitors see a profile once it's released, and an edit once that is" with test_tabs {
   play(() => {
     team = Team()

@@ -2,6 +2,8 @@ import test_tabs { css }
 import server/scenarios
 import ./main { play }
 import ./team { Team }
+import ./care
+import ./history
 
 test "staff read and erase a private note, which a volunteer isn't sent" with scenarios, test_tabs {
   play(() => {
@@ -20,5 +22,15 @@ test "staff read and erase a private note, which a volunteer isn't sent" with sc
     sam.click("Erase note")
     sam.click("Erase")
     expect sam.count(css(".note")) == 0 and sam.is_visible("On hold: adoption pending")
+  })
+}
+
+test "the note on a pair's adoption is kept with both of them" with scenarios {
+  play(() => {
+    team = Team()
+    (ace, bea) = (team.publish("Ace"), team.publish("Bea"))
+    team.bond(ace, bea)
+    team.staff.send(Server.care.depart(team.seen(ace), :adopted, "To the Okafors"))
+    expect team.staff.send(Server.history.of(each(ace, bea)))[0].private_note == "To the Okafors"
   })
 }

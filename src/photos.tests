@@ -45,6 +45,17 @@ test "visitors get a photo once it's released, and not while the animal or its p
   })
 }
 
+test "a visitor's pages point to a photo that a visitor can fetch" with test_tabs {
+  play(() => {
+    team = Team()
+    ace = team.write("Ace")
+    add_photo(team, ace, mark: "first")
+    team.release(ace)
+    tab = anonymous().open_tab(each("/", "/animals/{ace}"))
+    expect anonymous().get(tab.attribute(css("img"), "src") else never).contains("first")
+  })
+}
+
 test "a profile isn't released if its photo has changed since staff saw it" {
   play(() => {
     team = Team()

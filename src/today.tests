@@ -33,8 +33,12 @@ test "staff see why each animal is proposed, and confirm the list" {
       == ["0.20 days ahead", "0.20 days ahead", "0.20 days ahead"]
 
     team.hold(dot)
-    sam.reload()
-    expect sam.texts(css(".places .badge")) == ["Partner hidden", "On hold", "0.20 days ahead"]
+    sam.close()
+    wait(2h)
+    later = team.staff.open_tab("/team")
+    expect later.has_text(css(".day-list"), "Confirmed by sam at 9:00")
+    expect later.has_text(css(".day-list"), "out of 6 available animals.")
+    expect later.texts(css(".places .badge")) == ["Partner hidden", "On hold", "0.20 days ahead"]
   })
 }
 
