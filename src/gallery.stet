@@ -28,7 +28,7 @@ export query browse(_user: User?, db: State, now: Now) -> Gallery by anyone {
   // No available animal is left out.
   claim if succeeds {
     every id: Text {
-      if listings.heads_a_listing(db, id) { result.has_card(id) }
+      if listings.heads_a_listing(db, id) { result.shows(id) }
     }
   }
 
@@ -38,10 +38,10 @@ export query browse(_user: User?, db: State, now: Now) -> Gallery by anyone {
   var page = Gallery { featured: [], others: [] }
   for done, listing in in_line {
     invariant page.shows_only_the_fit(db)
-    invariant every earlier in in_line[..done] { page.has_card(earlier.first.id) }
+    invariant every earlier in in_line[..done] { page.shows(earlier.first.id) }
 
     card = Card(listing, today)
-    prove is_fit_to_show(db, card)
+    prove is_fit_to_show(db, card) and card.shows(listing.first.id)
     if listing.has_any(on_list) { page.featured.push(card) } else { page.others.push(card) }
   }
 
@@ -51,9 +51,7 @@ export query browse(_user: User?, db: State, now: Now) -> Gallery by anyone {
 // A hidden animal gets the same answer as one that never existed.
 export query one(_user: User?, db: State, now: Now, id: Text) -> Card by anyone {
   claim succeeds == listings.is_available(db, id)
-  claim if succeeds {
-    is_fit_to_show(db, result) and any pet in result.pets { pet.id == id }
-  }
+  claim if succeeds { is_fit_to_show(db, result) and result.shows(id) }
 
   listing = listings.of(db, id) else fail calls.not_found("This animal isn't listed right now.")
   Card(listing, db.today(now))
@@ -61,8 +59,12 @@ export query one(_user: User?, db: State, now: Now, id: Text) -> Card by anyone 
 
 // ## What the claims mean
 
-spec fn Gallery.has_card(self, id: Text) -> Bool {
-  (any card in @featured { card.id == id }) or (any card in @others { card.id == id })
+spec fn Card.shows(self, id: Text) -> Bool {
+  any pet in @pets { pet.id == id }
+}
+
+spec fn Gallery.shows(self, id: Text) -> Bool {
+  (any card in @featured { card.shows(id) }) or (any card in @others { card.shows(id) })
 }
 
 spec fn Gallery.shows_only_the_fit(self, db: State) -> Bool {
@@ -79,7 +81,6 @@ spec fn is_fit_to_show(db: State, card: Card) -> Bool {
       and animal.released is some(profile)
       and pet.details == profile.details
       and pet.photo_id == profile.photo?.id
-      and (animal.partner_id is not some(partner_id)
-        or any other in card.pets { other.id == partner_id })
+      and (animal.partner_id is not some(partner_id) or card.shows(partner_id))
   }
 }
