@@ -27,3 +27,19 @@ The brief leaves these open. Each says what the app does today.
 8. Staff only ever confirm the list, or release the profile, that they were shown.
 9. Only staff release profiles, record holds, adoptions and bonds, and confirm lists.
 10. Only staff can read the private notes.
+
+## Other rules that a user would notice
+- Nobody is featured between the shelter's midnight and the day's confirmation.
+- A tie goes to whoever has waited longest for a turn, and then to whoever was added first. Each day's share is rounded down to a millionth of a day before that.
+- A newcomer starts level. An animal who comes back from a hold or an adoption keeps its balance.
+- If a featured animal is hidden later in the day, its place stays empty and the day still counts.
+- If a featured animal is bonded later in the day, its partner is shown beside it, and isn't counted as featured.
+- The animals who aren't featured are listed with the furthest behind first. A search also finds the featured ones.
+- A list belongs to a date, so changing the time zone can bring the next list forward or put it back.
+- A hold lasts until staff end it. Its date only puts a reminder on the Today screen.
+- A hold on one of a pair, or its unreleased profile, hides both, and neither's share grows.
+- An adoption, a departure or a return applies to both of a pair, and ends any hold. To move just one, staff end the bond first.
+- A profile needs a headline and a story before it's sent for review or released. Staff may release their own.
+- Edits to a released profile, including its photo, wait for staff, who release them, send them back or discard them.
+- The page shrinks a photo, and leaves out where it was taken, before it's sent. The server keeps what it's sent.
+- An animal's record is never deleted. A duplicate is recorded as "Left another way". Staff can erase a private note.
