@@ -25,11 +25,20 @@ pub fn Tally.behind(self) -> Int {
 pub fn Tally.after(self, day: Date, share: Int, is_featured: Bool) -> Tally {
   claim result.days_available == @days_available + 1 and result.share == @share + share
   claim result.days_featured == @days_featured + if is_featured { 1 } else { 0 }
+  claim if is_featured {
+    result.last_featured is some(last) and last >= day and (last == day or last == @last_featured)
+  } else {
+    result.last_featured == @last_featured
+  }
+
+  // Nobody is made to look as if they'd waited longer than they have. A change of time zone can
+  // bring a list for an earlier date than the last one.
+  claim if @last_featured is some(was) { result.last_featured is some(last) and last >= was }
 
   Tally {
     days_available: @days_available + 1,
     days_featured: @days_featured + if is_featured { 1 } else { 0 },
     share: @share + share,
-    last_featured: if is_featured { day } else { @last_featured },
+    last_featured: if is_featured { max(day, @last_featured else day) } else { @last_featured },
   }
 }

@@ -126,3 +126,15 @@ test "an empty list isn't confirmed, so the day can still have one" {
     team.confirm()
   })
 }
+
+test "a list for an earlier date, after a change of zone, doesn't hide a later turn" {
+  play(() => {
+    team = Team()
+    ace = team.publish("Ace")
+    team.confirm()  // It's March 1.
+    configure(shelter => shelter.time_zone = "Pacific/Honolulu")
+    team.confirm()  // There it's still February 28.
+    expect figures(team, ace) == (2, 2, 200)
+    expect team.record(ace).tally.last_featured == Date.of(2027, 3, 1)
+  })
+}

@@ -1,6 +1,6 @@
 // The tests behind the rules about featured lists. They judge a list by the saved rows, and on
-// purpose call nothing in fairness.stet or listings.stet, so a slip there can't save an unfair
-// list.
+// purpose call nothing in fairness.stet or listings.stet, nor `Tally.after`, so a slip there can't
+// save an unfair list.
 part of state
 
 fn adds_only_fair_lists(before: State, after: State) -> Bool {
@@ -44,8 +44,18 @@ fn tallies_follow(before: State, after: State, tx: Tx) -> Bool {
   list = after.lists.get(today) else return false
   counted = Set.of(list.featured + list.waiting)
   after.tallies.all_changes(before.tallies, (id, _, _) => counted.has(id)) and counted.all(id => {
-    after.tally(id) == before.tally(id).after(today, list.share, list.featured.has(id))
+    counts_one_day(before.tally(id), after.tally(id), today, list.share, list.featured.has(id))
   })
+}
+
+fn counts_one_day(was: Tally, now: Tally, day: time.Date, share: Int, is_featured: Bool) -> Bool {
+  if now.days_available != was.days_available + 1 or now.share != was.share + share { return false }
+  if not is_featured {
+    return now.days_featured == was.days_featured and now.last_featured == was.last_featured
+  }
+
+  last_turn = if was.last_featured is some(last) and last > day { last } else { day }
+  now.days_featured == was.days_featured + 1 and now.last_featured == last_turn
 }
 
 fn is_ready(db: State, id: Str) -> Bool {

@@ -163,3 +163,31 @@ test "tallies count each list once, and nothing else" {
     it.tallies.put(each("ace", "cub", "absent"), Tally { share: 7 })
   })
 }
+
+test "each figure in a tally is judged, for the featured and for those who wait" {
+  (id, figure) = (each("cub", "ace"), each(0..4))
+  broken = broken_rule(morning(), it => {
+    force_fair_list(edit it)
+    var tally = it.tally(id)
+    match figure {
+      0 => tally.days_available += 1
+      1 => tally.days_featured += 1
+      2 => tally.share += 1
+      else => tally.last_featured = if tally.last_featured is none { today } else { none }
+    }
+
+    it.tallies.put(id, tally)
+  })
+
+  expect broken == "tallies count each list once, and nothing else"
+}
+
+test "a last turn never moves back" {
+  var before = morning()
+  before.tallies.put("cub", Tally { share: 1, last_featured: today.plus_days(1) })
+  expect broken_rule(before, it => force_fair_list(edit it)) == ""
+  expect "tallies count each list once, and nothing else" == broken_rule(before, it => {
+    force_fair_list(edit it)
+    it.tallies.put("cub", Tally { ..it.tally("cub"), last_featured: today })
+  })
+}
