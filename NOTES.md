@@ -17,7 +17,7 @@ The brief leaves these open. Each says what the app does today.
 | Staff | Also the private notes on holds and adoptions, and the team's addresses | Also release profiles, record holds, adoptions and bonds, confirm today's list, and invite volunteers |
 | An admin | The same as staff | Also change the shelter's settings, and give roles |
 
-1. Visitors only see words and photos that staff have released.
+1. Visitors only see words and photos that staff have released. Each release is a step of its own, which the animal's history records.
 2. An animal who is on hold, has been adopted or has left is hidden from visitors.
 3. Bonded animals appear together or not at all.
 4. A bond joins exactly two animals, who leave the shelter together.
@@ -27,6 +27,7 @@ The brief leaves these open. Each says what the app does today.
 8. Staff only ever confirm the list, or release the profile, that they were shown.
 9. Only staff release profiles, record holds, adoptions and bonds, and confirm lists.
 10. Only staff can read the private notes.
+11. An animal's record is never deleted.
 
 ## Other rules that a user would notice
 - Nobody is featured between the shelter's midnight and the day's confirmation.
@@ -42,4 +43,4 @@ The brief leaves these open. Each says what the app does today.
 - A profile needs a headline and a story before it's sent for review or released. Staff may release their own.
 - Edits to a released profile, including its photo, wait for staff, who release them, send them back or discard them.
 - The page shrinks a photo, and leaves out where it was taken, before it's sent. The server keeps what it's sent.
-- An animal's record is never deleted. A duplicate is recorded as "Left another way". Staff can erase a private note.
+- A duplicate is recorded as "Left another way". Staff can erase a private note.

@@ -28,6 +28,16 @@ export mutation submit(user: User, edit db: State, edit tx: Tx, id: Text) {
 }
 
 export mutation release(staff: Staff, edit db: State, edit tx: Tx, seen: Seen<Version>) {
+  // Visitors get the words and the photo that staff were shown, and nobody else's profile changes.
+  claim if succeeds and seen.value.review is not :released {
+    db.animals.row(seen.value.pet.id)?.released is some(profile)
+      and profile.details == seen.value.pet.details
+      and profile.photo?.id == seen.value.pet.photo_id
+  }
+
+  claim if seen.value.review is :released { identical(db.animals, old db.animals) }
+  claim db.animals.differs_only_at(old db.animals, seen.value.pet.id)
+
   id = seen.value.pet.id
   var animal = access.managed_animal(db, staff, id)
   seen.check_unchanged(Version(id, animal, db.today(tx.now)))

@@ -12,6 +12,42 @@ fn leaves_releases_alone(before: State, after: State) -> Bool {
   })
 }
 
+// One change can't both edit a saved profile and release the edit, since nobody would have read it.
+fn changes_only_by_release(before: State, after: State) -> Bool {
+  after.animals.all_changes(before.animals, (id, old_animal, new_animal) => {
+    animal = new_animal else return true
+    animal.released == old_animal?.released
+      or (animal.released == (old_animal else animal).profile
+        and records_release(before, after, id))
+  })
+}
+
+fn records_release(before: State, after: State, id: Text) -> Bool {
+  claim if after.history.has_same_origin(before.history) and gains_release(before, after, id) {
+    result
+  }
+
+  not after.history.all_changes(before.history, (key, _, new_event) => {
+    key.0 != id or new_event?.what is not some(:released)
+  })
+}
+
+pub spec fn gains_release(before: State, after: State, id: Text) -> Bool {
+  any event_id: Text {
+    before.history.row((id, event_id)) is none
+      and after.history.row((id, event_id))?.what is some(:released)
+  }
+}
+
+// Staff aren't asked to read a profile that's marked as released, so an edit to it would be lost.
+fn keeps_edits_marked(before: State, after: State) -> Bool {
+  after.animals.all_changes(before.animals, (_, old_animal, new_animal) => {
+    new_animal?.hides_an_edit() != true or old_animal?.hides_an_edit() == true
+  })
+}
+
+fn Animal.hides_an_edit(self) -> Bool { @review is :released and @released != @profile }
+
 // A new animal has to start out in care, with no partner.
 fn leaves_care_alone(before: State, after: State) -> Bool {
   after.animals.all_changes(before.animals, (_, old_animal, new_animal) => {

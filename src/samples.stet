@@ -8,6 +8,7 @@ import ./bonds
 import ./history
 import ./roles
 import ./sample_profiles { Sample }
+import ./state
 import ./state { Animal, Profile, State }
 
 export query can_load(staff: Staff, db: State) -> Bool {
@@ -16,6 +17,8 @@ export query can_load(staff: Staff, db: State) -> Bool {
 }
 
 export mutation load(staff: Staff, edit db: State, edit tx: Tx) {
+  claim if succeeds { releases_are_recorded(db, old db) }
+
   roles.check_at_least(staff.role, :admin)
   if db.animals.size() > 0 {
     fail calls.invalid("Samples can only go in an empty shelter.")
@@ -23,14 +26,31 @@ export mutation load(staff: Staff, edit db: State, edit tx: Tx) {
 
   var ids = Map<Text, Text>()
   for sample in sample_profiles.all {
+    invariant db.history.has_same_origin(old db.history)
+    invariant every key: (Text, Text) {
+      if (old db).history.row(key) is not none { db.history.row(key) is not none }
+    }
+
+    invariant releases_are_recorded(db, old db)
+
     id = tx.new_id()
-    db.animals.insert(id, animal(sample, db.today(tx.now), tx.now))
+    row = animal(sample, db.today(tx.now), tx.now)
+    db.animals.insert(id, row)
     history.add(edit db, edit tx, id, :added)
+    if row.released is not none { history.add(edit db, edit tx, id, :released) }
     ids[sample.details.name] = id
   }
 
   bonds.pair_up(staff, edit db, edit tx, ids.get("Miso") else never, ids.get("Tofu") else never)
   bonds.pair_up(staff, edit db, edit tx, ids.get("Pickle") else never, ids.get("Bean") else never)
+}
+
+spec fn releases_are_recorded(db: State, was: State) -> Bool {
+  every id: Text {
+    if db.animals.row(id) is some(row) and row.released is not none {
+      row.released == row.profile and state.gains_release(was, db, id)
+    }
+  }
 }
 
 fn animal(sample: Sample, today: Date, now: Moment) -> Animal {

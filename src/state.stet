@@ -108,7 +108,7 @@ pub State is saved_state.Stored {
   // `keeps_rule` are also proved for every mutation. Mutations check first, to explain a refusal.
   fn rules(before: State, after: State, edit tx: Tx) {
     // A new table won't compile until it's listed here, which is a reminder to give it a rule.
-    State { shelter, lists, names: _, animals: _, history: _, notes: _, tallies: _ } = after
+    State { shelter, animals, lists, names: _, history: _, notes: _, tallies: _ } = after
     (is_staff, is_admin) = (tx.role >= Role.staff.rank(), tx.role >= Role.admin.rank())
 
     tx.guard_rule(
@@ -125,6 +125,24 @@ pub State is saved_state.Stored {
       is_staff or leaves_releases_alone(before, after),
     )
     proved require kept_releases
+
+    kept_reviews = tx.keeps_rule(
+      "what visitors read only changes by a recorded release of the saved profile",
+      changes_only_by_release(before, after),
+    )
+    proved require kept_reviews
+
+    kept_marks = tx.keeps_rule(
+      "a profile is only marked as released while visitors have that version",
+      keeps_edits_marked(before, after),
+    )
+    proved require kept_marks
+
+    kept_animals = tx.keeps_rule(
+      "an animal's record is never deleted",
+      animals.all_changes(before.animals, (_, _, new_animal) => new_animal is not none),
+    )
+    proved require kept_animals
 
     kept_care = tx.keeps_rule(
       "only staff can record a hold, an adoption or a bond",

@@ -1,5 +1,6 @@
 // These tests break each rule in `State.rules` on purpose. The mutations never do, so nothing else
 // would notice if a rule were weakened or removed.
+import ../share/profile { Name }
 import ../share/status { Hold }
 
 const staff = Role.staff.rank()
@@ -61,9 +62,63 @@ test "only an admin can change the settings" {
 
 test "only staff can change what visitors read" {
   expect is_allowed("vera", current => change(edit current, "ace", it => it.review = :submitted))
-  expect is_allowed("sam", staff, current => current.animals.put("new", released_animal()))
-  expect not is_allowed("vera", current => current.animals.put("new", released_animal()))
+  expect is_allowed("sam", staff, current => add_released(edit current, "sam"))
+  expect not is_allowed("vera", current => add_released(edit current, "vera"))
   expect not is_allowed("vera", current => change(edit current, "ace", it => it.released = none))
+}
+
+fn add_released(edit current: State, user_id: Str) {
+  current.animals.put("new", released_animal())
+  record_release(edit current, "new", user_id)
+}
+
+fn record_release(edit current: State, id: Str, user_id: Str = "sam") {
+  current.history.put((id, "2"), Event { ..event_by(user_id), what: :released })
+}
+
+fn rename(edit current: State, id: Str, name: Name) {
+  change(edit current, id, it => it.revise(Profile { details: Details { name } }))
+}
+
+fn copy_to_visitors(edit current: State, id: Str) {
+  change(edit current, id, it => it.released = copy it.profile)
+}
+
+test "what visitors read only changes by a recorded release of the saved profile" {
+  rule = "what visitors read only changes by a recorded release of the saved profile"
+  var edited = sample_state()
+  rename(edit edited, "ace", "Zed")
+  expect "" == broken_rule(edited, it => {
+    copy_to_visitors(edit it, "ace")
+    record_release(edit it, "ace")
+  })
+
+  expect rule == broken_rule(edited, it => it.animals.put("new", released_animal()))
+  expect rule == broken_rule(edited, it => {
+    copy_to_visitors(edit it, "ace")
+    it.history.put(("ace", "2"), event_by("sam"))
+    record_release(edit it, "bea")
+  })
+
+  expect rule == broken_rule(edited, it => {
+    rename(edit it, "ace", "Unread")
+    copy_to_visitors(edit it, "ace")
+    record_release(edit it, "ace")
+  })
+}
+
+test "a profile is only marked as released while visitors have that version" {
+  expect is_allowed("vera", current => rename(edit current, "ace", "Zed"))
+  broken = broken_rule(sample_state(), current => {
+    change(edit current, "ace", it => it.profile.details.name = "Zed")
+  })
+
+  expect broken == "a profile is only marked as released while visitors have that version"
+}
+
+test "an animal's record is never deleted" {
+  expect broken_rule(sample_state(), role: Role.admin.rank(), it => it.animals.remove("cub"))
+    == "an animal's record is never deleted"
 }
 
 test "history is only added to, in one's own name" {
