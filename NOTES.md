@@ -31,7 +31,7 @@ The brief leaves these open. Each says what the app does today.
 
 ## Other rules that a user would notice
 - Nobody is featured between the shelter's midnight and the day's confirmation.
-- A tie goes to whoever has waited longest for a turn, and then to whoever was added first. Each day's share is rounded down to a millionth of a day before that.
+- A tie goes to whoever has waited longest for a turn, and then to whoever was added first. A pair counts as having waited as long as either of them has. Each day's share is rounded down to a millionth of a day before that.
 - A newcomer starts level. An animal who comes back from a hold or an adoption keeps its balance.
 - If a featured animal is hidden later in the day, its place stays empty and the day still counts.
 - If a featured animal is bonded later in the day, its partner is shown beside it, and isn't counted as featured.

@@ -40,6 +40,11 @@ pub fn choose(candidates: [Candidate], places: Places) -> Round {
     every other in result.waiting { chosen.behind() >= other.behind() }
   }
 
+  // Ties are settled too, so nobody's turn depends on the order that the candidates come in.
+  claim every chosen in result.featured {
+    every other in result.waiting { chosen.goes_before(other) }
+  }
+
   // No animal is passed over for a place that goes only to animals who have been better treated.
   claim every chosen in result.featured {
     every other in result.waiting {
@@ -93,4 +98,25 @@ pub fn forecast(candidates: [Candidate], places: Places, days: [Date]) -> List<R
 
 pub fn ids(candidates: [Candidate]) -> List<Text> {
   candidates.flat_map(candidate => candidate.entrants().map(entrant => copy entrant.id))
+}
+
+// ## What the claims mean
+
+pub spec fn Candidate.goes_before(self, other: Candidate) -> Bool {
+  if @owed() != other.owed() { return @owed() > other.owed() }
+  if @waiting_since() != other.waiting_since() { return @waiting_since() < other.waiting_since() }
+  @first.id <= other.first.id
+}
+
+pub spec fn Candidate.owed(self) -> Int { max(@first.owed(), (@partner else @first).owed()) }
+
+pub spec fn Candidate.waiting_since(self) -> Int {
+  min(@first.waiting_since(), (@partner else @first).waiting_since())
+}
+
+spec fn Entrant.owed(self) -> Int { @tally.share - @tally.days_featured * 1_000_000 }
+
+// Someone who has never had a turn has waited the longest.
+spec fn Entrant.waiting_since(self) -> Int {
+  if @tally.last_featured is some(day) { day.day_number() } else { Int.min_value() }
 }

@@ -27,13 +27,25 @@ fn fills_the_places(db: State, list: DayList) -> Bool {
     and list.share == filled * whole_day / candidates
 }
 
-// Each place has an animal who is at least as far behind as everyone who is left waiting.
+// Each place has an animal who is at least as far behind as everyone who is left waiting, and who
+// wins any tie with them.
 fn is_in_turn(db: State, list: DayList) -> Bool {
-  worst_wait = list.waiting.map(id => db.tally(id).behind()).max() else return true
-  list.featured.all(id => {
-    max(db.tally(id).behind(), db.tally(partner_or_self(db, id)).behind()) >= worst_wait
-  })
+  next = list.waiting.map(id => rank(db, id)).min() else return true
+  list.featured.all(id => rank(db, id) <= next)
 }
+
+// The lowest goes first. Both of a pair have the same rank.
+fn rank(db: State, id: Text) -> (Int, Int, Text) {
+  partner_id = partner_or_self(db, id)
+  (own, partner) = (db.tally(id), db.tally(partner_id))
+  (
+    -max(own.behind(), partner.behind()),
+    min(last_turn(own), last_turn(partner)),
+    if id <= partner_id { id } else { partner_id },
+  )
+}
+
+fn last_turn(tally: Tally) -> Int { tally.last_featured?.day_number() else Int.min_value() }
 
 fn tallies_follow(before: State, after: State, tx: Tx) -> Bool {
   if after.lists.size() == before.lists.size() {
@@ -54,8 +66,8 @@ fn counts_one_day(was: Tally, now: Tally, day: time.Date, share: Int, is_feature
     return now.days_featured == was.days_featured and now.last_featured == was.last_featured
   }
 
-  last_turn = if was.last_featured is some(last) and last > day { last } else { day }
-  now.days_featured == was.days_featured + 1 and now.last_featured == last_turn
+  latest = if was.last_featured is some(last) and last > day { last } else { day }
+  now.days_featured == was.days_featured + 1 and now.last_featured == latest
 }
 
 fn is_ready(db: State, id: Str) -> Bool {

@@ -210,6 +210,26 @@ test "a list features those who are furthest behind" {
   expect broken_rule(with_hold, it => force_fair_list(edit it)) == rule
 }
 
+test "a tie goes to whoever has waited longest, and then to whoever was added first" {
+  rule = "a list features those who are furthest behind"
+  var level = morning()
+  level.tallies.remove("cub")
+  expect broken_rule(level, it => force_list(edit it, ["ace", "bea"], ["cub"])) == ""
+  expect broken_rule(level, it => force_fair_list(edit it)) == rule
+
+  for id in ["ace", "bea"] {
+    level.tallies.put(id, Tally { last_featured: today.plus_days(-1) })
+  }
+
+  level.tallies.put("cub", Tally { last_featured: today.plus_days(-2) })
+  expect broken_rule(level, it => force_list(edit it, ["ace", "bea"], ["cub"])) == rule
+  expect broken_rule(level, it => force_fair_list(edit it)) == ""
+
+  level.tallies.remove(each("ace", "bea"))  // A pair has waited as long as either of them has.
+  expect broken_rule(level, it => force_list(edit it, ["ace", "bea"], ["cub"])) == ""
+  expect broken_rule(level, it => force_fair_list(edit it)) == rule
+}
+
 test "tallies count each list once, and nothing else" {
   rule = "tallies count each list once, and nothing else"
   expect broken_rule(morning(), it => it.tallies.remove("cub")) == rule
