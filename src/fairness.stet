@@ -97,10 +97,22 @@ pub fn forecast(candidates: [Candidate], places: Places, days: [Date]) -> List<R
 }
 
 pub fn ids(candidates: [Candidate]) -> List<Text> {
+  claim result == all_ids(candidates)
+
   candidates.flat_map(candidate => candidate.entrants().map(entrant => copy entrant.id))
 }
 
 // ## What the claims mean
+
+pub spec fn all_ids(candidates: [Candidate]) -> [Text] {
+  candidates.flat_map(candidate => candidate.ids())
+}
+
+pub spec fn Candidate.ids(self) -> [Text] {
+  if @partner is some(partner) { [@first.id, partner.id] } else { [@first.id] }
+}
+
+pub spec fn Candidate.has(self, id: Text) -> Bool { @first.id == id or @partner?.id == id }
 
 pub spec fn Candidate.goes_before(self, other: Candidate) -> Bool {
   if @owed() != other.owed() { return @owed() > other.owed() }

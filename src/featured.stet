@@ -1,12 +1,16 @@
 // Each day's featured list, which the app proposes and a staff member confirms.
+part proofs/featured
+
 import calls { Seen }
 import time { Date }
 import server/backend { Staff, Tx }
+import ../share/tally { Tally }
 import ./account
 import ./fairness
 import ./fairness { Candidate, Entrant, Round }
 import ./listings
 import ./listings { Listed, Listing }
+import ./state
 import ./state { DayList, State }
 
 // Staff pass back the one that they saw, and it's refused if today's would now be different. Each
@@ -14,11 +18,27 @@ import ./state { DayList, State }
 pub data Proposal { day: Date, places: List<List<Text>> }
 
 pub fn Proposal.new(day: Date, round: Round) -> Proposal {
+  claim result.day == day and result.places.size == round.featured.size
+  claim result.places.flat_map(place => place) == fairness.all_ids(round.featured)
+
   Proposal { day, places: round.featured.map(chosen => fairness.ids([chosen])) }
 }
 
 // Changes are made one at a time, so of two staff who confirm at once, the second finds the list.
 export mutation confirm(_staff: Staff, edit db: State, edit tx: Tx, seen: Seen<Proposal>) {
+  // What's saved is fair to the stored rows, and is the list that staff were shown.
+  claim if succeeds {
+    db.lists.row(seen.value.day) is some(saved)
+      and state.is_fair(old db, saved)
+      and saved.featured == seen.value.places.flat_map(place => place)
+  }
+
+  // Today's proposal is accepted whenever anyone is available, unless the day has its list.
+  claim succeeds
+    == (seen.value == Proposal((old db).today(old tx.now), next_round(old db))
+      and (old db).lists.row(seen.value.day) is none
+      and any id: Text { listings.is_available(old db, id) })
+
   today = db.today(tx.now)
   if seen.value.day != today {
     fail calls.invalid("The day has changed since that list was proposed. Please look at today's.")
@@ -40,6 +60,11 @@ export mutation confirm(_staff: Staff, edit db: State, edit tx: Tx, seen: Seen<P
 }
 
 fn save(edit db: State, tx: Tx, day: Date, round: Round) {
+  proved require is_fair_round(db, round) and round.featured.size > 0
+  claim db.lists.row(day) is some(saved)
+    and state.is_fair(old db, saved)
+    and saved.featured == fairness.all_ids(round.featured)
+
   list = DayList {
     featured: fairness.ids(round.featured),
     waiting: fairness.ids(round.waiting),
@@ -48,6 +73,7 @@ fn save(edit db: State, tx: Tx, day: Date, round: Round) {
     confirmed_at: tx.now,
   }
 
+  proof round_gives_fair_list(db, round, list)
   db.lists.insert(day, list)
   for entrant in round.settle(day).flat_map(settled => settled.entrants()) {
     db.tallies.put(entrant.id, entrant.tally)
@@ -55,10 +81,16 @@ fn save(edit db: State, tx: Tx, day: Date, round: Round) {
 }
 
 // Returns who would be featured if a list were confirmed now.
-pub fn next_round(db: State) -> Round { fairness.choose(candidates(db), db.shelter.places) }
+pub fn next_round(db: State) -> Round {
+  claim is_fair_round(db, result)
+
+  fairness.choose(candidates(db), db.shelter.places)
+}
 
 // The candidates are just those whom visitors can see.
 pub fn candidates(db: State) -> List<Candidate> {
+  claim are_the_available(db, result)
+
   listings.all(db).map(listing => candidate(db, listing))
 }
 
@@ -71,4 +103,37 @@ pub fn candidate(db: State, listing: Listing) -> Candidate {
 
 fn entrant(db: State, listed: Listed) -> Entrant {
   Entrant { id: listed.id, tally: db.tally(listed.id) }
+}
+
+// ## What the claims mean
+
+pub spec fn is_fair_round(db: State, round: Round) -> Bool {
+  are_the_available(db, round.featured + round.waiting)
+    and round.featured.size == min(db.shelter.places, round.featured.size + round.waiting.size)
+    and every chosen in round.featured {
+      every other in round.waiting { chosen.goes_before(other) }
+    }
+}
+
+spec fn are_the_available(db: State, all: [Candidate]) -> Bool {
+  (every it in all { is_as_saved(db, it) })
+    and all.all_distinct(it => it.first.id)
+    and every id: Text {
+      if listings.is_available(db, id) {
+        any it in all { it.has(id) }
+      }
+    }
+}
+
+// It's an available animal or a whole pair, with their own tallies.
+spec fn is_as_saved(db: State, it: Candidate) -> Bool {
+  is_entered(db, it.first, it.partner?.id)
+    and (it.partner is not some(partner)
+      or (it.first.id < partner.id and is_entered(db, partner, it.first.id)))
+}
+
+spec fn is_entered(db: State, it: Entrant, partner_id: Text?) -> Bool {
+  listings.is_available(db, it.id)
+    and db.animals.row(it.id)?.partner_id == partner_id
+    and it.tally == (db.tallies.row(it.id) else Tally {})
 }

@@ -13,12 +13,18 @@ fn adds_only_fair_lists(before: State, after: State) -> Bool {
 }
 
 fn counts_the_available(db: State, list: DayList) -> Bool {
-  available = db.ids_here().filter(id => is_ready(db, id) and is_ready(db, partner_or_self(db, id)))
-  (list.featured + list.waiting).sorted() == available
+  claim if is_fair(db, list) { result }
+
+  counted = Set.of(list.featured + list.waiting)
+  counted.size == list.featured.size + list.waiting.size
+    and counted.all(id => is_available(db, id))
+    and db.ids_here().all(id => counted.has(id) or not is_available(db, id))
 }
 
 // Pairs are whole, no place is left empty while someone waits, and the places are shared equally.
 fn fills_the_places(db: State, list: DayList) -> Bool {
+  claim if is_fair(db, list) { result }
+
   filled = count_places(db, list.featured)
   candidates = filled + count_places(db, list.waiting)
   list.featured.all(id => list.featured.has(partner_or_self(db, id)))
@@ -30,20 +36,25 @@ fn fills_the_places(db: State, list: DayList) -> Bool {
 // Each place has an animal who is at least as far behind as everyone who is left waiting, and who
 // wins any tie with them.
 fn is_in_turn(db: State, list: DayList) -> Bool {
+  claim if is_fair(db, list) { result }
+
   next = list.waiting.map(id => rank(db, id)).min() else return true
   list.featured.all(id => rank(db, id) <= next)
 }
 
 // The lowest goes first. Both of a pair have the same rank.
-fn rank(db: State, id: Text) -> (Int, Int, Text) {
+pub fn rank(db: State, id: Text) -> (i128, Int, Text) {
   partner_id = partner_or_self(db, id)
   (own, partner) = (db.tally(id), db.tally(partner_id))
   (
-    -max(own.behind(), partner.behind()),
+    min(lead(own), lead(partner)),
     min(last_turn(own), last_turn(partner)),
     if id <= partner_id { id } else { partner_id },
   )
 }
+
+// How far an animal is ahead of its share. An i128 can't overflow here, so claims can call this.
+fn lead(tally: Tally) -> i128 { i128(tally.days_featured) * 1_000_000 - i128(tally.share) }
 
 fn last_turn(tally: Tally) -> Int { tally.last_featured?.day_number() else Int.min_value() }
 
@@ -70,6 +81,10 @@ fn counts_one_day(was: Tally, now: Tally, day: time.Date, share: Int, is_feature
   now.days_featured == was.days_featured + 1 and now.last_featured == latest
 }
 
+fn is_available(db: State, id: Str) -> Bool {
+  is_ready(db, id) and is_ready(db, partner_or_self(db, id))
+}
+
 fn is_ready(db: State, id: Str) -> Bool {
   db.animals.get(id) is some(animal) and animal.status is :in_care and animal.released is not none
 }
@@ -77,4 +92,25 @@ fn is_ready(db: State, id: Str) -> Bool {
 fn partner_or_self(db: State, id: Str) -> Text { db.animals.get(id)?.partner_id else id }
 
 // A pair is counted at the one whose id comes first.
-fn count_places(db: State, ids: [Text]) -> Int { ids.count(id => id <= partner_or_self(db, id)) }
+pub fn takes_a_place(db: State, id: Text) -> Bool { id <= partner_or_self(db, id) }
+
+fn count_places(db: State, ids: [Text]) -> Int { ids.count(id => takes_a_place(db, id)) }
+
+// ## What the claims mean
+
+// It counts each available animal once, and nobody else. Pairs are whole, and the places go to
+// those who are first in line.
+pub spec fn is_fair(db: State, list: DayList) -> Bool {
+  counted = list.featured + list.waiting
+  filled = list.featured.count(id => takes_a_place(db, id))
+  candidates = filled + list.waiting.count(id => takes_a_place(db, id))
+  counted.all_distinct(id => id)
+    and (every id: Text { counted.has(id) == is_available(db, id) })
+    and (every id in list.featured { list.featured.has(partner_or_self(db, id)) })
+    and filled > 0
+    and filled == min(db.shelter.places, candidates)
+    and list.share == filled * 1_000_000 / candidates
+    and (every id in list.featured {
+      every other in list.waiting { rank(db, id) <= rank(db, other) }
+    })
+}

@@ -13,19 +13,33 @@ pub fn Listing.has_any(self, ids: [Text]) -> Bool { @animals().any(animal => ids
 
 // Returns every listing, oldest first. A pair is listed once, under the one who came first.
 pub fn all(db: State) -> List<Listing> {
-  claim every listing in result { is_sound(db, listing) }
+  claim every listing in result {
+    is_sound(db, listing) and heads_a_listing(db, listing.first.id)
+  }
+
+  claim result.all_distinct(listing => listing.first.id)
 
   // No available animal is left out.
   claim every id: Text {
-    if heads_a_listing(db, id) {
-      any listing in result { listing.first.id == id }
+    if is_available(db, id) {
+      any listing in result { listing.first.id == id or listing.partner?.id == id }
     }
   }
 
   ids = db.ids_here()
   var found = List<Listing>()
   for done, id in ids {
-    invariant every listing in found { is_sound(db, listing) }
+    invariant every listing in found {
+      is_sound(db, listing)
+        and heads_a_listing(db, listing.first.id)
+        and ids[..done].has(listing.first.id)
+    }
+
+    invariant found.all_distinct(listing => listing.first.id)
+    invariant every earlier in ids[..done] {
+      if is_available(db, earlier) { is_single_or_mutual(db, earlier) }
+    }
+
     invariant every earlier in ids[..done] {
       if heads_a_listing(db, earlier) {
         any listing in found { listing.first.id == earlier }
@@ -43,6 +57,7 @@ pub fn all(db: State) -> List<Listing> {
 pub fn of(db: State, id: Str) -> Listing? {
   claim (result is not none) == is_available(db, id)
   claim if result is some(listing) { listing.first.id == id and is_sound(db, listing) }
+  claim if result is not none { is_single_or_mutual(db, id) }
 
   first = try listed(id, try db.animals.get(id))
   (partner_id, partner) = db.partner_of(id) else return Listing { first }
@@ -76,6 +91,11 @@ spec fn is_released(db: State, entry: Listed, partner_id: Text?) -> Bool {
     and animal.status is :in_care
     and animal.released == entry.profile
     and animal.partner_id == partner_id
+}
+
+spec fn is_single_or_mutual(db: State, id: Str) -> Bool {
+  db.animals.row(id)?.partner_id is not some(partner_id)
+    or (partner_id != id and db.animals.row(partner_id)?.partner_id == id)
 }
 
 // The animal is available, and is single or else the first of its pair.

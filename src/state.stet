@@ -174,10 +174,12 @@ pub State is saved_state.Stored {
     )
     proved require kept_days
 
-    tx.guard_rule(
+    kept_turns = tx.keeps_rule(
       "a list features those who are furthest behind",
       adds_only_fair_lists(before, after),
     )
+    proved require kept_turns
+
     tx.guard_rule(
       "tallies count each list once, and nothing else",
       tallies_follow(before, after, tx),

@@ -25,6 +25,11 @@ pub type Stage = proposed(Proposal) | confirmed(Confirmation)
 pub data Today { day: Date, stage: Stage, places: List<Place>, available: Int }
 
 export query list(user: User, db: State, now: Now) -> Today {
+  // Until the day has a list, the team is sent the proposal that `featured.confirm` accepts.
+  claim if succeeds and db.lists.row(db.today(now)) is none {
+    result.stage == :proposed(Proposal(db.today(now), featured.next_round(db)))
+  }
+
   day = db.today(now)
   if db.lists.get(day) is some(list) {
     by = account.name_of(db, list.confirmed_by)
