@@ -23,13 +23,7 @@ pub fn Tally.behind(self) -> Int {
 
 // Counts a day on which the animal was available.
 pub fn Tally.after(self, day: Date, share: Int, is_featured: Bool) -> Tally {
-  claim result.days_available == @days_available + 1 and result.share == @share + share
-  claim result.days_featured == @days_featured + if is_featured { 1 } else { 0 }
-  claim if is_featured {
-    result.last_featured is some(last) and last >= day and (last == day or last == @last_featured)
-  } else {
-    result.last_featured == @last_featured
-  }
+  claim result.is_after(self, day, share, is_featured)
 
   // Nobody is made to look as if they'd waited longer than they have. A change of time zone can
   // bring a list for an earlier date than the last one.
@@ -41,4 +35,18 @@ pub fn Tally.after(self, day: Date, share: Int, is_featured: Bool) -> Tally {
     share: @share + share,
     last_featured: if is_featured { max(day, @last_featured else day) } else { @last_featured },
   }
+}
+
+pub spec fn Tally.is_after(self, was: Tally, day: Date, share: Int, is_featured: Bool) -> Bool {
+  @days_available == was.days_available + 1
+    and @share == was.share + share
+    and if is_featured {
+      @days_featured == was.days_featured + 1
+        and @last_featured is some(last)
+        and last >= day
+        and (last == day or last == was.last_featured)
+        and last >= (was.last_featured else day)
+    } else {
+      @days_featured == was.days_featured and @last_featured == was.last_featured
+    }
 }

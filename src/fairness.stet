@@ -72,6 +72,8 @@ pub fn Round.share(self) -> Int {
 
 // Returns the candidates with the day counted in their tallies.
 pub fn Round.settle(self, day: Date) -> List<Candidate> {
+  claim @is_settled_as(result, day)
+
   share = @share()
   featured = @featured.map(candidate => candidate.after(day, share, is_featured: true))
   featured + @waiting.map(candidate => candidate.after(day, share, is_featured: false))
@@ -113,6 +115,29 @@ pub spec fn Candidate.ids(self) -> [Text] {
 }
 
 pub spec fn Candidate.has(self, id: Text) -> Bool { @first.id == id or @partner?.id == id }
+
+pub spec fn Candidate.tally_of(self, id: Text) -> Tally {
+  if @partner is some(partner) and partner.id == id { partner.tally } else { @first.tally }
+}
+
+pub spec fn Round.is_settled_as(self, settled: [Candidate], day: Date) -> Bool {
+  all = @featured + @waiting
+  settled.size == all.size and every i in 0..all.size {
+    settled[i].is_after(all[i], day, @featured.size * 1_000_000 / all.size, i < @featured.size)
+  }
+}
+
+spec fn Candidate.is_after(self, was: Candidate, day: Date, share: Int, is_featured: Bool) -> Bool {
+  @first.id == was.first.id
+    and @partner?.id == was.partner?.id
+    and @first.tally.is_after(was.first.tally, day, share, is_featured)
+    and (@partner else @first).tally.is_after(
+      (was.partner else was.first).tally,
+      day,
+      share,
+      is_featured,
+    )
+}
 
 pub spec fn Candidate.goes_before(self, other: Candidate) -> Bool {
   if @owed() != other.owed() { return @owed() > other.owed() }

@@ -4,6 +4,7 @@ part proofs/featured
 import calls { Seen }
 import time { Date }
 import server/backend { Staff, Tx }
+import server/store
 import ../share/tally { Tally }
 import ./account
 import ./fairness
@@ -30,6 +31,7 @@ export mutation confirm(_staff: Staff, edit db: State, edit tx: Tx, seen: Seen<P
   claim if succeeds {
     db.lists.row(seen.value.day) is some(saved)
       and state.is_fair(old db, saved)
+      and state.counts_the_day(old db, db, seen.value.day, saved)
       and saved.featured == seen.value.places.flat_map(place => place)
   }
 
@@ -63,6 +65,7 @@ fn save(edit db: State, tx: Tx, day: Date, round: Round) {
   proved require is_fair_round(db, round) and round.featured.size > 0
   claim db.lists.row(day) is some(saved)
     and state.is_fair(old db, saved)
+    and state.counts_the_day(old db, db, day, saved)
     and saved.featured == fairness.all_ids(round.featured)
 
   list = DayList {
@@ -74,9 +77,22 @@ fn save(edit db: State, tx: Tx, day: Date, round: Round) {
   }
 
   proof round_gives_fair_list(db, round, list)
+  settled = round.settle(day)
+  proof settling_counts_the_day(db, round, list, day, settled)
   db.lists.insert(day, list)
-  for entrant in round.settle(day).flat_map(settled => settled.entrants()) {
-    db.tallies.put(entrant.id, entrant.tally)
+  save_tallies(edit db.tallies, settled)
+}
+
+fn save_tallies(edit tallies: store.Table<Text, Tally>, settled: [Candidate]) {
+  claim tallies.has_same_origin(old tallies)
+  claim has_tallies_of(tallies, old tallies, settled)
+
+  for done, it in settled {
+    invariant tallies.has_same_origin(old tallies)
+    invariant has_tallies_of(tallies, old tallies, settled[..done])
+
+    tallies.put(it.first.id, it.first.tally)
+    if it.partner is some(partner) { tallies.put(partner.id, partner.tally) }
   }
 }
 
@@ -136,4 +152,15 @@ spec fn is_entered(db: State, it: Entrant, partner_id: Text?) -> Bool {
   listings.is_available(db, it.id)
     and db.animals.row(it.id)?.partner_id == partner_id
     and it.tally == (db.tallies.row(it.id) else Tally {})
+}
+
+spec fn has_tallies_of(
+  tallies: store.Table<Text, Tally>,
+  was: store.Table<Text, Tally>,
+  settled: [Candidate],
+) -> Bool {
+  every id: Text {
+    (any it in settled { it.has(id) and tallies.row(id) == it.tally_of(id) })
+      or ((every it in settled { not it.has(id) }) and identical(tallies.row(id), was.row(id)))
+  }
 }

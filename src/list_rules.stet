@@ -71,15 +71,21 @@ fn tallies_follow(before: State, after: State, tx: Tx) -> Bool {
   })
 }
 
-fn counts_one_day(was: Tally, now: Tally, day: time.Date, share: Int, is_featured: Bool) -> Bool {
-  if now.days_available != was.days_available + 1 or now.share != was.share + share { return false }
-  if not is_featured {
-    return now.days_featured == was.days_featured and now.last_featured == was.last_featured
-  }
-
+pub fn counts_one_day(
+  was: Tally,
+  now: Tally,
+  day: time.Date,
+  share: Int,
+  is_featured: Bool,
+) -> Bool {
   latest = if was.last_featured is some(last) and last > day { last } else { day }
-  now.days_featured == was.days_featured + 1 and now.last_featured == latest
+  grows_by(was.days_available, now.days_available, 1)
+    and grows_by(was.share, now.share, share)
+    and grows_by(was.days_featured, now.days_featured, if is_featured { 1 } else { 0 })
+    and now.last_featured == if is_featured { some(latest) } else { was.last_featured }
 }
+
+fn grows_by(was: Int, now: Int, amount: Int) -> Bool { i128(now) - i128(was) == amount }
 
 fn is_available(db: State, id: Str) -> Bool {
   is_ready(db, id) and is_ready(db, partner_or_self(db, id))
@@ -113,4 +119,15 @@ pub spec fn is_fair(db: State, list: DayList) -> Bool {
     and (every id in list.featured {
       every other in list.waiting { rank(db, id) <= rank(db, other) }
     })
+}
+
+// Each animal on the list has that day added to its tally, and no other tally changes.
+pub spec fn counts_the_day(before: State, after: State, day: time.Date, list: DayList) -> Bool {
+  every id: Text {
+    if list.featured.has(id) or list.waiting.has(id) {
+      counts_one_day(before.tally(id), after.tally(id), day, list.share, list.featured.has(id))
+    } else {
+      identical(after.tallies.row(id), before.tallies.row(id))
+    }
+  }
 }

@@ -180,10 +180,11 @@ pub State is saved_state.Stored {
     )
     proved require kept_turns
 
-    tx.guard_rule(
+    kept_tallies = tx.keeps_rule(
       "tallies count each list once, and nothing else",
       tallies_follow(before, after, tx),
     )
+    proved require kept_tallies
   }
 
   fn invariants(before: State, after: State, edit checks: saved_state.Checks) {

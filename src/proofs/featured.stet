@@ -2,10 +2,7 @@
 part of featured
 
 proof fn round_gives_fair_list(db: State, round: Round, list: DayList) {
-  require is_fair_round(db, round) and round.featured.size > 0
-  require list.featured == fairness.all_ids(round.featured)
-  require list.waiting == fairness.all_ids(round.waiting)
-  require list.share == round.featured.size * 1_000_000 / (round.featured.size + round.waiting.size)
+  require is_fair_round(db, round) and is_list_of(list, round)
   claim state.is_fair(db, list)
 
   all = round.featured + round.waiting
@@ -55,4 +52,48 @@ proof fn each_takes_one_place(db: State, all: [Candidate]) {
   claim fairness.all_ids(all).count(id => state.takes_a_place(db, id)) == all.size
 
   if all.size > 0 { each_takes_one_place(db, all[..all.size - 1]) }
+}
+
+proof fn settling_counts_the_day(
+  db: State,
+  round: Round,
+  list: DayList,
+  day: Date,
+  settled: [Candidate],
+) {
+  require is_fair_round(db, round) and is_list_of(list, round) and state.is_fair(db, list)
+  require round.is_settled_as(settled, day)
+  claim every id: Text {
+    (list.featured.has(id) or list.waiting.has(id)) == any it in settled { it.has(id) }
+  }
+
+  claim every it in settled {
+    every id: Text {
+      if it.has(id) {
+        state.counts_one_day(db.tally(id), it.tally_of(id), day, list.share, list.featured.has(id))
+      }
+    }
+  }
+
+  all = round.featured + round.waiting
+  has_just_their_ids(round.featured)
+  has_just_their_ids(round.waiting)
+  prove every i in 0..all.size { is_as_saved(db, all[i]) }
+  prove every i in 0..all.size {
+    every id: Text { settled[i].has(id) == all[i].has(id) }
+  }
+
+  prove every id in list.waiting { not list.featured.has(id) }
+  prove every i in 0..all.size {
+    every id: Text {
+      if all[i].has(id) { list.featured.has(id) == (i < round.featured.size) }
+    }
+  }
+}
+
+spec fn is_list_of(list: DayList, round: Round) -> Bool {
+  list.featured == fairness.all_ids(round.featured)
+    and list.waiting == fairness.all_ids(round.waiting)
+    and round.featured.size > 0
+    and list.share == round.featured.size * 1_000_000 / (round.featured.size + round.waiting.size)
 }
