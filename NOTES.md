@@ -35,7 +35,7 @@ The brief leaves these open. Each says what the app does today.
 - A newcomer starts level. An animal who comes back from a hold or an adoption keeps its balance.
 - If a featured animal is hidden later in the day, its place stays empty and the day still counts.
 - If a featured animal is bonded later in the day, its partner is shown beside it, and isn't counted as featured.
-- The animals who aren't featured are listed with the furthest behind first. A search also finds the featured ones.
+- The animals who aren't featured are listed with the furthest behind first, and then in the order they were added. A search also finds the featured ones.
 - A list belongs to a date, so changing the time zone can bring the next list forward or put it back. An animal's last turn is the latest date that it was featured on, whichever list was confirmed last.
 - A hold lasts until staff end it. Its date only puts a reminder on the Today screen.
 - A hold on one of a pair, or its unreleased profile, hides both, and neither's share grows.

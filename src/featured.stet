@@ -111,6 +111,8 @@ pub fn candidates(db: State) -> List<Candidate> {
 }
 
 pub fn candidate(db: State, listing: Listing) -> Candidate {
+  claim if listings.is_sound(db, listing) { result.owed() == -state.rank(db, listing.first.id).0 }
+
   Candidate {
     first: entrant(db, listing.first),
     partner: listing.partner.map(partner => entrant(db, partner)),

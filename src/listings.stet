@@ -22,7 +22,7 @@ pub fn all(db: State) -> List<Listing> {
   // No available animal is left out.
   claim every id: Text {
     if is_available(db, id) {
-      any listing in result { listing.first.id == id or listing.partner?.id == id }
+      any listing in result { listing.has(id) }
     }
   }
 
@@ -70,6 +70,8 @@ fn listed(id: Str, animal: Animal) -> Listed? {
 }
 
 // ## What the claims mean
+
+pub spec fn Listing.has(self, id: Text) -> Bool { @first.id == id or @partner?.id == id }
 
 pub spec fn is_available(db: State, id: Str) -> Bool {
   is_ready(db, id)

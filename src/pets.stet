@@ -11,7 +11,7 @@ pub fn whole(id: Str, profile: Profile, today: Date) -> Pet {
 }
 
 // Gives an age in the unit that people would say it in.
-fn age(born: Date, today: Date) -> Text {
+pub fn age(born: Date, today: Date) -> Text {
   months = born.months_until(today)
   weeks = (today.day_number() - born.day_number()) / 7
   if months >= 12 {
