@@ -1,9 +1,10 @@
 import calls { Edit, Seen }
 import time { Date }
 import server/access_test { Customer }
-import server/scenarios { TestClient, anonymous, wait }
+import server/scenarios { Reply, TestClient, anonymous, wait }
 import server/two_worlds
 import ../share/profile { Details }
+import ../share/status { NoteText }
 import ./account { joined, signed_in }
 import ./featured
 import ./main { play }
@@ -49,16 +50,20 @@ test "only staff can tell what a private note says, or that there is one" with s
   two_worlds.run(play, worlds => {
     team = Team()
     ace = team.publish("Ace")
-    seen = team.seen(ace)
     _ = worlds.secretly_either(
       owner: team.staff,
       outsiders: [team.volunteer, anonymous()],
-      () => team.staff.post_call(Server.care.depart(seen, :adopted, "To the Okafors")),
-      () => team.staff.post_call(Server.care.depart(seen, :adopted, "")),
+      () => hold_and_adopt(team, ace, note: "To the Okafors"),
+      () => hold_and_adopt(team, ace, note: ""),
     )
 
     try_awkward_calls([team.volunteer, anonymous()], team, ace)
   })
+}
+
+fn hold_and_adopt(team: Team, id: Str, note: NoteText = "") -> Reply {
+  team.staff.send(Server.care.hold(team.seen(id), :adoption, none, note))
+  team.staff.post_call(Server.care.depart(team.seen(id), :adopted, note))
 }
 
 test "a visitor can't tell what an unreleased edit says, even of an animal they can see"
@@ -68,12 +73,42 @@ test "a visitor can't tell what an unreleased edit says, even of an animal they 
     team = Team()
     ace = team.publish("Ace")
     before = team.record(ace).version.pet.details
-    edit_to = Edit.of(before, Details { ..before, name: "Zed", story: "Bites." })
-    _ = worlds.secretly(
-      owner: team.volunteer,
-      outsiders: [anonymous()],
-      () => team.volunteer.post_call(Server.profiles.update(ace, edit_to)),
-    )
+
+    // Every field is changed. This has no `..before`, so list any that's added.
+    after = Details {
+      name: "Zed",
+      species: :rabbit,
+      sex: :male,
+      coat: :white,
+      breed: "Angora",
+      born: Date.of(2020, 1, 1),
+      good_with: [:cats],
+      headline: "Keep away",
+      story: "Bites.",
+    }
+
+    _ = worlds.secretly(owner: team.volunteer, outsiders: [anonymous()], () => {
+      add_photo(team, ace)
+      team.volunteer.post_call(Server.profiles.update(ace, Edit.of(before, after)))
+    })
+  })
+}
+
+test "a visitor can't tell a held, an adopted or an unreleased animal from one that isn't there"
+    with scenarios {
+  set_time_limit(5m)
+  two_worlds.run(play, worlds => {
+    team = Team()
+    _ = team.publish("Ace")
+    _ = worlds.secretly(owner: team.staff, outsiders: [anonymous()], () => {
+      (bea, cub) = (team.write("Bea"), team.publish("Cub"))
+      add_photo(team, bea)
+      team.release(bea)
+      team.bond(bea, cub)
+      team.hold(cub)
+      team.adopt(team.publish("Dot"))
+      team.staff.post_call(Server.profiles.add(Details { name: "Eve" }))
+    })
   })
 }
 

@@ -1,4 +1,5 @@
 // What visitors are sent. All of it comes from listings.stet.
+part privacy
 part proofs/gallery
 
 import calls
@@ -151,9 +152,11 @@ spec fn is_on_list(db: State, card: Card, day: Date) -> Bool {
   db.lists.row(day) is some(list) and any pet in card.pets { list.featured.has(pet.id) }
 }
 
+// A pair's card goes by the one who came first.
 spec fn is_in_line(db: State, cards: [Card]) -> Bool {
   every i in 0..cards.size {
-    every j in 0..i { comes_before(db, cards[j].id, cards[i].id) }
+    listings.heads_a_listing(db, cards[i].id)
+      and every j in 0..i { comes_before(db, cards[j].id, cards[i].id) }
   }
 }
 

@@ -43,9 +43,15 @@ export mutation remove(user: User, edit db: State, edit tx: Tx, seen: Seen<Face>
 }
 
 // This goes by the listing, so a hold hides the photo too, even from someone who has its address.
+fn released_photo(db: State, id: Str) -> Photo? {
+  claim result
+    == if listings.is_available(db, id) { db.animals.row(id)?.released?.photo } else { none }
+
+  listings.of(db, id)?.first.profile.photo
+}
+
 pub fn send_released(_: http.Anyone, edit out: http.Stream, request: Request, id: Str) {
-  photo = database.read(request, db => listings.of(db, id)?.first.profile.photo)
-    else fail error.not_found()
+  photo = database.read(request, db => released_photo(db, id)) else fail error.not_found()
   backend_uploads.send_unchecked(request, database.upload_folder(), photo.file, edit out)
 }
 

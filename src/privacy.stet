@@ -1,0 +1,53 @@
+// Proves that visitors can't tell two shelters apart by anything that's kept from them: a draft, a
+// hidden animal, the reason for a hold, the history, a note or a name. Nothing calls this code.
+part of gallery
+
+// The two have the same settings, the same available animals with the same released profiles and
+// partners, and the same turns. All else may differ.
+spec fn look_alike(a: State, b: State) -> Bool {
+  identical(a.shelter, b.shelter)
+    and (every day: Date {
+      identical(a.lists.row(day)?.featured, b.lists.row(day)?.featured)
+    })
+    and every id: Text {
+      listings.is_available(a, id) == listings.is_available(b, id)
+        and if listings.is_available(a, id) {
+          identical(a.animals.row(id)?.released, b.animals.row(id)?.released)
+            and a.animals.row(id)?.partner_id == b.animals.row(id)?.partner_id
+            and a.tally(id) == b.tally(id)
+        }
+    }
+}
+
+pub fn browsing_keeps_secrets(a: State, b: State, user: User?, now: Now) -> ProofOnly<Bool>
+    fails nothing {
+  claim result
+
+  (first, second) = (outcome(() => browse(user, a, now)), outcome(() => browse(user, b, now)))
+  prove a.today(now) == b.today(now) or not look_alike(a, b)
+  proof if look_alike(a, b) and first is :replied(x) and second is :replied(y) {
+    pages_agree(a, b, x, y, a.today(now))
+  }
+
+  proof_only(if look_alike(a, b) { identical(first, second) })
+}
+
+pub fn one_page_keeps_secrets(
+  a: State,
+  b: State,
+  user: User?,
+  now: Now,
+  id: Text,
+) -> ProofOnly<Bool> fails nothing {
+  claim result
+
+  (first, second) = (outcome(() => one(user, a, now, id)), outcome(() => one(user, b, now, id)))
+  proof_only(if look_alike(a, b) { identical(first, second) })
+}
+
+// A refusal is compared too, since it could give a secret away.
+type Outcome<T, E> = replied(T) | refused(E)
+
+fn outcome<T, E>(f: fn() -> T fails E) -> Outcome<T, E> {
+  :replied(f() catch failure { return :refused(failure) })
+}
