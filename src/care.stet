@@ -5,6 +5,7 @@ import server/backend { Staff, Tx }
 import ../share/status { Departure, Hold, HoldReason, NoteText, Status }
 import ./access
 import ./history
+import ./listings
 import ./state { Animal, State }
 
 // What a decision about an animal depends on. Staff pass back the one that they saw, and it's
@@ -26,6 +27,8 @@ export mutation hold(
   check_on: Date?,
   note: NoteText,
 ) {
+  claim if succeeds { is_hidden_with_partner(db, seen.value.id) }
+
   var animal = as_seen(db, staff, seen)
   check_is_here(animal)
   if check_on is some(day) and day < db.today(tx.now) {
@@ -53,6 +56,8 @@ export mutation depart(
   how: Departure,
   note: NoteText,
 ) {
+  claim if succeeds { is_hidden_with_partner(db, seen.value.id) }
+
   check_is_here(as_seen(db, staff, seen))
   for id in move_together(edit db, seen.value.id, :gone(how)) {
     history.add(edit db, edit tx, id, :departed(how), private_note: note)
@@ -89,4 +94,9 @@ pub fn check_is_here(animal: Animal) {
   if not animal.is_here() {
     fail calls.invalid("{animal.name()} has already left the shelter.")
   }
+}
+
+spec fn is_hidden_with_partner(db: State, id: Text) -> Bool {
+  not listings.is_available(db, id)
+    and (db.animals.row(id)?.partner_id is not some(other) or not listings.is_available(db, other))
 }

@@ -1,9 +1,10 @@
 import tasks
 import server/scenarios { kill, start, wait }
+import ./care
 import ./main { play }
 import ./people { invited }
 import ./settings { configure }
-import ./team { Team }
+import ./team { Team, shown_names }
 
 with scenarios
 
@@ -63,6 +64,29 @@ test "three staff confirm at once, and the day is counted once" {
       expect replies.count(reply => reply.status() == 200) == 1
       expect replies.count(reply => reply.contains("has already confirmed today's list")) == 2
       expect figures(team, ace) == (1, 1, 100)
+    })
+  })
+}
+
+test "a hold made as the list is confirmed comes either before all of it or after" {
+  play(() => {
+    team = Team()
+    (ace, bea, (sue, _)) = (team.publish("Ace"), team.publish("Bea"), invited("sue", :staff))
+    confirming = Server.featured.confirm(Seen.of(team.proposal()))
+    holding = Server.care.hold(team.seen(ace), :medical, none, "")
+    simulate(only: [], () => {
+      replies = tasks.map_index(2, i => if i == 0 {
+        team.staff.post_call(confirming)
+      } else {
+        sue.post_call(holding)
+      })
+
+      is_confirmed = replies[0].status() == 200
+      expect is_confirmed or replies[0].contains("The proposal has changed")
+      expect replies[1].status() == 200 and shown_names() == ["Bea"]
+      for id in [copy ace, copy bea] {
+        expect figures(team, id) == if is_confirmed { (1, 1, 100) } else { (0, 0, 0) }
+      }
     })
   })
 }

@@ -1,8 +1,10 @@
+import calls { Edit }
+import tasks
 import test_tabs { css }
 import server/scenarios { wait }
 import ./main { play }
 import ./profiles
-import ./team { Team }
+import ./team { Team, shown_names }
 
 with scenarios
 
@@ -54,6 +56,34 @@ test "a profile isn't released if it has changed since staff read it" {
     team.rewrite(id, details => details.story = "Bites.")
     expect team.staff.send(Server.releases.release(seen)) fails e and e.code == "changed_elsewhere"
     expect team.record(id).released is none
+  })
+}
+
+test "an edit saved during a release doesn't reach visitors with it" {
+  play(() => {
+    team = Team()
+    id = team.write("Biscuit")
+    version = team.record(id).version
+    releasing = Server.releases.release(Seen.of(version))
+    editing = Server.profiles.update(id, Edit.of(version.pet.details, Details {
+      ..version.pet.details,
+      name: "Zed",
+    }))
+
+    simulate(only: [], () => {
+      replies = tasks.map_index(2, i => if i == 0 {
+        team.staff.post_call(releasing)
+      } else {
+        team.volunteer.post_call(editing)
+      })
+
+      expect replies[1].status() == 200 and team.record(id).version.review is :draft
+      if replies[0].status() == 200 {
+        expect shown_names() == ["Biscuit"]
+      } else {
+        expect replies[0].contains("changed_elsewhere") and shown_names().is_empty()
+      }
+    })
   })
 }
 
