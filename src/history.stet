@@ -6,12 +6,17 @@ import ../share/status { NoteText }
 import ./access
 import ./account
 import ./notes
+import ./roles { Role }
 import ./state { Event, State }
 
 pub data Entry { key id: Text, day: Date, by: Text, what: Happening, private_note: Text? }
 
 // Returns an animal's history, newest first.
 export query of(user: User, db: State, animal_id: Text) -> List<Entry> {
+  claim if succeeds and user.role < Role.staff.rank() {
+    every entry in result { entry.private_note is none }
+  }
+
   db.history.all().under(animal_id).reversed().map(row => {
     ((_, id), event) = (row.key(), row.value())
     Entry {
