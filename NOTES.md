@@ -17,7 +17,7 @@ The brief leaves these open. Each says what the app does today.
 | Staff | Also the private notes on holds and adoptions, and the team's addresses | Also release profiles, record holds, adoptions and bonds, confirm today's list, and invite volunteers |
 | An admin | The same as staff | Also change the shelter's settings, and give roles |
 
-1. Visitors only see words and photos that staff have released. Each release is a step of its own, which the animal's history records.
+1. Visitors only see words and photos that staff have released. No edit is released as it's saved, and the animal's history records each release.
 2. An animal who is on hold, has been adopted or has left is hidden from visitors.
 3. Bonded animals appear together or not at all.
 4. A bond joins exactly two animals, who leave the shelter together.

@@ -16,21 +16,35 @@ To look around, press "Load sample animals". Records can't be deleted, so remove
     stet test --thorough --scripts
     stet accept    # after a saved type changes
 
-Start reading at src/fairness.stet, which chooses the list, src/listings.stet, which says what visitors may see, and src/state.stet, which has the saved data and its rules. The screens are in site/src/.
+Start reading at src/fairness.stet, which chooses the list, src/listings.stet, which says what visitors may see, and src/state.stet, which has the saved data and its rules. The screens are in site/src/. The longer proofs are in src/proofs/, and proofs/ has what the prover saved.
 
 ## What's proved
-These hold for every input, given that Stet's store and sign-in work as documented.
+These hold for every input, given that Stet's store and sign-in work as documented. They say nothing of a call that panics, as one does if a saved bond is one-sided.
 
-- The adoption page's data has every available animal, and nobody who is on hold, gone or unreleased. It has only the released words and photo's id, and never one of a pair without the other. One animal's page is sent just when it's available, on the same terms. (src/gallery.stet)
-- Given the candidates and their tallies, the choice fills every place that it can, and leaves out nobody who is further behind than a chosen animal, or than both of a chosen pair. A day's shares add up to the places filled, but for rounding. (src/fairness.stet)
+**The daily list** (src/featured.stet, src/list_rules.stet)
+- A list that any mutation saves counts each available animal once, and nobody else. It keeps pairs whole, fills every place that it can, and gives them to those furthest behind by the stored tallies, with ties settled as NOTES.md says.
+- Each animal on it gains one available day and an equal share, and each featured one gains a featured day and has its last turn brought up to date. Nothing else changes a tally. The shares of a day's single animals and pairs add up to the places filled, but for rounding.
+- The proposal that the team is sent is accepted if anyone is available, unless the day or the proposal has changed or the day has its list. What's saved is the proposal that staff sent back.
 - No mutation changes or replaces a day's list, or saves one for any day but the shelter's today, or for anyone but staff.
-- No mutation leaves a bond one-sided, or lets one of a pair leave without the other.
-- No mutation lets a volunteer change a released profile, a hold, an adoption, a bond or a private note, or lets anyone but an admin change the settings. History is only added to.
-- Only one function can read a private note, and it gives a volunteer nothing.
 
-**Checked on every save, and not proved:** that a new list counts just the available animals, keeps pairs whole and features those furthest behind, and that the tallies move by exactly that list. A separate piece of code judges that (src/list_rules.stet), and a change that fails isn't saved.
+**What visitors get** (src/gallery.stet, src/privacy.stet)
+- The adoption page's data has each available animal on just one card, and nobody who is on hold, gone or unreleased. A card has a single animal or both of a pair. Its words, photo id and age come from the released profile. One animal's page is sent just when it's available, on the same terms.
+- A card is featured just when one of its animals is on today's list. Both groups start with whoever is furthest behind.
+- Neither of those replies, nor a refusal, depends on a draft, a hidden animal's profile or status, the history, a note or a member's name. The order does reflect the tallies.
+- The lookup behind a photo's public address finds the released photo of an available animal, and no other.
 
-**Only tested:** everything else. That includes all the screens, which cards are shown as featured, who can fetch a photo, ties, the forecast, working out the shelter's date, and the refusal of a decision from a screen that's out of date. Scenes cover several staff confirming at once, lost replies and crashes, and src/model.tests compares generated weeks with a plain model.
+**Other changes** (src/state.stet)
+- Only staff change what visitors read, and only by a release that the history records. No mutation both edits a saved profile and releases the edit, though a new animal can be added and released at once, as the samples are. `release` gives visitors the words and the photo id that staff sent back. No edit is left marked as released.
+- Recording a hold or a departure hides the animal and its partner.
+- No mutation deletes an animal, leaves a bond one-sided, or lets one of a pair leave without the other.
+- No mutation lets a volunteer change a hold, an adoption, a bond or a private note, or lets anyone but an admin change the settings. History is only added to.
+- Only one function can read a private note. It gives a volunteer nothing, and nor does the history that they're sent.
+
+**Where the proofs stop.** They take "today" from `State.today`, "added first" from the order of ids, and the wording of an age from `pets.age`, which are only tested. They end at what a query returns or a mutation saves, so they don't cover the screens, or timing. The rules about changes don't judge rows that an earlier release saved.
+
+**Checked on every save, and not proved:** that only staff set someone else's name. The proved rules in `State.rules` are checked on every save too, and a change that fails one isn't saved.
+
+**Only tested:** everything else. That includes all the screens, the team's tables and the forecast, sending a photo's file, accounts, that valid changes other than a confirmation are accepted, and the refusal of a hold, an adoption or a bond from a screen that's out of date. That no other route gives away a draft, a note or an address is tested by playing scenes with and without the secret (src/access.tests). Other scenes cover staff acting at once, in about ten orders each, lost replies and crashes. src/model.tests compares generated weeks with a plain model, through newcomers, drafts, holds, bonds, adoptions and changes of the places and the time zone.
 
 ## Ready-made parts
 The page uses Stet's look, data_table, diff_view, uploads, icons, avatar, dialog, toasts, tabs and combobox. It leaves out zoomable, since a profile has one small photo, and tooltips, since the only hints are the dates on the strip of days, which a plain title gives. The people and the past lists are short lists with no columns to sort, so they aren't data tables.
