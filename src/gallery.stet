@@ -102,7 +102,16 @@ fn in_line(db: State) -> List<Listing> {
     count_range(all, it => it.has(id))
   }
 
-  all.sorted_by(listing => (-featured.candidate(db, listing).behind(), listing.first.id[..]))
+  line = all.sorted_by(listing => (lead(db, listing), listing.first.id[..]))
+  prove line.all_distinct(listing => listing.first.id)
+  prove every listing in line { listings.is_sound(db, listing) }
+  line
+}
+
+fn lead(db: State, listing: Listing) -> Int {
+  claim if listings.is_sound(db, listing) { result == state.rank(db, listing.first.id).0 }
+
+  -featured.candidate(db, listing).behind()
 }
 
 // A hidden animal gets the same answer as one that never existed.
