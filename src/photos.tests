@@ -56,6 +56,23 @@ test "a visitor's pages point to a photo that a visitor can fetch" with test_tab
   })
 }
 
+// A portrait crops its photo to fit. A test's tab loads no photo, so this goes by the markup.
+test "staff are shown the whole of a photo that they're about to release" with test_tabs {
+  play(() => {
+    team = Team()
+    ace = team.write("Ace")
+    if each(false, true) {
+      add_photo(team, ace, mark: "earlier")
+      team.release(ace)
+    }
+
+    add_photo(team, ace, mark: "newest")
+    (tab, uncropped) = (team.staff.open_tab("/team/animals/{ace}"), css("img:not(.portrait img)"))
+    expect tab.count(uncropped) == 1
+    expect team.staff.get(tab.attribute(uncropped, "src") else never).contains("newest")
+  })
+}
+
 test "a profile isn't released if its photo has changed since staff saw it" {
   play(() => {
     team = Team()

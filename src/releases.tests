@@ -3,6 +3,7 @@ import tasks
 import test_tabs { css }
 import server/scenarios { wait }
 import ./main { play }
+import ./photos { add_photo }
 import ./profiles
 import ./team { Team, shown_names }
 
@@ -113,5 +114,15 @@ test "staff discard an edit, which a volunteer can't" with test_tabs {
     tab.click("Discard changes")
     tab.click("Discard")
     expect tab.texts(css(".story")) == ["Likes a nap."] and not tab.is_visible("Release")
+  })
+}
+
+test "staff are told the species of a new animal who has a breed and a photo" with test_tabs {
+  play(() => {
+    team = Team()
+    id = team.write("Biscuit", species: :rabbit)
+    team.rewrite(id, details => details.breed = "Rex")
+    add_photo(team, id)
+    expect team.staff.open_tab("/team/animals/{id}").has_text(css("main"), "Rabbit")
   })
 }
