@@ -126,3 +126,49 @@ test "staff are told the species of a new animal who has a breed and a photo" wi
     expect team.staff.open_tab("/team/animals/{id}").has_text(css("main"), "Rabbit")
   })
 }
+
+test "staff can tell apart any two versions that they might release" with test_tabs {
+  play(() => {
+    team = Team()
+    id = team.write("Biscuit")
+    if each(false, true) { team.release(id) }
+    add_photo(team, id)  // There's then no drawing to give the species or the coat away.
+    team.rewrite(id, details => {
+      details.breed = "Rex"
+      details.born = Date.of(2020, 1, 1)
+    })
+
+    (tab, profile) = (team.staff.open_tab("/team/animals/{id}"), css("h1, .review, .about"))
+    before = tab.texts(profile)
+    team.rewrite(id, details => change_one_field(edit details))
+    tab.reload()
+    expect tab.texts(profile) != before
+  })
+}
+
+fn change_one_field(edit details: Details) {
+  // A new field won't compile until it's listed here, which is a reminder to give it a case.
+  Details {
+    name: _,
+    species: _,
+    sex: _,
+    coat: _,
+    breed: _,
+    born,
+    good_with: _,
+    headline: _,
+    story: _,
+  } = copy details
+
+  match each(0..9) {
+    0 => details.name = "Zed"
+    1 => details.species = :rabbit
+    2 => details.sex = :male
+    3 => details.coat = :white
+    4 => details.breed = "Lop"
+    5 => details.born = born?.plus_days(1)
+    6 => details.good_with = [:cats]
+    7 => details.headline = "Keep away"
+    else => details.story = "Bites."
+  }
+}
