@@ -31,6 +31,12 @@ pub view ReviewPanel(version: Version, released: Pet?, is_staff: Bool) {
       }
     } else {
       <p class="muted">"Visitors won't see {@name} until staff release this profile."</p>
+      <AllFields details={version.pet.details}/>
+    }
+
+    // A portrait crops the photo, but visitors can fetch all of it.
+    if version.pet.photo_id is some(photo_id) and released?.photo_id != photo_id {
+      <img src="/team/photos/{version.pet.id}?v={photo_id}" alt="The whole photo of {@name}"/>
     }
     <div class="row">
       if is_staff {
@@ -88,10 +94,21 @@ pub view ReviewPanel(version: Version, released: Pet?, is_staff: Bool) {
   }
 }
 
-// Writes out every field, so that no change can be released unseen.
+view AllFields(details: Details) {
+  <ul class="facts">
+    for i, line in fact_lines(details) key i { <li>{line}</li> }
+  </ul>
+  <p class="words">"Headline: {details.headline}\nStory: {details.story}"</p>
+}
+
 fn paragraphs(details: Details) -> List<Paragraph> {
-  Details { name, species, sex, coat, breed, born, good_with, headline, story } = details
-  lines: List<Text> = [
+  prose_diff.from_text((fact_lines(details) + [details.headline, details.story]).join("\n"))
+}
+
+// Writes out every field but the headline and the story, so that none can be released unseen.
+fn fact_lines(details: Details) -> List<Text> {
+  Details { name, species, sex, coat, breed, born, good_with, headline: _, story: _ } = details
+  [
     "Name: {name}",
     "Species: {species.label}",
     "Breed: {breed}",
@@ -99,9 +116,5 @@ fn paragraphs(details: Details) -> List<Paragraph> {
     "Coat: {coat.label}",
     "Born: {born.map(day => "{day}") else "not known"}",
     "Good with: {good_with.map(companion => Text(companion.name)).join(", ")}",
-    headline,
-    story,
   ]
-
-  prose_diff.from_text(lines.join("\n"))
 }
