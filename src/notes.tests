@@ -34,3 +34,16 @@ test "the note on a pair's adoption is kept with both of them" with scenarios {
     expect team.staff.send(Server.history.of(each(ace, bea)))[0].private_note == "To the Okafors"
   })
 }
+
+test "erasing the note on a pair's adoption erases it for both of them" with scenarios, test_tabs {
+  play(() => {
+    team = Team()
+    (ace, bea) = (team.publish("Ace"), team.publish("Bea"))
+    team.bond(ace, bea)
+    team.staff.send(Server.care.depart(team.seen(ace), :adopted, "To the Okafors"))
+    sam = team.staff.open_tab("/team/animals/{ace}")
+    sam.click("Erase note")
+    sam.click("Erase")
+    expect team.staff.send(Server.history.of(bea))[0].private_note is none
+  })
+}
