@@ -1,7 +1,8 @@
-import test_tabs { css }
+import test_tabs { css, in_row }
 import server/scenarios
 import ./main { play }
 import ./team { Team }
+import ./bonds
 import ./care
 import ./history
 
@@ -46,4 +47,41 @@ test "erasing the note on a pair's adoption erases it for both of them" with sce
     sam.click("Erase")
     expect team.staff.send(Server.history.of(bea))[0].private_note is none
   })
+}
+
+test "an erased note is gone from every record, and every other note stays"
+    with scenarios, test_tabs {
+  play(() => {
+    team = Team()
+    ids = ["Ace", "Bea", "Cub"].map(name => team.publish(name))
+    if each(false, true) { team.bond(ids[0], ids[1]) }
+    for id in ids {
+      team.staff.send(Server.care.hold(team.seen(id), :medical, none, "Limps"))
+    }
+
+    others = all_notes(team, ids)
+
+    (written_on, note) = (each(0, 1), "To the Okafors")
+    seen = team.seen(ids[written_on])
+    team.staff.send(
+      each(
+        Server.care.hold(seen, :adoption, none, note),
+        Server.care.depart(seen, :adopted, note),
+        Server.care.depart(seen, :other, note),
+      )
+    )
+
+    if seen.value.partner is not none and each(false, true) {
+      team.staff.send(Server.bonds.end(team.seen(ids[0])))
+    }
+
+    sam = team.staff.open_tab("/team/animals/{ids[written_on]}")
+    sam.click(in_row(note, "Erase note"))
+    sam.click("Erase")
+    expect all_notes(team, ids) == others
+  })
+}
+
+fn all_notes(team: Team, ids: [Text]) -> List<List<Text>> {
+  ids.map(id => team.staff.send(Server.history.of(id)).filter_map(entry => copy entry.private_note))
 }
