@@ -44,4 +44,5 @@ The brief leaves these open. Each says what the app does today.
 - Edits to a released profile, including its photo, wait for staff, who release them, send them back or discard them.
 - Before a release, staff are shown every field that's new or changed, and a new photo with nothing cropped. Visitors' pages crop it, but they can fetch all of it.
 - The page shrinks a photo, and leaves out where it was taken, before it's sent. The server keeps what it's sent.
-- A duplicate is recorded as "Left another way". Staff can erase a private note.
+- A duplicate is recorded as "Left another way".
+- Staff can erase a private note. One on a pair's adoption or departure is on both their records, and is erased from both.

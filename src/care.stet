@@ -59,9 +59,8 @@ export mutation depart(
   claim if succeeds { is_hidden_with_partner(db, seen.value.id) }
 
   check_is_here(as_seen(db, staff, seen))
-  for id in move_together(edit db, seen.value.id, :gone(how)) {
-    history.add(edit db, edit tx, id, :departed(how), private_note: note)
-  }
+  ids = move_together(edit db, seen.value.id, :gone(how))
+  history.add_for_all(edit db, edit tx, ids, :departed(how), private_note: note)
 }
 
 export mutation take_back(staff: Staff, edit db: State, edit tx: Tx, seen: Seen<Situation>) {
@@ -70,9 +69,8 @@ export mutation take_back(staff: Staff, edit db: State, edit tx: Tx, seen: Seen<
     fail calls.invalid("{animal.name()} is already at the shelter.")
   }
 
-  for id in move_together(edit db, seen.value.id, :in_care) {
-    history.add(edit db, edit tx, id, :returned)
-  }
+  ids = move_together(edit db, seen.value.id, :in_care)
+  history.add_for_all(edit db, edit tx, ids, :returned)
 }
 
 // Gives the status to an animal and to any partner, and returns their ids.

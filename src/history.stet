@@ -36,8 +36,21 @@ pub fn add(
   what: Happening,
   private_note: NoteText = "",
 ) {
+  add_for_all(edit db, edit tx, [animal_id], what, private_note: private_note)
+}
+
+// The animals' rows share one event id, by which its note can be erased from all of them.
+pub fn add_for_all(
+  edit db: State,
+  edit tx: Tx,
+  animal_ids: [Text],
+  what: Happening,
+  private_note: NoteText = "",
+) {
   event = Event { day: db.today(tx.now), user_id: tx.user_id, what }
   id = tx.new_id()
-  db.history.insert((animal_id, id), event)
-  notes.attach(edit db, animal_id, id, private_note)
+  for animal_id in animal_ids {
+    db.history.insert((animal_id, id), event)
+    notes.attach(edit db, animal_id, id, private_note)
+  }
 }

@@ -10,7 +10,10 @@ pub fn attach(edit db: State, animal_id: Str, event_id: Str, text: NoteText) {
   db.notes.put((animal_id, event_id), Private("staff", Note { text }))
 }
 
-// A note may have someone's personal details, so it can be erased while its event stays.
-export mutation erase(_staff: Staff, edit db: State, animal_id: Text, event_id: Text) {
-  db.notes.remove((animal_id, event_id))
+// A note may have someone's personal details, so it can be erased while its event stays. A
+// pair's note is on both their records, even once their bond has ended.
+export mutation erase(_staff: Staff, edit db: State, event_id: Text) {
+  for key in db.notes.all().keys() {
+    if key.1 == event_id { db.notes.remove(key) }
+  }
 }

@@ -5,7 +5,7 @@ import widgets/dialog
 import ../../src/history { Entry }
 import ../../src/notes
 
-pub view HistoryPanel(animal_id: Text, entries: [Entry]) {
+pub view HistoryPanel(entries: [Entry]) {
   <section class="card stack" aria-label="History">
     <h2>"History"</h2>
     <ol class="timeline">
@@ -14,7 +14,7 @@ pub view HistoryPanel(animal_id: Text, entries: [Entry]) {
           <p class="what">{entry.what.sentence()}</p>
           <small class="muted">"{entry.by} · {locale.date(entry.day)}"</small>
           if entry.private_note is some(text) {
-            <PrivateNote text={text} on.erase={await Server.notes.erase(animal_id, entry.id)}/>
+            <PrivateNote text={text} on.erase={await Server.notes.erase(entry.id)}/>
           }
         </li>
       }

@@ -32,7 +32,7 @@ view RecordScreen(id: Text) at "/team/animals/{id}" in TeamFrame {
         <PhotoPicker face={@record.version.pet.face()}/>
         <ProfileText pet={@record.version.pet}/>
       </article>
-      <HistoryPanel animal_id={id} entries={@entries}/>
+      <HistoryPanel entries={@entries}/>
     </div>
     <div class="stack">
       <CarePanel record={@record} is_staff={@is_staff}/>
