@@ -27,7 +27,7 @@ The brief leaves these open. Each says what the app does today.
 8. Staff only ever confirm the list, or release the profile, that they were shown.
 9. Only staff release profiles, record holds, adoptions and bonds, and confirm lists.
 10. Only staff can read the private notes.
-11. An animal's record is never deleted.
+11. An animal's record is never deleted, and its history has each change to its status or its bond.
 
 ## Other rules that a user would notice
 - Nobody is featured between the shelter's midnight and the day's confirmation.

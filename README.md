@@ -36,6 +36,7 @@ These hold for every input, given that Stet's store and sign-in work as document
 **Other changes** (src/state.stet)
 - Only staff change what visitors read, and only by a release that the history records. No mutation both edits a saved profile and releases the edit, though a new animal can be added and released at once, as the samples are. `release` gives visitors the words and the photo id that staff sent back. No edit is left marked as released.
 - Recording a hold or a departure hides the animal and its partner.
+- No mutation changes a saved animal's status or partner without adding an event that says so to its history. So a hold can't end unrecorded.
 - No mutation deletes an animal, leaves a bond one-sided, or lets one of a pair leave without the other.
 - No mutation lets a volunteer change a hold, an adoption, a bond or a private note, or lets anyone but an admin change the settings. History is only added to.
 - Only one function can read a private note. It gives a volunteer nothing, and nor does the history that they're sent.

@@ -56,6 +56,48 @@ fn leaves_care_alone(before: State, after: State) -> Bool {
   })
 }
 
+// So a hold can't end, nor a pair be parted, as a side effect of something else.
+fn records_changes_of_care(before: State, after: State) -> Bool {
+  after.animals.all_changes(before.animals, (id, old_animal, new_animal) => {
+    was = old_animal else return true
+    now = new_animal else return true
+    (now.status == was.status or records(before, after, id, :status(now.status)))
+      and (now.partner_id == was.partner_id
+        or records(before, after, id, :bond(now.partner_id is not none)))
+  })
+}
+
+type Outcome = status(Status) | bond(is_bonded: Bool)
+
+fn leads_to(what: Happening, outcome: Outcome) -> Bool {
+  match (what, outcome) {
+    (:held(reason), :status(:on_hold(hold))) => reason == hold.reason
+    (:departed(how), :status(:gone(departure))) => how == departure
+    (:hold_ended | :returned, :status(:in_care)) => true
+    (:bonded(_), :bond(true)) | (:bond_ended(_), :bond(false)) => true
+    else => false
+  }
+}
+
+fn records(before: State, after: State, id: Text, outcome: Outcome) -> Bool {
+  claim if after.history.has_same_origin(before.history)
+      and gains_event(before, after, id, outcome) {
+    result
+  }
+
+  not after.history.all_changes(before.history, (key, _, new_event) => {
+    key.0 != id or new_event is not some(event) or not leads_to(event.what, outcome)
+  })
+}
+
+spec fn gains_event(before: State, after: State, id: Text, outcome: Outcome) -> Bool {
+  any event_id: Text {
+    before.history.row((id, event_id)) is none
+      and after.history.row((id, event_id)) is some(event)
+      and leads_to(event.what, outcome)
+  }
+}
+
 fn leaves_notes_alone(before: State, after: State) -> Bool {
   after.notes.all_changes(before.notes, (_, _, _) => false)
 }

@@ -150,6 +150,12 @@ pub State is saved_state.Stored {
     )
     proved require kept_care
 
+    kept_records = tx.keeps_rule(
+      "a status or a bond only changes as the history records",
+      records_changes_of_care(before, after),
+    )
+    proved require kept_records
+
     kept_notes = tx.keeps_rule(
       "only staff can write or erase a private note",
       is_staff or leaves_notes_alone(before, after),

@@ -73,7 +73,7 @@ fn add_released(edit current: State, user_id: Str) {
 }
 
 fn record_release(edit current: State, id: Str, user_id: Str = "sam") {
-  current.history.put((id, "2"), Event { ..event_by(user_id), what: :released })
+  record(edit current, id, :released, user_id: user_id)
 }
 
 fn rename(edit current: State, id: Str, name: Name) {
@@ -128,21 +128,74 @@ test "history is only added to, in one's own name" {
   expect not is_allowed("sam", staff, current => current.history.remove(("ace", "1")))
 }
 
+fn record(edit current: State, id: Str, what: Happening, user_id: Str = "sam") {
+  current.history.put((id, "2"), Event { ..event_by(user_id), what })
+}
+
+fn adopt(edit current: State, id: Str, user_id: Str = "sam") {
+  change(edit current, id, it => it.status = :gone(:adopted))
+  record(edit current, id, :departed(:adopted), user_id: user_id)
+}
+
+fn change_bond(edit current: State, of_ace: Text?, of_bea: Text?, user_id: Str = "sam") {
+  set_partners(edit current, of_ace, of_bea)
+  for (id, partner_id) in [("ace", of_ace), ("bea", of_bea)] {
+    what: Happening = if partner_id is none { :bond_ended("") } else { :bonded("") }
+    record(edit current, id, what, user_id: user_id)
+  }
+}
+
 test "only staff can record a hold, an adoption or a bond" {
-  status: Status = :gone(:adopted)
-  expect is_allowed("sam", staff, current => change(edit current, "cub", it => it.status = status))
-  expect not is_allowed("vera", current => change(edit current, "cub", it => it.status = status))
-  expect is_allowed("sam", staff, current => set_partners(edit current, none, none))
-  expect not is_allowed("vera", current => set_partners(edit current, none, none))
+  expect is_allowed("sam", staff, current => adopt(edit current, "cub"))
+  expect not is_allowed("vera", current => adopt(edit current, "cub", user_id: "vera"))
+  expect is_allowed("sam", staff, current => change_bond(edit current, none, none))
+  expect not is_allowed("vera", current => change_bond(edit current, none, none, user_id: "vera"))
+}
+
+test "a status only changes as the history records" {
+  on_hold: Status = :on_hold(Hold { reason: :medical, since: Moment.epoch() })
+  steps: List<(Status, Status, Happening, Happening)> = [
+    (:in_care, on_hold, :held(:medical), :held(:other)),
+    (on_hold, :in_care, :hold_ended, :discarded),
+    (on_hold, :gone(:other), :departed(:other), :departed(:adopted)),
+    (:gone(:adopted), :in_care, :returned, :bond_ended("Ace")),
+  ]
+
+  for (was, status, right, wrong) in steps {
+    var before = sample_state()
+    change(edit before, "cub", it => it.status = was)
+    (id, what) = each(("cub", right), ("cub", wrong), ("ace", right))
+    broken = broken_rule(before, current => {
+      change(edit current, "cub", it => it.status = status)
+      record(edit current, id, what)
+    })
+
+    is_recorded = id == "cub" and what == right
+    expect broken == if is_recorded { "" } else { care_is_recorded }
+  }
+}
+
+const care_is_recorded = "a status or a bond only changes as the history records"
+
+test "a bond only changes as both animals' histories record" {
+  expect broken_rule(sample_state(), it => set_partners(edit it, none, none)) == care_is_recorded
+  expect care_is_recorded == broken_rule(sample_state(), it => {
+    change_bond(edit it, none, none)
+    record(edit it, each("ace", "bea"), :bonded("Cub"))
+  })
+
+  var parted = sample_state()
+  set_partners(edit parted, none, none)
+  expect broken_rule(parted, it => change_bond(edit it, "bea", "ace")) == ""
+  expect broken_rule(parted, it => set_partners(edit it, "bea", "ace")) == care_is_recorded
 }
 
 test "partners name each other, and leave the shelter together" {
-  expect not is_allowed("sam", staff, current => set_partners(edit current, none, "ace"))
-  expect not is_allowed("sam", staff, current => set_partners(edit current, "cub", none))
-  expect not is_allowed("sam", staff, current => set_partners(edit current, "ace", none))
-  expect not is_allowed("sam", staff, current => {
-    change(edit current, "ace", it => it.status = :gone(:adopted))
-  })
+  rule = "partners name each other, and leave the shelter together"
+  expect broken_rule(sample_state(), it => change_bond(edit it, none, "ace")) == rule
+  expect broken_rule(sample_state(), it => change_bond(edit it, "cub", none)) == rule
+  expect broken_rule(sample_state(), it => change_bond(edit it, "ace", none)) == rule
+  expect broken_rule(sample_state(), it => adopt(edit it, "ace")) == rule
 }
 
 test "only staff can write or erase a private note" {
