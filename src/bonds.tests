@@ -92,3 +92,16 @@ test "nobody is bonded to itself, to half of a pair, or to an animal who has lef
     expect team.bond(cub, dot) fails e and e.message == "Dot has already left the shelter."
   })
 }
+
+test "a late End bond doesn't part a pair who have been bonded again" {
+  play(() => {
+    team = Team()
+    (ace, bea) = (team.publish("Ace"), team.publish("Bea"))
+    team.bond(ace, bea)
+    ending = Server.bonds.end(team.seen(ace))
+    team.staff.send(ending)
+    team.bond(ace, bea)
+    expect team.staff.send(ending) fails e and e.code == "changed_elsewhere"
+    expect shown_names() == ["Ace & Bea"]
+  })
+}

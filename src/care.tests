@@ -106,3 +106,16 @@ test "changing a hold starts from what it says now" with test_tabs {
       == ["Hidden from visitors. Medical care. Check back on Mar 9, 2027."]
   })
 }
+
+test "a late return doesn't undo a second adoption" {
+  play(() => {
+    team = Team()
+    ace = team.publish("Ace")
+    team.adopt(ace)
+    returning = Server.care.take_back(team.seen(ace))
+    team.staff.send(returning)
+    team.adopt(ace)
+    expect team.staff.send(returning) fails e and e.code == "changed_elsewhere"
+    expect shown_names().is_empty()
+  })
+}
