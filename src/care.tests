@@ -1,5 +1,6 @@
 import test_tabs { css, open_tab }
 import server/scenarios { anonymous, becomes_true, wait }
+import ./bonds
 import ./gallery
 import ./main { play }
 import ./team { Team, shown_names }
@@ -118,4 +119,54 @@ test "a late return doesn't undo a second adoption" {
     expect team.staff.send(returning) fails e and e.code == "changed_elsewhere"
     expect shown_names().is_empty()
   })
+}
+
+type Change = hold_or_end | adopt_or_return | bond_or_part | rewrite | nothing
+
+test "a decision is refused just when staff have decided something else about the animal since" {
+  play(() => {
+    team = Team()
+    (ace, bea) = (team.publish("Ace"), team.publish("Bea"))
+    _ = make_change(team, ace, bea, each(:nothing, :hold_or_end, :adopt_or_return, :bond_or_part))
+    seen = team.seen(ace)
+    decided = [each(Change.all), each(Change.all)].count(it => make_change(team, ace, bea, it))
+
+    // A refusal saves nothing. Where one isn't due, the first call that suits the animal is saved.
+    decisions = [
+      Server.care.end_hold(seen),
+      Server.care.take_back(seen),
+      Server.bonds.end(seen),
+      Server.bonds.join(seen, bea),
+      Server.care.hold(seen, :other, none, ""),
+      Server.care.depart(seen, :other, ""),
+    ]
+
+    for decision in decisions {
+      reply = team.staff.post_call(decision)
+      expect reply.contains("changed_elsewhere") == (decided > 0)
+      if reply.status() == 200 { return }
+    }
+
+    expect decided > 0
+  })
+}
+
+// Returns whether staff decided something.
+fn make_change(team: Team, id: Str, other_id: Str, change: Change) -> Bool {
+  seen = team.seen(id)
+  match (change, seen.value.status) {
+    (:hold_or_end, :in_care) => team.hold(id)
+    (:hold_or_end, :on_hold(_)) => team.end_hold(id)
+    (:adopt_or_return, :gone(_)) => team.staff.send(Server.care.take_back(seen))
+    (:adopt_or_return, _) => team.adopt(id)
+    (:bond_or_part, _) if seen.value.partner is not none => team.staff.send(Server.bonds.end(seen))
+    (:bond_or_part, :in_care | :on_hold(_)) => team.bond(id, other_id)
+    (:rewrite, _) => {
+      team.rewrite(id, details => details.story = "Likes a walk.")
+      return false
+    }
+    else => return false
+  }
+
+  true
 }
