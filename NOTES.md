@@ -40,6 +40,7 @@ The brief leaves these open. Each says what the app does today.
 - A hold lasts until staff end it. Its date only puts a reminder on the Today screen.
 - A hold on one of a pair, or its unreleased profile, hides both, and neither's share grows.
 - An adoption, a departure or a return applies to both of a pair, and ends any hold. To move just one, staff end the bond first.
+- A hold, an adoption, a return or a change of bond is refused if the animal has had one of those since the screen showed it, even one that was undone.
 - A profile needs a headline and a story before it's sent for review or released. Staff may release their own.
 - Edits to a released profile, including its photo, wait for staff, who release them, send them back or discard them.
 - Before a release, staff are shown every field that's new or changed, and a new photo with nothing cropped. Visitors' pages crop it, but they can fetch all of it.

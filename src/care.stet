@@ -9,12 +9,12 @@ import ./listings
 import ./state { Animal, State }
 
 // What a decision about an animal depends on. Staff pass back the one that they saw, and it's
-// refused if someone has changed it since.
-pub data Situation { id: Text, status: Status, partner: (Text, Status)? }
+// refused if someone has changed it since. `last_event_id` catches a change that's been undone.
+pub data Situation { id: Text, status: Status, partner: (Text, Status)?, last_event_id: Text? }
 
 pub fn Situation.new(db: State, id: Str, animal: Animal) -> Situation {
   partner = db.partner_of(id).map(((partner_id, row)) => (copy partner_id, row.status))
-  Situation { id, status: animal.status, partner }
+  Situation { id, status: animal.status, partner, last_event_id: history.last_of_care(db, id) }
 }
 
 // Starts a hold, or replaces the one that's there.
