@@ -1,7 +1,7 @@
 import calls { Edit }
 import tasks
 import test_tabs { css }
-import server/scenarios { wait }
+import server/scenarios { becomes_true, wait }
 import ./main { play }
 import ./photos { add_photo }
 import ./profiles
@@ -171,4 +171,19 @@ fn change_one_field(edit details: Details) {
     7 => details.headline = "Keep away"
     else => details.story = "Bites."
   }
+}
+
+test "Send back doesn't open by itself, after a colleague has released the profile" with test_tabs {
+  play(() => {
+    team = Team()
+    id = team.write("Biscuit")
+    team.volunteer.send(Server.releases.submit(id))
+    sam = team.staff.open_tab("/team/animals/{id}")
+    sam.click("Send back")
+    team.release(id)
+    expect becomes_true(5s, () => not sam.is_visible("Send it back"))
+    team.rewrite(id, details => details.story = "Likes a walk.")
+    expect becomes_true(5s, () => sam.is_visible("Draft"))
+    expect not sam.is_visible("Send it back")
+  })
 }
