@@ -1,0 +1,37 @@
+import test_tabs { css }
+import server/scenarios { wait }
+import ./bonds
+import ./care
+import ./main { play }
+import ./releases
+import ./team { Team }
+
+test "no dialog on a record opens by itself, whatever colleagues do and undo"
+    with scenarios, test_tabs {
+  play(() => {
+    team = Team()
+    (ace, bea) = (team.write("Ace"), team.publish("Bea"))
+    team.volunteer.send(Server.releases.submit(ace))
+    sam = team.staff.open_tab("/team/animals/{ace}")
+    sam.click(each("Send back", "Put on hold", "Record adoption", "Bond with another animal"))
+
+    var was_open = true
+    for step in 0..8 {
+      match step {
+        0 => team.release(ace)
+        1 => team.rewrite(ace, details => details.story = "Likes a walk.")
+        2 => team.volunteer.send(Server.releases.submit(ace))
+        3 => team.bond(ace, bea)
+        4 => team.staff.send(Server.bonds.end(team.seen(ace)))
+        5 => team.hold(ace)
+        6 => team.adopt(ace)
+        else => team.staff.send(Server.care.take_back(team.seen(ace)))
+      }
+
+      wait(3s)
+      is_open = sam.count(css("dialog form")) > 0
+      expect was_open or not is_open
+      was_open = is_open
+    }
+  })
+}
