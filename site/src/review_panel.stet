@@ -1,5 +1,5 @@
 // What's next for a profile that visitors haven't been given yet.
-import calls
+import calls { Seen }
 import extra/diff_view
 import extra/prose_diff { Paragraph }
 import widgets/dialog
@@ -14,7 +14,6 @@ import ./layout { FormDialog }
 pub view ReviewPanel(version: Version, released: Pet?, is_staff: Bool) {
   live decision = calls.deciding_on(version)
   live name = version.pet.details.name
-  var is_sending_back = false
 
   if version.review is :released { return }
   <section class="card stack review" aria-label="Review">
@@ -58,7 +57,7 @@ pub view ReviewPanel(version: Version, released: Pet?, is_staff: Bool) {
           "Send for review"
         </button>
       } else if is_staff {
-        <button on.click={@is_sending_back = true}>"Send back"</button>
+        <SendBackButton seen={@decision.seen} name={@name}/>
       }
       if is_staff and released is not none {
         <button
@@ -75,12 +74,18 @@ pub view ReviewPanel(version: Version, released: Pet?, is_staff: Bool) {
       }
     </div>
   </section>
+}
 
+// Its dialog goes with it, as soon as the profile is no longer waiting for review.
+view SendBackButton(seen: Seen<Version>, name: Str) {
+  var is_sending_back = false
+
+  <button on.click={@is_sending_back = true}>"Send back"</button>
   if @is_sending_back {
-    <FormDialog title="Send {@name}'s profile back" on.close={@is_sending_back = false}>
+    <FormDialog title="Send {name}'s profile back" on.close={@is_sending_back = false}>
       <form
         on.submit={
-          await Server.releases.send_back(@decision.seen, form)
+          await Server.releases.send_back(seen, form)
           @is_sending_back = false
         }
       >
