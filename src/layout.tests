@@ -1,8 +1,15 @@
 import calls { Seen }
 import test_tabs { css }
 import server/scenarios
+import ../share/profile { Details }
+import ../share/shelter { Shelter }
+import ./account { signed_in }
+import ./care
 import ./main { play }
+import ./people
+import ./profiles
 import ./releases
+import ./settings { configure }
 import ./team { Team }
 
 with scenarios, test_tabs
@@ -17,5 +24,47 @@ test "a link in the staff's advice doesn't push a record off a phone's screen" {
     tab = team.volunteer.open_tab("/team/animals/{ace}")
     tab.resize(360, 800)
     expect not tab.overflows_horizontally(css("html"))
+  })
+}
+
+test "every screen fits a phone, when each text is one word that's as long as is allowed" {
+  set_time_limit(3m)
+  play(() => {
+    team = Team()
+    (admin, word) = (signed_in("admin"), "W".repeat(3_000))
+    admin.send(Server.people.invite(word[..100], "{"w".repeat(64)}@example.com", :volunteer))
+    configure(shelter => shelter = Shelter { name: word[..60], how_to_adopt: word[..1_000] })
+    details = Details { name: word[..40], breed: word[..60], headline: word[..120], story: word }
+    [ace, bea, draft, held] =
+      List.filled_by(4, _ => admin.send(Server.profiles.add(details))) else never
+    for id in [copy ace, copy bea, copy held] { team.release(id) }
+    team.bond(ace, bea)
+    team.confirm()
+    team.staff.send(Server.care.hold(team.seen(held), :other, none, word[..1_000]))
+    team.rewrite(ace, it => it.story = "M".repeat(3_000))
+    team.volunteer.send(Server.releases.submit(draft))
+    team.staff.send(Server.releases.send_back(Seen.of(team.record(draft).version), word[..500]))
+
+    tab = admin.open_tab("/")
+    tab.resize(360, 800)
+    screens: List<Text> = [
+      "/", "/animals/{ace}", "/team", "/team/animals", "/team/animals/{ace}",
+      "/team/animals/{ace}/edit", "/team/animals/{draft}", "/team/animals/{held}", "/team/shares",
+      "/team/shares/lists", "/team/settings", "/people",
+    ]
+
+    too_wide = screens.filter(screen => {
+      tab.visit(screen)
+      tab.overflows_horizontally(css("html"))
+    })
+
+    expect too_wide == []
+
+    tab.visit("/team/animals/{ace}")
+    for button in ["Put on hold", "Record adoption", "End bond", "Discard changes"] {
+      tab.click(button)
+      expect not tab.overflows_horizontally(css("dialog"))
+      tab.press("escape")
+    }
   })
 }
