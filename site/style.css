@@ -12,6 +12,9 @@
 h1 { font-size: 2rem }
 h2 { font-family: var(--font-heading); font-size: 1.35rem }
 
+/* People's words go in these, and may include a link or a name with nowhere to break. */
+h1, h2, p { overflow-wrap: anywhere }
+
 dialog form > p { margin: 0 }
 
 .short-form { max-width: 30rem }
