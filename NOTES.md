@@ -1,8 +1,13 @@
 # Notes
 
 ## Open questions
-The brief leaves these open. Each says what the app does today.
+The brief leaves these open. Each says what the app does today. The first five can do harm, so please settle them before a release.
 
+- **Should a return bring back the hold that a departure ended?** It doesn't. So if a held animal is recorded as adopted by mistake, or as half of a pair, "Record a return" shows it to visitors at once. A return could instead always start on hold.
+- **Should a bond that's made after the day's list change who is featured?** The new partner is shown beside a featured animal, and isn't counted, so staff could give a favorite a free turn each day. Ending a featured pair's bond gives them a card each, which is one more than the places. A new pair could instead drop out of the featured until tomorrow, which would cost the featured one its turn.
+- **Should part of a day count as a whole turn?** It does. A list that's confirmed at 23:58 uses up its animals' turns, and so does a hold just after confirming, which leaves the place empty. An animal whose hold ends just after confirming gets no share for that day. Turns could instead be counted by the hour.
+- **Should a change of time zone take effect at once?** It does. A list belongs to a date, so the change can end the current list early, allow a second within minutes, or put the next one back. It could instead wait until both zones are on the same date.
+- **Should the server trust the page to clean a photo?** It does. The page shrinks a photo and leaves out where it was taken, but a team member who calls the server directly can send up to 4 MB with anything hidden in it, which visitors get once it's released. Nor is there a limit on how many are stored. The server could redraw each one, and have a quota.
 - **Does a bonded pair take one featured place or two?** One. They share a card, and each is counted as featured. With two, a pair who were next in line would be passed over whenever one place was left.
 - **Whose record decides a pair's turn?** That of the one who is further behind, so a bond never costs an animal its turn.
 - **When is an animal "available" on a day?** When visitors could see it at the moment that day's list was confirmed. A day with no confirmed list counts for nobody, since there were no places to share.
@@ -31,12 +36,10 @@ The brief leaves these open. Each says what the app does today.
 
 ## Other rules that a user would notice
 - Nobody is featured between the shelter's midnight and the day's confirmation.
-- A tie goes to whoever has waited longest for a turn, and then to whoever was added first. A pair counts as having waited as long as either of them has. Each day's share is rounded down to a millionth of a day before that.
+- A tie goes to whoever has waited longest for a turn, and then to whoever was added first. An animal who has never had a turn has waited longest, even if it's new. A pair counts as having waited as long as either of them has. Each day's share is rounded down to a millionth of a day before that.
 - A newcomer starts level. An animal who comes back from a hold or an adoption keeps its balance.
-- If a featured animal is hidden later in the day, its place stays empty and the day still counts.
-- If a featured animal is bonded later in the day, its partner is shown beside it, and isn't counted as featured.
 - The animals who aren't featured are listed with the furthest behind first, and then in the order they were added. A search also finds the featured ones.
-- A list belongs to a date, so changing the time zone can bring the next list forward or put it back. An animal's last turn is the latest date that it was featured on, whichever list was confirmed last.
+- An animal's last turn is the latest date that it was featured on, whichever list was confirmed last.
 - A hold lasts until staff end it. Its date only puts a reminder on the Today screen.
 - A hold on one of a pair, or its unreleased profile, hides both, and neither's share grows.
 - An adoption, a departure or a return applies to both of a pair, and ends any hold. To move just one, staff end the bond first.
@@ -44,6 +47,6 @@ The brief leaves these open. Each says what the app does today.
 - A profile needs a headline and a story before it's sent for review or released. Staff may release their own.
 - Edits to a released profile, including its photo, wait for staff, who release them, send them back or discard them.
 - Before a release, staff are shown every field that's new or changed, and a new photo with nothing cropped. Visitors' pages crop it, but they can fetch all of it.
-- The page shrinks a photo, and leaves out where it was taken, before it's sent. The server keeps what it's sent.
 - A duplicate is recorded as "Left another way".
 - Staff can erase a private note. One on a pair's adoption or departure is on both their records, and is erased from both.
+- Staff can disable a volunteer, and can enable any volunteer, even one whom an admin disabled.

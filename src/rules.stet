@@ -56,7 +56,7 @@ fn leaves_care_alone(before: State, after: State) -> Bool {
   })
 }
 
-// So a hold can't end, nor a pair be parted, as a side effect of something else.
+// This keeps a hold from ending, or a pair from being parted, as a side effect of something else.
 fn records_changes_of_care(before: State, after: State) -> Bool {
   after.animals.all_changes(before.animals, (id, old_animal, new_animal) => {
     was = old_animal else return true
@@ -79,6 +79,7 @@ fn leads_to(what: Happening, outcome: Outcome) -> Bool {
   }
 }
 
+// Whether the change adds an event to that animal's history which leads to the outcome.
 fn records(before: State, after: State, id: Text, outcome: Outcome) -> Bool {
   claim if after.history.has_same_origin(before.history)
       and gains_event(before, after, id, outcome) {
