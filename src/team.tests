@@ -58,6 +58,8 @@ pub fn Team.end_hold(self, id: Str) { @staff.send(Server.care.end_hold(@seen(id)
 
 pub fn Team.adopt(self, id: Str) { @staff.send(Server.care.depart(@seen(id), :adopted, "")) }
 
+pub fn Team.take_back(self, id: Str) { @staff.send(Server.care.take_back(@seen(id))) }
+
 pub fn Team.bond(self, id: Str, partner_id: Str) {
   @staff.send(Server.bonds.join(@seen(id), partner_id))
 }
