@@ -176,7 +176,7 @@ fn adopt_or_return(team: Team, edit animals: List<Plain>, n: Int) {
 
   for each_one in [n, animals[n].partner] {
     animals[each_one].is_gone = not was_gone
-    animals[each_one].is_held = false
+    animals[each_one].is_held = was_gone  // Every return starts on hold.
   }
 }
 

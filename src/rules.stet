@@ -67,13 +67,21 @@ fn records_changes_of_care(before: State, after: State) -> Bool {
   })
 }
 
-type Outcome = status(Status) | bond(is_bonded: Bool)
+fn holds_whoever_returns(before: State, after: State) -> Bool {
+  after.animals.all_changes(before.animals, (id, old_animal, new_animal) => {
+    is_back = old_animal?.is_here() == false and new_animal?.is_here() == true
+    not is_back or (new_animal?.status is some(:on_hold(_)) and records(before, after, id, :back))
+  })
+}
+
+type Outcome = status(Status) | back | bond(is_bonded: Bool)
 
 fn leads_to(what: Happening, outcome: Outcome) -> Bool {
   match (what, outcome) {
     (:held(reason), :status(:on_hold(hold))) => reason == hold.reason
     (:departed(how), :status(:gone(departure))) => how == departure
-    (:hold_ended | :returned, :status(:in_care)) => true
+    (:hold_ended, :status(:in_care)) => true
+    (:returned, :back) => true
     (:bonded(_), :bond(true)) | (:bond_ended(_), :bond(false)) => true
     else => false
   }

@@ -156,6 +156,12 @@ pub State is saved_state.Stored {
     )
     proved require kept_records
 
+    kept_returns = tx.keeps_rule(
+      "an animal who has left only comes back on hold, by a recorded return",
+      holds_whoever_returns(before, after),
+    )
+    proved require kept_returns
+
     kept_notes = tx.keeps_rule(
       "only staff can write or erase a private note",
       is_staff or leaves_notes_alone(before, after),

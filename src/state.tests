@@ -1,7 +1,7 @@
 // These tests break each rule in `State.rules` on purpose. The mutations never do, so nothing else
 // would notice if a rule were weakened or removed.
 import ../share/profile { Name }
-import ../share/status { Hold }
+import ../share/status { Departure, Hold }
 
 const staff = Role.staff.rank()
 
@@ -157,8 +157,8 @@ test "a status only changes as the history records" {
   steps: List<(Status, Status, Happening, Happening)> = [
     (:in_care, on_hold, :held(:medical), :held(:other)),
     (on_hold, :in_care, :hold_ended, :discarded),
+    (on_hold, :in_care, :hold_ended, :returned),
     (on_hold, :gone(:other), :departed(:other), :departed(:adopted)),
-    (:gone(:adopted), :in_care, :returned, :bond_ended("Ace")),
   ]
 
   for (was, status, right, wrong) in steps {
@@ -176,6 +176,30 @@ test "a status only changes as the history records" {
 }
 
 const care_is_recorded = "a status or a bond only changes as the history records"
+
+test "an animal who has left only comes back on hold, by a recorded return" {
+  rule = "an animal who has left only comes back on hold, by a recorded return"
+  on_hold: Status = :on_hold(Hold { reason: :medical, since: Moment.epoch() })
+  returns: List<(Status, List<Happening>, Text)> = [
+    (on_hold, [:returned, :held(:medical)], ""),
+    (on_hold, [:held(:medical)], rule),
+    (on_hold, [:returned], care_is_recorded),
+    (:in_care, [:returned], care_is_recorded),
+    (:in_care, [:returned, :hold_ended], rule),
+  ]
+
+  var before = sample_state()
+  how = each(Departure.all)
+  change(edit before, "cub", it => it.status = :gone(how))
+  for (status, events, broken) in returns {
+    expect broken == broken_rule(before, current => {
+      change(edit current, "cub", it => it.status = status)
+      for i, what in events {
+        current.history.put(("cub", "{i}"), Event { ..event_by("sam"), what })
+      }
+    })
+  }
+}
 
 test "a bond only changes as both animals' histories record" {
   expect broken_rule(sample_state(), it => set_partners(edit it, none, none)) == care_is_recorded
