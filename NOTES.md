@@ -1,9 +1,8 @@
 # Notes
 
 ## Open questions
-The brief leaves these open. Each says what the app does today. The first five can do harm, so please settle them before a release.
+The brief leaves these open. Each says what the app does today. The first four can do harm, so please settle them before a release.
 
-- **Should a return bring back the hold that a departure ended?** It doesn't. So if a held animal is recorded as adopted by mistake, or as half of a pair, "Record a return" shows it to visitors at once. A return could instead always start on hold.
 - **Should a bond that's made after the day's list change who is featured?** The new partner is shown beside a featured animal, and isn't counted, so staff could give a favorite a free turn each day. Ending a featured pair's bond gives them a card each, which is one more than the places. A new pair could instead drop out of the featured until tomorrow, which would cost the featured one its turn.
 - **Should part of a day count as a whole turn?** It does. A list that's confirmed at 23:58 uses up its animals' turns, and so does a hold just after confirming, which leaves the place empty. An animal whose hold ends just after confirming gets no share for that day. Turns could instead be counted by the hour.
 - **Should a change of time zone take effect at once?** It does. A list belongs to a date, so the change can end the current list early, allow a second within minutes, or put the next one back. It could instead wait until both zones are on the same date.
@@ -23,7 +22,7 @@ The brief leaves these open. Each says what the app does today. The first five c
 | An admin | The same as staff | Also change the shelter's settings, and give roles |
 
 1. Visitors only see words and photos that staff have released. No edit is released as it's saved, and the animal's history records each release.
-2. An animal who is on hold, has been adopted or has left is hidden from visitors.
+2. An animal who is on hold, has been adopted or has left is hidden from visitors, and is only shown again after staff press End hold for that animal.
 3. Bonded animals appear together or not at all.
 4. A bond joins exactly two animals, who leave the shelter together.
 5. Featured places go to those who are furthest behind their fair share.
@@ -42,7 +41,8 @@ The brief leaves these open. Each says what the app does today. The first five c
 - An animal's last turn is the latest date that it was featured on, whichever list was confirmed last.
 - A hold lasts until staff end it. Its date only puts a reminder on the Today screen.
 - A hold on one of a pair, or its unreleased profile, hides both, and neither's share grows.
-- An adoption, a departure or a return applies to both of a pair, and ends any hold. To move just one, staff end the bond first.
+- An adoption, a departure or a return applies to both of a pair. To move just one, staff end the bond first. An adoption or a departure takes the place of any hold.
+- Every return starts on hold as "Just returned", to be checked on the shelter's date at the return. Each of a pair gets its own hold, and the history shows the return and the hold. It's an ordinary hold, and staff may choose that reason for any other.
 - A hold, an adoption, a return or a change of bond is refused if the animal has had one of those since the screen showed it, even one that was undone.
 - A profile needs a headline and a story before it's sent for review or released. Staff may release their own.
 - Edits to a released profile, including its photo, wait for staff, who release them, send them back or discard them.

@@ -35,7 +35,7 @@ These hold for every input, given that Stet's store and sign-in work as document
 
 **Other changes** (src/state.stet)
 - Only staff change the profile that visitors read, and only by a release that the history records. No mutation both edits a saved profile and releases the edit, though a new animal can be added and released at once, as the samples are. `release` gives visitors the words and the photo id that staff sent back. No edit is left marked as released.
-- Recording a hold or a departure hides the animal and its partner.
+- Recording a hold, a departure or a return hides the animal and its partner. No mutation brings back an animal who has left, except on hold and with the return in its history.
 - No mutation changes a saved animal's status or partner without adding an event that says so to its history. So a hold can't end unrecorded.
 - No mutation deletes an animal, leaves a bond one-sided, or lets one of a pair leave without the other.
 - No mutation lets a volunteer change a hold, an adoption, a bond or a private note, or lets anyone but an admin change the settings. History is only added to.
@@ -45,7 +45,7 @@ These hold for every input, given that Stet's store and sign-in work as document
 
 **Checked on every save, and not proved:** that only staff set someone else's name. The proved rules in `State.rules` are checked on every save too, and a change that fails one isn't saved.
 
-**Only tested:** everything else. That includes all the screens, the team's tables and the forecast, sending a photo's file, accounts, that valid changes other than a confirmation are accepted, that erasing a note removes all of it, and the refusal of a hold, an adoption or a bond from a screen that's out of date. It's also only tested that staff are shown what they release, and since a test's browser loads no photos, that theirs isn't cropped has only been checked by eye. That no other route gives away a draft, a note or an address is tested by playing scenes with and without the secret (src/access.tests). Other scenes cover staff acting at once, in about ten orders each, lost replies and crashes. src/model.tests compares generated weeks with a plain model, through newcomers, drafts, holds, bonds, adoptions and changes of the places and the time zone.
+**Only tested:** everything else. That includes all the screens, the team's tables and the forecast, sending a photo's file, accounts, that valid changes other than a confirmation are accepted, the reason and the date of a return's hold, that erasing a note removes all of it, and the refusal of a hold, an adoption or a bond from a screen that's out of date. It's also only tested that staff are shown what they release, and since a test's browser loads no photos, that theirs isn't cropped has only been checked by eye. That no other route gives away a draft, a note or an address is tested by playing scenes with and without the secret (src/access.tests). Other scenes cover staff acting at once, in about ten orders each, lost replies and crashes. src/model.tests compares generated weeks with a plain model, through newcomers, drafts, holds, bonds, adoptions, returns and changes of the places and the time zone.
 
 ## Ready-made parts
 The page uses Stet's look, data_table, diff_view, uploads, icons, avatar, dialog, toasts, tabs and combobox. It leaves out zoomable, since a profile has one photo, which staff are shown whole, and tooltips, since the only hints are the dates on the strip of days, which a plain title gives. The people and the past lists are short lists with no columns to sort, so they aren't data tables.

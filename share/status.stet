@@ -5,6 +5,7 @@ pub table HoldReason | label: Str {
   adoption           | "Adoption pending"
   medical            | "Medical care"
   behavior           | "Behavior"
+  returned           | "Just returned"
   other              | "Another reason"
 }
 

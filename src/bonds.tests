@@ -61,7 +61,8 @@ test "a pair are adopted together, and come back together" {
     team.bond(ace, bea)
     team.adopt(ace)
     expect team.record(bea).standing is :adopted
-    team.staff.send(Server.care.take_back(team.seen(bea)))
+    team.take_back(bea)
+    for id in [copy ace, copy bea] { team.end_hold(id) }
     expect shown_names() == ["Ace & Bea"]
   })
 }

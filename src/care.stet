@@ -63,14 +63,19 @@ export mutation depart(
   history.add_for_all(edit db, edit tx, ids, :departed(how), private_note: note)
 }
 
+// Staff check an animal over before they offer it again, so every return starts on hold.
 export mutation take_back(staff: Staff, edit db: State, edit tx: Tx, seen: Seen<Situation>) {
+  claim if succeeds { is_hidden_with_partner(db, seen.value.id) }
+
   animal = as_seen(db, staff, seen)
   if animal.is_here() {
     fail calls.invalid("{animal.name()} is already at the shelter.")
   }
 
-  ids = move_together(edit db, seen.value.id, :in_care)
+  terms = Hold { reason: :returned, since: tx.now, check_on: db.today(tx.now) }
+  ids = move_together(edit db, seen.value.id, :on_hold(terms))
   history.add_for_all(edit db, edit tx, ids, :returned)
+  history.add_for_all(edit db, edit tx, ids, :held(terms.reason))
 }
 
 // Gives the status to an animal and to any partner, and returns their ids.

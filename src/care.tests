@@ -50,7 +50,8 @@ test "a hold's reminder can't be in the past, and the hold outlasts it" {
   })
 }
 
-test "an adopted animal leaves the page, and is back on it after a return" with test_tabs {
+test "an adopted animal leaves the page, and is back on it once its return's hold ends"
+    with test_tabs {
   play(() => {
     team = Team()
     ace = team.publish("Ace")
@@ -61,7 +62,11 @@ test "an adopted animal leaves the page, and is back on it after a return" with 
     expect team.hold(ace) fails e and e.message == "Ace has already left the shelter."
 
     sam.click("Record a return")
+    expect sam.has_text(css("dialog"), "They'll be on hold as “Just returned”")
+    expect not sam.has_text(css("dialog"), "visitors")
     sam.click("Yes, they're back")
+    expect sam.texts(css("header .badge")) == ["On hold"] and shown_names().is_empty()
+    sam.click("End hold")
     expect sam.texts(css("header .badge")) == ["Available"] and shown_names() == ["Ace"]
   })
 }

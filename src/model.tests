@@ -5,7 +5,6 @@ import time { Date }
 import server/scenarios { anonymous, wait }
 import ../share/tally { Tally }
 import ./bonds
-import ./care
 import ./featured
 import ./featured { Proposal }
 import ./gallery
@@ -89,8 +88,8 @@ test "newcomers, drafts and new settings all meet in one busy fortnight" with sc
     Day { morning: :adopt_or_return(0), is_confirmed: false },
     Day { morning: :rename(0), afternoon: :bond_or_part(2, 4) },
     Day { morning: :set_places(1) },
-    Day {},
-    Day {},
+    Day { morning: :hold_or_end(0) },  // Its partner is still on the hold from their return.
+    Day { morning: :hold_or_end(5) },
   ]
 
   compare(days, each(1, 2))
@@ -168,12 +167,7 @@ fn hold_or_end(team: Team, edit plain: Plain) {
 
 fn adopt_or_return(team: Team, edit animals: List<Plain>, n: Int) {
   was_gone = animals[n].is_gone
-  if was_gone {
-    team.staff.send(Server.care.take_back(team.seen(animals[n].id)))
-  } else {
-    team.adopt(animals[n].id)
-  }
-
+  if was_gone { team.take_back(animals[n].id) } else { team.adopt(animals[n].id) }
   for each_one in [n, animals[n].partner] {
     animals[each_one].is_gone = not was_gone
     animals[each_one].is_held = was_gone  // Every return starts on hold.

@@ -1,7 +1,6 @@
 import test_tabs { css }
 import server/scenarios { wait }
 import ./bonds
-import ./care
 import ./main { play }
 import ./releases
 import ./team { Team }
@@ -25,7 +24,7 @@ test "no dialog on a record opens by itself, whatever colleagues do and undo"
         4 => team.staff.send(Server.bonds.end(team.seen(ace)))
         5 => team.hold(ace)
         6 => team.adopt(ace)
-        else => team.staff.send(Server.care.take_back(team.seen(ace)))
+        else => team.take_back(ace)
       }
 
       wait(3s)

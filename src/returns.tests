@@ -1,9 +1,12 @@
 import test_tabs { css }
-import server/scenarios { anonymous }
+import time { Date }
+import server/scenarios { anonymous, wait }
 import ./care
 import ./gallery
 import ./main { play }
 import ./photos { add_photo }
+import ./roster { column }
+import ./settings { configure }
 import ./team { Team, shown_names }
 
 with scenarios, test_tabs
@@ -55,5 +58,67 @@ test "each of a pair comes back on a hold of its own, and they're shown once bot
     expect shown_names() == []
     team.end_hold(bea)
     expect shown_names() == ["Ace & Bea"]
+  })
+}
+
+test "a returned animal keeps its balance, and gains no share until its hold ends" {
+  play(() => {
+    team = Team()
+    configure(shelter => shelter.places = 1)
+    [ace, bea, cub] = ["Ace", "Bea", "Cub"].map(name => team.publish(name)) else never
+    expect team.proposal().places == [[ace]]
+    team.confirm()
+    team.adopt(bea)
+    wait(24h)
+    team.take_back(bea)
+    expect team.proposal().places == [[cub]]
+    team.confirm()
+
+    sam = team.staff.open_tab("/team")
+    expect sam.has_text(css(".day-list"), "out of 2 available animals")
+    sam.visit("/team/shares")
+    expect column(sam, 1) == ["Bea", "Ace", "Cub"]
+    expect column(sam, 2) == ["1", "2", "2"] and column(sam, 3) == ["0.33", "0.83", "0.83"]
+    sam.close()
+
+    team.end_hold(bea)
+    wait(24h)
+    expect team.proposal().places == [[bea]]
+  })
+}
+
+test "a return's check-back date is the shelter's date, and not UTC's" {
+  play(() => {
+    team = Team()
+    configure(shelter => shelter.time_zone = "America/Los_Angeles")
+    ace = team.publish("Ace")
+    team.adopt(ace)
+    wait(18h)  // It's 03:00 UTC on March 2.
+    team.take_back(ace)
+    expect team.record(ace).situation.status is :on_hold(hold)
+      and hold.check_on == Date.of(2027, 3, 1)
+  })
+}
+
+test "staff can change a return's hold, and can give its reason to any other" {
+  play(() => {
+    team = Team()
+    (ace, bea) = (team.publish("Ace"), team.publish("Bea"))
+    team.adopt(ace)
+    team.take_back(ace)
+    sam = team.staff.open_tab("/team/animals/{ace}")
+    sam.click("Change hold")
+    expect sam.value("Reason") == "returned" and sam.value("Check back on") == "2027-03-01"
+    sam.type("Reason", "medical")
+    sam.type("Check back on", "2027-03-09")
+    sam.click("Save hold")
+    expect sam.texts(css("#status"))
+      == ["Hidden from visitors. Medical care. Check back on Mar 9, 2027."]
+
+    sam.visit("/team/animals/{bea}")
+    sam.click("Put on hold")
+    sam.type("Reason", "returned")
+    sam.click("Save hold")
+    expect sam.texts(css("#status")) == ["Hidden from visitors. Just returned."]
   })
 }

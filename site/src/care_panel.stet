@@ -23,7 +23,7 @@ pub view CarePanel(record: Record, is_staff: Bool) {
       <button
         on.click={
           question = "Record the return of {@names}?"
-          detail = "A profile that was released will be shown to visitors again."
+          detail = "They'll be on hold as “Just returned”, so that staff can check them over."
           if await dialog.confirm(question, detail: detail, accept: "Yes, they're back") {
             await Server.care.take_back(@decision.seen)
           }
