@@ -28,6 +28,7 @@ export mutation hold(
   note: NoteText,
 ) {
   claim if succeeds { is_hidden_with_partner(db, seen.value.id) }
+  claim never uses end_hold
 
   var animal = as_seen(db, staff, seen)
   check_is_here(animal)
@@ -41,11 +42,14 @@ export mutation hold(
 }
 
 export mutation end_hold(staff: Staff, edit db: State, edit tx: Tx, seen: Seen<Situation>) {
+  // Nobody else's hold ends, not even a partner's.
+  claim db.animals.differs_only_at(old db.animals, seen.value.id)
+
   var animal = as_seen(db, staff, seen)
   if animal.status is not :on_hold(_) { fail calls.invalid("{animal.name()} isn't on hold.") }
   animal.status = :in_care
   db.animals.put(seen.value.id, animal)
-  history.add(edit db, edit tx, seen.value.id, :hold_ended)
+  history.add_end_of_hold(edit db, edit tx, seen.value.id)
 }
 
 export mutation depart(
@@ -57,6 +61,7 @@ export mutation depart(
   note: NoteText,
 ) {
   claim if succeeds { is_hidden_with_partner(db, seen.value.id) }
+  claim never uses end_hold
 
   check_is_here(as_seen(db, staff, seen))
   ids = move_together(edit db, seen.value.id, :gone(how))
@@ -66,6 +71,7 @@ export mutation depart(
 // Staff check an animal over before they offer it again, so every return starts on hold.
 export mutation take_back(staff: Staff, edit db: State, edit tx: Tx, seen: Seen<Situation>) {
   claim if succeeds { is_hidden_with_partner(db, seen.value.id) }
+  claim never uses end_hold
 
   animal = as_seen(db, staff, seen)
   if animal.is_here() {

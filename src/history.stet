@@ -52,6 +52,8 @@ pub fn add(
   what: Happening,
   private_note: NoteText = "",
 ) {
+  proved require what is not :hold_ended
+
   add_for_all(edit db, edit tx, [animal_id], what, private_note: private_note)
 }
 
@@ -63,10 +65,20 @@ pub fn add_for_all(
   what: Happening,
   private_note: NoteText = "",
 ) {
-  event = Event { day: db.today(tx.now), user_id: tx.user_id, what }
+  // This puts an animal before visitors, so it has a function of its own, for just its button.
+  proved require what is not :hold_ended
+
   id = tx.new_id()
   for animal_id in animal_ids {
-    db.history.insert((animal_id, id), event)
+    db.add_event(animal_id, id, event(db, tx, what))
     notes.attach(edit db, animal_id, id, private_note)
   }
+}
+
+pub fn add_end_of_hold(edit db: State, edit tx: Tx, animal_id: Str) {
+  db.add_event(animal_id, tx.new_id(), event(db, tx, :hold_ended))
+}
+
+fn event(db: State, tx: Tx, what: Happening) -> Event {
+  Event { day: db.today(tx.now), user_id: tx.user_id, what }
 }

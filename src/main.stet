@@ -13,12 +13,20 @@ import server/http
 import server/private_rows
 import server/saved_state
 import ./access
+import ./care
+import ./history
 import ./people
 import ./routes
 import ./state { database }
 
 // Only this function can look inside a saved note.
 claim never uses private_rows.read_as except [access.private_note]
+
+// By `State.rules`, a hold only ends with an event that says so. Only End hold can add that event,
+// and no other file's mutation can call it.
+claim never uses state.State.add_event except [history.add_for_all, history.add_end_of_hold]
+claim never uses history.add_end_of_hold except [care.end_hold]
+claim never uses care.end_hold except [care.add_routes]
 
 fn main() {
   system.private_file_modes()  // so that this machine's other users can't read what it saves

@@ -117,6 +117,17 @@ test "staff discard an edit, which a volunteer can't" with test_tabs {
   })
 }
 
+test "discarding the changes to a held animal's profile leaves it on hold" {
+  play(() => {
+    team = Team()
+    ace = team.publish("Ace")
+    team.hold(ace)
+    team.rewrite(ace, details => details.story = "Bites.")
+    team.staff.send(Server.releases.discard(Seen.of(team.record(ace).version)))
+    expect team.record(ace).standing is :on_hold and shown_names() == []
+  })
+}
+
 test "staff are told the species of a new animal who has a breed and a photo" with test_tabs {
   play(() => {
     team = Team()

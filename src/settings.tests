@@ -1,5 +1,4 @@
 import test_tabs
-import time
 import server/scenarios { anonymous }
 import ./account { signed_in }
 import ./main { play }
@@ -45,11 +44,4 @@ test "staff aren't offered the settings, and can't change them" with test_tabs {
     change = Edit.of(Shelter {}, Shelter { places: 12 })
     expect sam.send(Server.settings.update(change)) fails e and e.kind is :forbidden
   })
-}
-
-test "the day changes at the shelter's midnight" {
-  var db = State {}
-  db.shelter.time_zone = "America/Chicago"
-  expect "{db.today(time.parse("2027-03-02T05:59:59Z") else never)}" == "2027-03-01"
-  expect "{db.today(time.parse("2027-03-02T06:00:00Z") else never)}" == "2027-03-02"
 }

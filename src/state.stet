@@ -76,8 +76,8 @@ pub type State {
 
   // By id, which sorts oldest first.
   pub animals: store.Table<Text, Animal, store.InMemory, AnimalIndexes> = store.Table(),
-  pub history: store.Table<(Text, Text), Event> = store.Table(),        // by animal and event
-  pub notes: store.Table<(Text, Text), Private<Note>> = store.Table(),  // by the same key
+  pub readonly history: store.Table<(Text, Text), Event> = store.Table(),  // by animal and event
+  pub notes: store.Table<(Text, Text), Private<Note>> = store.Table(),     // by the same key
   pub lists: store.Table<time.Date, DayList> = store.Table(),
 
   // What the lists add up to, by animal.
@@ -226,6 +226,11 @@ pub fn State.partner_of(self, id: Str) -> (Text, Animal)? {
   partner = @animals.get(partner_id) else panic("an animal's partner exists")
   if partner_id == id or partner.partner_id != id { panic("partners name each other") }
   (partner_id, partner)
+}
+
+// The rules take an event as the warrant for a change, so main.stet limits who may add one.
+pub fn State.add_event(edit self, animal_id: Str, event_id: Str, event: Event) {
+  @history.insert((animal_id, event_id), event)
 }
 
 pub fn State.tally(self, id: Str) -> Tally { @tallies.get(id) else Tally {} }

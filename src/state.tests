@@ -49,6 +49,13 @@ fn is_allowed(user_id: Str, role: Int = 0, make_edit: fn(edit State)) -> Bool {
   broken_rule(sample_state(), user_id, role, make_edit).is_empty()
 }
 
+test "the day changes at the shelter's midnight" {
+  var db = State {}
+  db.shelter.time_zone = "America/Chicago"
+  expect "{db.today(time.parse("2027-03-02T05:59:59Z") else never)}" == "2027-03-01"
+  expect "{db.today(time.parse("2027-03-02T06:00:00Z") else never)}" == "2027-03-02"
+}
+
 test "only staff can set someone else's name" {
   expect is_allowed("ann", current => current.names.put("ann", "Ann"))
   expect not is_allowed("bo", current => current.names.put("ann", "Ann"))

@@ -1,0 +1,84 @@
+// Tries each action on an animal's record, to see that none does another's job on the side.
+import calls { Seen }
+import server/scenarios
+import ./bonds
+import ./care
+import ./history
+import ./main { play }
+import ./notes
+import ./photos
+import ./photos { add_photo }
+import ./releases
+import ./team { Team }
+
+with scenarios
+
+type Action =
+  | rewrite
+  | set_photo
+  | remove_photo
+  | submit
+  | release
+  | send_back
+  | discard
+  | change_hold
+  | end_hold
+  | adopt_and_return
+  | bond_or_part
+  | erase_note
+  | confirm
+
+test "a hold only ends by End hold for that animal" {
+  play(() => {
+    team = Team()
+    (ace, bea) = two_held_with_edits(team)
+    action = each(Action.all)
+    perform(team, action, ace, bea)
+    expect (team.record(ace).situation.status is :on_hold(_)) == (action is not :end_hold)
+    expect team.record(bea).situation.status is :on_hold(_)
+  })
+}
+
+// Both are released and on hold, with an edit that's waiting for review. They may be a pair.
+fn two_held_with_edits(team: Team) -> (Text, Text) {
+  [ace, bea, _] = ["Ace", "Bea", "Cub"].map(name => team.publish(name)) else never
+  if each(false, true) { team.bond(ace, bea) }
+  for id in [copy ace, copy bea] {
+    team.staff.send(Server.care.hold(team.seen(id), :medical, none, "A sore paw"))
+    add_photo(team, id)
+    team.rewrite(id, details => details.name = "Max")
+    team.volunteer.send(Server.releases.submit(id))
+  }
+
+  (ace, bea)
+}
+
+fn perform(team: Team, action: Action, id: Str, other_id: Str) {
+  (staff, record) = (team.staff, team.record(id))
+  version = Seen.of(record.version)
+  match action {
+    :rewrite => team.rewrite(id, details => details.story = "Likes a walk.")
+    :set_photo => add_photo(team, id)
+    :remove_photo => staff.send(Server.photos.remove(Seen.of(record.version.pet.face())))
+    :submit => {
+      staff.send(Server.releases.send_back(version, "Say more."))
+      staff.send(Server.releases.submit(id))
+    }
+    :release => team.release(id)
+    :send_back => staff.send(Server.releases.send_back(version, "Say more."))
+    :discard => staff.send(Server.releases.discard(version))
+    :change_hold => team.hold(id)
+    :end_hold => team.end_hold(id)
+    :adopt_and_return => {
+      team.adopt(id)
+      team.take_back(id)
+    }
+    :bond_or_part if record.partner is none => team.bond(id, other_id)
+    :bond_or_part => staff.send(Server.bonds.end(team.seen(id)))
+    :erase_note => {
+      entry = staff.send(Server.history.of(id)).first_where(it => it.private_note is not none)
+      staff.send(Server.notes.erase(entry?.id else never))
+    }
+    :confirm => team.confirm()
+  }
+}
