@@ -21,7 +21,7 @@ The brief leaves these open. Each says what the app does today. The first four c
 | Staff | Also the private notes on holds and adoptions, and the team's addresses | Also release profiles, record holds, adoptions and bonds, confirm today's list, and invite volunteers |
 | An admin | The same as staff | Also change the shelter's settings, and give roles |
 
-1. Visitors only see words and photos that staff have released. No edit is released as it's saved, and the animal's history records each release.
+1. Visitors only see words and photos that staff have released. What they read of an animal only changes when staff press Release on that version. No edit is released as it's saved, and the animal's history records each release.
 2. An animal who is on hold, has been adopted or has left is hidden from visitors, and is only shown again after staff press End hold for that animal.
 3. Bonded animals appear together or not at all.
 4. A bond joins exactly two animals, who leave the shelter together.
@@ -47,6 +47,7 @@ The brief leaves these open. Each says what the app does today. The first four c
 - A profile needs a headline and a story before it's sent for review or released. Staff may release their own.
 - Edits to a released profile, including its photo, wait for staff, who release them, send them back or discard them.
 - Before a release, staff are shown every field that's new or changed, and a new photo with nothing cropped. Visitors' pages crop it, but they can fetch all of it.
+- The samples come already released, which is why they only go in an empty shelter.
 - A duplicate is recorded as "Left another way".
 - Staff can erase a private note. One on a pair's adoption or departure is on both their records, and is erased from both.
 - Staff can disable a volunteer, and can enable any volunteer, even one whom an admin disabled.

@@ -34,7 +34,7 @@ These hold for every input, given that Stet's store and sign-in work as document
 - The lookup behind a photo's public address finds the released photo of an available animal, and no other.
 
 **Other changes** (src/state.stet)
-- Only staff change the profile that visitors read, and only by a release that the history records. No mutation both edits a saved profile and releases the edit, though a new animal can be added and released at once, as the samples are. `release` gives visitors the words and the photo id that staff sent back. No edit is left marked as released.
+- Only staff change the profile that visitors read, and only by Release for that animal, which the history records. No other mutation can record a release (src/main.stet), except the one that loads the samples, and that only works in an empty shelter. No mutation both edits a saved profile and releases the edit. `release` gives visitors the words and the photo id that staff sent back. No edit is left marked as released.
 - Recording a hold, a departure or a return hides the animal and its partner. No mutation brings back an animal who has left, except on hold and with the return in its history.
 - No mutation changes a saved animal's status or partner without adding an event that says so to its history. So a hold can't end unrecorded.
 - An animal who is on hold or has left only gets back into care, where visitors may see it, by End hold for that animal. No other mutation can record the end of a hold (src/main.stet).
@@ -42,7 +42,7 @@ These hold for every input, given that Stet's store and sign-in work as document
 - No mutation lets a volunteer change a hold, an adoption, a bond or a private note, or lets anyone but an admin change the settings. History is only added to.
 - Only one function can read a private note. It gives a volunteer nothing, and nor does the history that they're sent.
 
-**Where the proofs stop.** They take "today" from `State.today`, "added first" from the order of ids, and the wording of an age from `pets.age`, which are only tested. They end at what a query returns or a mutation saves, so they don't cover the screens, or timing. The rules about changes don't judge rows that an earlier release saved. They ask that a release is recorded, and not which button made it. A new mutation in src/care.stet could call `end_hold` itself, unless it claims not to, as those there do.
+**Where the proofs stop.** They take "today" from `State.today`, "added first" from the order of ids, and the wording of an age from `pets.age`, which are only tested. They end at what a query returns or a mutation saves, so they don't cover the screens, or timing. The rules about changes don't judge rows that an earlier release saved. "End hold" and "Release" there mean the mutations `end_hold` and `release`, and which button calls each is only tested. A new mutation in the same file as one of those could call it, unless it claims not to, as today's all do.
 
 **Checked on every save, and not proved:** that only staff set someone else's name. The proved rules in `State.rules` are checked on every save too, and a change that fails one isn't saved.
 

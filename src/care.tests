@@ -3,6 +3,7 @@ import server/scenarios { anonymous, becomes_true, wait }
 import ./bonds
 import ./gallery
 import ./main { play }
+import ./releases
 import ./team { Team, shown_names }
 
 with scenarios
@@ -24,6 +25,20 @@ test "a hold takes an animal off a page that's open, until staff end it" with te
 
     sam.click("End hold")
     expect becomes_true(5s, () => visitor.texts(css("h3")) == ["Ace", "Bea"])
+  })
+}
+
+test "ending a hold doesn't release an edit that's waiting for review" {
+  play(() => {
+    team = Team()
+    ace = team.publish("Ace")
+    team.hold(ace)
+    team.rewrite(ace, details => details.name = "Max")
+    team.volunteer.send(Server.releases.submit(ace))
+    team.end_hold(ace)
+    version = team.record(ace).version
+    expect shown_names() == ["Ace"]
+    expect version.pet.details.name == "Max" and version.review is :submitted
   })
 }
 

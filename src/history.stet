@@ -52,7 +52,7 @@ pub fn add(
   what: Happening,
   private_note: NoteText = "",
 ) {
-  proved require what is not :hold_ended
+  proved require what is not :hold_ended | :released
 
   add_for_all(edit db, edit tx, [animal_id], what, private_note: private_note)
 }
@@ -65,8 +65,8 @@ pub fn add_for_all(
   what: Happening,
   private_note: NoteText = "",
 ) {
-  // This puts an animal before visitors, so it has a function of its own, for just its button.
-  proved require what is not :hold_ended
+  // These change what visitors see, so each has its own function, whose callers main.stet limits.
+  proved require what is not :hold_ended | :released
 
   id = tx.new_id()
   for animal_id in animal_ids {
@@ -77,6 +77,10 @@ pub fn add_for_all(
 
 pub fn add_end_of_hold(edit db: State, edit tx: Tx, animal_id: Str) {
   db.add_event(animal_id, tx.new_id(), event(db, tx, :hold_ended))
+}
+
+pub fn add_release(edit db: State, edit tx: Tx, animal_id: Str) {
+  db.add_event(animal_id, tx.new_id(), event(db, tx, :released))
 }
 
 fn event(db: State, tx: Tx, what: Happening) -> Event {

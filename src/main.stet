@@ -16,17 +16,29 @@ import ./access
 import ./care
 import ./history
 import ./people
+import ./releases
 import ./routes
+import ./samples
 import ./state { database }
 
 // Only this function can look inside a saved note.
 claim never uses private_rows.read_as except [access.private_note]
 
-// By `State.rules`, a hold only ends with an event that says so. Only End hold can add that event,
-// and no other file's mutation can call it.
-claim never uses state.State.add_event except [history.add_for_all, history.add_end_of_hold]
+// By `State.rules`, a hold only ends, and a profile is only released, with an event that says so.
+// Only End hold and Release can add those, apart from the samples, which go in an empty shelter.
+claim never uses state.State.add_event except [
+  history.add_for_all,
+  history.add_end_of_hold,
+  history.add_release,
+]
+
 claim never uses history.add_end_of_hold except [care.end_hold]
+claim never uses history.add_release except [releases.release, samples.load]
+
+// Nor can another file's mutation call one of those for itself.
 claim never uses care.end_hold except [care.add_routes]
+claim never uses releases.release except [releases.add_routes]
+claim never uses samples.load except [samples.add_routes]
 
 fn main() {
   system.private_file_modes()  // so that this machine's other users can't read what it saves

@@ -19,6 +19,8 @@ pub fn Version.new(id: Str, animal: Animal, today: Date) -> Version {
 }
 
 export mutation submit(user: User, edit db: State, edit tx: Tx, id: Text) {
+  claim never uses release
+
   var animal = access.animal(db, user, id)
   if animal.review is :submitted | :released { return }
   check_is_finished(animal.profile.details)
@@ -46,7 +48,7 @@ export mutation release(staff: Staff, edit db: State, edit tx: Tx, seen: Seen<Ve
   animal.released = copy animal.profile
   animal.review = :released
   db.animals.put(id, animal)
-  history.add(edit db, edit tx, id, :released)
+  history.add_release(edit db, edit tx, id)
 }
 
 export mutation send_back(
@@ -56,6 +58,8 @@ export mutation send_back(
   seen: Seen<Version>,
   advice: Advice,
 ) {
+  claim never uses release
+
   id = seen.value.pet.id
   var animal = access.managed_animal(db, staff, id)
   seen.check_unchanged(Version(id, animal, db.today(tx.now)))
@@ -70,6 +74,8 @@ export mutation send_back(
 
 // Puts back the version that visitors have.
 export mutation discard(staff: Staff, edit db: State, edit tx: Tx, seen: Seen<Version>) {
+  claim never uses release
+
   id = seen.value.pet.id
   var animal = access.managed_animal(db, staff, id)
   seen.check_unchanged(Version(id, animal, db.today(tx.now)))

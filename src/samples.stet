@@ -19,6 +19,9 @@ export query can_load(staff: Staff, db: State) -> Bool {
 export mutation load(staff: Staff, edit db: State, edit tx: Tx) {
   claim if succeeds { releases_are_recorded(db, old db) }
 
+  // Nobody presses Release on the samples, so this mustn't be able to reach a real animal.
+  claim if succeeds { (old db).animals.size() == 0 }
+
   roles.check_at_least(staff.role, :admin)
   if db.animals.size() > 0 {
     fail calls.invalid("Samples can only go in an empty shelter.")
@@ -37,7 +40,7 @@ export mutation load(staff: Staff, edit db: State, edit tx: Tx) {
     row = animal(sample, db.today(tx.now), tx.now)
     db.animals.insert(id, row)
     history.add(edit db, edit tx, id, :added)
-    if row.released is not none { history.add(edit db, edit tx, id, :released) }
+    if row.released is not none { history.add_release(edit db, edit tx, id) }
     ids[sample.details.name] = id
   }
 

@@ -39,6 +39,18 @@ test "a hold only ends by End hold for that animal" {
   })
 }
 
+test "what visitors read of an animal only changes by Release for that animal" {
+  play(() => {
+    team = Team()
+    (ace, bea) = two_held_with_edits(team)
+    (ace_was, bea_was) = (team.record(ace), team.record(bea))
+    action = each(Action.all)
+    perform(team, action, ace, bea)
+    expected = if action is :release { some(ace_was.version.pet) } else { ace_was.released }
+    expect team.record(ace).released == expected and team.record(bea).released == bea_was.released
+  })
+}
+
 // Both are released and on hold, with an edit that's waiting for review. They may be a pair.
 fn two_held_with_edits(team: Team) -> (Text, Text) {
   [ace, bea, _] = ["Ace", "Bea", "Cub"].map(name => team.publish(name)) else never
