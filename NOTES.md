@@ -40,6 +40,7 @@ The brief leaves these open. Each says what the app does today. The first four c
 - The animals who aren't featured are listed with the furthest behind first, and then in the order they were added. A search also finds the featured ones.
 - An animal's last turn is the latest date that it was featured on, whichever list was confirmed last.
 - A hold lasts until staff end it. Its date only puts a reminder on the Today screen.
+- A pair's card has each animal's name above its own facts and headline.
 - A hold on one of a pair, or its unreleased profile, hides both, and neither's share grows.
 - An adoption, a departure or a return applies to both of a pair. To move just one, staff end the bond first. An adoption or a departure takes the place of any hold.
 - Every return starts on hold as "Just returned", to be checked on the shelter's date at the return. Each of a pair gets its own hold, and the history shows the return and the hold. It's an ordinary hold, and staff may choose that reason for any other.

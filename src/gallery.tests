@@ -16,6 +16,13 @@ test "a visitor is told when nobody is listed" with test_tabs {
   })
 }
 
+test "a single animal's card has its name just once" with test_tabs {
+  play(() => {
+    _ = Team().publish("Ace")
+    expect open_tab("/").texts(css(".pet-card .words > *")) == ["Ace", "Dog", "A good friend"]
+  })
+}
+
 test "a visitor narrows the animals down, and reads how to adopt one" with test_tabs {
   play(() => {
     team = Team()

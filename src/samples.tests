@@ -1,4 +1,4 @@
-import test_tabs { css }
+import test_tabs { css, open_tab }
 import server/scenarios
 import ./account { signed_in }
 import ./main { play }
@@ -17,6 +17,18 @@ test "an admin fills an empty shelter with samples, once" with test_tabs {
     expect shown_names().size == 10 and not tab.is_visible("Load sample animals")
     expect admin.send(Server.samples.load()) fails e
       and e.message == "Samples can only go in an empty shelter."
+  })
+}
+
+test "a pair's card puts each name with that animal's facts and headline" with test_tabs {
+  play(() => {
+    signed_in("admin").send(Server.samples.load())
+    visitor = open_tab("/?search=miso", browser: "visitor")
+    expect visitor.texts(css(".pet-card .words > *")) == [
+      "Miso & Tofu",
+      "Miso", "Tabby · Female · 4 years", "Does the talking for both of them",
+      "Tofu", "Shorthair · Male · 4 years", "Shy at first, then a lap for life",
+    ]
   })
 }
 

@@ -10,9 +10,9 @@
 .words { display: grid; gap: 0.15rem; padding: 0.9rem 1rem 1.1rem; overflow-wrap: anywhere }
 h3 { font: 700 1.3rem/1.25 var(--font-heading) }
 h3, p { margin: 0 }
+h4 { margin: 0.5rem 0 0; font-size: 1rem; font-weight: 700 }
 .facts { font-size: 0.85rem }
 .headline { line-height: 1.35 }
-.headline + .facts { margin-top: 0.5rem }
 
 /* The name's link covers the whole card. */
 h3 a { color: inherit; text-decoration: none }

@@ -21,6 +21,7 @@ view PetCard(card: Card) {
     <div class="words">
       <h3><a href="/animals/{card.id}">{names(card)}</a></h3>
       for pet in card.pets {
+        if card.pets.size > 1 { <h4>{pet.details.name}</h4> }
         <p class="muted facts">{facts(pet)}</p>
         <p class="headline">{pet.details.headline}</p>
       }
