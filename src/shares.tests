@@ -60,3 +60,13 @@ test "the table says so when it's empty" {
     expect tab.is_visible("Nobody's profile has been released yet.")
   })
 }
+
+test "the figures that explain a share read as an example" {
+  play(() => {
+    tab = Team().volunteer.open_tab("/team/shares")
+    expect tab.has_text(
+      css(".explainer"),
+      "For example, if there were 3 places and 12 animals, everyone's share would grow by 0.25 days.",
+    )
+  })
+}

@@ -18,7 +18,7 @@ view SharesScreen() at "/team/shares" in TeamFrame {
     <hgroup>
       <h1>"Fair shares"</h1>
       <p class="explainer">
-        "Each day's places are split equally among those who are available. With 3 places and 12 animals, everyone's share grows by 0.25 days. A bonded pair counts as one, and days on hold don't count."
+        "Each day's places are split equally among those who are available. For example, if there were 3 places and 12 animals, everyone's share would grow by 0.25 days. A bonded pair counts as one, and days on hold don't count."
       </p>
     </hgroup>
     <a class="button" href="/team/shares/lists">"Past lists"</a>
