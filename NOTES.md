@@ -1,17 +1,7 @@
 # Notes
 
 ## Open questions
-The brief leaves these open. Each says what the app does today. The first four can do harm, so please settle them before a release.
-
-- **Should a bond that's made after the day's list change who is featured?** The new partner is shown beside a featured animal, and isn't counted, so staff could give a favorite a free turn each day. Ending a featured pair's bond gives them a card each, which is one more than the places. A new pair could instead drop out of the featured until tomorrow, which would cost the featured one its turn.
-- **Should part of a day count as a whole turn?** It does. A list that's confirmed at 23:58 uses up its animals' turns, and so does a hold just after confirming, which leaves the place empty. An animal whose hold ends just after confirming gets no share for that day. Turns could instead be counted by the hour.
-- **Should a change of time zone take effect at once?** It does. A list belongs to a date, so the change can end the current list early, allow a second within minutes, or put the next one back. It could instead wait until both zones are on the same date.
-- **Should the server trust the page to clean a photo?** It does. The page shrinks a photo and leaves out where it was taken, but a team member who calls the server directly can send up to 4 MB with anything hidden in it, which visitors get once it's released. Nor is there a limit on how many are stored. The server could redraw each one, and have a quota.
-- **Does a bonded pair take one featured place or two?** One. They share a card, and each is counted as featured. With two, a pair who were next in line would be passed over whenever one place was left.
-- **Whose record decides a pair's turn?** That of the one who is further behind, so a bond never costs an animal its turn.
-- **When is an animal "available" on a day?** When visitors could see it at the moment that day's list was confirmed. A day with no confirmed list counts for nobody, since there were no places to share.
-- **May staff change the proposed list?** No, they only confirm it. An animal who shouldn't be featured goes on hold.
-- **Can anyone become a volunteer?** No, staff invite them, since volunteers can see animals who are on hold.
+None.
 
 ## Rules that always hold
 | Who | May see | May do |
@@ -35,6 +25,13 @@ The brief leaves these open. Each says what the app does today. The first four c
 
 ## Other rules that a user would notice
 - Nobody is featured between the shelter's midnight and the day's confirmation.
+- Staff can't change the proposed list, and only confirm it. An animal who shouldn't be featured goes on hold.
+- An animal is "available" on a day if visitors could see it at the moment that day's list was confirmed. A day with no confirmed list counts for nobody.
+- Turns are whole days. A list that's confirmed at 23:58 uses up its animals' turns, and so does a hold just after confirming, which leaves the place empty. An animal whose hold ends just after confirming gets no share for that day.
+- A change of time zone takes effect at once. A list belongs to a date, so the change can end the current list early, allow a second within minutes, or put the next one back.
+- A bonded pair takes one featured place. They share a card, and each is counted as featured.
+- A pair's turn goes by the one who is further behind.
+- A bond that's made or ended after the day's list doesn't cost a featured animal its turn. A new partner is shown beside it, uncounted, and a parted pair get a card each, even if that's more cards than places. But a new partner who is on hold or unreleased hides both, by rule 3.
 - A tie goes to whoever has waited longest for a turn, and then to whoever was added first. An animal who has never had a turn has waited longest, even if it's new. A pair counts as having waited as long as either of them has. Each day's share is rounded down to a millionth of a day before that.
 - A newcomer starts level. An animal who comes back from a hold or an adoption keeps its balance.
 - The animals who aren't featured are listed with the furthest behind first, and then in the order they were added. A search also finds the featured ones.
@@ -51,4 +48,6 @@ The brief leaves these open. Each says what the app does today. The first four c
 - The samples come already released, which is why they only go in an empty shelter.
 - A duplicate is recorded as "Left another way".
 - Staff can erase a private note. One on a pair's adoption or departure is on both their records, and is erased from both.
+- Staff invite volunteers, and nobody can join by themselves, since volunteers can see animals who are on hold.
+- The page cleans a photo, and the server doesn't. Invited members are trusted not to send one around the page.
 - Staff can disable a volunteer, and can enable any volunteer, even one whom an admin disabled.

@@ -48,6 +48,9 @@ These hold for every input, given that Stet's store and sign-in work as document
 
 **Only tested:** everything else. That includes all the screens, the team's tables and the forecast, sending a photo's file, accounts, that valid changes other than a confirmation are accepted, the reason and the date of a return's hold, that erasing a note removes all of it, and the refusal of a hold, an adoption or a bond from a screen that's out of date. It's also only tested that staff are shown what they release, and since a test's browser loads no photos, that theirs isn't cropped has only been checked by eye. That no other route gives away a draft, a note or an address is tested by playing scenes with and without the secret (src/access.tests). Other scenes cover staff acting at once, in about ten orders each, lost replies and crashes. src/model.tests compares generated weeks with a plain model, through newcomers, drafts, holds, bonds, adoptions, returns and changes of the places and the time zone.
 
+## A limit on photos
+The page shrinks a photo, and leaves out what's hidden in its file, such as where it was taken. The server doesn't, since invited members are trusted not to send photos around the page. One who calls the server directly can send a picture of up to 4 MB with anything hidden in it, which visitors get once it's released. Nor is there a limit on how many photos are stored.
+
 ## Ready-made parts
 The page uses Stet's look, data_table, diff_view, uploads, icons, avatar, dialog, toasts, tabs and combobox. It leaves out zoomable, since a profile has one photo, which staff are shown whole, and tooltips, since the only hints are the dates on the strip of days, which a plain title gives. The people and the past lists are short lists with no columns to sort, so they aren't data tables.
 

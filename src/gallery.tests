@@ -1,6 +1,7 @@
 import test_tabs { BrowserTab, css, open_tab }
 import server/scenarios { anonymous, wait }
 import ../share/shelter { Shelter }
+import ./bonds
 import ./main { play }
 import ./settings { configure }
 import ./team { Team }
@@ -118,5 +119,23 @@ test "a hold or a new bond after the list is confirmed still shows pairs whole" 
     team.hold(cub)
     tab.reload()
     expect spotlit(tab).is_empty() and browsed(tab) == ["Dot"]
+  })
+}
+
+test "a bond that's made or ended after the list doesn't cost a turn, or count one" with test_tabs {
+  play(() => {
+    team = Team()
+    configure(shelter => shelter.places = 1)
+    [ace, bea, cub] = ["Ace", "Bea", "Cub"].map(name => team.publish(name)) else never
+    team.bond(ace, bea)
+    team.confirm()
+    team.staff.send(Server.bonds.end(team.seen(ace)))
+    tab = open_tab("/")
+    expect spotlit(tab) == ["Ace", "Bea"] and browsed(tab) == ["Cub"]
+
+    team.bond(bea, cub)
+    tab.reload()
+    expect spotlit(tab) == ["Bea & Cub", "Ace"]
+    expect [ace, bea, cub].map(id => team.record(id).tally.days_featured) == [1, 1, 0]
   })
 }
