@@ -1,9 +1,12 @@
+import tasks
 import test_tabs { css }
 import time { Date }
 import server/scenarios { anonymous, wait }
 import ./care
 import ./gallery
 import ./main { play }
+import ./history
+import ./people { invited }
 import ./photos { add_photo }
 import ./roster { column }
 import ./settings { configure }
@@ -120,5 +123,26 @@ test "staff can change a return's hold, and can give its reason to any other" {
     sam.type("Reason", "returned")
     sam.click("Save hold")
     expect sam.texts(css("#status")) == ["Hidden from visitors. Just returned."]
+  })
+}
+
+test "two staff record a pair's return at once, and it's saved once" {
+  play(() => {
+    team = Team()
+    (ace, bea) = (team.publish("Ace"), team.publish("Bea"))
+    team.bond(ace, bea)
+    team.adopt(ace)
+    staff = [copy team.staff, invited("sue", :staff).0]
+    returning = [Server.care.take_back(team.seen(ace)), Server.care.take_back(team.seen(bea))]
+    simulate(only: [], () => {
+      replies = tasks.map_index(2, i => staff[i].post_call(returning[i]))
+      expect replies.count(reply => reply.status() == 200) == 1
+      expect replies.count(reply => reply.contains("changed_elsewhere")) == 1
+      for id in [copy ace, copy bea] {
+        events = team.staff.send(Server.history.of(id)).map(entry => copy entry.what)
+        expect events[..3] == [:held(:returned), :returned, :departed(:adopted)]
+        expect team.record(id).standing is :on_hold
+      }
+    })
   })
 }
