@@ -42,7 +42,7 @@ These hold for every input, given that Stet's store and sign-in work as document
 - No mutation lets a volunteer change a hold, an adoption, a bond or a private note, or lets anyone but an admin change the settings. History is only added to.
 - Only one function can read a private note. It gives a volunteer nothing, and nor does the history that they're sent.
 
-**Where the proofs stop.** They take "today" from `State.today`, "added first" from the order of ids, and the wording of an age from `pets.age`, which are only tested. They end at what a query returns or a mutation saves, so they don't cover the screens, or timing. The rules about changes don't judge rows that an earlier release saved. "End hold" and "Release" there mean the mutations `end_hold` and `release`, and which button calls each is only tested. A new mutation in the same file as one of those could call it, unless it claims not to, as today's all do.
+**Where the proofs stop.** They take "today" from `State.today`, "added first" from the order of ids, and the wording of an age from `pets.age`, which are only tested. They end at what a query returns or a mutation saves, so they don't cover the screens, or timing. The rules about changes don't judge rows that an earlier release saved. "End hold" and "Release" above mean the mutations `end_hold` and `release`, and which button calls each is only tested. A new mutation in the same file as one of those could call it, unless it claims not to, as today's all do.
 
 **Checked on every save, and not proved:** that only staff set someone else's name. The proved rules in `State.rules` are checked on every save too, and a change that fails one isn't saved.
 
