@@ -6,9 +6,9 @@ None.
 ## Rules that always hold
 | Who | May see | May do |
 |-|-|-|
-| A visitor, with no account | The released profiles of available animals, with today's featured ones first | Nothing |
-| A volunteer | Every animal, its history, its turns and each day's list | Write and edit any profile, and send it to staff |
-| Staff | Also the private notes on holds and adoptions, and the team's addresses | Also release profiles, record holds, adoptions and bonds, confirm today's list, and invite volunteers |
+| A visitor, with no account | The released profiles of available animals, with today's featured ones first | Send an enquiry about an available animal |
+| A volunteer | Every animal, its history, its turns, whether it's reserved, and each day's list | Write and edit any profile, and send it to staff |
+| Staff | Also the enquiries, the private notes on holds and adoptions, and the team's addresses | Also release profiles, record holds, adoptions and bonds, enter and answer enquiries, reserve animals, confirm today's list, and invite volunteers |
 | An admin | The same as staff | Also change the shelter's settings, and give roles |
 
 1. Visitors only see words and photos that staff have released. What they read of an animal only changes when staff press Release on that version. No edit is released as it's saved, and the animal's history records each release.
@@ -19,9 +19,12 @@ None.
 6. An animal's share only grows on days when it was available, and by the same amount as everyone else's.
 7. A day has at most one list, however many people confirm it at once. It's confirmed on that day, and never changes.
 8. Staff only ever confirm the list, or release the profile, that they were shown.
-9. Only staff release profiles, record holds, adoptions and bonds, and confirm lists.
+9. Only staff release profiles, record holds, adoptions, bonds and reservations, act on enquiries, and confirm lists.
 10. Only staff can read the private notes.
-11. An animal's record is never deleted, and its history has each change to its status or its bond.
+11. An animal's record is never deleted, and its history has each change to its status, its bond or its reservation.
+12. An animal is reserved for one enquiry at most, even when two staff act at once. It's on hold, with any partner, for as long as it's reserved.
+13. Only staff can learn who sent an enquiry, or what they wrote.
+14. An enquiry stays open until staff close it, or record the adoption that it's reserved for. Closing is final.
 
 ## Other rules that a user would notice
 - Nobody is featured between the shelter's midnight and the day's confirmation.
@@ -41,7 +44,7 @@ None.
 - A hold on one of a pair, or its unreleased profile, hides both, and neither's share grows.
 - An adoption, a departure or a return applies to both of a pair. To move just one, staff end the bond first. An adoption or a departure takes the place of any hold.
 - Every return starts on hold as "Just returned", to be checked on the shelter's date at the return. Each of a pair gets its own hold, and the history shows the return and the hold. It's an ordinary hold, and staff may choose that reason for any other.
-- A hold, an adoption, a return or a change of bond is refused if the animal has had one of those since the screen showed it, even one that was undone.
+- A hold, an adoption, a return, a change of bond, a reservation or its cancellation is refused if the animal has had one of those since the screen showed it, even one that was undone.
 - A profile needs a headline and a story before it's sent for review or released. Staff may release their own.
 - Edits to a released profile, including its photo, wait for staff, who release them, send them back or discard them.
 - Before a release, staff are shown every field that's new or changed, and a new photo with nothing cropped. Visitors' pages crop it, but they can fetch all of it.
@@ -51,3 +54,23 @@ None.
 - Staff invite volunteers, and nobody can join by themselves, since volunteers can see animals who are on hold.
 - The page cleans a photo, and the server doesn't. Invited members are trusted not to send one around the page.
 - Staff can disable a volunteer, and can enable any volunteer, even one whom an admin disabled.
+
+### Enquiries
+- An enquiry has a name (up to 80 characters), an email address (254), a phone number (30) and a message (1,000). It needs the name, and the address or the number. An address that's given has to look like one, and a number is taken as it's typed. The visitor is thanked, and no mail is sent.
+- It's about the animal, and any partner that it has then. A visitor's enquiry about a hidden animal is refused as if the animal had never existed. Asking changes no share and no public page.
+- Visitors can send 200 in all on one shelter date, and are then asked to phone or visit. Closed and erased ones still count, and so does one that a member sends from the public page.
+- Staff can enter one about any animal who hasn't left, outside that limit. That counts as acting on it.
+- An enquiry is New, Contacted, Reserved or Closed. Staff mark a New one Contacted, and close any open one as "Withdrew", "Not a match", "No longer here" or "Spam".
+- The Enquiries screen has the open ones oldest first, and the closed ones apart, newest first. An enquiry is also on the record of each animal that it's about, and of their present partners, with the open ones first. Each list has 50 to a page, and times are the shelter's.
+- For staff, "Needs attention" has each New enquiry, and each open one whose animals have all left.
+- Staff can erase a closed one's name, address, number and message. The rest of it stays.
+- An action on an enquiry is refused if the enquiry has changed since the screen showed it, even if that was undone. A new enquiry puts no screen out of date.
+- The samples have two New enquiries.
+
+### Reservations
+- On an animal's record, staff can reserve it, with its present partner, for any New or Contacted enquiry there, unless it has left or is already reserved. An enquiry has one reservation at a time, even if it's about a pair who have since been parted.
+- Each animal goes on hold as "Adoption pending", to be checked 7 days after the shelter's date. One who is already on hold keeps that hold.
+- Staff can change a reserved animal's hold. They can't end it, or make or end a bond with that animal.
+- Cancelling a reservation makes the enquiry Contacted, in its old place. Closing the enquiry cancels it too, and is refused from an out-of-date screen just as cancelling is. Either way the holds stay until staff end them.
+- The adoption form names whom the animal is reserved for, and saving it closes that enquiry as "Adopted". "Left another way" cancels the reservation. Other enquiries stay open, and a return reopens none.
+- The history shows each reservation and cancellation, without the person. An adoption isn't shown as a cancellation.
