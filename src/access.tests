@@ -136,7 +136,7 @@ const not_for_volunteers = """
   /_calls/settings/shelter /_calls/gallery/* /_calls/profiles/* /_calls/records/*
   /_calls/releases/submit /_calls/history/of /_calls/roster/list /_calls/today/*
   /_calls/chores/list /_calls/outlook/coming_days /_calls/shares/list /_calls/past_lists/*
-  /_calls/photos/*
+  /_calls/photos/* /_calls/asking/send
   """
 
 const only_for_admins = """

@@ -2,7 +2,6 @@
 part privacy
 part proofs/gallery
 
-import calls
 import time { Date }
 import server/backend { Now, User }
 import ../share/pet { Pet }
@@ -114,15 +113,13 @@ fn lead(db: State, listing: Listing) -> Int {
   -featured.candidate(db, listing).behind()
 }
 
-// A hidden animal gets the same answer as one that never existed.
 export query one(_user: User?, db: State, now: Now, id: Text) -> Card by anyone {
   claim succeeds == listings.is_available(db, id)
   claim if succeeds {
     is_fit_to_show(db, result, db.today(now)) and result.id == id
   }
 
-  listing = listings.of(db, id) else fail calls.not_found("This animal isn't listed right now.")
-  Card(listing, db.today(now))
+  Card(listings.shown(db, id), db.today(now))
 }
 
 // ## What the claims mean

@@ -1,5 +1,6 @@
 // What visitors may see. A listing is one card on the adoption page, for an animal or a bonded
 // pair.
+import calls
 import ./state { Animal, Profile, State }
 
 pub data Listed { id: Text, profile: Profile }
@@ -51,6 +52,11 @@ pub fn all(db: State) -> List<Listing> {
   }
 
   found
+}
+
+// A hidden animal gets the same answer as one that never existed.
+pub fn shown(db: State, id: Str) -> Listing {
+  of(db, id) else fail calls.not_found("This animal isn't listed right now.")
 }
 
 // Returns none if visitors may not see that animal, or may not see its partner.

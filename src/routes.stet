@@ -4,6 +4,7 @@ import server/http
 import server/verbs { Verbs }
 import ./account
 import ./account_mail
+import ./asking
 import ./bonds
 import ./care
 import ./chores
@@ -36,6 +37,7 @@ pub fn config() -> http.Config {
 // A file's add_routes serves its queries and mutations.
 pub fn add(edit router: backend.Router) {
   account.add_routes(edit router)
+  asking.add_routes(edit router)
   bonds.add_routes(edit router)
   care.add_routes(edit router)
   chores.add_routes(edit router)

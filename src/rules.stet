@@ -136,3 +136,10 @@ fn State.is_properly_paired(self, id: Str) -> Bool {
   partner = @animals.get(partner_id) else return false
   partner_id != id and partner.partner_id == id and partner.is_here() == animal.is_here()
 }
+
+fn stays_within_limit(before: State, after: State, today: time.Date) -> Bool {
+  after.enquiries.all_changes(before.enquiries, (_, old_enquiry, new_enquiry) => {
+    old_enquiry is not none
+      or (new_enquiry?.counted_on == today and after.enquiries_sent_on(today) <= daily_enquiries)
+  })
+}

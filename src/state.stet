@@ -11,6 +11,7 @@ import server/members
 import server/private_rows { Private }
 import server/saved_state { Tx }
 import server/store
+import ../share/enquiry { Letter }
 import ../share/happenings { Happening }
 import ../share/profile { Details }
 import ../share/review { Review }
@@ -58,6 +59,25 @@ pub data Event { day: time.Date, user_id: Text, what: Happening }
 
 pub data Note { text: NoteText }
 
+// How many enquiries visitors can send, in all, on one of the shelter's days.
+pub const daily_enquiries = 200
+
+// What the person wrote is kept apart, in `letters`.
+pub data Enquiry {
+  animal_id: Text,
+  partner_id: Text?,  // as it was when the enquiry came
+  came_at: Moment,
+  counted_on: time.Date? = none,  // the day whose limit it counts toward, if a visitor sent it
+}
+
+pub data EnquiryIndexes { counted_on: store.Index<time.Date> }
+
+pub EnquiryIndexes is store.Indexes<Text, Enquiry> {
+  fn add_keys(edit self, _id: Text, enquiry: Enquiry) {
+    if enquiry.counted_on is some(day) { @counted_on.add(day) }
+  }
+}
+
 // A confirmed list. `waiting` has the other animals who were available at that moment, and `share`
 // is what the day added to the share of each animal in either list.
 pub data DayList {
@@ -82,6 +102,10 @@ pub type State {
 
   // What the lists add up to, by animal.
   pub tallies: store.Table<Text, Tally> = store.Table(),
+
+  // By id, which sorts oldest first.
+  pub enquiries: store.Table<Text, Enquiry, store.InMemory, EnquiryIndexes> = store.Table(),
+  pub letters: store.Table<Text, Private<Letter>> = store.Table(),  // by the same id, until erased
 }
 
 pub State is store.Tables
@@ -108,7 +132,18 @@ pub State is saved_state.Stored {
   // `keeps_rule` are also proved for every mutation. Mutations check first, to explain a refusal.
   fn rules(before: State, after: State, edit tx: Tx) {
     // A new table won't compile until it's listed here, which is a reminder to give it a rule.
-    State { shelter, animals, lists, names: _, history: _, notes: _, tallies: _ } = after
+    State {
+      shelter,
+      animals,
+      lists,
+      names: _,
+      history: _,
+      notes: _,
+      tallies: _,
+      enquiries: _,
+      letters: _,
+    } = after
+
     (is_staff, is_admin) = (tx.role >= Role.staff.rank(), tx.role >= Role.admin.rank())
 
     tx.guard_rule(
@@ -197,6 +232,12 @@ pub State is saved_state.Stored {
       tallies_follow(before, after, tx),
     )
     proved require kept_tallies
+
+    kept_limit = tx.keeps_rule(
+      "only staff can add an enquiry outside the day's limit",
+      is_staff or stays_within_limit(before, after, before.today(tx.now)),
+    )
+    proved require kept_limit
   }
 
   fn invariants(before: State, after: State, edit checks: saved_state.Checks) {
@@ -234,3 +275,7 @@ pub fn State.add_event(edit self, animal_id: Str, event_id: Str, event: Event) {
 }
 
 pub fn State.tally(self, id: Str) -> Tally { @tallies.get(id) else Tally {} }
+
+pub fn State.enquiries_sent_on(self, day: time.Date) -> Int {
+  @enquiries.count_by(it => it.counted_on, day)
+}

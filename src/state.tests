@@ -350,3 +350,23 @@ test "a last turn never moves back" {
     it.tallies.put("cub", Tally { ..it.tally("cub"), last_featured: today })
   })
 }
+
+// ## Enquiries
+
+fn enquiry_about(animal_id: Str) -> Enquiry {
+  Enquiry { animal_id, partner_id: none, came_at: Moment.epoch(), counted_on: today }
+}
+
+test "only staff can add an enquiry outside the day's limit" {
+  var before = sample_state()
+  (earlier, day) = (each(199, 200), each(some(today), today.plus_days(1), none))
+  for n in 0..earlier { before.enquiries.put("{n}", enquiry_about("cub")) }
+  added = Enquiry { ..enquiry_about("cub"), counted_on: day }
+  expect broken_rule(before, it => it.enquiries.put("new", added)) == ""
+  expect broken_rule(before, "", 0, it => it.enquiries.put("new", added))
+    == if earlier == 199 and day == today {
+      ""
+    } else {
+      "only staff can add an enquiry outside the day's limit"
+    }
+}

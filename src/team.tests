@@ -2,8 +2,10 @@
 import calls { Edit, Seen }
 import time { Date }
 import server/scenarios { TestClient, anonymous, wait }
+import ../share/enquiry { Letter }
 import ../share/profile { Details, Name, Species }
 import ./account { signed_in }
+import ./asking
 import ./bonds
 import ./care { Situation }
 import ./featured { Proposal }
@@ -70,6 +72,20 @@ pub fn Team.proposal(self) -> Proposal {
 }
 
 pub fn Team.confirm(self) { @staff.send(Server.featured.confirm(Seen.of(@proposal()))) }
+
+// What Visitor A writes, if `initial` is "A".
+pub fn letter_from(initial: Str) -> Letter {
+  Letter {
+    name: "Visitor {initial}",
+    email: "{initial.lower_ascii()}@example.org",
+    phone: "555-0100 ext. {initial}",
+    message: "A note from {initial}",
+  }
+}
+
+pub fn ask(animal_id: Str, initial: Str) {
+  anonymous().send(Server.asking.send(animal_id, letter_from(initial)))
+}
 
 // Returns the names on each card that a visitor is sent, as in "Ace & Bea".
 pub fn shown_names() -> List<Text> {

@@ -5,6 +5,9 @@ article { display: grid; grid-template-columns: minmax(0, 5fr) minmax(0, 6fr); g
 .picture { aspect-ratio: 4 / 3; border-radius: 1.25rem }
 .adopt { border: 0; background: color-mix(in oklab, var(--primary) 10%, var(--background)) }
 .adopt p { white-space: pre-line }
+.ask { margin-top: -1.5rem }
+.ask form { max-width: 34rem }
+.ask p { margin: 0 }
 
 @media (width < 48rem) {
   article { grid-template-columns: minmax(0, 1fr) }

@@ -1,7 +1,9 @@
 // The profile that a visitor reads.
 import icons { Icon }
+import ../../src/asking
 import ../../src/gallery
 import ../../src/settings
+import ./letter_fields { LetterFields }
 import ./pet_card { names }
 import ./portrait { Portrait }
 import ./profile_view { ProfileText }
@@ -35,6 +37,35 @@ view PetScreen(id: Text) at "/animals/{id}" in PublicFrame {
       <p>"Come and say hello. We'd love to introduce you."</p>
     } else {
       <p>{@shelter.how_to_adopt.trim()}</p>
+    }
+  </section>
+  <AskPanel id={id} names={names(@card)}/>
+}
+
+view AskPanel(id: Text, names: Str) {
+  var is_sent = false
+
+  <section class="card stack ask" aria-label="Enquiry">
+    <h2>"Ask about {names}"</h2>
+    if @is_sent {
+      <p class="alert success" role="status">
+        "Thank you. We have your enquiry, and will be in touch."
+      </p>
+    } else {
+      <form
+        key={id}
+        data-never-store=""
+        on.submit={
+          await Server.asking.send(id, form)
+          @is_sent = true
+        }
+      >
+        <p class="muted">
+          "Give your name, and an email address or a phone number. Only our staff can read what you send."
+        </p>
+        <LetterFields/>
+        <footer><button class="primary">"Send enquiry"</button></footer>
+      </form>
     }
   </section>
 }

@@ -1,0 +1,14 @@
+// What someone writes when they ask about an animal.
+import json { Json }
+
+pub type SenderName = Text
+  where not it.is_blank() and it.char_count() <= 80, "Enter a name of up to 80 characters."
+
+pub type Address = Text where it.char_count() <= 254, "Keep the address to 254 characters."
+pub type Phone = Text where it.char_count() <= 30, "Keep the number to 30 characters."
+pub type Message = Text where it.char_count() <= 1_000, "Keep the message to 1,000 characters."
+
+// Only staff may read any of this.
+pub data Letter { name: SenderName, email: Address = "", phone: Phone = "", message: Message = "" }
+
+pub Letter is Json

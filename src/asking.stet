@@ -1,0 +1,48 @@
+// How an enquiry comes in.
+import calls
+import server/account { is_email }
+import server/backend { Tx, User }
+import server/private_rows { Private }
+import ../share/enquiry { Letter }
+import ./listings
+import ./state { Enquiry, State, daily_enquiries }
+
+// This is the public form, so whoever uses it counts as a visitor.
+// allow(mass-assignment): a Letter has only what its sender writes.
+export mutation send(
+  _user: User?,
+  edit db: State,
+  edit tx: Tx,
+  animal_id: Text,
+  letter: Letter,
+) by anyone {
+  partner_id = listings.shown(db, animal_id).partner?.id
+  today = db.today(tx.now)
+  if db.enquiries_sent_on(today) >= daily_enquiries {
+    fail calls.invalid("We can't take any more enquiries online today. Please phone or visit us.")
+  }
+
+  add(
+    edit db,
+    edit tx,
+    Enquiry { animal_id, partner_id, came_at: tx.now, counted_on: today },
+    letter,
+  )
+}
+
+fn add(edit db: State, edit tx: Tx, enquiry: Enquiry, letter: Letter) {
+  check_can_be_answered(letter)
+  id = tx.new_id()
+  db.enquiries.insert(id, enquiry)
+  db.letters.insert(id, Private("staff", letter))
+}
+
+fn check_can_be_answered(letter: Letter) {
+  if letter.email.is_blank() and letter.phone.is_blank() {
+    fail calls.invalid("Enter an email address or a phone number.", field: "email")
+  }
+
+  if not letter.email.is_blank() and not is_email(letter.email.trim()) {
+    fail calls.invalid("That doesn't look like an email address.", field: "email")
+  }
+}
