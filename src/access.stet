@@ -3,8 +3,9 @@
 import calls
 import server/backend { Staff, User }
 import server/private_rows
+import ../share/enquiry { Letter }
 import ./roles { Role }
-import ./state { Animal, State }
+import ./state { Animal, Enquiry, State }
 
 // Everyone who has an account is on the team, and may see every animal.
 pub fn animal(db: State, _user: User, id: Str) -> Animal { find(db, id) }
@@ -23,4 +24,17 @@ pub fn private_note(db: State, user: User, animal_id: Str, event_id: Str) -> Tex
   if user.role < Role.staff.rank() { return none }
   stored = try db.notes.get((animal_id, event_id))
   stored.read(private_rows.read_as(stored.owner))?.text
+}
+
+pub fn enquiry(db: State, _staff: Staff, id: Str) -> Enquiry {
+  db.enquiries.get(id) else fail calls.not_found("There's no such enquiry.")
+}
+
+// Returns none if the letter has been erased, and also if the user isn't staff.
+pub fn letter(db: State, user: User, enquiry_id: Str) -> Letter? {
+  claim if user.role < Role.staff.rank() { result is none }
+
+  if user.role < Role.staff.rank() { return none }
+  stored = try db.letters.get(enquiry_id)
+  stored.read(private_rows.read_as(stored.owner)).map(it => copy it)
 }

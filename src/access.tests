@@ -11,7 +11,8 @@ import ./main { play }
 import ./people { invited }
 import ./photos { add_photo, uploading }
 import ./samples
-import ./team { Team }
+import ./team { Team, letter_from }
+import ./asking
 import ./bonds
 import ./care
 import ./releases
@@ -64,6 +65,22 @@ test "only staff can tell what a private note says, or that there is one" with s
 fn hold_and_adopt(team: Team, id: Str, note: NoteText = "") -> Reply {
   team.staff.send(Server.care.hold(team.seen(id), :adoption, none, note))
   team.staff.post_call(Server.care.depart(team.seen(id), :adopted, note))
+}
+
+test "only staff can tell who asked about an animal, or what they wrote" with scenarios {
+  set_time_limit(5m)
+  two_worlds.run(play, worlds => {
+    team = Team()
+    ace = team.publish("Ace")
+    _ = worlds.secretly_either(
+      owner: team.staff,
+      outsiders: [team.volunteer, anonymous()],
+      () => anonymous().post_call(Server.asking.send(ace, letter_from("A"))),
+      () => anonymous().post_call(Server.asking.send(ace, letter_from("B"))),
+    )
+
+    try_awkward_calls([team.volunteer, anonymous()], team, ace)
+  })
 }
 
 test "a visitor can't tell what an unreleased edit says, even of an animal they can see"
@@ -159,12 +176,16 @@ fn set_up_team(name: Str) -> Customer {
   add_photo(team, ace)
   team.release(ace)
   for other in ["Bea", "Cub", "Dot"] { _ = team.publish(other) }
+  team.enter(ace, "A")
   wait(24h)  // Both set-ups run on one server, and each needs a day of its own.
   team.confirm()
   Customer {
     people: [copy volunteer],
     staff: [admin, copy clerk],
-    staff_only: ["/_calls/people/*", "/_calls/care/*", "/_calls/notes/*", "/_calls/bonds/*"],
+    staff_only: [
+      "/_calls/people/*", "/_calls/care/*", "/_calls/notes/*", "/_calls/bonds/*",
+      "/_calls/asking/enter", "/_calls/inbox/*",
+    ],
     refused: [
       (volunteer, not_for_volunteers),
       (clerk, only_for_admins),

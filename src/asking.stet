@@ -1,11 +1,13 @@
 // How an enquiry comes in.
 import calls
 import server/account { is_email }
-import server/backend { Tx, User }
+import server/backend { Staff, Tx, User }
 import server/private_rows { Private }
 import ../share/enquiry { Letter }
+import ./access
+import ./care
 import ./listings
-import ./state { Enquiry, State, daily_enquiries }
+import ./state { Act, Enquiry, State, daily_enquiries }
 
 // This is the public form, so whoever uses it counts as a visitor.
 // allow(mass-assignment): a Letter has only what its sender writes.
@@ -26,6 +28,20 @@ export mutation send(
     edit db,
     edit tx,
     Enquiry { animal_id, partner_id, came_at: tx.now, counted_on: today },
+    letter,
+  )
+}
+
+// This is for someone who phones or walks in.
+// allow(mass-assignment): a Letter has only what its sender says.
+export mutation enter(staff: Staff, edit db: State, edit tx: Tx, animal_id: Text, letter: Letter) {
+  animal = access.managed_animal(db, staff, animal_id)
+  care.check_is_here(animal)
+  last_act = Act { user_id: tx.user_id, at: tx.now }
+  add(
+    edit db,
+    edit tx,
+    Enquiry { animal_id, partner_id: animal.partner_id, came_at: tx.now, last_act },
     letter,
   )
 }

@@ -21,8 +21,8 @@ import ./routes
 import ./samples
 import ./state { database }
 
-// Only this function can look inside a saved note.
-claim never uses private_rows.read_as except [access.private_note]
+// Only these functions can look inside a saved note, or what someone wrote in an enquiry.
+claim never uses private_rows.read_as except [access.private_note, access.letter]
 
 // By `State.rules`, a hold only ends, and a profile is only released, with an event that says so.
 // Only End hold and Release can add those, apart from the samples, which go in an empty shelter.

@@ -11,6 +11,7 @@ import ./chores
 import ./featured
 import ./gallery
 import ./history
+import ./inbox
 import ./notes
 import ./outlook
 import ./past_lists
@@ -44,6 +45,7 @@ pub fn add(edit router: backend.Router) {
   featured.add_routes(edit router)
   gallery.add_routes(edit router)
   history.add_routes(edit router)
+  inbox.add_routes(edit router)
   notes.add_routes(edit router)
   outlook.add_routes(edit router)
   past_lists.add_routes(edit router)

@@ -62,18 +62,28 @@ pub data Note { text: NoteText }
 // How many enquiries visitors can send, in all, on one of the shelter's days.
 pub const daily_enquiries = 200
 
+// Something that staff did to an enquiry.
+pub data Act { user_id: Text, at: Moment }
+
 // What the person wrote is kept apart, in `letters`.
 pub data Enquiry {
   animal_id: Text,
   partner_id: Text?,  // as it was when the enquiry came
   came_at: Moment,
   counted_on: time.Date? = none,  // the day whose limit it counts toward, if a visitor sent it
+  last_act: Act? = none,
 }
 
-pub data EnquiryIndexes { counted_on: store.Index<time.Date> }
+pub fn Enquiry.animal_ids(self) -> List<Text> {
+  if @partner_id is some(partner_id) { [@animal_id, partner_id] } else { [@animal_id] }
+}
+
+pub data EnquiryIndexes { about: store.Index<Text>, counted_on: store.Index<time.Date> }
 
 pub EnquiryIndexes is store.Indexes<Text, Enquiry> {
   fn add_keys(edit self, _id: Text, enquiry: Enquiry) {
+    @about.add(enquiry.animal_id)
+    if enquiry.partner_id is some(partner_id) { @about.add(partner_id) }
     if enquiry.counted_on is some(day) { @counted_on.add(day) }
   }
 }

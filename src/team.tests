@@ -66,6 +66,10 @@ pub fn Team.bond(self, id: Str, partner_id: Str) {
   @staff.send(Server.bonds.join(@seen(id), partner_id))
 }
 
+pub fn Team.enter(self, animal_id: Str, initial: Str) {
+  @staff.send(Server.asking.enter(animal_id, letter_from(initial)))
+}
+
 pub fn Team.proposal(self) -> Proposal {
   :proposed(proposal) = @staff.send(Server.today.list()).stage else panic("it's been confirmed")
   proposal

@@ -4,6 +4,7 @@ import icons { Icon }
 import site
 import ./layout { Doorway }
 import ./account_screen
+import ./enquiries_screen
 import ./gallery_screen
 import ./past_lists_screen
 import ./people_screen

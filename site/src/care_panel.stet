@@ -13,7 +13,6 @@ type Step = hold | depart(Departure)
 pub view CarePanel(record: Record, is_staff: Bool) {
   live decision = calls.deciding_on(record.situation)
   live name = record.version.pet.details.name
-  live names = if record.partner is some(it) { "{@name} and {it.name}" } else { "{@name}" }
   var step: Step? = none
 
   <section class="card stack" aria-label="Status">
@@ -22,7 +21,7 @@ pub view CarePanel(record: Record, is_staff: Bool) {
     if is_staff and record.situation.status is :gone(_) {
       <button
         on.click={
-          question = "Record the return of {@names}?"
+          question = "Record the return of {names(record)}?"
           detail = "They'll be on hold as “Just returned”, so that staff can check them over."
           if await dialog.confirm(question, detail: detail, accept: "Yes, they're back") {
             await Server.care.take_back(@decision.seen)
@@ -53,7 +52,7 @@ pub view CarePanel(record: Record, is_staff: Bool) {
     }
     some(:depart(how)) => {
       verb = if how is :adopted { "Adoption" } else { "Departure" }
-      <FormDialog title="{verb} of {@names}" on.close={@step = none}>
+      <FormDialog title="{verb} of {names(record)}" on.close={@step = none}>
         <DepartureForm seen={@decision.seen} how={how} on.close={@step = none}/>
       </FormDialog>
     }
@@ -63,6 +62,12 @@ pub view CarePanel(record: Record, is_staff: Bool) {
 
 pub view StandingBadge(standing: Standing) {
   <span class="badge {standing.tone}">{standing.label}</span>
+}
+
+// Names the animal and any partner, as in "Ace and Bea".
+pub fn names(record: Record) -> Text {
+  name = record.version.pet.details.name
+  if record.partner is some(it) { "{name} and {it.name}" } else { "{name}" }
 }
 
 fn explanation(record: Record) -> Text {

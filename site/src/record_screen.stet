@@ -5,6 +5,7 @@ import ../../src/history
 import ../../src/records
 import ./bond_panel { BondPanel }
 import ./care_panel { CarePanel, StandingBadge }
+import ./enquiries_panel { EnquiriesPanel }
 import ./history_panel { HistoryPanel }
 import ./photo_picker { PhotoPicker }
 import ./profile_view { ProfileText }
@@ -32,6 +33,7 @@ view RecordScreen(id: Text) at "/team/animals/{id}" in TeamFrame {
         <PhotoPicker face={@record.version.pet.face()}/>
         <ProfileText pet={@record.version.pet}/>
       </article>
+      if @is_staff { <EnquiriesPanel record={@record}/> }
       <HistoryPanel entries={@entries}/>
     </div>
     <div class="stack">

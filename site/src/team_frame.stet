@@ -16,6 +16,9 @@ pub view TeamFrame(children: view()) in Layout {
       <nav>
         <NavLink to="/team" icon={icons.sun} label="Today"/>
         <NavLink to="/team/animals" icon={icons.dog} label="Animals"/>
+        if @is_staff {
+          <NavLink to="/team/enquiries" icon={icons.inbox} label="Enquiries"/>
+        }
         <NavLink to="/team/shares" icon={icons.scale} label="Shares"/>
         if @is_staff { <NavLink to="/people" icon={icons.users} label="People"/> }
         if @is_admin {

@@ -1,0 +1,56 @@
+// The enquiries on an animal's record, which only staff see.
+import calls
+import ../../src/asking
+import ../../src/inbox
+import ../../src/records { Record }
+import ./care_panel { names }
+import ./enquiry_list { EnquiryList }
+import ./layout { FormDialog }
+import ./letter_fields { LetterFields }
+
+pub view EnquiriesPanel(record: Record) {
+  var page = 1
+  live latest = Server.inbox.on_record(record.situation.id, @page)
+  live shown = calls.keep_previous(@latest)
+
+  <section class="card stack" aria-label="Enquiries">
+    <div class="row">
+      <h2>"Enquiries"</h2>
+      if record.situation.status is not :gone(_) { <AddButton record={record}/> }
+    </div>
+    if @shown.value is some(found) {
+      if found.entries.is_empty() {
+        <p class="muted">"Nobody has asked yet."</p>
+      } else {
+        <EnquiryList page={found} on.turn={@page = value}/>
+      }
+    }
+  </section>
+}
+
+// Its dialog goes with it, as soon as the animal has left.
+view AddButton(record: Record) {
+  var is_adding = false
+
+  <button class="end" on.click={@is_adding = true}>"Add an enquiry"</button>
+  if @is_adding {
+    <FormDialog title="Enquiry about {names(record)}" on.close={@is_adding = false}>
+      // Volunteers may share the device, so neither the page nor the browser should remember this.
+      <form
+        data-never-store=""
+        autocomplete="off"
+        on.submit={
+          await Server.asking.enter(record.situation.id, form)
+          @is_adding = false
+        }
+      >
+        <p class="muted">"Take their name, and an email address or a phone number."</p>
+        <LetterFields/>
+        <footer>
+          <button class="primary">"Save enquiry"</button>
+          <button type="button" on.click={@is_adding = false}>"Cancel"</button>
+        </footer>
+      </form>
+    </FormDialog>
+  }
+}

@@ -1,0 +1,38 @@
+// A page of enquiries, on the Enquiries screen or on an animal's record.
+import locale
+import extra/data_table/pagination { Pagination }
+import ../../src/inbox { Entry, Page, When }
+import ./pet_chip { PetChip }
+
+pub view EnquiryList(page: Page, on.turn: Int) {
+  <ul class="enquiries">
+    for entry in page.entries { <EnquiryRow entry={entry}/> }
+  </ul>
+  if page.page_count > 1 {
+    <Pagination page={page.number} page_count={page.page_count} on.change={on.turn(value)}/>
+  }
+}
+
+view EnquiryRow(entry: Entry) {
+  <li class="stack">
+    <div class="row"><h3>{entry.letter?.name else "Details erased"}</h3></div>
+    <div class="row animals">
+      for face in entry.animals { <PetChip face={face}/> }
+    </div>
+    if entry.letter is some(letter) {
+      if not letter.email.is_blank() { <p class="email">{letter.email}</p> }
+      if not letter.phone.is_blank() { <p class="phone">{letter.phone}</p> }
+      if not letter.message.is_blank() { <p class="message">{letter.message.trim()}</p> }
+    }
+    <p class="muted times">
+      "Came on {written(entry.came)}. "
+      if entry.last_act is some((name, at)) {
+        "Last acted on by {name}, on {written(at)}."
+      } else {
+        "Nobody has acted on it yet."
+      }
+    </p>
+  </li>
+}
+
+fn written(when: When) -> Text { "{locale.date(when.day)} at {locale.time(when.time)}" }

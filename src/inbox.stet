@@ -1,0 +1,67 @@
+// The enquiries, as staff read them.
+import time { Date, TimeOfDay }
+import server/backend { Staff, User }
+import ../share/enquiry { Letter }
+import ../share/pet { Face }
+import ./access
+import ./account
+import ./pets
+import ./state { State }
+
+// By the shelter's calendar and clock.
+pub data When { day: Date, time: TimeOfDay }
+
+pub data Entry {
+  key id: Text,
+  animals: List<Face>,
+  letter: Letter?,
+  came: When,
+  last_act: (Text, When)?,  // who, and when
+}
+
+pub data Page { entries: List<Entry>, number: Size, page_count: Size }
+
+const page_size = 50
+
+export query list(staff: Staff, db: State, page: Int) -> Page {
+  page_of(db, staff, db.enquiries.all().keys(), page)
+}
+
+// Returns the enquiries about an animal or its present partner.
+export query on_record(staff: Staff, db: State, animal_id: Text, page: Int) -> Page {
+  var ids = Set.of(ids_about(db, animal_id))
+  if access.managed_animal(db, staff, animal_id).partner_id is some(partner_id) {
+    for id in ids_about(db, partner_id) { ids.add(id) }
+  }
+
+  page_of(db, staff, ids.keys().sorted(), page)
+}
+
+fn ids_about(db: State, animal_id: Str) -> List<Text> {
+  db.enquiries.all_with_key(it => it.about, animal_id).keys()
+}
+
+// A list can shrink while it's being read, so a page that's past its end gives the last one.
+fn page_of(db: State, staff: Staff, ids: [Text], wanted: Int) -> Page {
+  page_count = max(1, ids.size.ceil_div(page_size))
+  number = wanted.clamp(1, page_count)
+  shown = ids[(number - 1) * page_size..min(number * page_size, ids.size)]
+  Page { entries: shown.map(id => entry(db, staff, id)), number, page_count }
+}
+
+fn entry(db: State, staff: Staff, id: Str) -> Entry {
+  enquiry = access.enquiry(db, staff, id)
+  Entry {
+    id,
+    animals: enquiry.animal_ids()
+      .map(it => pets.face(it, access.managed_animal(db, staff, it).profile)),
+    letter: access.letter(db, User.of_staff(staff), id),
+    came: when(db, enquiry.came_at),
+    last_act: enquiry.last_act.map(act => (account.name_of(db, act.user_id), when(db, act.at))),
+  }
+}
+
+fn when(db: State, at: Moment) -> When {
+  local = db.local_time(at)
+  When { day: local.date, time: local.time }
+}
