@@ -1,4 +1,4 @@
-// What someone writes when they ask about an animal.
+// What someone writes when they ask about an animal, and how far staff have got with it.
 import json { Json }
 
 pub type SenderName = Text
@@ -12,3 +12,23 @@ pub type Message = Text where it.char_count() <= 1_000, "Keep the message to 1,0
 pub data Letter { name: SenderName, email: Address = "", phone: Phone = "", message: Message = "" }
 
 pub Letter is Json
+
+// Why staff closed an enquiry.
+pub table Reason | label: Str {
+  withdrew       | "Withdrew"
+  not_a_match    | "Not a match"
+  no_longer_here | "No longer here"
+  spam           | "Spam"
+}
+
+pub type Stage = new | contacted | closed(Reason)
+
+pub fn Stage.is_open(self) -> Bool { self is :new | :contacted }
+
+pub fn Stage.label(self) -> Text {
+  match self {
+    :new => "New"
+    :contacted => "Contacted"
+    :closed(reason) => "Closed: {reason.label}"
+  }
+}

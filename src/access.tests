@@ -176,7 +176,8 @@ fn set_up_team(name: Str) -> Customer {
   add_photo(team, ace)
   team.release(ace)
   for other in ["Bea", "Cub", "Dot"] { _ = team.publish(other) }
-  team.enter(ace, "A")
+  for initial in ["A", "B", "C"] { team.enter(ace, "{initial}-{name}") }
+  team.close("C-{name}")
   wait(24h)  // Both set-ups run on one server, and each needs a day of its own.
   team.confirm()
   Customer {
@@ -184,7 +185,7 @@ fn set_up_team(name: Str) -> Customer {
     staff: [admin, copy clerk],
     staff_only: [
       "/_calls/people/*", "/_calls/care/*", "/_calls/notes/*", "/_calls/bonds/*",
-      "/_calls/asking/enter", "/_calls/inbox/*",
+      "/_calls/asking/enter", "/_calls/inbox/*", "/_calls/enquiries/*",
     ],
     refused: [
       (volunteer, not_for_volunteers),

@@ -37,7 +37,7 @@ export mutation send(
 export mutation enter(staff: Staff, edit db: State, edit tx: Tx, animal_id: Text, letter: Letter) {
   animal = access.managed_animal(db, staff, animal_id)
   care.check_is_here(animal)
-  last_act = Act { user_id: tx.user_id, at: tx.now }
+  last_act = Act(edit tx)
   add(
     edit db,
     edit tx,
@@ -49,7 +49,7 @@ export mutation enter(staff: Staff, edit db: State, edit tx: Tx, animal_id: Text
 fn add(edit db: State, edit tx: Tx, enquiry: Enquiry, letter: Letter) {
   check_can_be_answered(letter)
   id = tx.new_id()
-  db.enquiries.insert(id, enquiry)
+  db.add_enquiry(id, enquiry)
   db.letters.insert(id, Private("staff", letter))
 }
 

@@ -5,6 +5,7 @@ import ../share/enquiry { Letter }
 import ../share/pet { Face }
 import ./access
 import ./account
+import ./enquiries { Progress }
 import ./pets
 import ./state { State }
 
@@ -13,6 +14,7 @@ pub data When { day: Date, time: TimeOfDay }
 
 pub data Entry {
   key id: Text,
+  progress: Progress,
   animals: List<Face>,
   letter: Letter?,
   came: When,
@@ -23,18 +25,23 @@ pub data Page { entries: List<Entry>, number: Size, page_count: Size }
 
 const page_size = 50
 
-export query list(staff: Staff, db: State, page: Int) -> Page {
-  page_of(db, staff, db.enquiries.all().keys(), page)
+// Returns the open enquiries oldest first, or else the closed ones newest first.
+export query list(staff: Staff, db: State, is_open: Bool, page: Int) -> Page {
+  ids = db.enquiry_ids(is_open)
+  page_of(db, staff, if is_open { ids } else { ids.reversed() }, page)
 }
 
-// Returns the enquiries about an animal or its present partner.
+// Returns the enquiries about an animal or its present partner, with the open ones first.
 export query on_record(staff: Staff, db: State, animal_id: Text, page: Int) -> Page {
   var ids = Set.of(ids_about(db, animal_id))
   if access.managed_animal(db, staff, animal_id).partner_id is some(partner_id) {
     for id in ids_about(db, partner_id) { ids.add(id) }
   }
 
-  page_of(db, staff, ids.keys().sorted(), page)
+  oldest_first = ids.keys().sorted()
+  open = oldest_first.filter(id => access.enquiry(db, staff, id).stage.is_open())
+  closed = oldest_first.filter(id => not access.enquiry(db, staff, id).stage.is_open())
+  page_of(db, staff, open + closed.reversed(), page)
 }
 
 fn ids_about(db: State, animal_id: Str) -> List<Text> {
@@ -53,6 +60,7 @@ fn entry(db: State, staff: Staff, id: Str) -> Entry {
   enquiry = access.enquiry(db, staff, id)
   Entry {
     id,
+    progress: Progress(id, enquiry),
     animals: enquiry.animal_ids()
       .map(it => pets.face(it, access.managed_animal(db, staff, it).profile)),
     letter: access.letter(db, User.of_staff(staff), id),

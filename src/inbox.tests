@@ -98,7 +98,7 @@ test "a long list comes 50 to a page" {
     expect senders(sam) == List.filled_by(50, n => "Visitor {n + 1}")
     sam.click("Next page")
     expect senders(sam) == ["Visitor 51"]
-    expect team.staff.send(Server.inbox.list(Int.max_value())).number == 2
-    expect team.staff.send(Server.inbox.list(Int.min_value())).number == 1
+    expect team.staff.send(Server.inbox.list(true, Int.max_value())).number == 2
+    expect team.staff.send(Server.inbox.list(true, Int.min_value())).number == 1
   })
 }

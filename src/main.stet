@@ -14,6 +14,7 @@ import server/private_rows
 import server/saved_state
 import ./access
 import ./care
+import ./enquiries
 import ./history
 import ./people
 import ./releases
@@ -35,8 +36,12 @@ claim never uses state.State.add_event except [
 claim never uses history.add_end_of_hold except [care.end_hold]
 claim never uses history.add_release except [releases.release, samples.load]
 
+// Only Close can close an enquiry.
+claim never uses state.State.close_enquiry except [enquiries.close]
+
 // Nor can another file's mutation call one of those for itself.
 claim never uses care.end_hold except [care.add_routes]
+claim never uses enquiries.close except [enquiries.add_routes]
 claim never uses releases.release except [releases.add_routes]
 claim never uses samples.load except [samples.add_routes]
 

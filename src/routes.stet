@@ -8,6 +8,7 @@ import ./asking
 import ./bonds
 import ./care
 import ./chores
+import ./enquiries
 import ./featured
 import ./gallery
 import ./history
@@ -42,6 +43,7 @@ pub fn add(edit router: backend.Router) {
   bonds.add_routes(edit router)
   care.add_routes(edit router)
   chores.add_routes(edit router)
+  enquiries.add_routes(edit router)
   featured.add_routes(edit router)
   gallery.add_routes(edit router)
   history.add_routes(edit router)

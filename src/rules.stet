@@ -143,3 +143,33 @@ fn stays_within_limit(before: State, after: State, today: time.Date) -> Bool {
       or (new_enquiry?.counted_on == today and after.enquiries_sent_on(today) <= daily_enquiries)
   })
 }
+
+fn leaves_enquiries_alone(before: State, after: State) -> Bool {
+  after.enquiries.all_old_rows(before.enquiries, _ => false)
+    and after.letters.all_old_rows(before.letters, _ => false)
+}
+
+fn keeps_enquiries(before: State, after: State) -> Bool {
+  after.enquiries.all_changes(before.enquiries, (id, old_enquiry, new_enquiry) => {
+    now = new_enquiry else return false
+    was = old_enquiry else return now.stage is :new and after.letters.has(id)
+    now == (Enquiry { ..was, stage: now.stage, last_act: now.last_act })
+  })
+}
+
+fn keeps_closings(before: State, after: State) -> Bool {
+  after.enquiries.all_changes(before.enquiries, (_, old_enquiry, new_enquiry) => {
+    was = old_enquiry else return true
+    was.stage.is_open() or new_enquiry?.stage == was.stage
+  })
+}
+
+fn keeps_letters(before: State, after: State) -> Bool {
+  after.letters.all_changes(before.letters, (id, _, new_letter) => {
+    if new_letter is none {
+      before.enquiries.get(id)?.stage.is_open() == false
+    } else {
+      after.enquiries.has(id) and not before.enquiries.has(id)
+    }
+  })
+}

@@ -11,7 +11,7 @@ import server/members
 import server/private_rows { Private }
 import server/saved_state { Tx }
 import server/store
-import ../share/enquiry { Letter }
+import ../share/enquiry { Letter, Reason, Stage }
 import ../share/happenings { Happening }
 import ../share/profile { Details }
 import ../share/review { Review }
@@ -63,7 +63,9 @@ pub data Note { text: NoteText }
 pub const daily_enquiries = 200
 
 // Something that staff did to an enquiry.
-pub data Act { user_id: Text, at: Moment }
+pub data Act { id: Text, user_id: Text, at: Moment }
+
+pub fn Act.new(edit tx: Tx) -> Act { Act { id: tx.new_id(), user_id: tx.user_id, at: tx.now } }
 
 // What the person wrote is kept apart, in `letters`.
 pub data Enquiry {
@@ -71,6 +73,7 @@ pub data Enquiry {
   partner_id: Text?,  // as it was when the enquiry came
   came_at: Moment,
   counted_on: time.Date? = none,  // the day whose limit it counts toward, if a visitor sent it
+  stage: Stage = :new,
   last_act: Act? = none,
 }
 
@@ -78,10 +81,15 @@ pub fn Enquiry.animal_ids(self) -> List<Text> {
   if @partner_id is some(partner_id) { [@animal_id, partner_id] } else { [@animal_id] }
 }
 
-pub data EnquiryIndexes { about: store.Index<Text>, counted_on: store.Index<time.Date> }
+pub data EnquiryIndexes {
+  is_open: store.Index<Bool>,
+  about: store.Index<Text>,
+  counted_on: store.Index<time.Date>,
+}
 
 pub EnquiryIndexes is store.Indexes<Text, Enquiry> {
   fn add_keys(edit self, _id: Text, enquiry: Enquiry) {
+    @is_open.add(enquiry.stage.is_open())
     @about.add(enquiry.animal_id)
     if enquiry.partner_id is some(partner_id) { @about.add(partner_id) }
     if enquiry.counted_on is some(day) { @counted_on.add(day) }
@@ -114,7 +122,8 @@ pub type State {
   pub tallies: store.Table<Text, Tally> = store.Table(),
 
   // By id, which sorts oldest first.
-  pub enquiries: store.Table<Text, Enquiry, store.InMemory, EnquiryIndexes> = store.Table(),
+  pub readonly enquiries: store.Table<Text, Enquiry, store.InMemory, EnquiryIndexes> =
+    store.Table(),
   pub letters: store.Table<Text, Private<Letter>> = store.Table(),  // by the same id, until erased
 }
 
@@ -248,6 +257,27 @@ pub State is saved_state.Stored {
       is_staff or stays_within_limit(before, after, before.today(tx.now)),
     )
     proved require kept_limit
+
+    kept_answers = tx.keeps_rule(
+      "only staff can act on an enquiry, or change what was written",
+      is_staff or leaves_enquiries_alone(before, after),
+    )
+    proved require kept_answers
+
+    kept_enquiries = tx.keeps_rule(
+      "an enquiry starts as New, keeps its animals and is never deleted",
+      keeps_enquiries(before, after),
+    )
+    proved require kept_enquiries
+
+    kept_closings = tx.keeps_rule("closing an enquiry is final", keeps_closings(before, after))
+    proved require kept_closings
+
+    kept_letters = tx.keeps_rule(
+      "what was written is only ever erased, and only once the enquiry is closed",
+      keeps_letters(before, after),
+    )
+    proved require kept_letters
   }
 
   fn invariants(before: State, after: State, edit checks: saved_state.Checks) {
@@ -285,6 +315,30 @@ pub fn State.add_event(edit self, animal_id: Str, event_id: Str, event: Event) {
 }
 
 pub fn State.tally(self, id: Str) -> Tally { @tallies.get(id) else Tally {} }
+
+pub fn State.add_enquiry(edit self, id: Str, enquiry: Enquiry) { @enquiries.insert(id, enquiry) }
+
+pub fn State.move_enquiry(edit self, id: Str, stage: Stage, act: Act) {
+  proved require stage is not :closed(_)
+
+  _ = @enquiries.update(id, enquiry => enquiry.stage = stage)
+  @sign_enquiry(id, act)
+}
+
+// main.stet limits who may call this, so that no enquiry is closed as a side effect.
+pub fn State.close_enquiry(edit self, id: Str, reason: Reason, act: Act) {
+  _ = @enquiries.update(id, enquiry => enquiry.stage = :closed(reason))
+  @sign_enquiry(id, act)
+}
+
+pub fn State.sign_enquiry(edit self, id: Str, act: Act) {
+  _ = @enquiries.update(id, enquiry => enquiry.last_act = act)
+}
+
+// Returns the ids of the open enquiries, or else of the closed ones, oldest first.
+pub fn State.enquiry_ids(self, is_open: Bool) -> List<Text> {
+  @enquiries.all_with_key(it => it.is_open, is_open).keys()
+}
 
 pub fn State.enquiries_sent_on(self, day: time.Date) -> Int {
   @enquiries.count_by(it => it.counted_on, day)

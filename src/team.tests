@@ -2,14 +2,16 @@
 import calls { Edit, Seen }
 import time { Date }
 import server/scenarios { TestClient, anonymous, wait }
-import ../share/enquiry { Letter }
+import ../share/enquiry { Letter, Reason }
 import ../share/profile { Details, Name, Species }
 import ./account { signed_in }
 import ./asking
 import ./bonds
 import ./care { Situation }
+import ./enquiries { Progress }
 import ./featured { Proposal }
 import ./gallery
+import ./inbox
 import ./people { invited }
 import ./profiles
 import ./records { Record }
@@ -68,6 +70,25 @@ pub fn Team.bond(self, id: Str, partner_id: Str) {
 
 pub fn Team.enter(self, animal_id: Str, initial: Str) {
   @staff.send(Server.asking.enter(animal_id, letter_from(initial)))
+}
+
+// Finds Visitor A's enquiry, if `initial` is "A".
+pub fn Team.progress(self, initial: Str) -> Progress {
+  entries = [true, false].flat_map(is_open => @staff.send(Server.inbox.list(is_open, 1)).entries)
+  entries.first_where(it => it.letter?.name == "Visitor {initial}")?.progress
+    else panic("it's there")
+}
+
+pub fn Team.contact(self, initial: Str) {
+  @staff.send(Server.enquiries.mark_contacted(Seen.of(@progress(initial))))
+}
+
+pub fn Team.close(self, initial: Str, reason: Reason = :withdrew) {
+  @staff.send(Server.enquiries.close(Seen.of(@progress(initial)), reason))
+}
+
+pub fn Team.erase(self, initial: Str) {
+  @staff.send(Server.enquiries.erase(Seen.of(@progress(initial))))
 }
 
 pub fn Team.proposal(self) -> Proposal {

@@ -1,7 +1,9 @@
 // A page of enquiries, on the Enquiries screen or on an animal's record.
 import locale
 import extra/data_table/pagination { Pagination }
+import ../../share/enquiry { Stage }
 import ../../src/inbox { Entry, Page, When }
+import ./enquiry_buttons { EnquiryButtons }
 import ./pet_chip { PetChip }
 
 pub view EnquiryList(page: Page, on.turn: Int) {
@@ -14,8 +16,13 @@ pub view EnquiryList(page: Page, on.turn: Int) {
 }
 
 view EnquiryRow(entry: Entry) {
+  live stage = entry.progress.stage
+
   <li class="stack">
-    <div class="row"><h3>{entry.letter?.name else "Details erased"}</h3></div>
+    <div class="row">
+      <h3>{entry.letter?.name else "Details erased"}</h3>
+      <span class="badge {tone(@stage)}">{@stage.label()}</span>
+    </div>
     <div class="row animals">
       for face in entry.animals { <PetChip face={face}/> }
     </div>
@@ -32,7 +39,16 @@ view EnquiryRow(entry: Entry) {
         "Nobody has acted on it yet."
       }
     </p>
+    if entry.letter is some(letter) {
+      <EnquiryButtons progress={entry.progress} name={letter.name}/>
+    }
   </li>
+}
+
+table tone(stage: Stage) -> Literal {
+  :new       => "primary"
+  :contacted => "hue-1"
+  :closed(_) => "muted"
 }
 
 fn written(when: When) -> Text { "{locale.date(when.day)} at {locale.time(when.time)}" }

@@ -1,0 +1,57 @@
+// What staff do with an enquiry as they answer it.
+import calls { Seen }
+import server/backend { Staff, Tx }
+import ../share/enquiry { Reason, Stage }
+import ./access
+import ./state { Act, Enquiry, State }
+
+// What an action on an enquiry depends on. Staff pass back the one that they saw, and it's refused
+// if someone has changed it since. `last_act_id` catches a change that's been undone.
+pub data Progress { id: Text, stage: Stage, last_act_id: Text? }
+
+pub fn Progress.new(id: Str, enquiry: Enquiry) -> Progress {
+  Progress { id, stage: enquiry.stage, last_act_id: enquiry.last_act?.id }
+}
+
+export mutation mark_contacted(staff: Staff, edit db: State, edit tx: Tx, seen: Seen<Progress>) {
+  claim never uses close
+
+  if as_seen(db, staff, seen).stage is not :new { fail calls.invalid("That enquiry isn't new.") }
+  db.move_enquiry(seen.value.id, :contacted, Act(edit tx))
+}
+
+export mutation close(
+  staff: Staff,
+  edit db: State,
+  edit tx: Tx,
+  seen: Seen<Progress>,
+  reason: Reason,
+) {
+  // No other enquiry is closed.
+  claim db.enquiries.differs_only_at(old db.enquiries, seen.value.id)
+
+  if not as_seen(db, staff, seen).stage.is_open() {
+    fail calls.invalid("That enquiry is already closed.")
+  }
+
+  db.close_enquiry(seen.value.id, reason, Act(edit tx))
+}
+
+// The enquiry itself stays, and still counts toward its day's limit.
+export mutation erase(staff: Staff, edit db: State, edit tx: Tx, seen: Seen<Progress>) {
+  claim if succeeds { db.letters.row(seen.value.id) is none }
+  claim never uses close
+
+  if as_seen(db, staff, seen).stage.is_open() {
+    fail calls.invalid("Only a closed enquiry can be erased.")
+  }
+
+  db.letters.remove(seen.value.id)
+  db.sign_enquiry(seen.value.id, Act(edit tx))
+}
+
+pub fn as_seen(db: State, staff: Staff, seen: Seen<Progress>) -> Enquiry {
+  enquiry = access.enquiry(db, staff, seen.value.id)
+  seen.check_unchanged(Progress(seen.value.id, enquiry))
+  enquiry
+}
