@@ -30,6 +30,12 @@ pub fn enquiry(db: State, _staff: Staff, id: Str) -> Enquiry {
   db.enquiries.get(id) else fail calls.not_found("There's no such enquiry.")
 }
 
+// Returns none of them if the user isn't staff.
+pub fn open_enquiries(db: State, user: User) -> List<(Text, Enquiry)> {
+  if user.role < Role.staff.rank() { return [] }
+  db.enquiries.all_with_key(it => it.is_open, true).to_list()
+}
+
 // Returns none if the letter has been erased, and also if the user isn't staff.
 pub fn letter(db: State, user: User, enquiry_id: Str) -> Letter? {
   claim if user.role < Role.staff.rank() { result is none }

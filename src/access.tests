@@ -15,6 +15,8 @@ import ./team { Team, letter_from }
 import ./asking
 import ./bonds
 import ./care
+import ./enquiries
+import ./inbox
 import ./releases
 import ./profiles
 
@@ -132,7 +134,10 @@ test "a visitor can't tell a held, an adopted or an unreleased animal from one t
 // two_worlds can't make up these calls, whose arguments have to agree with what's saved.
 fn try_awkward_calls(outsiders: [TestClient], team: Team, id: Str) {
   version = Seen.of(team.record(id).version)
+  team.enter(team.write("Zip"), "Z")
+  oldest = Seen.of(team.staff.send(Server.inbox.list(true, 1)).entries[0].progress)
   for outsider in outsiders {
+    expect outsider.send(Server.enquiries.close(oldest, :spam)) fails _
     expect outsider.send(Server.releases.send_back(version, "Say more.")) fails _
     expect outsider.send(Server.releases.discard(version)) fails _
     expect outsider.send(Server.care.end_hold(team.seen(id))) fails _

@@ -1,9 +1,10 @@
 import calls { Seen }
 import test_tabs { css }
 import server/scenarios { wait }
+import ./bonds
 import ./main { play }
 import ./releases
-import ./team { Team }
+import ./team { Team, ask }
 
 test "Today lists the holds that are due and the unreleased profiles" with scenarios, test_tabs {
   play(() => {
@@ -20,5 +21,50 @@ test "Today lists the holds that are due and the unreleased profiles" with scena
     expect tab.texts(css("#chores a")) == ["Eve", "Cub", "Bea", "Ace"]
     expect tab.texts(css("#chores .badge"))
       == ["Check hold, due Mar 2", "Ready for review", "Sent back", "Draft to finish"]
+  })
+}
+
+// Returns what "Needs attention" says of each enquiry, as in "From Visitor A: New enquiry".
+pub fn enquiries_due(team: Team) -> List<Text> {
+  sam = team.staff.open_tab("/team")
+  (senders, labels) =
+    (sam.texts(css("#chores small")), sam.texts(css("#chores li:has(small) .badge")))
+  sam.close()
+  List.filled_by(senders.size, i => "{senders[i]}: {labels[i]}")
+}
+
+test "a New enquiry needs the staff's attention until it's answered" with scenarios, test_tabs {
+  play(() => {
+    team = Team()
+    ace = team.publish("Ace")
+    for initial in ["A", "B"] { ask(ace, initial) }
+    expect enquiries_due(team) == ["From Visitor A: New enquiry", "From Visitor B: New enquiry"]
+    expect team.volunteer.send(Server.chores.list()) == (Chores {})
+    if each(false, true) { team.contact("A") } else { team.close("A") }
+    expect enquiries_due(team) == ["From Visitor B: New enquiry"]
+  })
+}
+
+test "an open enquiry needs attention while all of its animals have left"
+    with scenarios, test_tabs {
+  play(() => {
+    team = Team()
+    (ace, bea) = (team.publish("Ace"), team.publish("Bea"))
+    team.bond(ace, bea)
+    for initial in ["A", "B", "C"] { ask(ace, initial) }
+    team.contact("A")
+    team.close("C")
+    team.staff.send(Server.bonds.end(team.seen(ace)))
+    (first, second) = each((ace, bea), (bea, ace))
+    team.adopt(first)
+    expect enquiries_due(team) == ["From Visitor B: New enquiry"]
+
+    team.adopt(second)
+    expect enquiries_due(team)
+      == ["From Visitor A: Left, so tell them", "From Visitor B: Left, so tell them"]
+    expect team.staff.open_tab("/team/animals/{ace}").count(css(".enquiries .alert")) == 2
+
+    team.take_back(first)
+    expect enquiries_due(team) == ["From Visitor B: New enquiry"]
   })
 }

@@ -16,6 +16,7 @@ pub data Entry {
   key id: Text,
   progress: Progress,
   animals: List<Face>,
+  have_left: Bool,  // whether all of them have
   letter: Letter?,
   came: When,
   last_act: (Text, When)?,  // who, and when
@@ -63,6 +64,7 @@ fn entry(db: State, staff: Staff, id: Str) -> Entry {
     progress: Progress(id, enquiry),
     animals: enquiry.animal_ids()
       .map(it => pets.face(it, access.managed_animal(db, staff, it).profile)),
+    have_left: db.have_all_left(enquiry),
     letter: access.letter(db, User.of_staff(staff), id),
     came: when(db, enquiry.came_at),
     last_act: enquiry.last_act.map(act => (account.name_of(db, act.user_id), when(db, act.at))),

@@ -340,6 +340,10 @@ pub fn State.enquiry_ids(self, is_open: Bool) -> List<Text> {
   @enquiries.all_with_key(it => it.is_open, is_open).keys()
 }
 
+pub fn State.have_all_left(self, enquiry: Enquiry) -> Bool {
+  enquiry.animal_ids().all(id => @animals.get(id)?.is_here() == false)
+}
+
 pub fn State.enquiries_sent_on(self, day: time.Date) -> Int {
   @enquiries.count_by(it => it.counted_on, day)
 }

@@ -1,1 +1,2 @@
 li > .badge { align-self: center }
+small { overflow-wrap: anywhere }

@@ -1,7 +1,7 @@
-// The holds and profiles that are waiting for someone.
+// The holds, profiles and enquiries that are waiting for someone.
 import locale
 import ../../share/pet { Face }
-import ../../src/chores { Chores }
+import ../../src/chores { Chores, DueEnquiry }
 import ./pet_chip { PetChip }
 
 pub view ChoresPanel(chores: Chores) {
@@ -20,6 +20,7 @@ pub view ChoresPanel(chores: Chores) {
         }
         for face in chores.sent_back { <Chore face={face} tone="danger" label="Sent back"/> }
         for face in chores.to_finish { <Chore face={face} tone="muted" label="Draft to finish"/> }
+        for enquiry in chores.enquiries { <EnquiryChore enquiry={enquiry}/> }
       </ul>
     }
   </div>
@@ -27,4 +28,15 @@ pub view ChoresPanel(chores: Chores) {
 
 view Chore(face: Face, tone: Literal, label: Str) {
   <li><div><PetChip face={face}/></div><span class="badge {tone}">{label}</span></li>
+}
+
+view EnquiryChore(enquiry: DueEnquiry) {
+  <li>
+    <div><PetChip face={enquiry.face}/><small>"From {enquiry.sender}"</small></div>
+    if enquiry.have_left {
+      <span class="badge warning">"Left, so tell them"</span>
+    } else {
+      <span class="badge primary">"New enquiry"</span>
+    }
+  </li>
 }

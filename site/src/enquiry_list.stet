@@ -26,6 +26,11 @@ view EnquiryRow(entry: Entry) {
     <div class="row animals">
       for face in entry.animals { <PetChip face={face}/> }
     </div>
+    if entry.have_left and @stage.is_open() {
+      <p class="alert warning">
+        "No longer at the shelter. Tell this person, and then close the enquiry."
+      </p>
+    }
     if entry.letter is some(letter) {
       if not letter.email.is_blank() { <p class="email">{letter.email}</p> }
       if not letter.phone.is_blank() { <p class="phone">{letter.phone}</p> }
