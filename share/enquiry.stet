@@ -21,14 +21,17 @@ pub table Reason | label: Str {
   spam           | "Spam"
 }
 
-pub type Stage = new | contacted | closed(Reason)
+// A reservation is of that animal and any partner. `adopted` is closed too, by its adoption.
+pub type Stage = new | contacted | reserved(animal_id: Text) | closed(Reason) | adopted
 
-pub fn Stage.is_open(self) -> Bool { self is :new | :contacted }
+pub fn Stage.is_open(self) -> Bool { self is :new | :contacted | :reserved(_) }
 
 pub fn Stage.label(self) -> Text {
   match self {
     :new => "New"
     :contacted => "Contacted"
+    :reserved(_) => "Reserved"
     :closed(reason) => "Closed: {reason.label}"
+    :adopted => "Closed: Adopted"
   }
 }

@@ -14,6 +14,8 @@ pub type Happening =
   | returned
   | bonded(partner: Text)
   | bond_ended(partner: Text)
+  | reserved
+  | reservation_cancelled
 
 pub fn Happening.sentence(self) -> Text {
   match self {
@@ -30,5 +32,7 @@ pub fn Happening.sentence(self) -> Text {
     :returned => "Back at the shelter"
     :bonded(partner) => "Bonded with {partner}"
     :bond_ended(partner) => "No longer bonded with {partner}"
+    :reserved => "Reserved"
+    :reservation_cancelled => "Reservation cancelled"
   }
 }

@@ -18,6 +18,7 @@ import ./care
 import ./enquiries
 import ./inbox
 import ./releases
+import ./reservations
 import ./profiles
 
 // The team works on the same animals, so this is about roles. It finds each export by itself, and
@@ -139,6 +140,7 @@ fn try_awkward_calls(outsiders: [TestClient], team: Team, id: Str) {
   for outsider in outsiders {
     expect outsider.send(Server.enquiries.close(oldest, :spam)) fails _
     expect outsider.send(Server.releases.send_back(version, "Say more.")) fails _
+    expect outsider.send(Server.reservations.reserve(team.seen(id), oldest)) fails _
     expect outsider.send(Server.releases.discard(version)) fails _
     expect outsider.send(Server.care.end_hold(team.seen(id))) fails _
     expect outsider.send(Server.care.take_back(team.seen(id))) fails _
@@ -183,6 +185,9 @@ fn set_up_team(name: Str) -> Customer {
   for other in ["Bea", "Cub", "Dot"] { _ = team.publish(other) }
   for initial in ["A", "B", "C"] { team.enter(ace, "{initial}-{name}") }
   team.close("C-{name}")
+  eve = team.write("Eve")
+  team.enter(eve, "D-{name}")
+  team.reserve(eve, "D-{name}")
   wait(24h)  // Both set-ups run on one server, and each needs a day of its own.
   team.confirm()
   Customer {
@@ -190,7 +195,7 @@ fn set_up_team(name: Str) -> Customer {
     staff: [admin, copy clerk],
     staff_only: [
       "/_calls/people/*", "/_calls/care/*", "/_calls/notes/*", "/_calls/bonds/*",
-      "/_calls/asking/enter", "/_calls/inbox/*", "/_calls/enquiries/*",
+      "/_calls/asking/enter", "/_calls/inbox/*", "/_calls/enquiries/*", "/_calls/reservations/*",
     ],
     refused: [
       (volunteer, not_for_volunteers),

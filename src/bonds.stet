@@ -54,6 +54,7 @@ export mutation end(staff: Staff, edit db: State, edit tx: Tx, seen: Seen<Situat
   var animal = care.as_seen(db, staff, seen)
   var (partner_id, partner) =
     db.partner_of(id) else fail calls.invalid("{animal.name()} isn't in a pair.")
+  care.check_is_unreserved(animal)
 
   animal.partner_id = none
   partner.partner_id = none
@@ -65,5 +66,6 @@ export mutation end(staff: Staff, edit db: State, edit tx: Tx, seen: Seen<Situat
 
 fn check_is_single(animal: Animal) {
   care.check_is_here(animal)
+  care.check_is_unreserved(animal)
   if animal.partner_id is not none { fail calls.invalid("{animal.name()} is already in a pair.") }
 }

@@ -6,15 +6,28 @@ import ../share/status { Departure, Hold, HoldReason, NoteText, Status }
 import ./access
 import ./history
 import ./listings
+import ./reservations
 import ./state { Animal, State }
 
 // What a decision about an animal depends on. Staff pass back the one that they saw, and it's
 // refused if someone has changed it since. `last_event_id` catches a change that's been undone.
-pub data Situation { id: Text, status: Status, partner: (Text, Status)?, last_event_id: Text? }
+pub data Situation {
+  id: Text,
+  status: Status,
+  partner: (Text, Status)?,
+  is_reserved: Bool,
+  last_event_id: Text?,
+}
 
 pub fn Situation.new(db: State, id: Str, animal: Animal) -> Situation {
   partner = db.partner_of(id).map(((partner_id, row)) => (copy partner_id, row.status))
-  Situation { id, status: animal.status, partner, last_event_id: history.last_of_care(db, id) }
+  Situation {
+    id,
+    status: animal.status,
+    partner,
+    is_reserved: animal.reserved_for is not none,
+    last_event_id: history.last_of_care(db, id),
+  }
 }
 
 // Starts a hold, or replaces the one that's there.
@@ -47,6 +60,7 @@ export mutation end_hold(staff: Staff, edit db: State, edit tx: Tx, seen: Seen<S
 
   var animal = as_seen(db, staff, seen)
   if animal.status is not :on_hold(_) { fail calls.invalid("{animal.name()} isn't on hold.") }
+  check_is_unreserved(animal)
   animal.status = :in_care
   db.animals.put(seen.value.id, animal)
   history.add_end_of_hold(edit db, edit tx, seen.value.id)
@@ -63,7 +77,12 @@ export mutation depart(
   claim if succeeds { is_hidden_with_partner(db, seen.value.id) }
   claim never uses end_hold
 
-  check_is_here(as_seen(db, staff, seen))
+  animal = as_seen(db, staff, seen)
+  check_is_here(animal)
+  if animal.reserved_for is some(enquiry_id) {
+    reservations.end_by_departure(edit db, edit tx, seen.value.id, enquiry_id, how)
+  }
+
   ids = move_together(edit db, seen.value.id, :gone(how))
   history.add_for_all(edit db, edit tx, ids, :departed(how), private_note: note)
 }
@@ -105,7 +124,13 @@ pub fn check_is_here(animal: Animal) {
   }
 }
 
-spec fn is_hidden_with_partner(db: State, id: Text) -> Bool {
+pub fn check_is_unreserved(animal: Animal) {
+  if animal.reserved_for is not none {
+    fail calls.invalid("{animal.name()} is reserved. Cancel that reservation first.")
+  }
+}
+
+pub spec fn is_hidden_with_partner(db: State, id: Text) -> Bool {
   not listings.is_available(db, id)
     and (db.animals.row(id)?.partner_id is not some(other) or not listings.is_available(db, other))
 }

@@ -29,7 +29,7 @@ export query of(user: User, db: State, animal_id: Text) -> List<Entry> {
   })
 }
 
-// Returns the id of the event that last changed an animal's status or bond.
+// Returns the id of the event that last changed an animal's status, bond or reservation.
 pub fn last_of_care(db: State, animal_id: Str) -> Text? {
   for row in db.history.all().under(animal_id).reversed() {
     if is_about_care(row.value().what) { return row.key().1 }
@@ -41,6 +41,7 @@ pub fn last_of_care(db: State, animal_id: Str) -> Text? {
 fn is_about_care(what: Happening) -> Bool {
   match what {
     :held(_) | :hold_ended | :departed(_) | :returned | :bonded(_) | :bond_ended(_) => true
+    :reserved | :reservation_cancelled => true
     :added | :edited | :submitted | :sent_back(_) | :released | :discarded => false
   }
 }

@@ -61,7 +61,7 @@ fn entry(db: State, staff: Staff, id: Str) -> Entry {
   enquiry = access.enquiry(db, staff, id)
   Entry {
     id,
-    progress: Progress(id, enquiry),
+    progress: Progress(db, staff, id, enquiry),
     animals: enquiry.animal_ids()
       .map(it => pets.face(it, access.managed_animal(db, staff, it).profile)),
     have_left: db.have_all_left(enquiry),

@@ -20,6 +20,7 @@ import ./photos
 import ./profiles
 import ./people
 import ./records
+import ./reservations
 import ./reset
 import ./releases
 import ./roster
@@ -55,6 +56,7 @@ pub fn add(edit router: backend.Router) {
   profiles.add_routes(edit router)
   people.add_routes(edit router)
   records.add_routes(edit router)
+  reservations.add_routes(edit router)
   reset.add_routes(edit router)
   releases.add_routes(edit router)
   roster.add_routes(edit router)

@@ -48,11 +48,12 @@ fn keeps_edits_marked(before: State, after: State) -> Bool {
 
 fn Animal.hides_an_edit(self) -> Bool { @review is :released and @released != @profile }
 
-// A new animal has to start out in care, with no partner.
+// A new animal has to start out in care, with no partner and no reservation.
 fn leaves_care_alone(before: State, after: State) -> Bool {
   after.animals.all_changes(before.animals, (_, old_animal, new_animal) => {
     new_animal?.status == some(old_animal?.status else :in_care)
       and new_animal?.partner_id == old_animal?.partner_id
+      and new_animal?.reserved_for == old_animal?.reserved_for
   })
 }
 
@@ -74,7 +75,7 @@ fn holds_whoever_returns(before: State, after: State) -> Bool {
   })
 }
 
-type Outcome = status(Status) | back | bond(is_bonded: Bool)
+type Outcome = status(Status) | back | bond(is_bonded: Bool) | reservation(is_reserved: Bool)
 
 fn leads_to(what: Happening, outcome: Outcome) -> Bool {
   match (what, outcome) {
@@ -83,6 +84,8 @@ fn leads_to(what: Happening, outcome: Outcome) -> Bool {
     (:hold_ended, :status(:in_care)) => true
     (:returned, :back) => true
     (:bonded(_), :bond(true)) | (:bond_ended(_), :bond(false)) => true
+    (:reserved, :reservation(true)) => true
+    (:reservation_cancelled | :departed(:adopted), :reservation(false)) => true
     else => false
   }
 }

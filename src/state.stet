@@ -1,6 +1,7 @@
 // What the server saves, and the rules that it follows. Rows are held in memory, and each change is
 // synced to a log on disk before the reply is sent.
 part list_rules
+part reservation_rules
 part rules
 
 import time
@@ -35,6 +36,7 @@ pub data Animal {
   review: Review = :draft,
   status: Status = :in_care,
   partner_id: Text? = none,
+  reserved_for: Text? = none,  // an enquiry's id
 }
 
 pub fn Animal.name(self) -> Text { copy @profile.details.name }
@@ -79,6 +81,11 @@ pub data Enquiry {
 
 pub fn Enquiry.animal_ids(self) -> List<Text> {
   if @partner_id is some(partner_id) { [@animal_id, partner_id] } else { [@animal_id] }
+}
+
+pub fn Enquiry.reserved_id(self) -> Text? {
+  :reserved(animal_id) = @stage else return none
+  copy animal_id
 }
 
 pub data EnquiryIndexes {
@@ -199,7 +206,7 @@ pub State is saved_state.Stored {
     proved require kept_animals
 
     kept_care = tx.keeps_rule(
-      "only staff can record a hold, an adoption or a bond",
+      "only staff can record a hold, an adoption, a bond or a reservation",
       is_staff or leaves_care_alone(before, after),
     )
     proved require kept_care
@@ -209,6 +216,12 @@ pub State is saved_state.Stored {
       records_changes_of_care(before, after),
     )
     proved require kept_records
+
+    kept_reservations = tx.keeps_rule(
+      "a reservation only starts or ends as the history records",
+      records_reservations(before, after),
+    )
+    proved require kept_reservations
 
     kept_returns = tx.keeps_rule(
       "an animal who has left only comes back on hold, by a recorded return",
@@ -273,11 +286,22 @@ pub State is saved_state.Stored {
     kept_closings = tx.keeps_rule("closing an enquiry is final", keeps_closings(before, after))
     proved require kept_closings
 
+    kept_adoptions = tx.keeps_rule(
+      "an enquiry is only closed as Adopted by the adoption that it's reserved for",
+      adopts_only_as_reserved(before, after),
+    )
+    proved require kept_adoptions
+
     kept_letters = tx.keeps_rule(
       "what was written is only ever erased, and only once the enquiry is closed",
       keeps_letters(before, after),
     )
     proved require kept_letters
+
+    // `invariants` guards this. Here it's proved that no mutation has to be stopped by that guard.
+    if not tx.skips_proof {
+      proved require if before.has_sound_reservations() { after.has_sound_reservations() }
+    }
   }
 
   fn invariants(before: State, after: State, edit checks: saved_state.Checks) {
@@ -286,6 +310,14 @@ pub State is saved_state.Stored {
       keeps_pairs_whole(before, after),
     )
     proved require kept_pairs
+
+    checks.guard_rule(
+      "a reserved animal is on hold, with any partner, for just one enquiry",
+      keeps_reservations_whole(before, after),
+    )
+    proved require if before.has_sound_reservations() and checks.have_passed() {
+      after.has_sound_reservations()
+    }
   }
 }
 

@@ -16,6 +16,7 @@ import ./people { invited }
 import ./profiles
 import ./records { Record }
 import ./releases
+import ./reservations
 import ./samples
 import ./today
 
@@ -90,6 +91,16 @@ pub fn Team.close(self, initial: Str, reason: Reason = :withdrew) {
 pub fn Team.erase(self, initial: Str) {
   @staff.send(Server.enquiries.erase(Seen.of(@progress(initial))))
 }
+
+pub fn Team.reserve(self, animal_id: Str, initial: Str) {
+  @staff.send(Server.reservations.reserve(@seen(animal_id), Seen.of(@progress(initial))))
+}
+
+pub fn Team.cancel(self, initial: Str) {
+  @staff.send(Server.reservations.cancel(Seen.of(@progress(initial))))
+}
+
+pub fn Team.part(self, id: Str) { @staff.send(Server.bonds.end(@seen(id))) }
 
 pub fn Team.proposal(self) -> Proposal {
   :proposed(proposal) = @staff.send(Server.today.list()).stage else panic("it's been confirmed")

@@ -51,9 +51,10 @@ view EnquiryRow(entry: Entry) {
 }
 
 table tone(stage: Stage) -> Literal {
-  :new       => "primary"
-  :contacted => "hue-1"
-  :closed(_) => "muted"
+  :new                   => "primary"
+  :contacted             => "hue-1"
+  :reserved(_)           => "success"
+  :closed(_) or :adopted => "muted"
 }
 
 fn written(when: When) -> Text { "{locale.date(when.day)} at {locale.time(when.time)}" }
