@@ -16,7 +16,8 @@ pub data Entry {
   key id: Text,
   progress: Progress,
   animals: List<Face>,
-  have_left: Bool,  // whether all of them have
+  have_left: Bool,       // whether all of them have
+  reserved: List<Text>,  // the names of those who are reserved for it, who may not be the same
   letter: Letter?,
   came: When,
   last_act: (Text, When)?,  // who, and when
@@ -65,10 +66,16 @@ fn entry(db: State, staff: Staff, id: Str) -> Entry {
     animals: enquiry.animal_ids()
       .map(it => pets.face(it, access.managed_animal(db, staff, it).profile)),
     have_left: db.have_all_left(enquiry),
+    reserved: if enquiry.stage is :reserved(animal_id) { names(db, staff, animal_id) } else { [] },
     letter: access.letter(db, User.of_staff(staff), id),
     came: when(db, enquiry.came_at),
     last_act: enquiry.last_act.map(act => (account.name_of(db, act.user_id), when(db, act.at))),
   }
+}
+
+fn names(db: State, staff: Staff, animal_id: Str) -> List<Text> {
+  name = access.managed_animal(db, staff, animal_id).name()
+  if db.partner_of(animal_id) is some((_, partner)) { [name, partner.name()] } else { [name] }
 }
 
 fn when(db: State, at: Moment) -> When {

@@ -17,6 +17,7 @@ pub data Record {
   standing: Standing,
   partner: Face?,
   tally: Tally,
+  reserved_for: Text?,  // the person's name, which only staff are sent
 }
 
 export query one(user: User, db: State, now: Now, id: Text) -> Record {
@@ -29,7 +30,12 @@ export query one(user: User, db: State, now: Now, id: Text) -> Record {
     standing: standing(db, id, animal),
     partner: db.partner_of(id).map(((partner_id, row)) => pets.face(partner_id, row.profile)),
     tally: db.tally(id),
+    reserved_for: sender_name(db, user, animal.reserved_for),
   }
+}
+
+fn sender_name(db: State, user: User, enquiry_id: Text?) -> Text? {
+  access.letter(db, user, try enquiry_id)?.name
 }
 
 pub fn standing(db: State, id: Str, animal: Animal) -> Standing {

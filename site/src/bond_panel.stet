@@ -14,6 +14,7 @@ import ./pet_chip { PetChip }
 pub view BondPanel(record: Record, is_staff: Bool) {
   live decision = calls.deciding_on(record.situation)
   live name = record.version.pet.details.name
+  live may_change = is_staff and not record.situation.is_reserved
   var is_choosing = false
 
   if record.partner is some(partner) {
@@ -21,7 +22,7 @@ pub view BondPanel(record: Record, is_staff: Bool) {
       <h2>"Bonded with"</h2>
       <PetChip face={partner}/>
       <p class="muted">"They're shown, featured and adopted together."</p>
-      if is_staff {
+      if @may_change {
         <button
           on.click={
             question = "End the bond between {@name} and {partner.name}?"
@@ -40,7 +41,7 @@ pub view BondPanel(record: Record, is_staff: Bool) {
         </button>
       }
     </section>
-  } else if is_staff and record.situation.status is not :gone(_) {
+  } else if @may_change and record.situation.status is not :gone(_) {
     <button on.click={@is_choosing = true}>
       <Icon name={icons.heart_handshake}/>"Bond with another animal"
     </button>

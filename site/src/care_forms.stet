@@ -38,7 +38,7 @@ pub view HoldForm(seen: Seen<Situation>, on.close) {
   </form>
 }
 
-pub view DepartureForm(seen: Seen<Situation>, how: Departure, on.close) {
+pub view DepartureForm(seen: Seen<Situation>, how: Departure, reserved_for: Text?, on.close) {
   <form
     on.submit={
       await Server.care.depart(seen, how, form)
@@ -51,6 +51,16 @@ pub view DepartureForm(seen: Seen<Situation>, how: Departure, on.close) {
       }
       "They'll be taken off the adoption page, and their record will be kept."
     </p>
+    if reserved_for is some(person) {
+      <p class="alert reservation">
+        "Reserved for {person}. "
+        if how is :adopted {
+          "Saving closes their enquiry as “Adopted”. If someone else is adopting, cancel the reservation first."
+        } else {
+          "Saving cancels that reservation."
+        }
+      </p>
+    }
     if seen.value.partner is some((_, status)) {
       <p class="alert warning">
         if status is :on_hold(_) { "Their partner is on hold. " }

@@ -18,6 +18,11 @@ pub view CarePanel(record: Record, is_staff: Bool) {
   <section class="card stack" aria-label="Status">
     <h2>"Status"</h2>
     <p id="status">{explanation(record)}</p>
+    if record.reserved_for is some(person) {
+      <p id="reservation">
+        "Reserved for {person}. While that stands, the hold can't be ended, nor a bond made or ended."
+      </p>
+    }
     if is_staff and record.situation.status is :gone(_) {
       <button
         on.click={
@@ -33,7 +38,9 @@ pub view CarePanel(record: Record, is_staff: Bool) {
     } else if is_staff {
       <div class="buttons">
         if record.situation.status is :on_hold(_) {
-          <button on.click={await Server.care.end_hold(@decision.seen)}>"End hold"</button>
+          if not record.situation.is_reserved {
+            <button on.click={await Server.care.end_hold(@decision.seen)}>"End hold"</button>
+          }
           <button on.click={@step = :hold}>"Change hold"</button>
         } else {
           <button on.click={@step = :hold}>"Put on hold"</button>
@@ -53,7 +60,12 @@ pub view CarePanel(record: Record, is_staff: Bool) {
     some(:depart(how)) => {
       verb = if how is :adopted { "Adoption" } else { "Departure" }
       <FormDialog title="{verb} of {names(record)}" on.close={@step = none}>
-        <DepartureForm seen={@decision.seen} how={how} on.close={@step = none}/>
+        <DepartureForm
+          seen={@decision.seen}
+          how={how}
+          reserved_for={record.reserved_for}
+          on.close={@step = none}
+        />
       </FormDialog>
     }
     none => {}

@@ -12,17 +12,24 @@ pub view EnquiriesPanel(record: Record) {
   var page = 1
   live latest = Server.inbox.on_record(record.situation.id, @page)
   live shown = calls.keep_previous(@latest)
+  live decision = calls.deciding_on(record.situation)
+  live is_here = record.situation.status is not :gone(_)
+  live offer = if @is_here and not record.situation.is_reserved {
+    some(@decision.seen)
+  } else {
+    none
+  }
 
   <section class="card stack" aria-label="Enquiries">
     <div class="row">
       <h2>"Enquiries"</h2>
-      if record.situation.status is not :gone(_) { <AddButton record={record}/> }
+      if @is_here { <AddButton record={record}/> }
     </div>
     if @shown.value is some(found) {
       if found.entries.is_empty() {
         <p class="muted">"Nobody has asked yet."</p>
       } else {
-        <EnquiryList page={found} on.turn={@page = value}/>
+        <EnquiryList page={found} offer={@offer} on.turn={@page = value}/>
       }
     }
   </section>

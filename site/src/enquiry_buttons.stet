@@ -2,11 +2,13 @@
 import calls { Seen }
 import widgets/dialog
 import ../../share/enquiry { Reason }
+import ../../src/care { Situation }
 import ../../src/enquiries
 import ../../src/enquiries { Progress }
+import ../../src/reservations
 import ./layout { FormDialog }
 
-pub view EnquiryButtons(progress: Progress, name: Str) {
+pub view EnquiryButtons(progress: Progress, name: Str, offer: Seen<Situation>?) {
   live decision = calls.deciding_on(progress)
 
   <div class="row">
@@ -17,6 +19,23 @@ pub view EnquiryButtons(progress: Progress, name: Str) {
         on.click={await Server.enquiries.mark_contacted(@decision.seen)}
       >
         "Mark contacted"
+      </button>
+    }
+    if progress.stage is :reserved(_) {
+      <button
+        class="small"
+        aria-label="Cancel reservation: {name}"
+        on.click={await Server.reservations.cancel(@decision.seen)}
+      >
+        "Cancel reservation"
+      </button>
+    } else if progress.stage.is_open() and offer is some(animal) {
+      <button
+        class="small"
+        aria-label="Reserve for {name}"
+        on.click={await Server.reservations.reserve(animal, @decision.seen)}
+      >
+        "Reserve"
       </button>
     }
     if progress.stage.is_open() {
@@ -55,6 +74,11 @@ view CloseButton(seen: Seen<Progress>, name: Str) {
         }
       >
         <p class="muted">"A closed enquiry can't be opened again."</p>
+        if seen.value.stage is :reserved(_) {
+          <p class="alert warning">
+            "This cancels their reservation. The holds stay until staff end them."
+          </p>
+        }
         <label>
           "Reason"
           <select name="reason" autofocus>

@@ -1,21 +1,24 @@
 // A page of enquiries, on the Enquiries screen or on an animal's record.
+import calls { Seen }
 import locale
 import extra/data_table/pagination { Pagination }
 import ../../share/enquiry { Stage }
+import ../../src/care { Situation }
 import ../../src/inbox { Entry, Page, When }
 import ./enquiry_buttons { EnquiryButtons }
 import ./pet_chip { PetChip }
 
-pub view EnquiryList(page: Page, on.turn: Int) {
+// `offer` is the animal who can be reserved from here, if there is one.
+pub view EnquiryList(page: Page, offer: Seen<Situation>? = none, on.turn: Int) {
   <ul class="enquiries">
-    for entry in page.entries { <EnquiryRow entry={entry}/> }
+    for entry in page.entries { <EnquiryRow entry={entry} offer={offer}/> }
   </ul>
   if page.page_count > 1 {
     <Pagination page={page.number} page_count={page.page_count} on.change={on.turn(value)}/>
   }
 }
 
-view EnquiryRow(entry: Entry) {
+view EnquiryRow(entry: Entry, offer: Seen<Situation>?) {
   live stage = entry.progress.stage
 
   <li class="stack">
@@ -26,6 +29,9 @@ view EnquiryRow(entry: Entry) {
     <div class="row animals">
       for face in entry.animals { <PetChip face={face}/> }
     </div>
+    if not entry.reserved.is_empty() {
+      <p class="success reserved">"Reserved for them: {entry.reserved.join(" and ")}"</p>
+    }
     if entry.have_left and @stage.is_open() {
       <p class="alert warning">
         "No longer at the shelter. Tell this person, and then close the enquiry."
@@ -45,7 +51,7 @@ view EnquiryRow(entry: Entry) {
       }
     </p>
     if entry.letter is some(letter) {
-      <EnquiryButtons progress={entry.progress} name={letter.name}/>
+      <EnquiryButtons progress={entry.progress} name={letter.name} offer={offer}/>
     }
   </li>
 }

@@ -21,7 +21,11 @@ view RecordScreen(id: Text) at "/team/animals/{id}" in TeamFrame {
 
   <title>{@name}</title>
   <header>
-    <div class="row"><h1>{@name}</h1><StandingBadge standing={@record.standing}/></div>
+    <div class="row">
+      <h1>{@name}</h1>
+      <StandingBadge standing={@record.standing}/>
+      if @record.situation.is_reserved { <span class="badge success">"Reserved"</span> }
+    </div>
     <a class="button end" href="/team/animals/{id}/edit">
       <Icon name={icons.pencil}/>"Edit profile"
     </a>
