@@ -35,6 +35,10 @@ export mutation send(
 // This is for someone who phones or walks in.
 // allow(mass-assignment): a Letter has only what its sender says.
 export mutation enter(staff: Staff, edit db: State, edit tx: Tx, animal_id: Text, letter: Letter) {
+  take_down(staff, edit db, edit tx, animal_id, letter)
+}
+
+pub fn take_down(staff: Staff, edit db: State, edit tx: Tx, animal_id: Str, letter: Letter) {
   animal = access.managed_animal(db, staff, animal_id)
   care.check_is_here(animal)
   last_act = Act(edit tx)

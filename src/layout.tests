@@ -1,14 +1,18 @@
 import calls { Seen }
 import test_tabs { css }
 import server/scenarios
+import ../share/enquiry { Letter }
 import ../share/profile { Details }
 import ../share/shelter { Shelter }
 import ./account { signed_in }
+import ./asking
 import ./care
+import ./inbox
 import ./main { play }
 import ./people
 import ./profiles
 import ./releases
+import ./reservations
 import ./settings { configure }
 import ./team { Team }
 
@@ -62,6 +66,47 @@ test "every screen fits a phone, when each text is one word that's as long as is
 
     tab.visit("/team/animals/{ace}")
     for button in ["Put on hold", "Record adoption", "End bond", "Discard changes"] {
+      tab.click(button)
+      expect not tab.overflows_horizontally(css("dialog"))
+      tab.press("escape")
+    }
+  })
+}
+
+test "the enquiries fit a phone, when each text is one word that's as long as is allowed" {
+  set_time_limit(3m)
+  play(() => {
+    team = Team()
+    (admin, word) = (signed_in("admin"), "W".repeat(1_000))
+    (ace, bea) = (team.publish(word[..40]), team.publish(word[..40]))
+    team.bond(ace, bea)
+    email = "{word[..64]}@{word[..60]}.{word[..60]}.{word[..63]}.org"
+    letter = Letter { name: word[..80], email, phone: word[..30], message: word }
+    for _ in 0..2 { admin.send(Server.asking.enter(ace, letter)) }
+    first = admin.send(Server.inbox.list(true, 1)).entries[0].progress
+    admin.send(Server.reservations.reserve(team.seen(ace), Seen.of(first)))
+    for n in 0..400 { team.enter(ace, "{n}") }  // so that there are buttons for many pages
+
+    tab = admin.open_tab("/")
+    tab.resize(360, 800)
+    screens: List<Text> = [
+      "/team",
+      "/team/enquiries?page=5",
+      "/team/enquiries",
+      "/team/animals/{ace}",
+    ]
+    for screen in screens {
+      tab.visit(screen)
+      expect not tab.overflows_horizontally(css("html"))
+    }
+
+    buttons = [
+      css("button", text: "Add an enquiry"),
+      css("button", text: "Record adoption"),
+      css(".enquiries li:first-child button", text: "Close"),
+    ]
+
+    for button in buttons {
       tab.click(button)
       expect not tab.overflows_horizontally(css("dialog"))
       tab.press("escape")

@@ -2,14 +2,28 @@
 import calls
 import time { Date }
 import server/backend { Staff, Tx }
+import ../share/enquiry { Letter }
 import ../share/profile { Details }
 import ../share/status { Hold }
+import ./asking
 import ./bonds
 import ./history
 import ./roles
 import ./sample_profiles { Sample }
 import ./state
 import ./state { Animal, Profile, State }
+
+const about_barnaby = Letter {
+  name: "Priya Nair",
+  email: "priya@example.org",
+  message: "We have a quiet house and a fenced garden. Could we meet Barnaby on Saturday?",
+}
+
+const about_miso = Letter {
+  name: "Tom Whitaker",
+  phone: "555-0142",
+  message: "I work from home, and have room for two. Afternoons are best for a call.",
+}
 
 export query can_load(staff: Staff, db: State) -> Bool {
   roles.check_at_least(staff.role, :admin)
@@ -46,6 +60,8 @@ export mutation load(staff: Staff, edit db: State, edit tx: Tx) {
 
   bonds.pair_up(staff, edit db, edit tx, ids.get("Miso") else never, ids.get("Tofu") else never)
   bonds.pair_up(staff, edit db, edit tx, ids.get("Pickle") else never, ids.get("Bean") else never)
+  asking.take_down(staff, edit db, edit tx, ids.get("Barnaby") else never, about_barnaby)
+  asking.take_down(staff, edit db, edit tx, ids.get("Miso") else never, about_miso)
 }
 
 spec fn releases_are_recorded(db: State, was: State) -> Bool {

@@ -32,6 +32,16 @@ test "a pair's card puts each name with that animal's facts and headline" with t
   })
 }
 
+test "the samples have two New enquiries" with test_tabs {
+  play(() => {
+    admin = signed_in("admin")
+    admin.send(Server.samples.load())
+    tab = admin.open_tab("/team/enquiries")
+    expect tab.texts(css(".enquiries .badge")) == ["New", "New"]
+    expect tab.texts(css(".enquiries .pet-chip")) == ["Barnaby", "Miso", "Tofu"]
+  })
+}
+
 test "nobody but an admin can load the samples" {
   play(() => {
     team = Team()
@@ -53,7 +63,7 @@ test "every screen fits a phone, and the tables fit a laptop" with test_tabs {
     tab.resize(360, 800)
     screens: List<Text> = [
       "/", "/animals/{miso}", "/team", "/team/animals", "/team/animals/new", "/team/animals/{miso}",
-      "/team/shares", "/team/shares/lists", "/team/settings", "/people",
+      "/team/shares", "/team/shares/lists", "/team/settings", "/people", "/team/enquiries",
     ]
 
     for screen in screens {
