@@ -10,12 +10,12 @@ import ./pet_chip { PetChip }
 
 // `offer` is the animal who can be reserved from here, if there is one.
 pub view EnquiryList(page: Page, offer: Seen<Situation>? = none, on.turn: Int) {
-  <ul class="enquiries">
-    for entry in page.entries { <EnquiryRow entry={entry} offer={offer}/> }
-  </ul>
   if page.page_count > 1 {
     <Pagination page={page.number} page_count={page.page_count} on.change={on.turn(value)}/>
   }
+  <ul class="enquiries">
+    for entry in page.entries { <EnquiryRow entry={entry} offer={offer}/> }
+  </ul>
 }
 
 view EnquiryRow(entry: Entry, offer: Seen<Situation>?) {

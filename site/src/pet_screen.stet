@@ -31,15 +31,17 @@ view PetScreen(id: Text) at "/animals/{id}" in PublicFrame {
       </div>
     </article>
   }
-  <section class="card stack adopt">
-    <h2>"Could yours be the home for {names(@card)}?"</h2>
-    if @shelter.how_to_adopt.is_blank() {
-      <p>"Come and say hello. We'd love to introduce you."</p>
-    } else {
-      <p>{@shelter.how_to_adopt.trim()}</p>
-    }
-  </section>
-  <AskPanel id={id} names={names(@card)}/>
+  <div class="next-steps">
+    <section class="card stack adopt">
+      <h2>"Could yours be the home for {names(@card)}?"</h2>
+      if @shelter.how_to_adopt.is_blank() {
+        <p>"Come and say hello. We'd love to introduce you."</p>
+      } else {
+        <p>{@shelter.how_to_adopt.trim()}</p>
+      }
+    </section>
+    <AskPanel id={id} names={names(@card)}/>
+  </div>
 }
 
 view AskPanel(id: Text, names: Str) {
@@ -53,7 +55,6 @@ view AskPanel(id: Text, names: Str) {
       </p>
     } else {
       <form
-        key={id}
         data-never-store=""
         on.submit={
           await Server.asking.send(id, form)
