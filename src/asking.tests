@@ -108,3 +108,17 @@ test "of three visitors who ask at once, just one gets the day's last place" {
     })
   })
 }
+
+test "an enquiry whose reply is lost is saved once, and outlasts a restart" with test_tabs {
+  play(() => {
+    visitor = open_tab("/animals/{Team().publish("Ace")}", browser: "visitor")
+    visitor.type("Name", "Visitor A")
+    visitor.type("Phone number", "555-0100")
+    visitor.set_network(:lost_reply(1))
+    visitor.click("Send enquiry")
+    expect scenarios.becomes_true(30s, () => visitor.screen().contains("Thank you."))
+    scenarios.kill()
+    scenarios.start([])
+    expect saved_count() == 1
+  })
+}

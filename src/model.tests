@@ -11,7 +11,7 @@ import ./gallery
 import ./gallery { Card }
 import ./main { play }
 import ./settings { configure }
-import ./team { Team }
+import ./team { Team, ask }
 import ./today
 
 const first_animals = 5
@@ -40,6 +40,8 @@ type Step =
   | release(Number)
   | set_places(FewPlaces)
   | set_zone(Zone)
+  | ask(Number)
+  | reserve_and_cancel(Number)
   | nothing
 
 data Day { morning: Step = :nothing, is_confirmed: Bool = true, afternoon: Step = :nothing }
@@ -90,6 +92,8 @@ test "newcomers, drafts and new settings all meet in one busy fortnight" with sc
     Day { morning: :set_places(1) },
     Day { morning: :hold_or_end(0) },  // Its partner is still on the hold from their return.
     Day { morning: :hold_or_end(5) },
+    Day { morning: :ask(2), afternoon: :reserve_and_cancel(4) },
+    Day { morning: :ask(2), afternoon: :hold_or_end(4) },
   ]
 
   compare(days, each(1, 2))
@@ -150,6 +154,11 @@ fn take_step(team: Team, edit model: Model, step: Step) {
       configure(shelter => shelter.time_zone = zone.id)
       model.zone = zone
     }
+    :ask(n) => {
+      is_shown = model.cards().any(card => card.has(n % count))
+      expect is_shown != (ask(model.animals[n % count].id, "A") fails _)
+    }
+    :reserve_and_cancel(n) => reserve_and_cancel(team, edit model, n % count)
     :arrive(_) | :nothing => {}
   }
 }
@@ -163,6 +172,16 @@ fn hold_or_end(team: Team, edit plain: Plain) {
   if plain.is_gone { return }
   if plain.is_held { team.end_hold(plain.id) } else { team.hold(plain.id) }
   plain.is_held = not plain.is_held
+}
+
+// enquiry_model.tests has what can happen while a reservation stands.
+fn reserve_and_cancel(team: Team, edit model: Model, n: Int) {
+  if model.animals[n].is_gone { return }
+  team.enter(model.animals[n].id, "R")
+  team.reserve(model.animals[n].id, "R")
+  for each_one in [n, model.animals[n].partner] { model.animals[each_one].is_held = true }
+  expect_same_cards(model)
+  team.close("R")
 }
 
 fn adopt_or_return(team: Team, edit animals: List<Plain>, n: Int) {

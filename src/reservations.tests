@@ -7,6 +7,7 @@ import ./main { play }
 import ./people { invited }
 import ./settings { configure }
 import ./team { Team, ask, shown_names }
+import ./bonds
 
 with scenarios
 
@@ -153,5 +154,27 @@ test "an adoption closes the enquiry that it's reserved for, and another departu
     for id in [copy ace, copy bea] {
       expect not is_reserved(team, id) and events(team, id)[3..] == expected
     }
+  })
+}
+
+test "a reservation and a colleague's decision that would clash with it are never both saved" {
+  play(() => {
+    team = Team()
+    (ace, bea) = (team.publish("Ace"), team.publish("Bea"))
+    ask(ace, "A")
+    team.hold(ace)
+    (seen, a) = (team.seen(ace), Seen.of(team.progress("A")))
+    staff = [copy team.staff, invited("sue", :staff).0]
+    clash = each(
+      Server.care.end_hold(seen),
+      Server.bonds.join(team.seen(bea), ace),
+      Server.enquiries.close(a, :spam),
+    )
+
+    racing = [Server.reservations.reserve(seen, a), clash]
+    simulate(only: [], () => {
+      is_saved = tasks.map_index(2, i => staff[i].post_call(racing[i]).status() == 200)
+      expect is_saved[0] != is_saved[1] and is_reserved(team, ace) == is_saved[0]
+    })
   })
 }

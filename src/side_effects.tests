@@ -4,6 +4,7 @@ import server/scenarios
 import ./bonds
 import ./care
 import ./history
+import ./inbox
 import ./main { play }
 import ./notes
 import ./photos
@@ -27,6 +28,11 @@ type Action =
   | bond_or_part
   | erase_note
   | confirm
+  | enter_enquiry
+  | mark_contacted
+  | reserve_and_cancel
+  | reserve_and_close
+  | close_and_erase
 
 test "a hold only ends by End hold for that animal" {
   play(() => {
@@ -51,7 +57,20 @@ test "what visitors read of an animal only changes by Release for that animal" {
   })
 }
 
+test "an enquiry that has no reservation is only closed by Close for that enquiry" {
+  play(() => {
+    team = Team()
+    (ace, bea) = two_held_with_edits(team)
+    action = each(Action.all)
+    perform(team, action, ace, bea)
+    closed = team.staff.send(Server.inbox.list(false, 1)).entries
+    expect closed.size == Int(action is :reserve_and_close | :close_and_erase)
+    expect team.progress("B").stage is :new
+  })
+}
+
 // Both are released and on hold, with an edit that's waiting for review. They may be a pair.
+// Enquiries A and B are about Ace.
 fn two_held_with_edits(team: Team) -> (Text, Text) {
   [ace, bea, _] = ["Ace", "Bea", "Cub"].map(name => team.publish(name)) else never
   if each(false, true) { team.bond(ace, bea) }
@@ -62,6 +81,7 @@ fn two_held_with_edits(team: Team) -> (Text, Text) {
     team.volunteer.send(Server.releases.submit(id))
   }
 
+  for initial in ["A", "B"] { team.enter(ace, initial) }
   (ace, bea)
 }
 
@@ -92,5 +112,19 @@ fn perform(team: Team, action: Action, id: Str, other_id: Str) {
       staff.send(Server.notes.erase(entry?.id else never))
     }
     :confirm => team.confirm()
+    :enter_enquiry => team.enter(id, "C")
+    :mark_contacted => team.contact("A")
+    :reserve_and_cancel => {
+      team.reserve(id, "A")
+      team.cancel("A")
+    }
+    :reserve_and_close => {
+      team.reserve(id, "A")
+      team.close("A")
+    }
+    :close_and_erase => {
+      team.close("A")
+      team.erase("A")
+    }
   }
 }
