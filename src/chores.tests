@@ -68,3 +68,19 @@ test "an open enquiry needs attention while all of its animals have left"
     expect enquiries_due(team) == ["From Visitor B: New enquiry"]
   })
 }
+
+test "a long run of enquiries comes 50 to a page, beside the other chores"
+    with scenarios, test_tabs {
+  play(() => {
+    team = Team()
+    ace = team.write("Ace")
+    for n in 1..=51 { team.enter(ace, "{n}") }
+    sam = team.staff.open_tab("/team")
+    expect sam.texts(css("#chores small")) == List.filled_by(50, n => "From Visitor {n + 1}")
+    sam.click("Next page")
+    expect sam.texts(css("#chores small")) == ["From Visitor 51"]
+      and sam.is_visible("Draft to finish")
+    team.contact("1")
+    expect scenarios.becomes_true(5s, () => sam.count(css("#chores small")) == 50)
+  })
+}

@@ -1,7 +1,7 @@
 // The enquiries, as staff read them.
 import time { Date, TimeOfDay }
 import server/backend { Staff, User }
-import ../share/enquiry { Letter }
+import ../share/enquiry { Letter, page_size }
 import ../share/pet { Face }
 import ./access
 import ./account
@@ -24,8 +24,6 @@ pub data Entry {
 }
 
 pub data Page { entries: List<Entry>, number: Size, page_count: Size }
-
-const page_size = 50
 
 // Returns the open enquiries oldest first, or else the closed ones newest first.
 export query list(staff: Staff, db: State, is_open: Bool, page: Int) -> Page {

@@ -1,10 +1,18 @@
 // The holds, profiles and enquiries that are waiting for someone.
 import locale
+import extra/data_table/pagination { Pagination }
+import ../../share/enquiry { page_size }
 import ../../share/pet { Face }
 import ../../src/chores { Chores, DueEnquiry }
 import ./pet_chip { PetChip }
 
 pub view ChoresPanel(chores: Chores) {
+  var wanted_page = 1
+  live page_count = max(1, chores.enquiries.size.ceil_div(page_size))
+  live page = min(@wanted_page, @page_count)
+  live enquiries =
+    chores.enquiries[(@page - 1) * page_size..min(@page * page_size, chores.enquiries.size)]
+
   <div class="card stack">
     <h2>"Needs attention"</h2>
     if chores == (Chores {}) {
@@ -20,8 +28,16 @@ pub view ChoresPanel(chores: Chores) {
         }
         for face in chores.sent_back { <Chore face={face} tone="danger" label="Sent back"/> }
         for face in chores.to_finish { <Chore face={face} tone="muted" label="Draft to finish"/> }
-        for enquiry in chores.enquiries { <EnquiryChore enquiry={enquiry}/> }
+        for enquiry in @enquiries { <EnquiryChore enquiry={enquiry}/> }
       </ul>
+      if @page_count > 1 {
+        <Pagination
+          page={@page}
+          page_count={@page_count}
+          label="Pages of enquiries"
+          on.change={@wanted_page = value}
+        />
+      }
     }
   </div>
 }
