@@ -18,6 +18,19 @@ export mutation send(
   animal_id: Text,
   letter: Letter,
 ) by anyone {
+  claim succeeds
+    == (listings.is_available(old db, animal_id)
+      and (old db).enquiries_sent_on((old db).today(tx.now)) < 200
+      and can_be_answered(letter))
+
+  claim if succeeds { gains_enquiry(old db, db, animal_id) }
+
+  // These are all that the shares and the public pages are made from.
+  claim identical(db.animals, old db.animals)
+    and identical(db.tallies, old db.tallies)
+    and identical(db.lists, old db.lists)
+    and identical(db.shelter, old db.shelter)
+
   partner_id = listings.shown(db, animal_id).partner?.id
   today = db.today(tx.now)
   if db.enquiries_sent_on(today) >= daily_enquiries {
@@ -35,6 +48,9 @@ export mutation send(
 // This is for someone who phones or walks in.
 // allow(mass-assignment): a Letter has only what its sender says.
 export mutation enter(staff: Staff, edit db: State, edit tx: Tx, animal_id: Text, letter: Letter) {
+  claim succeeds == ((old db).animals.row(animal_id)?.is_here() == true and can_be_answered(letter))
+  claim if succeeds { gains_enquiry(old db, db, animal_id) }
+
   take_down(staff, edit db, edit tx, animal_id, letter)
 }
 
@@ -64,5 +80,23 @@ fn check_can_be_answered(letter: Letter) {
 
   if not letter.email.is_blank() and not is_email(letter.email.trim()) {
     fail calls.invalid("That doesn't look like an email address.", field: "email")
+  }
+}
+
+// ## What the claims mean
+
+spec fn can_be_answered(letter: Letter) -> Bool {
+  if letter.email.is_blank() { not letter.phone.is_blank() } else { is_email(letter.email.trim()) }
+}
+
+// There's a New enquiry about the animal and its partner, and no other has changed.
+spec fn gains_enquiry(before: State, after: State, animal_id: Text) -> Bool {
+  any id: Text {
+    before.enquiries.row(id) is none
+      and after.enquiries.row(id) is some(enquiry)
+      and enquiry.stage is :new
+      and enquiry.animal_id == animal_id
+      and enquiry.partner_id == before.animals.row(animal_id)?.partner_id
+      and after.enquiries.differs_only_at(before.enquiries, id)
   }
 }

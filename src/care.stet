@@ -75,6 +75,12 @@ export mutation depart(
   note: NoteText,
 ) {
   claim if succeeds { is_hidden_with_partner(db, seen.value.id) }
+  claim if succeeds
+      and (old db).has_sound_reservations()
+      and (old db).animals.row(seen.value.id)?.reserved_for is some(id) {
+    db.enquiries.row(id)?.stage == if how is :adopted { :adopted } else { :contacted }
+  }
+
   claim never uses end_hold
 
   animal = as_seen(db, staff, seen)

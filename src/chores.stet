@@ -5,6 +5,7 @@ import server/backend { Now, User }
 import ../share/pet { Face }
 import ./access
 import ./pets
+import ./roles { Role }
 import ./state { State }
 
 pub data DueHold { face: Face, check_on: Date }
@@ -21,6 +22,8 @@ pub data Chores {
 }
 
 export query list(user: User, db: State, now: Now) -> Chores {
+  claim if succeeds and user.role < Role.staff.rank() { result.enquiries.is_empty() }
+
   today = db.today(now)
   var chores = Chores { enquiries: due_enquiries(db, user) }
   for id in db.ids_here() {

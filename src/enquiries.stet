@@ -34,6 +34,7 @@ export mutation close(
 ) {
   // No other enquiry is closed.
   claim db.enquiries.differs_only_at(old db.enquiries, seen.value.id)
+  claim reservations.keeps_statuses(old db, db)
 
   enquiry = as_seen(db, staff, seen)
   if not enquiry.stage.is_open() { fail calls.invalid("That enquiry is already closed.") }

@@ -2,9 +2,12 @@
 part privacy
 part proofs/gallery
 
+import calls
 import time { Date }
-import server/backend { Now, User }
+import server/backend { Now, Tx, User }
+import ../share/enquiry { Letter }
 import ../share/pet { Pet }
+import ./asking
 import ./featured
 import ./listings
 import ./listings { Listing }

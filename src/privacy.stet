@@ -45,6 +45,26 @@ pub fn one_page_keeps_secrets(
   proof_only(if look_alike(a, b) { identical(first, second) })
 }
 
+// An enquiry about a hidden animal always gets one reply, as does one about an unknown id.
+pub fn asking_keeps_secrets(
+  edit db: State,
+  user: User?,
+  edit tx: Tx,
+  id: Text,
+  letter: Letter,
+) -> ProofOnly<Bool> fails nothing {
+  claim result
+
+  spec is_hidden = not listings.is_available(db, id)
+  usual = calls.not_found("This animal isn't listed right now.")
+  reply = outcome(() => asking.send(user, edit db, edit tx, id, letter))
+  proof_only(
+    if is_hidden {
+      reply is :refused(calls.CallError(refusal)) and identical(refusal, usual)
+    }
+  )
+}
+
 // A refusal is compared too, since it could give a secret away.
 type Outcome<T, E> = replied(T) | refused(E)
 

@@ -8,6 +8,7 @@ import ./care { Situation }
 import ./listings
 import ./pets
 import ./releases { Version }
+import ./roles { Role }
 import ./state { Animal, State }
 
 pub data Record {
@@ -21,6 +22,8 @@ pub data Record {
 }
 
 export query one(user: User, db: State, now: Now, id: Text) -> Record {
+  claim if succeeds and user.role < Role.staff.rank() { result.reserved_for is none }
+
   animal = access.animal(db, user, id)
   today = db.today(now)
   Record {

@@ -40,6 +40,8 @@ fn keeps_reservations_whole(before: State, after: State) -> Bool {
 
 // This is also true of an animal who isn't reserved.
 fn State.is_properly_reserved(self, id: Str) -> Bool {
+  claim result == @is_sound_animal(id)
+
   animal = @animals.get(id) else return true
   enquiry_id = animal.reserved_for else return true
   named_id = @enquiries.get(enquiry_id)?.reserved_id() else return false
@@ -53,6 +55,8 @@ fn State.is_properly_reserved(self, id: Str) -> Bool {
 
 // This is also true of an enquiry that has no reservation.
 fn State.has_its_animal(self, enquiry_id: Str) -> Bool {
+  claim result == @is_sound_enquiry(enquiry_id)
+
   animal_id = @enquiries.get(enquiry_id)?.reserved_id() else return true
   @animals.get(animal_id)?.reserved_for == enquiry_id
 }
@@ -60,21 +64,25 @@ fn State.has_its_animal(self, enquiry_id: Str) -> Bool {
 // ## What the claims mean
 
 pub spec fn State.has_sound_reservations(self) -> Bool {
-  (every id: Text {
-    if @animals.row(id) is some(animal) and animal.reserved_for is some(enquiry_id) {
-      animal.status is :on_hold(_)
-        and @enquiries.row(enquiry_id)?.stage is some(:reserved(named_id))
-        and (named_id == id or named_id == animal.partner_id)
-        and (animal.partner_id is not some(partner_id)
-          or (@animals.row(partner_id)?.partner_id == id
-            and @animals.row(partner_id)?.reserved_for == enquiry_id))
-    }
-  })
-    and every enquiry_id: Text {
-      if @enquiries.row(enquiry_id)?.stage is some(:reserved(id)) {
-        @animals.row(id)?.reserved_for == enquiry_id
-      }
-    }
+  (every id: Text { @is_sound_animal(id) }) and every id: Text { @is_sound_enquiry(id) }
+}
+
+spec fn State.is_sound_animal(self, id: Str) -> Bool {
+  if @animals.row(id) is some(animal) and animal.reserved_for is some(enquiry_id) {
+    animal.status is :on_hold(_)
+      and @enquiries.row(enquiry_id)?.stage is some(:reserved(named_id))
+      and (named_id == id or named_id == animal.partner_id)
+      and (animal.partner_id is not some(partner_id)
+        or (@animals.row(partner_id)?.partner_id == id
+          and @animals.row(partner_id)?.reserved_for == enquiry_id))
+  } else {
+    true
+  }
+}
+
+spec fn State.is_sound_enquiry(self, id: Str) -> Bool {
+  @enquiries.row(id)?.stage is not some(:reserved(animal_id))
+    or @animals.row(animal_id)?.reserved_for == id
 }
 
 pub proof fn new_state_is_sound() { claim State {}.has_sound_reservations() }

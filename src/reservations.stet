@@ -7,6 +7,7 @@ import ./care { Situation }
 import ./enquiries
 import ./enquiries { Progress }
 import ./history
+import ./listings
 import ./state { Act, State }
 
 const days_until_check = 7
@@ -18,10 +19,21 @@ export mutation reserve(
   seen: Seen<Situation>,
   seen_enquiry: Seen<Progress>,
 ) {
+  claim if succeeds {
+    is_set_aside(old db, db, seen.value.id, seen_enquiry.value.id, tx.now)
+      and (db.animals.row(seen.value.id)?.partner_id is not some(partner_id)
+        or is_set_aside(old db, db, partner_id, seen_enquiry.value.id, tx.now))
+  }
+
+  // Nobody loses a reservation to someone who came later, and nobody gets a second.
+  claim if succeeds {
+    (old db).animals.row(seen.value.id)?.reserved_for is none
+      and (old db).enquiries.row(seen_enquiry.value.id)?.stage is some(:new | :contacted)
+  }
+
   (id, enquiry_id) = (seen.value.id, seen_enquiry.value.id)
   animal = care.as_seen(db, staff, seen)
   enquiry = enquiries.as_seen(db, staff, seen_enquiry)
-  care.check_is_here(animal)
   care.check_is_unreserved(animal)
   if enquiry.stage is not :new | :contacted {
     fail calls.invalid("That enquiry is closed, or already has a reservation.")
@@ -41,6 +53,7 @@ export mutation reserve(
 
 fn set_aside(edit db: State, edit tx: Tx, id: Str, enquiry_id: Str) {
   var animal = db.animals.get(id) else panic("the caller has found this animal")
+  care.check_is_here(animal)
   animal.reserved_for = enquiry_id
   history.add(edit db, edit tx, id, :reserved)
   if animal.status is :in_care {
@@ -53,6 +66,9 @@ fn set_aside(edit db: State, edit tx: Tx, id: Str, enquiry_id: Str) {
 }
 
 export mutation cancel(staff: Staff, edit db: State, edit tx: Tx, seen: Seen<Progress>) {
+  claim if succeeds { db.enquiries.row(seen.value.id)?.stage is some(:contacted) }
+  claim keeps_statuses(old db, db)
+
   enquiry = enquiries.as_seen(db, staff, seen)
   :reserved(animal_id) = enquiry.stage else fail calls.invalid("That enquiry has no reservation.")
   call_off(edit db, edit tx, animal_id)
@@ -67,6 +83,11 @@ pub fn end_by_departure(
   enquiry_id: Str,
   how: Departure,
 ) {
+  claim keeps_statuses(old db, db)
+  claim every id: Text {
+    db.animals.row(id)?.partner_id == (old db).animals.row(id)?.partner_id
+  }
+
   if how is :adopted {
     _ = unreserve(edit db, animal_id)
     db.move_enquiry(enquiry_id, :adopted, Act(edit tx))
@@ -89,4 +110,40 @@ fn unreserve(edit db: State, id: Str) -> List<Text> {
   (partner_id, _) = partner else return [id]
   _ = db.animals.update(partner_id, animal => animal.reserved_for = none)
   [id, partner_id]
+}
+
+// ## What the claims mean
+
+spec fn is_set_aside(before: State, after: State, id: Text, enquiry_id: Text, now: Moment) -> Bool {
+  before.animals.row(id) is some(was)
+    and after.animals.row(id) is some(animal)
+    and animal.reserved_for == enquiry_id
+    and if was.status is :in_care {
+      animal.status is :on_hold(hold)
+        and hold.reason is :adoption
+        and hold.check_on == before.today(now).plus_days(7)
+    } else {
+      animal.status == was.status
+    }
+}
+
+pub spec fn keeps_statuses(before: State, after: State) -> Bool {
+  every id: Text {
+    after.animals.row(id)?.status == before.animals.row(id)?.status
+  }
+}
+
+// Nobody is promised an animal who is promised to someone else, or whom visitors are still offered.
+pub proof fn nobody_is_promised_twice(db: State, id: Text, one: Text, other: Text) {
+  require db.has_sound_reservations()
+  claim if is_promised(db, id, one) and is_promised(db, id, other) { one == other }
+  claim if is_promised(db, id, one) {
+    db.animals.row(id)?.status is some(:on_hold(_)) and not listings.is_available(db, id)
+  }
+}
+
+// The enquiry's reservation is of that animal, or of its partner.
+spec fn is_promised(db: State, id: Text, enquiry_id: Text) -> Bool {
+  db.enquiries.row(enquiry_id)?.stage is some(:reserved(named_id))
+    and (named_id == id or db.animals.row(named_id)?.partner_id == id)
 }

@@ -49,6 +49,7 @@ export mutation load(staff: Staff, edit db: State, edit tx: Tx) {
     }
 
     invariant releases_are_recorded(db, old db)
+    invariant every id: Text { db.animals.row(id)?.reserved_for is none }
 
     id = tx.new_id()
     row = animal(sample, db.today(tx.now), tx.now)

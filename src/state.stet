@@ -283,23 +283,24 @@ pub State is saved_state.Stored {
     )
     proved require kept_enquiries
 
-    kept_closings = tx.keeps_rule("closing an enquiry is final", keeps_closings(before, after))
-    proved require kept_closings
-
-    kept_adoptions = tx.keeps_rule(
-      "an enquiry is only closed as Adopted by the adoption that it's reserved for",
-      adopts_only_as_reserved(before, after),
-    )
-    proved require kept_adoptions
-
     kept_letters = tx.keeps_rule(
       "what was written is only ever erased, and only once the enquiry is closed",
       keeps_letters(before, after),
     )
     proved require kept_letters
 
-    // `invariants` guards this. Here it's proved that no mutation has to be stopped by that guard.
+    is_final = keeps_closings(before, after)
+    tx.guard_rule("closing an enquiry is final", is_final)
+    is_as_reserved = adopts_only_as_reserved(before, after)
+    tx.guard_rule(
+      "an enquiry is only closed as Adopted by the adoption that it's reserved for",
+      is_as_reserved,
+    )
+
+    // Those two are proved from sound reservations, which `invariants` guards, and which every
+    // mutation is proved to keep without that guard's help.
     if not tx.skips_proof {
+      proved require if before.has_sound_reservations() { is_final and is_as_reserved }
       proved require if before.has_sound_reservations() { after.has_sound_reservations() }
     }
   }
@@ -311,11 +312,14 @@ pub State is saved_state.Stored {
     )
     proved require kept_pairs
 
+    is_whole = keeps_reservations_whole(before, after)
     checks.guard_rule(
       "a reserved animal is on hold, with any partner, for just one enquiry",
-      keeps_reservations_whole(before, after),
+      is_whole,
     )
-    proved require if before.has_sound_reservations() and checks.have_passed() {
+
+    // So a server that has started has sound reservations, whoever saved them.
+    proved require if before.has_sound_reservations() and is_whole and checks.have_passed() {
       after.has_sound_reservations()
     }
   }
