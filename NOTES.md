@@ -62,7 +62,7 @@ None.
 - Staff can enter one about any animal who hasn't left, outside that limit. That counts as acting on it.
 - An enquiry is New, Contacted, Reserved or Closed. Staff mark a New one Contacted, and close any open one as "Withdrew", "Not a match", "No longer here" or "Spam".
 - The Enquiries screen has the open ones oldest first, and the closed ones apart, newest first. An enquiry is also on the record of each animal that it's about, and of their present partners, with the open ones first. Each list has 50 to a page, and times are the shelter's.
-- For staff, "Needs attention" has each New enquiry, and each open one whose animals have all left.
+- For staff, "Needs attention" has each New enquiry, and each open one whose animals have all left. They come after the other chores, oldest first and 50 to a page.
 - Staff can erase a closed one's name, address, number and message. The rest of it stays.
 - An action on an enquiry is refused if the enquiry has changed since the screen showed it, even if that was undone. A new enquiry puts no screen out of date.
 - The samples have two New enquiries.
