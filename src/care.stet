@@ -136,7 +136,7 @@ pub fn check_is_unreserved(animal: Animal) {
   }
 }
 
-pub spec fn is_hidden_with_partner(db: State, id: Text) -> Bool {
+spec fn is_hidden_with_partner(db: State, id: Text) -> Bool {
   not listings.is_available(db, id)
     and (db.animals.row(id)?.partner_id is not some(other) or not listings.is_available(db, other))
 }
