@@ -1,7 +1,7 @@
 # Notes
 
 ## Open questions
-None.
+- **May a visitor be told that we already have their first enquiry?** The ticket on repeats says that whoever fills in the form is told, with its date. But nothing shows that an address or a number is the visitor's own, so anyone could type someone else's, and learn that they'd asked about that animal, and when. That breaks rule 13, so for now only staff are told, and everyone else gets the same thanks whether or not it's a repeat. To tell visitors, either relax rule 13, or have the app mail the address on the first enquiry, which wouldn't reach someone who only gave a number.
 
 ## Rules that always hold
 | Who | May see | May do |
@@ -25,6 +25,8 @@ None.
 12. An animal is reserved for one enquiry at most, even when two staff act at once. It's on hold, with any partner, for as long as it's reserved.
 13. Only staff can learn who sent an enquiry, or what they wrote.
 14. An enquiry stays open until staff close it, or record the adoption that it's reserved for. Closing is final.
+15. Being a repeat never gets an enquiry refused, and never changes, closes or moves another.
+16. An enquiry is marked "Asked before" just when it's open and matches an older open one.
 
 ## Other rules that a user would notice
 - Nobody is featured between the shelter's midnight and the day's confirmation.
@@ -60,12 +62,19 @@ None.
 - It's about the animal, and any partner that it has then. A visitor's enquiry about a hidden animal is refused as if the animal had never existed. Asking changes no share and no public page.
 - Visitors can send 200 in all on one shelter date, and are then asked to phone or visit. Closed and erased ones still count, and so does one that a member sends from the public page.
 - Staff can enter one about any animal who hasn't left, outside that limit. That counts as acting on it.
-- An enquiry is New, Contacted, Reserved or Closed. Staff mark a New one Contacted, and close any open one as "Withdrew", "Not a match", "No longer here" or "Spam".
+- An enquiry is New, Contacted, Reserved or Closed. Staff mark a New one Contacted, and close any open one as "Withdrew", "Not a match", "No longer here", "Spam" or "Repeat".
 - The Enquiries screen has the open ones oldest first, and the closed ones apart, newest first. An enquiry is also on the record of each animal that it's about, and of their present partners, with the open ones first. Each list has 50 to a page, and times are the shelter's.
 - For staff, "Needs attention" has each New enquiry, and each open one whose animals have all left. They come after the other chores, oldest first and 50 to a page.
 - Staff can erase a closed one's name, address, number and message. The rest of it stays.
 - An action on an enquiry is refused if the enquiry has changed since the screen showed it, even if that was undone. A new enquiry puts no screen out of date.
 - The samples have two New enquiries.
+
+### Repeats
+- An open enquiry is a repeat if an older open one is about any of the same animals, and has the same address or the same number. Its "first" is the oldest that it matches itself, so matches aren't chained. An enquiry's animals are those that it came with, whatever bonds are made or ended later.
+- Addresses are compared without regard to the capitals A to Z, or to spaces, tabs and line breaks at either end. Numbers are compared by their digits 0 to 9 alone. A blank address, or a number with none of those digits, matches nothing.
+- A repeat is saved as New, in its own place in line, and a visitor's counts toward the 200.
+- Staff who save a repeat, from a record or from the public page, are told the date of its first, and that it keeps its place in line. Visitors and volunteers aren't, by rule 13. Whatever they send, their thanks says that anyone who has asked before and is still waiting keeps their place.
+- On Enquiries and on an animal's record, a repeat is marked "Asked before", with the date of its first in the shelter's present time zone. The mark goes by the enquiries that are open now, on any page, and a change of mark puts no screen out of date.
 
 ### Reservations
 - On an animal's record, staff can reserve it, with its present partner, for any New or Contacted enquiry there, unless it has left or is already reserved. An enquiry has one reservation at a time, even if it's about a pair who have since been parted.
@@ -73,4 +82,5 @@ None.
 - Staff can change a reserved animal's hold. They can't end it, or make or end a bond with that animal.
 - Cancelling a reservation makes the enquiry Contacted, in its old place. Closing the enquiry cancels it too, and is refused from an out-of-date screen just as cancelling is. Either way the holds stay until staff end them.
 - The adoption form names whom the animal is reserved for, and saving it closes that enquiry as "Adopted". "Left another way" cancels the reservation. Other enquiries stay open, and a return reopens none.
+- The forms for an adoption or a departure warn that a partner is on hold, unless the pair are reserved and that hold is "Adoption pending".
 - The history shows each reservation and cancellation, without the person. An adoption isn't shown as a cancellation.
