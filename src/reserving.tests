@@ -105,6 +105,31 @@ test "the others who asked are told of an adoption, and are next in line after a
   })
 }
 
+test "a form warns of a partner's hold, unless it's a reserved pair's Adoption pending" {
+  play(() => {
+    team = Team()
+    (ace, bea) = (team.publish("Ace"), team.publish("Bea"))
+    team.bond(ace, bea)
+    ask(ace, "A")
+    button = each("Record adoption", "Left another way")
+    team.reserve(ace, "A")
+    expect not warns_of_hold(team, ace, button)
+
+    team.hold(bea)  // for medical care
+    expect warns_of_hold(team, ace, button) and not warns_of_hold(team, bea, button)
+
+    team.cancel("A")  // Ace's hold is still Adoption pending.
+    expect warns_of_hold(team, bea, button)
+  })
+}
+
+fn warns_of_hold(team: Team, animal_id: Str, button: Str) -> Bool {
+  sam = team.staff.open_tab("/team/animals/{animal_id}")
+  sam.click(button)
+  expect sam.has_text(css("dialog"), "A bonded pair leave together.")
+  sam.has_text(css("dialog"), "Their partner is on hold.")
+}
+
 test "an adoption form is refused once the reservation has changed, but not for a new enquiry" {
   play(() => {
     team = Team()

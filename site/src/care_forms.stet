@@ -63,7 +63,10 @@ pub view DepartureForm(seen: Seen<Situation>, how: Departure, reserved_for: Text
     }
     if seen.value.partner is some((_, status)) {
       <p class="alert warning">
-        if status is :on_hold(_) { "Their partner is on hold. " }
+        // Reserving a pair puts both on hold as "Adoption pending", so that's no cause for a warning.
+        if status is :on_hold(hold) and not (seen.value.is_reserved and hold.reason is :adoption) {
+          "Their partner is on hold. "
+        }
         "A bonded pair leave together. If only one is leaving, end their bond first."
       </p>
     }
