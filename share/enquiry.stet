@@ -22,6 +22,7 @@ pub table Reason | label: Str {
   not_a_match    | "Not a match"
   no_longer_here | "No longer here"
   spam           | "Spam"
+  repeat         | "Repeat"
 }
 
 // A reservation is of that animal and any partner. `adopted` is closed too, by its adoption.

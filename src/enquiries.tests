@@ -34,7 +34,8 @@ test "a closed enquiry is listed apart with its reason, and stays closed" with t
     team.close("B", reason: :spam)
     sam = team.staff.open_tab("/team/enquiries")
     sam.click("Close: Visitor A")
-    expect sam.texts(css("option")) == ["Withdrew", "Not a match", "No longer here", "Spam"]
+    expect sam.texts(css("option"))
+      == ["Withdrew", "Not a match", "No longer here", "Spam", "Repeat"]
     sam.type("Reason", "not_a_match")
     sam.click("Close enquiry")
     expect senders(sam) == ["Visitor C"]
@@ -45,6 +46,20 @@ test "a closed enquiry is listed apart with its reason, and stays closed" with t
 
     expect team.contact("A") fails e and e.kind is :invalid
     expect team.close("A") fails e and e.message == "That enquiry is already closed."
+  })
+}
+
+test "staff can close any open enquiry as Repeat, even the only one" with test_tabs {
+  play(() => {
+    team = Team()
+    ace = team.publish("Ace")
+    ask(ace, "A")
+    if each(false, true) { team.reserve(ace, "A") }
+    sam = team.staff.open_tab("/team/animals/{ace}")
+    sam.click("Close: Visitor A")
+    sam.type("Reason", "repeat")
+    sam.click("Close enquiry")
+    expect sam.texts(css(".enquiries .badge")) == ["Closed: Repeat"]
   })
 }
 
