@@ -7,6 +7,7 @@ import ./access
 import ./account
 import ./enquiries { Progress }
 import ./pets
+import ./repeats
 import ./state { State }
 
 // By the shelter's calendar and clock.
@@ -20,6 +21,7 @@ pub data Entry {
   reserved: List<Text>,  // the names of those who are reserved for it, who may not be the same
   letter: Letter?,
   came: When,
+  asked_before: Date?,  // when its first came, if it's a repeat
   last_act: (Text, When)?,  // who, and when
 }
 
@@ -53,10 +55,11 @@ fn page_of(db: State, staff: Staff, ids: [Text], wanted: Int) -> Page {
   page_count = max(1, ids.size.ceil_div(page_size))
   number = wanted.clamp(1, page_count)
   shown = ids[(number - 1) * page_size..min(number * page_size, ids.size)]
-  Page { entries: shown.map(id => entry(db, staff, id)), number, page_count }
+  first_days = repeats.first_days(db, User.of_staff(staff), shown)
+  Page { entries: shown.map(id => entry(db, staff, id, first_days.get(id))), number, page_count }
 }
 
-fn entry(db: State, staff: Staff, id: Str) -> Entry {
+fn entry(db: State, staff: Staff, id: Str, asked_before: Date?) -> Entry {
   enquiry = access.enquiry(db, staff, id)
   Entry {
     id,
@@ -67,6 +70,7 @@ fn entry(db: State, staff: Staff, id: Str) -> Entry {
     reserved: if enquiry.stage is :reserved(animal_id) { names(db, staff, animal_id) } else { [] },
     letter: access.letter(db, User.of_staff(staff), id),
     came: when(db, enquiry.came_at),
+    asked_before,
     last_act: enquiry.last_act.map(act => (account.name_of(db, act.user_id), when(db, act.at))),
   }
 }

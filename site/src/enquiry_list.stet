@@ -25,6 +25,9 @@ view EnquiryRow(entry: Entry, offer: Seen<Situation>?) {
     <div class="row">
       <h3>{entry.letter?.name else "Details erased"}</h3>
       <span class="badge {tone(@stage)}">{@stage.label()}</span>
+      if entry.asked_before is some(day) {
+        <strong class="warning asked-before">"Asked before, on {locale.date(day)}"</strong>
+      }
     </div>
     <div class="row animals">
       for face in entry.animals { <PetChip face={face}/> }

@@ -1,0 +1,179 @@
+import calls { Seen }
+import test_tabs { css }
+import time
+import server/scenarios { anonymous, wait }
+import ./asking
+import ./enquiries
+import ./inbox { senders }
+import ./main { play }
+import ./settings { configure }
+import ./team { Team }
+
+with scenarios, test_tabs
+
+fn letter(initial: Str, email: Str = "", phone: Str = "") -> Letter {
+  Letter { name: "Visitor {initial}", email, phone, message: "A note from {initial}" }
+}
+
+fn enter(team: Team, animal_id: Str, initial: Str, email: Str = "", phone: Str = "") {
+  team.staff.send(Server.asking.enter(animal_id, letter(initial, email: email, phone: phone)))
+}
+
+// Returns each enquiry's mark, or "". The Enquiries screen has to agree with the animal's record.
+fn marks(team: Team, animal_id: Str) -> List<Text> {
+  on_record = marks_at(team, "/team/animals/{animal_id}")
+  expect on_record
+    == marks_at(team, "/team/enquiries") + marks_at(team, "/team/enquiries?is_open=false")
+  on_record
+}
+
+fn marks_at(team: Team, screen: Str) -> List<Text> {
+  sam = team.staff.open_tab(screen)
+  found = List.filled_by(senders(sam).size, n => {
+    sam.texts(css(".enquiries li:nth-child({n + 1}) .asked-before")).join("")
+  })
+
+  sam.close()
+  found
+}
+
+fn march(day: Int) -> Text { "Asked before, on Mar {day}, 2027" }
+
+test "a repeat is New, in its own place with its own words, and is marked with its first's date" {
+  play(() => {
+    team = Team()
+    ace = team.publish("Ace")
+    anonymous().send(Server.asking.send(ace, letter("A", email: "a@example.org")))
+    wait(48h)
+    sam = team.staff.open_tab("/team/animals/{ace}")
+    sam.click("Add an enquiry")
+    sam.type("Name", "Someone else")
+    sam.type("Email address", " A@Example.org ")
+    sam.type("Message", "Any news?")
+    sam.click("Save enquiry")
+    expect senders(sam) == ["Visitor A", "Someone else"]
+    expect sam.texts(css(".enquiries .badge")) == ["New", "New"]
+    expect sam.texts(css(".email, .message"))
+      == ["a@example.org", "A note from A", "A@Example.org", "Any news?"]
+    expect marks(team, ace) == ["", march(1)]
+  })
+}
+
+test "numbers are compared by their digits alone, and names not at all" {
+  play(() => {
+    team = Team()
+    ace = team.publish("Ace")
+    enter(team, ace, "X", phone: "(555) 010-0100")
+    enter(team, ace, "X", email: "b@example.org", phone: "555 0100100")
+    enter(team, ace, "X", phone: "+1 555 010 0100")
+    for _ in 0..2 { enter(team, ace, "X", phone: "ask at the desk") }
+    expect marks(team, ace) == ["", march(1), "", "", ""]
+  })
+}
+
+test "blank addresses don't match, nor those that differ by more than the capitals A to Z" {
+  play(() => {
+    team = Team()
+    ace = team.publish("Ace")
+    (one, other) = each(
+      ("  ", "  "),
+      ("\u{a0}", "\u{a0}"),
+      ("zoë@example.org", "zoË@example.org"),
+      ("a.b@example.org", "ab@example.org"),
+    )
+    enter(team, ace, "A", email: one, phone: "1")
+    enter(team, ace, "B", email: other, phone: "01")
+    expect marks(team, ace) == ["", ""]
+  })
+}
+
+test "a repeat has to share an animal with its first" {
+  play(() => {
+    team = Team()
+    [ace, bea, cub] = ["Ace", "Bea", "Cub"].map(name => team.publish(name)) else never
+    enter(team, ace, "A", email: "a@example.org")
+    wait(24h)
+    enter(team, cub, "B", email: "a@example.org")
+    expect marks_at(team, "/team/enquiries") == ["", ""]
+
+    team.bond(ace, bea)
+    enter(team, bea, "C", email: "a@example.org")
+    expect marks_at(team, "/team/enquiries") == ["", "", march(1)]
+
+    team.part(ace)  // A is then no longer on Bea's record, but is still C's first.
+    expect marks_at(team, "/team/animals/{bea}") == [march(1)]
+  })
+}
+
+test "a bond doesn't make a repeat of an enquiry that came before it" {
+  play(() => {
+    team = Team()
+    (ace, bea) = (team.publish("Ace"), team.publish("Bea"))
+    enter(team, ace, "A", email: "a@example.org")
+    enter(team, bea, "B", email: "a@example.org")
+    team.bond(ace, bea)
+    expect marks(team, ace) == ["", ""]
+  })
+}
+
+test "the marks go by the enquiries that are open now" {
+  play(() => {
+    team = Team()
+    ace = team.publish("Ace")
+    for initial in ["A", "B", "C"] {
+      enter(team, ace, initial, email: "a@example.org")
+      wait(24h)
+    }
+
+    expect marks(team, ace) == ["", march(1), march(1)]
+    team.reserve(ace, "A")
+    expect marks(team, ace) == ["", march(1), march(1)]
+
+    seen = Seen.of(team.progress("C"))
+    team.close("A", reason: :withdrew)
+    expect marks(team, ace) == ["", march(2), ""]  // A is now listed last.
+
+    team.staff.send(Server.enquiries.close(seen, :repeat))  // Its new mark doesn't get in the way.
+    sam = team.staff.open_tab("/team/animals/{ace}")
+    expect senders(sam) == ["Visitor B", "Visitor C", "Visitor A"]
+    expect sam.texts(css(".enquiries .badge")) == ["New", "Closed: Repeat", "Closed: Withdrew"]
+    expect marks(team, ace) == ["", "", ""]
+  })
+}
+
+test "a first is the oldest that the repeat matches itself" {
+  play(() => {
+    team = Team()
+    ace = team.publish("Ace")
+    enter(team, ace, "A", email: "a@example.org")
+    wait(24h)
+    enter(team, ace, "B", email: "a@example.org", phone: "555-0100")
+    wait(24h)
+    enter(team, ace, "C", phone: "555-0100")
+    expect marks(team, ace) == ["", march(1), march(2)]
+  })
+}
+
+test "the mark has the shelter's date" {
+  play(() => {
+    team = Team()
+    configure(shelter => shelter.time_zone = "America/Los_Angeles")
+    ace = team.publish("Ace")
+    wait((time.parse("2027-03-02T07:59:00Z") else never) - Clock.now())
+    enter(team, ace, "A", email: "a@example.org")
+    wait(2m)
+    enter(team, ace, "B", email: "a@example.org")
+    expect marks(team, ace) == ["", march(1)]
+  })
+}
+
+test "a first may be on an earlier page" {
+  play(() => {
+    team = Team()
+    ace = team.publish("Ace")
+    for n in 0..50 { enter(team, ace, "{n}", phone: "{n}") }
+    wait(24h)
+    for n in [50, 7] { enter(team, ace, "{n}", phone: "{n}") }
+    expect marks_at(team, "/team/enquiries?page=2") == ["", march(1)]
+  })
+}
