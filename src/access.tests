@@ -86,6 +86,27 @@ test "only staff can tell who asked about an animal, or what they wrote" with sc
   })
 }
 
+test "nobody but staff can learn that someone has asked, by asking in their name" with scenarios {
+  set_time_limit(5m)
+  two_worlds.run(play, worlds => {
+    team = Team()
+    ace = team.publish("Ace")
+    outsiders = [team.volunteer, anonymous()]
+    _ = worlds.secretly_either(
+      owner: team.staff,
+      outsiders: outsiders,
+      () => anonymous().post_call(Server.asking.send(ace, letter_from("1"))),
+      () => anonymous().post_call(Server.asking.send(ace, letter_from("2"))),
+    )
+
+    for outsider in outsiders {
+      expect outsider.send(Server.asking.send(ace, letter_from("1"))) is none
+    }
+
+    try_awkward_calls(outsiders, team, ace)
+  })
+}
+
 test "a visitor can't tell what an unreleased edit says, even of an animal they can see"
     with scenarios {
   set_time_limit(5m)

@@ -1,5 +1,6 @@
 // How an enquiry comes in.
 import calls
+import time { Date }
 import server/account { is_email }
 import server/backend { Staff, Tx, User }
 import server/private_rows { Private }
@@ -7,17 +8,19 @@ import ../share/enquiry { Letter }
 import ./access
 import ./care
 import ./listings
+import ./repeats
 import ./state { Act, Enquiry, State, daily_enquiries }
 
-// This is the public form, so whoever uses it counts as a visitor.
+// This is the public form, so whoever uses it counts as a visitor. If it's a repeat, staff get the
+// date of its first. Nobody else does, since they could have typed someone else's address.
 // allow(mass-assignment): a Letter has only what its sender writes.
 export mutation send(
-  _user: User?,
+  user: User?,
   edit db: State,
   edit tx: Tx,
   animal_id: Text,
   letter: Letter,
-) by anyone {
+) -> Date? by anyone {
   claim succeeds
     == (listings.is_available(old db, animal_id)
       and (old db).enquiries_sent_on((old db).today(tx.now)) < 200
@@ -37,24 +40,35 @@ export mutation send(
     fail calls.invalid("We can't take any more enquiries online today. Please phone or visit us.")
   }
 
-  add(
-    edit db,
-    edit tx,
-    Enquiry { animal_id, partner_id, came_at: tx.now, counted_on: today },
-    letter,
-  )
+  enquiry = Enquiry { animal_id, partner_id, came_at: tx.now, counted_on: today }
+  id = add(edit db, edit tx, enquiry, letter)
+  repeats.first_day(db, try user, id)
 }
 
-// This is for someone who phones or walks in.
+// This is for someone who phones or walks in. If it's a repeat, it returns the date of its first.
 // allow(mass-assignment): a Letter has only what its sender says.
-export mutation enter(staff: Staff, edit db: State, edit tx: Tx, animal_id: Text, letter: Letter) {
+export mutation enter(
+  staff: Staff,
+  edit db: State,
+  edit tx: Tx,
+  animal_id: Text,
+  letter: Letter,
+) -> Date? {
   claim succeeds == ((old db).animals.row(animal_id)?.is_here() == true and can_be_answered(letter))
   claim if succeeds { gains_enquiry(old db, db, animal_id) }
 
-  take_down(staff, edit db, edit tx, animal_id, letter)
+  id = take_down(staff, edit db, edit tx, animal_id, letter)
+  repeats.first_day(db, User.of_staff(staff), id)
 }
 
-pub fn take_down(staff: Staff, edit db: State, edit tx: Tx, animal_id: Str, letter: Letter) {
+// Returns the new enquiry's id.
+pub fn take_down(
+  staff: Staff,
+  edit db: State,
+  edit tx: Tx,
+  animal_id: Str,
+  letter: Letter,
+) -> Text {
   animal = access.managed_animal(db, staff, animal_id)
   care.check_is_here(animal)
   last_act = Act(edit tx)
@@ -66,11 +80,12 @@ pub fn take_down(staff: Staff, edit db: State, edit tx: Tx, animal_id: Str, lett
   )
 }
 
-fn add(edit db: State, edit tx: Tx, enquiry: Enquiry, letter: Letter) {
+fn add(edit db: State, edit tx: Tx, enquiry: Enquiry, letter: Letter) -> Text {
   check_can_be_answered(letter)
   id = tx.new_id()
   db.add_enquiry(id, enquiry)
   db.letters.insert(id, Private("staff", letter))
+  id
 }
 
 fn check_can_be_answered(letter: Letter) {

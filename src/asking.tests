@@ -61,7 +61,7 @@ test "each field can be as long as its limit" {
       message: "é".repeat(1_000),
     }
 
-    anonymous().send(Server.asking.send(Team().publish("Ace"), letter))
+    _ = anonymous().send(Server.asking.send(Team().publish("Ace"), letter))
     expect saved_count() == 1
   })
 }

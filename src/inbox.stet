@@ -21,7 +21,7 @@ pub data Entry {
   reserved: List<Text>,  // the names of those who are reserved for it, who may not be the same
   letter: Letter?,
   came: When,
-  asked_before: Date?,  // when its first came, if it's a repeat
+  asked_before: Date?,      // when its first came, if it's a repeat
   last_act: (Text, When)?,  // who, and when
 }
 

@@ -82,7 +82,7 @@ test "the enquiries fit a phone, when each text is one word that's as long as is
     team.bond(ace, bea)
     email = "{word[..64]}@{word[..60]}.{word[..60]}.{word[..63]}.org"
     letter = Letter { name: word[..80], email, phone: word[..30], message: word }
-    for _ in 0..2 { admin.send(Server.asking.enter(ace, letter)) }
+    for _ in 0..2 { _ = admin.send(Server.asking.enter(ace, letter)) }
     first = admin.send(Server.inbox.list(true, 1)).entries[0].progress
     admin.send(Server.reservations.reserve(team.seen(ace), Seen.of(first)))
     for n in 0..400 { team.enter(ace, "{n}") }  // so that there are buttons for many pages

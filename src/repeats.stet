@@ -12,6 +12,9 @@ type Contact = address(Text) | number(List<u8>)
 // Two enquiries match if they have one of these in common.
 data Clue { animal_id: Text, contact: Contact }
 
+// Returns the shelter's date when the enquiry's first came, if it's a repeat and the user is staff.
+pub fn first_day(db: State, user: User, id: Text) -> Date? { first_days(db, user, [id]).get(id) }
+
 // Returns, for each of the enquiries that's a repeat, the shelter's date when its first came. It
 // takes a whole page of them, so that the older ones are only gone through once.
 pub fn first_days(db: State, user: User, ids: [Text]) -> Map<Text, Date> {

@@ -1,4 +1,5 @@
 import calls { Seen }
+import tasks
 import test_tabs { css }
 import time
 import server/scenarios { anonymous, wait }
@@ -16,7 +17,7 @@ fn letter(initial: Str, email: Str = "", phone: Str = "") -> Letter {
 }
 
 fn enter(team: Team, animal_id: Str, initial: Str, email: Str = "", phone: Str = "") {
-  team.staff.send(Server.asking.enter(animal_id, letter(initial, email: email, phone: phone)))
+  _ = team.staff.send(Server.asking.enter(animal_id, letter(initial, email: email, phone: phone)))
 }
 
 // Returns each enquiry's mark, or "". The Enquiries screen has to agree with the animal's record.
@@ -37,13 +38,16 @@ fn marks_at(team: Team, screen: Str) -> List<Text> {
   found
 }
 
+const notice =
+  "We already have this person's enquiry of Mar 1, 2027, and it keeps its place in line."
+
 fn march(day: Int) -> Text { "Asked before, on Mar {day}, 2027" }
 
 test "a repeat is New, in its own place with its own words, and is marked with its first's date" {
   play(() => {
     team = Team()
     ace = team.publish("Ace")
-    anonymous().send(Server.asking.send(ace, letter("A", email: "a@example.org")))
+    _ = anonymous().send(Server.asking.send(ace, letter("A", email: "a@example.org")))
     wait(48h)
     sam = team.staff.open_tab("/team/animals/{ace}")
     sam.click("Add an enquiry")
@@ -51,6 +55,7 @@ test "a repeat is New, in its own place with its own words, and is marked with i
     sam.type("Email address", " A@Example.org ")
     sam.type("Message", "Any news?")
     sam.click("Save enquiry")
+    expect sam.is_visible("Saved. {notice}")
     expect senders(sam) == ["Visitor A", "Someone else"]
     expect sam.texts(css(".enquiries .badge")) == ["New", "New"]
     expect sam.texts(css(".email, .message"))
@@ -175,5 +180,70 @@ test "a first may be on an earlier page" {
     wait(24h)
     for n in [50, 7] { enter(team, ace, "{n}", phone: "{n}") }
     expect marks_at(team, "/team/enquiries?page=2") == ["", march(1)]
+  })
+}
+
+test "staff aren't told of a first when there's none that's open" {
+  play(() => {
+    team = Team()
+    ace = team.publish("Ace")
+    enter(team, ace, "A", phone: "555-0100")
+    team.close("A")
+    sam = team.staff.open_tab("/team/animals/{ace}")
+    sam.click("Add an enquiry")
+    sam.type("Name", "Visitor B")
+    sam.type("Phone number", "555-0100")
+    sam.click("Save enquiry")
+    expect senders(sam) == ["Visitor B", "Visitor A"] and not sam.screen().contains("We already")
+  })
+}
+
+test "on the public page, only staff are told of a first" {
+  play(() => {
+    team = Team()
+    ace = team.publish("Ace")
+    enter(team, ace, "A", email: "a@example.org")
+    wait(48h)
+    who = each(0..3)
+    (is_staff, is_repeat) = (who == 2, each(false, true))
+    tab = [anonymous(), team.volunteer, team.staff][who].open_tab("/animals/{ace}")
+    tab.type("Name", "Visitor B")
+    tab.type("Email address", if is_repeat { "a@example.org" } else { "b@example.org" })
+    tab.click("Send enquiry")
+    usual = "If you've asked before and are still waiting, you keep your place in line."
+    expect tab.texts(css(".ask p")) == [
+      "Thank you. We have your enquiry, and will be in touch.",
+      if is_staff and is_repeat { notice } else { usual },
+    ]
+
+    expect marks(team, ace) == ["", if is_repeat { march(1) } else { "" }]
+  })
+}
+
+test "of three staff who enter the same person at once, two are told of the first" {
+  play(() => {
+    team = Team()
+    entering = Server.asking.enter(team.publish("Ace"), letter("A", phone: "555-0100"))
+    simulate(only: [], () => {
+      days = tasks.map_index(3, _ => team.staff.send(entering))
+      expect days.count(day => day is none) == 1
+      entries = team.staff.send(Server.inbox.list(true, 1)).entries
+      expect entries.map(it => it.asked_before is not none) == [false, true, true]
+    })
+  })
+}
+
+test "an enquiry whose reply is lost isn't taken for a repeat of itself" {
+  play(() => {
+    team = Team()
+    ace = team.publish("Ace")
+    sam = team.staff.open_tab("/team/animals/{ace}")
+    sam.click("Add an enquiry")
+    sam.type("Name", "Visitor A")
+    sam.type("Phone number", "555-0100")
+    sam.set_network(:lost_reply(1))
+    sam.click("Save enquiry")
+    expect scenarios.becomes_true(30s, () => not sam.is_visible("Save enquiry"))
+    expect not sam.screen().contains("We already") and marks(team, ace) == [""]
   })
 }

@@ -61,8 +61,8 @@ export mutation load(staff: Staff, edit db: State, edit tx: Tx) {
 
   bonds.pair_up(staff, edit db, edit tx, ids.get("Miso") else never, ids.get("Tofu") else never)
   bonds.pair_up(staff, edit db, edit tx, ids.get("Pickle") else never, ids.get("Bean") else never)
-  asking.take_down(staff, edit db, edit tx, ids.get("Barnaby") else never, about_barnaby)
-  asking.take_down(staff, edit db, edit tx, ids.get("Miso") else never, about_miso)
+  _ = asking.take_down(staff, edit db, edit tx, ids.get("Barnaby") else never, about_barnaby)
+  _ = asking.take_down(staff, edit db, edit tx, ids.get("Miso") else never, about_miso)
 }
 
 spec fn releases_are_recorded(db: State, was: State) -> Bool {

@@ -70,7 +70,7 @@ pub fn Team.bond(self, id: Str, partner_id: Str) {
 }
 
 pub fn Team.enter(self, animal_id: Str, initial: Str) {
-  @staff.send(Server.asking.enter(animal_id, letter_from(initial)))
+  _ = @staff.send(Server.asking.enter(animal_id, letter_from(initial)))
 }
 
 // Finds Visitor A's enquiry, if `initial` is "A".
@@ -120,7 +120,7 @@ pub fn letter_from(initial: Str) -> Letter {
 }
 
 pub fn ask(animal_id: Str, initial: Str) {
-  anonymous().send(Server.asking.send(animal_id, letter_from(initial)))
+  _ = anonymous().send(Server.asking.send(animal_id, letter_from(initial)))
 }
 
 // Returns the names on each card that a visitor is sent, as in "Ace & Bea".

@@ -63,7 +63,8 @@ pub view DepartureForm(seen: Seen<Situation>, how: Departure, reserved_for: Text
     }
     if seen.value.partner is some((_, status)) {
       <p class="alert warning">
-        // Reserving a pair puts both on hold as "Adoption pending", so that's no cause for a warning.
+        // Reserving a pair puts both on hold as "Adoption pending", so that's no cause for a
+        // warning.
         if status is :on_hold(hold) and not (seen.value.is_reserved and hold.reason is :adoption) {
           "Their partner is on hold. "
         }

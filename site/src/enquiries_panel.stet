@@ -1,12 +1,13 @@
 // The enquiries on an animal's record, which only staff see.
 import calls
+import widgets/toasts
 import ../../src/asking
 import ../../src/inbox
 import ../../src/records { Record }
 import ./care_panel { names }
 import ./enquiry_list { EnquiryList }
 import ./layout { FormDialog }
-import ./letter_fields { LetterFields }
+import ./letter_fields { LetterFields, repeat_notice }
 
 pub view EnquiriesPanel(record: Record) {
   var page = 1
@@ -47,7 +48,10 @@ view AddButton(record: Record) {
         data-never-store=""
         autocomplete="off"
         on.submit={
-          await Server.asking.enter(record.situation.id, form)
+          first_day = await Server.asking.enter(record.situation.id, form)
+
+          // It stays for long enough to be passed on to a caller.
+          if first_day is some(day) { toasts.show("Saved. {repeat_notice(day)}", duration: 30s) }
           @is_adding = false
         }
       >

@@ -1,9 +1,10 @@
 // The profile that a visitor reads.
 import icons { Icon }
+import time { Date }
 import ../../src/asking
 import ../../src/gallery
 import ../../src/settings
-import ./letter_fields { LetterFields }
+import ./letter_fields { LetterFields, repeat_notice }
 import ./pet_card { names }
 import ./portrait { Portrait }
 import ./profile_view { ProfileText }
@@ -46,6 +47,7 @@ view PetScreen(id: Text) at "/animals/{id}" in PublicFrame {
 
 view AskPanel(id: Text, names: Str) {
   var is_sent = false
+  var first_day: Date? = none  // Only staff are sent this.
 
   <section class="card stack ask" aria-label="Enquiry">
     <h2>"Ask about {names}"</h2>
@@ -53,11 +55,16 @@ view AskPanel(id: Text, names: Str) {
       <p class="alert success" role="status">
         "Thank you. We have your enquiry, and will be in touch."
       </p>
+      if @first_day is some(day) {
+        <p>{repeat_notice(day)}</p>
+      } else {
+        <p>"If you've asked before and are still waiting, you keep your place in line."</p>
+      }
     } else {
       <form
         data-never-store=""
         on.submit={
-          await Server.asking.send(id, form)
+          @first_day = await Server.asking.send(id, form)
           @is_sent = true
         }
       >
