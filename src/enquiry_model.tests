@@ -1,21 +1,28 @@
 // Plays generated steps with three animals, and compares the server with a plain model of the
-// rules for enquiries and reservations.
+// rules for enquiries, repeats and reservations.
 import calls { Seen }
 import random
-import server/scenarios
+import time { Date }
+import server/scenarios { anonymous, wait }
+import ../share/enquiry { Letter }
 import ../share/status { Departure, HoldReason }
+import ./asking
 import ./care
 import ./chores
 import ./inbox
 import ./main { play }
-import ./team { Team, ask }
+import ./team { Team }
 
 type Number = Int where 0 <= it < 3
 
+// Whose address and whose number an enquiry gives. 0 is none, and an enquiry that has neither is
+// still taken, with words in place of a number.
+data Sender { address: Number, number: Number }
+
 // Enquiries are counted back from the latest, so that most steps find an open one.
 type Step =
-  | ask(Number)
-  | enter(Number)
+  | ask(Number, Sender)
+  | enter(Number, Sender)
   | contact(Number)
   | close(Number)
   | reserve(Number, Number)
@@ -33,7 +40,13 @@ type Steps = List<Step> where it.size <= 25
 data Pet { id: Text, partner: Int, hold: HoldReason? = none, is_gone: Bool = false }
 
 // Only the enquiry knows of a reservation here.
-data Asked { about: List<Int>, label: Text = "New", reserved: List<Int> = [] }
+data Asked {
+  about: List<Int>,
+  sender: Sender,
+  day: Date,
+  label: Text = "New",
+  reserved: List<Int> = [],
+}
 
 data Model { pets: List<Pet>, asked: List<Asked> = [] }
 
@@ -45,12 +58,13 @@ test "whatever happens, in any order, enquiries and reservations follow their ru
 
 test "they also follow them through a run of 600 steps" with scenarios {
   set_time_limit(5m)
-  var rng = random.new(1)
+  var rng = random.new(1), numbers = random.new(2)
   compare(List.filled_by(600, _ => {
     (n, m) = (Number.of(rng.below(3)) else never, Number.of(rng.below(3)) else never)
+    sender = Sender { address: m, number: Number.of(numbers.below(3)) else never }
     choices: List<Step> = [
-      :ask(n),
-      :enter(n),
+      :ask(n, sender),
+      :enter(n, sender),
       :contact(m),
       :close(m),
       :reserve(n, m),
@@ -74,21 +88,29 @@ fn compare(steps: [Step]) {
   play(() => {
     team = Team()
     var model = Model { pets: List.filled_by(3, n => Pet { id: team.publish("Pet"), partner: n }) }
-    first: List<Step> = [:ask(0), :ask(1), :ask(0)]
+    sender = Sender { address: 1, number: 1 }
+    first: List<Step> = [:ask(0, sender), :ask(1, sender), :ask(0, sender)]
     for step in first + steps {
       is_refused = send(team, model, step) fails e and e.kind is :invalid | :not_found
       expect is_refused != model.allows(step)
       if not is_refused { model.apply(step) }
       expect_same(team, model)
+      if step is :ask(_, _) | :enter(_, _) { wait(7h) }  // so that the firsts' dates differ
     }
   })
 }
 
 fn send(team: Team, model: Model, step: Step) {
-  (ids, next) = (model.pets.map(pet => copy pet.id), "{model.asked.size}")
+  (ids, next) = (model.pets.map(pet => copy pet.id), model.asked.size)
   match step {
-    :ask(n) => ask(ids[n], next)
-    :enter(n) => team.enter(ids[n], next)
+    :ask(n, sender) => {
+      told = anonymous().send(Server.asking.send(ids[n], letter(next, sender)))
+      expect told is none
+    }
+    :enter(n, sender) => {
+      told = team.staff.send(Server.asking.enter(ids[n], letter(next, sender)))
+      expect told == model.first_day(next, model.pair(n), sender)
+    }
     :contact(back) => team.contact("{model.latest(back)}")
     :close(back) => team.close("{model.latest(back)}")
     :reserve(n, back) => team.reserve(ids[n], "{model.latest(back)}")
@@ -102,10 +124,22 @@ fn send(team: Team, model: Model, step: Step) {
   }
 }
 
+// The same address or number is written in different ways from one enquiry to the next.
+fn letter(i: Int, sender: Sender) -> Letter {
+  (a, n) = (sender.address, sender.number)
+  addresses: List<Text> = ["p{a}@example.org", " P{a}@Example.ORG ", "p{a}@EXAMPLE.org  "]
+  numbers: List<Text> = ["555010{n}", "(555) 010-{n}"]
+  Letter {
+    name: "Visitor {i}",
+    email: if a == 0 { " ".repeat(i % 2) } else { copy addresses[i % 3] },
+    phone: if n == 0 { "at the desk" } else { copy numbers[i % 2] },
+  }
+}
+
 fn Model.allows(self, step: Step) -> Bool {
   match step {
-    :ask(n) => @is_shown(n)
-    :enter(n) | :hold(n) | :depart(n, _) => not @pets[n].is_gone
+    :ask(n, _) => @is_shown(n)
+    :enter(n, _) | :hold(n) | :depart(n, _) => not @pets[n].is_gone
     :contact(back) => @asked[@latest(back)].label == "New"
     :close(back) => @asked[@latest(back)].is_open()
     :reserve(n, back) => @is_free(n)
@@ -121,7 +155,9 @@ fn Model.allows(self, step: Step) -> Bool {
 
 fn Model.apply(edit self, step: Step) {
   match step {
-    :ask(n) | :enter(n) => @asked.push(Asked { about: @pair(n) })
+    :ask(n, sender) | :enter(n, sender) => {
+      @asked.push(Asked { about: @pair(n), sender, day: time.date(Clock.now()) })
+    }
     :contact(back) | :cancel(back) => @relabel(@latest(back), "Contacted")
     :close(back) => @relabel(@latest(back), "Closed: Withdrew")
     :reserve(n, back) => {
@@ -172,18 +208,33 @@ fn expect_same(team: Team, model: Model) {
   }
 }
 
-fn labels(page: inbox.Page) -> List<Text> {
-  page.entries.map(it => "{it.letter?.name else ""}: {it.progress.stage.label()}")
+fn labels(page: inbox.Page) -> List<(Text, Date?)> {
+  page.entries.map(
+    it => ("{it.letter?.name else ""}: {it.progress.stage.label()}", it.asked_before)
+  )
 }
 
-fn Model.labels(self, numbers: [Int]) -> List<Text> {
-  numbers[..min(numbers.size, 50)].map(i => "Visitor {i}: {@asked[i].label}")
+fn Model.labels(self, numbers: [Int]) -> List<(Text, Date?)> {
+  numbers[..min(numbers.size, 50)].map(i => {
+    asked = @asked[i]
+    mark = if asked.is_open() { @first_day(i, asked.about, asked.sender) } else { none }
+    ("Visitor {i}: {asked.label}", mark)
+  })
+}
+
+fn Model.first_day(self, i: Int, about: [Int], sender: Sender) -> Date? {
+  @asked[..i].first_where(older => {
+    older.is_open()
+      and older.about.any(n => about.has(n))
+      and ((sender.address != 0 and sender.address == older.sender.address)
+        or (sender.number != 0 and sender.number == older.sender.number))
+  })?.day
 }
 
 fn Asked.is_open(self) -> Bool { not @label.starts_with("Closed") }
 
 fn Model.relabel(edit self, i: Int, label: Str, reserved: List<Int> = []) {
-  @asked[i] = Asked { about: @asked[i].about, label, reserved }
+  @asked[i] = Asked { ..@asked[i], label, reserved }
 }
 
 fn Model.latest(self, back: Int) -> Int { @asked.size - 1 - back }
