@@ -39,6 +39,9 @@ pub fn open_enquiries(db: State, user: User) -> List<(Text, Enquiry)> {
 // Returns none if the letter has been erased, and also if the user isn't staff.
 pub fn letter(db: State, user: User, enquiry_id: Str) -> Letter? {
   claim if user.role < Role.staff.rank() { result is none }
+  claim if user.role >= Role.staff.rank() {
+    (result is none) == (db.letters.row(enquiry_id) is none)
+  }
 
   if user.role < Role.staff.rank() { return none }
   stored = try db.letters.get(enquiry_id)

@@ -9,6 +9,7 @@ import ./access
 import ./care
 import ./listings
 import ./repeats
+import ./roles { Role }
 import ./state { Act, Enquiry, State, daily_enquiries }
 
 // This is the public form, so whoever uses it counts as a visitor. If it's a repeat, staff get the
@@ -26,7 +27,11 @@ export mutation send(
       and (old db).enquiries_sent_on((old db).today(tx.now)) < 200
       and can_be_answered(letter))
 
-  claim if succeeds { gains_enquiry(old db, db, animal_id) }
+  claim if succeeds { gains_enquiry(old db, db, animal_id, letter) }
+  claim if succeeds { tells_of_first(old db, db, user, result) }
+  claim if succeeds and result is not none {
+    user is some(member) and member.role >= Role.staff.rank()
+  }
 
   // These are all that the shares and the public pages are made from.
   claim identical(db.animals, old db.animals)
@@ -55,7 +60,8 @@ export mutation enter(
   letter: Letter,
 ) -> Date? {
   claim succeeds == ((old db).animals.row(animal_id)?.is_here() == true and can_be_answered(letter))
-  claim if succeeds { gains_enquiry(old db, db, animal_id) }
+  claim if succeeds { gains_enquiry(old db, db, animal_id, letter) }
+  claim if succeeds { tells_of_first(old db, db, User.of_staff(staff), result) }
 
   id = take_down(staff, edit db, edit tx, animal_id, letter)
   repeats.first_day(db, User.of_staff(staff), id)
@@ -104,8 +110,9 @@ spec fn can_be_answered(letter: Letter) -> Bool {
   if letter.email.is_blank() { not letter.phone.is_blank() } else { is_email(letter.email.trim()) }
 }
 
-// There's a New enquiry about the animal and its partner, and no other has changed.
-spec fn gains_enquiry(before: State, after: State, animal_id: Text) -> Bool {
+// There's a New enquiry about the animal and its partner, with those words, and no other has
+// changed.
+spec fn gains_enquiry(before: State, after: State, animal_id: Text, letter: Letter) -> Bool {
   any id: Text {
     before.enquiries.row(id) is none
       and after.enquiries.row(id) is some(enquiry)
@@ -113,5 +120,17 @@ spec fn gains_enquiry(before: State, after: State, animal_id: Text) -> Bool {
       and enquiry.animal_id == animal_id
       and enquiry.partner_id == before.animals.row(animal_id)?.partner_id
       and after.enquiries.differs_only_at(before.enquiries, id)
+      and after.letters.row(id) == Private("staff", letter)
+      and after.letters.differs_only_at(before.letters, id)
+  }
+}
+
+// The reply is the new enquiry's mark, as far as the user may read it.
+spec fn tells_of_first(before: State, after: State, user: User?, reply: Date?) -> Bool {
+  member = user else return reply is none
+  every id: Text {
+    if before.enquiries.row(id) is none and after.enquiries.row(id) is not none {
+      repeats.is_right_mark(after, member, id, reply)
+    }
   }
 }

@@ -12,6 +12,7 @@ import ./featured
 import ./listings
 import ./listings { Listing }
 import ./pets
+import ./roles { Role }
 import ./state
 import ./state { State }
 

@@ -29,12 +29,16 @@ pub data Page { entries: List<Entry>, number: Size, page_count: Size }
 
 // Returns the open enquiries oldest first, or else the closed ones newest first.
 export query list(staff: Staff, db: State, is_open: Bool, page: Int) -> Page {
+  claim if succeeds { has_right_marks(db, staff, result) }
+
   ids = db.enquiry_ids(is_open)
   page_of(db, staff, if is_open { ids } else { ids.reversed() }, page)
 }
 
 // Returns the enquiries about an animal or its present partner, with the open ones first.
 export query on_record(staff: Staff, db: State, animal_id: Text, page: Int) -> Page {
+  claim if succeeds { has_right_marks(db, staff, result) }
+
   var ids = Set.of(ids_about(db, animal_id))
   if access.managed_animal(db, staff, animal_id).partner_id is some(partner_id) {
     for id in ids_about(db, partner_id) { ids.add(id) }
@@ -52,6 +56,8 @@ fn ids_about(db: State, animal_id: Str) -> List<Text> {
 
 // A list can shrink while it's being read, so a page that's past its end gives the last one.
 fn page_of(db: State, staff: Staff, ids: [Text], wanted: Int) -> Page {
+  claim if succeeds { has_right_marks(db, staff, result) }
+
   page_count = max(1, ids.size.ceil_div(page_size))
   number = wanted.clamp(1, page_count)
   shown = ids[(number - 1) * page_size..min(number * page_size, ids.size)]
@@ -83,4 +89,12 @@ fn names(db: State, staff: Staff, animal_id: Str) -> List<Text> {
 fn when(db: State, at: Moment) -> When {
   local = db.local_time(at)
   When { day: local.date, time: local.time }
+}
+
+// ## What the claims mean
+
+spec fn has_right_marks(db: State, staff: Staff, page: Page) -> Bool {
+  every shown in page.entries {
+    repeats.is_right_mark(db, User.of_staff(staff), shown.id, shown.asked_before)
+  }
 }

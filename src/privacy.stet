@@ -65,6 +65,30 @@ pub fn asking_keeps_secrets(
   )
 }
 
+// Nobody but staff can learn who has asked, by asking in their name. The two shelters have had as
+// many enquiries today, but those may be from anyone, and about any animal.
+pub fn asking_again_keeps_secrets(
+  edit a: State,
+  edit b: State,
+  user: User?,
+  edit tx_a: Tx,
+  edit tx_b: Tx,
+  id: Text,
+  letter: Letter,
+) -> ProofOnly<Bool> fails nothing {
+  claim result
+
+  (today_a, today_b) = (a.today(tx_a.now), b.today(tx_b.now))
+  (sent_a, sent_b) = (a.enquiries_sent_on(today_a), b.enquiries_sent_on(today_b))
+  spec is_outsider = user is not some(member) or member.role < Role.staff.rank()
+  spec are_alike = look_alike(a, b) and sent_a == sent_b
+  first = outcome(() => asking.send(user, edit a, edit tx_a, id, letter))
+  second = outcome(() => asking.send(user, edit b, edit tx_b, id, letter))
+  prove if is_outsider and first is :replied(day) { day is none }
+  prove if is_outsider and second is :replied(day) { day is none }
+  proof_only(if is_outsider and are_alike { identical(first, second) })
+}
+
 // A refusal is compared too, since it could give a secret away.
 type Outcome<T, E> = replied(T) | refused(E)
 
