@@ -1,6 +1,6 @@
 # Fair Turns
 
-An animal shelter's adoption page that shares its daily featured places fairly, and keeps bonded pairs together. Volunteers write profiles. Staff release them, record holds, adoptions and bonds, and confirm the list that the app proposes each day. Visitors need no account, and can ask about an animal from its page. Staff answer those enquiries, and reserve an animal for one of them at a time.
+An animal shelter's adoption page that shares its daily featured places fairly, and keeps bonded pairs together. Volunteers write profiles. Staff release them, record holds, adoptions and bonds, and confirm the list that the app proposes each day. Visitors need no account, and can ask about an animal from its page. Staff answer those enquiries, see who has asked before, and reserve an animal for one of them at a time.
 
 Each day's places are split equally among the available animals, with a pair counting as one. Those parts add up to an animal's *fair share*, and the places go to whoever's featured days are furthest behind it. NOTES.md has the rules, and the choices that the brief left open.
 
@@ -39,6 +39,11 @@ These hold for every input, given that Stet's store and sign-in work as document
 - An enquiry is only closed by Close for that enquiry (src/main.stet), or as "Adopted" by the adoption of the animal that's reserved for it.
 - Only one function can read what someone wrote, and it gives a volunteer nothing. A volunteer's "Needs attention" has no enquiries, and their record of an animal doesn't name whom it's reserved for.
 
+**Repeats** (src/repeats.stet, src/inbox.stet, src/asking.stet)
+- On every page of enquiries that staff are sent, one is marked "Asked before" just when it's open and matches an older open one, as NOTES.md defines that. The mark has the date of the oldest that it matches. Staff who save a repeat are sent that date, and otherwise get none.
+- Being a repeat has no bearing on whether an enquiry is accepted. It's saved with its own words, and no other enquiry, or what was written in it, changes.
+- A visitor or a volunteer who sends an enquiry gets the same reply or refusal whoever has asked before, given the same count for the day (src/privacy.stet).
+
 **Reservations** (src/reservations.stet, src/reservation_rules.stet)
 - After any mutation, and once a server has started, an animal is reserved for one enquiry at most. It's on hold and hidden, and so is any partner, who is reserved for the same one. That enquiry is Reserved, and has no other reservation.
 - Reserving only works for an unreserved animal and a New or Contacted enquiry. Each animal who wasn't on hold goes on hold as "Adoption pending", due in 7 days, and one who was keeps that hold.
@@ -54,17 +59,17 @@ These hold for every input, given that Stet's store and sign-in work as document
 - No mutation lets a volunteer change a hold, an adoption, a bond, a reservation or a private note, or lets anyone but an admin change the settings. History is only added to.
 - Only one function can read a private note. It gives a volunteer nothing, and nor does the history that they're sent.
 
-**Where the proofs stop.** They take "today" from `State.today`, "added first" from the order of ids, the wording of an age from `pets.age`, the day's count of enquiries from `State.enquiries_sent_on`, and a well-formed address from Stet's `is_email`, which are only tested. They end at what a query returns or a mutation saves, so they don't cover the screens, or timing. The rules about changes don't judge rows that an earlier release saved. "End hold", "Release" and "Close" above mean the mutations `end_hold`, `release` and `enquiries.close`, and which button calls each is only tested. A new mutation in the same file as one of those could call it, unless it claims not to, as today's all do.
+**Where the proofs stop.** They take the shelter's dates from `State.today` and `State.local_time`, "added first" and "older" from the order of ids, the wording of an age from `pets.age`, the day's count of enquiries from `State.enquiries_sent_on`, and a well-formed address from Stet's `is_email`, which are only tested. They end at what a query returns or a mutation saves, so they don't cover the screens, or timing. The rules about changes don't judge rows that an earlier release saved. "End hold", "Release" and "Close" above mean the mutations `end_hold`, `release` and `enquiries.close`, and which button calls each is only tested. A new mutation in the same file as one of those could call it, unless it claims not to, as today's all do.
 
 **Checked on every save, and not proved:** that only staff set someone else's name. The proved rules in `State.rules` are checked on every save too, and a change that fails one isn't saved.
 
-**Only tested:** everything else. That includes all the screens, the team's tables and the forecast, sending a photo's file, accounts, that valid changes other than a confirmation or a new enquiry are accepted, which enquiries each list has and in what order, that an animal is only reserved for an enquiry on its record, the reason and the date of a return's hold, that erasing a note removes all of it, and the refusal of a hold, an adoption, a bond, a reservation or an action on an enquiry from a screen that's out of date. It's also only tested that staff are shown what they release, and since a test's browser loads no photos, that theirs isn't cropped has only been checked by eye. That no other route gives away a draft, a note, an enquiry or an address is tested by playing scenes with and without the secret (src/access.tests). Other scenes cover staff or visitors acting at once, in about ten orders each, lost replies and crashes. src/model.tests compares generated weeks with a plain model, through newcomers, drafts, holds, bonds, adoptions, returns and changes of the places and the time zone. src/enquiry_model.tests does the same for enquiries and reservations.
+**Only tested:** everything else. That includes all the screens, the team's tables and the forecast, sending a photo's file, accounts, that valid changes other than a confirmation or a new enquiry are accepted, which enquiries each list has and in what order, that an animal is only reserved for an enquiry on its record, the reason and the date of a return's hold, that erasing a note removes all of it, and the refusal of a hold, an adoption, a bond, a reservation or an action on an enquiry from a screen that's out of date. It's also only tested that staff are shown what they release, and since a test's browser loads no photos, that theirs isn't cropped has only been checked by eye. That no other route gives away a draft, a note, an enquiry or an address is tested by playing scenes with and without the secret (src/access.tests). Other scenes cover staff or visitors acting at once, in about ten orders each, lost replies and crashes. src/model.tests compares generated weeks with a plain model, through newcomers, drafts, holds, bonds, adoptions, returns and changes of the places and the time zone. src/enquiry_model.tests does the same for enquiries, repeats and reservations.
 
 ## A limit on photos
 The page shrinks a photo, and leaves out what's hidden in its file, such as where it was taken. The server doesn't, since invited members are trusted not to send photos around the page. One who calls the server directly can send a picture of up to 4 MB with anything hidden in it, which visitors get once it's released. Nor is there a limit on how many photos are stored.
 
 ## Limits on enquiries
-The 200 a day are shared by all visitors, so one person can use them up, and the rest are then asked to phone or visit. Erasing takes the person's details out of the app, but not out of a private note that staff wrote, a backup, or the store's log on disk before that's next compacted.
+The 200 a day are shared by all visitors, so one person can use them up, and the rest are then asked to phone or visit. Visitors aren't told that an enquiry is a repeat, for the reason at the top of NOTES.md. Erasing takes the person's details out of the app, but not out of a private note that staff wrote, a backup, or the store's log on disk before that's next compacted.
 
 ## Ready-made parts
 The page uses Stet's look, data_table and its pagination, diff_view, uploads, icons, avatar, dialog, toasts, tabs and combobox. It leaves out zoomable, since a profile has one photo, which staff are shown whole, and tooltips, since the only hints are the dates on the strip of days, which a plain title gives. The people and the past lists are short lists with no columns to sort, so they aren't data tables. Nor are the enquiries, each of which has a message of up to 1,000 characters and keeps its place in line.
