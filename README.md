@@ -19,51 +19,67 @@ To look around, press "Load sample animals". Records can't be deleted, so remove
 Start reading at src/fairness.stet, which chooses the list, src/listings.stet, which says what visitors may see, and src/state.stet, which has the saved data and its rules. The screens are in site/src/. The longer proofs are in src/proofs/, and proofs/ has what the prover saved.
 
 ## What's proved
-These hold for every input, given that Stet's store and sign-in work as documented. They say nothing of a call that panics, as one does if a saved bond is one-sided.
+These hold for every input, given that Stet's store and sign-in work as documented. They're about what the server saves and sends, so they don't cover the screens, or timing. A *mutation* is a call to the server that saves something.
 
 **The daily list** (src/featured.stet, src/list_rules.stet)
-- A list that any mutation saves counts each available animal once, and nobody else. It keeps pairs whole, fills every place that it can, and gives them to those furthest behind by the stored tallies, with ties settled as NOTES.md says.
-- Each animal on it gains one available day and an equal share, and each featured one gains a featured day and has its last turn brought up to date. Nothing else changes a tally. The shares of a day's single animals and pairs add up to the places filled, but for rounding.
-- The proposal that the team is sent is accepted if anyone is available, unless the day or the proposal has changed or the day has its list. What's saved is the proposal that staff sent back.
-- No mutation changes or replaces a day's list, or saves one for any day but the shelter's today, or for anyone but staff.
+- Every saved list counts each available animal once, and nobody else. It keeps pairs whole, fills every place that it can, and gives the places to those who are furthest behind, with ties settled as NOTES.md says.
+- Each animal who is counted gains one available day and an equal share. Each featured one also gains a featured day, and has its last turn brought up to date. Nothing else changes those figures. A day's shares add up to the places filled, but for rounding, with a pair counting once.
+- Staff can confirm the proposal that they were sent, if anyone is available, unless the day or the proposal has changed or the day already has its list. What's saved is the proposal that they confirmed. That the names and pictures sent with it are those of its animals is only tested.
+- Only staff can save a list, and only for the shelter's today. No mutation changes or replaces one.
 
 **What visitors get** (src/gallery.stet, src/privacy.stet)
-- The adoption page's data has each available animal on just one card, and nobody who is on hold, gone or unreleased. A card has a single animal or both of a pair. Its words, photo id and age come from the released profile. One animal's page is sent just when it's available, on the same terms.
-- A card is featured just when one of its animals is on today's list. Both groups start with whoever is furthest behind.
-- Neither of those replies, nor a refusal, depends on a draft, a hidden animal's profile or status, the history, a note, an enquiry or a member's name. The order does reflect the tallies.
-- The lookup behind a photo's public address finds the released photo of an available animal, and no other.
+- The adoption page is sent each available animal on just one card, and nobody who is on hold, gone or unreleased. A card has a single animal or both of a pair. Its words, photo id and age come from the released profile. One animal's page is sent just when it's available, on the same terms.
+- A card is featured just when one of its animals is on today's list. The featured cards, and the others, each start with whoever is furthest behind.
+- Nothing that either page is sent about the animals, even a refusal, depends on a draft, a hidden animal's profile, why it's hidden, the history, a note, an enquiry or a member's name. The cards' order does show who is further behind.
+- A photo's public address finds the released photo of an available animal, and no other. Sending its file is only tested.
 
 **Enquiries** (src/asking.stet, src/state.stet)
-- A visitor's enquiry is accepted just when the animal is available, the day's count is under 200, and it has a well-formed address or else a number and no address. It's saved as New, about that animal and its partner, and changes no animal, list, tally or setting. Every hidden animal gets the same refusal as an unknown id (src/privacy.stet). Staff can enter one about any animal who hasn't left, whatever the count.
-- No mutation lets anyone but staff act on an enquiry, or add one that isn't counted toward the day's 200. None deletes one, changes its animals or reopens it. What was written is never changed, and is only erased once the enquiry is closed.
+- A visitor's enquiry is accepted just when the animal is available, the day has had fewer than 200, and it has a well-formed address, or else a number and no address. Any text that isn't blank counts as a number. Staff can enter one about any animal who hasn't left, however many the day has had.
+- A visitor's is saved as New, about that animal and its partner, and changes no animal, list, share or setting. Every hidden animal gets the same refusal as one who never existed (src/privacy.stet).
+- Only staff can act on an enquiry, or add one that doesn't count toward the day's 200. No mutation deletes one, changes its animals or reopens it. What was written is never changed, and can only be erased once the enquiry is closed.
 - An enquiry is only closed by Close for that enquiry (src/main.stet), or as "Adopted" by the adoption of the animal that's reserved for it.
-- Only one function can read what someone wrote, and it gives a volunteer nothing. A volunteer's "Needs attention" has no enquiries, and their record of an animal doesn't name whom it's reserved for.
+- Only one function can read a saved enquiry's words, and it gives a volunteer nothing. A volunteer's "Needs attention" has no enquiries, and their record of an animal doesn't name whom it's reserved for.
 
 **Repeats** (src/repeats.stet, src/inbox.stet, src/asking.stet)
-- On every page of enquiries that staff are sent, one is marked "Asked before" just when it's open and matches an older open one, as NOTES.md defines that. The mark has the date of the oldest that it matches. Staff who save a repeat are sent that date, and otherwise get none.
+- On every page of enquiries that staff are sent, one is marked "Asked before" just when it's open and matches an older open one, as NOTES.md defines that. The mark has the date of the oldest that it matches. Staff are sent that date when they save a repeat, and no date when they save any other enquiry.
 - Being a repeat has no bearing on whether an enquiry is accepted. It's saved with its own words, and no other enquiry, or what was written in it, changes.
-- A visitor or a volunteer who sends an enquiry gets the same reply or refusal whoever has asked before, given the same count for the day (src/privacy.stet).
+- A visitor or a volunteer who sends an enquiry can't tell from the reply who has asked before. A refusal does tell them that the day's 200 are used up (src/privacy.stet).
 
 **Reservations** (src/reservations.stet, src/reservation_rules.stet)
-- After any mutation, and once a server has started, an animal is reserved for one enquiry at most. It's on hold and hidden, and so is any partner, who is reserved for the same one. That enquiry is Reserved, and has no other reservation.
-- Reserving only works for an unreserved animal and a New or Contacted enquiry. Each animal who wasn't on hold goes on hold as "Adoption pending", due in 7 days, and one who was keeps that hold.
-- Cancelling makes the enquiry Contacted. Neither that nor closing it changes any hold. A reserved animal's adoption closes its enquiry as "Adopted", and any other departure makes it Contacted.
-- No mutation starts or ends a reservation without an event in each animal's history.
+- An animal is reserved for one enquiry at most. It's on hold and hidden, and so is any partner, who is reserved for the same one. That enquiry is Reserved, and has no other reservation.
+- Only an unreserved animal can be reserved, and only for a New or Contacted enquiry. It and any partner go on hold as "Adoption pending", due in 7 days, but one who is already on hold keeps that hold.
+- Cancelling a reservation makes its enquiry Contacted. Neither that nor closing the enquiry changes any hold. A reserved animal's adoption closes its enquiry as "Adopted", and any other departure makes it Contacted.
+- A reservation never starts or ends without an event in each animal's history.
 
-**Other changes** (src/state.stet)
-- Only staff change the profile that visitors read, and only by Release for that animal, which the history records. No other mutation can record a release (src/main.stet), except the one that loads the samples, and that only works in an empty shelter. No mutation both edits a saved profile and releases the edit. `release` gives visitors the words and the photo id that staff sent back. No edit is left marked as released.
-- Recording a hold, a departure or a return hides the animal and its partner. No mutation brings back an animal who has left, except on hold and with the return in its history.
-- No mutation changes a saved animal's status or partner without adding an event that says so to its history. So a hold can't end unrecorded.
-- An animal who is on hold or has left only gets back into care, where visitors may see it, by End hold for that animal. No other mutation can record the end of a hold (src/main.stet).
+**Profiles, holds and bonds** (src/state.stet)
+- Only staff change the profile that visitors read, and only by Release for that animal, which the history records (src/main.stet). The samples come already released, and only go in an empty shelter.
+- Release gives visitors the words and the photo id of the version that staff chose to release. No mutation both edits a saved profile and releases the edit, or leaves an edit marked as released.
+- Recording a hold, a departure or a return hides the animal and its partner. An animal who has left only comes back on hold, with the return in its history.
+- An animal who is on hold or has left is only shown to visitors again after End hold for that animal (src/main.stet).
+- Each change to an animal's status or partner adds an event to its history, and history is only added to.
 - No mutation deletes an animal, leaves a bond one-sided, or lets one of a pair leave without the other.
-- No mutation lets a volunteer change a hold, an adoption, a bond, a reservation or a private note, or lets anyone but an admin change the settings. History is only added to.
-- Only one function can read a private note. It gives a volunteer nothing, and nor does the history that they're sent.
+- A volunteer can't change a hold, an adoption, a bond, a reservation or a private note. Only an admin can change the settings.
+- Only one function can read a saved private note. It gives a volunteer nothing, and the history that they're sent has no notes.
 
-**Where the proofs stop.** They take the shelter's dates from `State.today` and `State.local_time`, "added first" and "older" from the order of ids, the wording of an age from `pets.age`, the day's count of enquiries from `State.enquiries_sent_on`, and a well-formed address from Stet's `is_email`, which are only tested. They end at what a query returns or a mutation saves, so they don't cover the screens, or timing. The rules about changes don't judge rows that an earlier release saved. "End hold", "Release" and "Close" above mean the mutations `end_hold`, `release` and `enquiries.close`, and which button calls each is only tested. A new mutation in the same file as one of those could call it, unless it claims not to, as today's all do.
+**Where the proofs stop**
+- They rely on these, which are only tested: the shelter's dates (`State.today` and `State.local_time`), the wording of an age (`pets.age`), the day's count of enquiries (`State.enquiries_sent_on`), what a well-formed address is (Stet's `is_email`), and that the order of ids says who came first.
+- It's only tested that an enquiry's words are read back as they were saved (`access.letter`). Both what staff read and the marks on repeats rely on that.
+- They take each person's role as given. Who may invite people, give roles or disable an account is only tested.
+- "End hold", "Release" and "Close" mean the mutations `end_hold`, `release` and `enquiries.close`. Which button calls each is only tested. A new mutation in the same file as one of those could call it, unless it claims not to, as today's all do.
+- The rules about changes don't judge data that an earlier version of the app saved. No proof covers a call that panics, as one does if a saved bond is one-sided.
 
 **Checked on every save, and not proved:** that only staff set someone else's name. The proved rules in `State.rules` are checked on every save too, and a change that fails one isn't saved.
 
-**Only tested:** everything else. That includes all the screens, the team's tables and the forecast, sending a photo's file, accounts, that valid changes other than a confirmation or a new enquiry are accepted, which enquiries each list has and in what order, that an animal is only reserved for an enquiry on its record, the reason and the date of a return's hold, that erasing a note removes all of it, and the refusal of a hold, an adoption, a bond, a reservation or an action on an enquiry from a screen that's out of date. It's also only tested that staff are shown what they release, and since a test's browser loads no photos, that theirs isn't cropped has only been checked by eye. That no other route gives away a draft, a note, an enquiry or an address is tested by playing scenes with and without the secret (src/access.tests). Other scenes cover staff or visitors acting at once, in about ten orders each, lost replies and crashes. src/model.tests compares generated weeks with a plain model, through newcomers, drafts, holds, bonds, adoptions, returns and changes of the places and the time zone. src/enquiry_model.tests does the same for enquiries, repeats and reservations.
+**Only tested:** everything else, including these.
+- All the screens, the team's tables, the forecast and accounts.
+- That staff are shown what they release. That its photo isn't cropped has only been checked by eye, since a test's browser loads no photos.
+- That a valid call is answered and not refused, apart from a confirmation, a new enquiry and one animal's page.
+- That a hold, an adoption, a bond, a reservation or an action on an enquiry is refused from a screen that's out of date.
+- Which enquiries each list has and in what order, and that an animal is only reserved for an enquiry on its record.
+- The reason and the date of a return's hold, and that erasing a note removes all of it.
+- That no other route gives away a draft, a note, an enquiry or an address. src/access.tests plays scenes with and without each secret.
+
+Other scenes cover lost replies, crashes, and staff or visitors acting at once, in about ten orders each. src/model.tests compares generated weeks with a plain model, through newcomers, drafts, holds, bonds, adoptions, returns and changes of the places and the time zone. src/enquiry_model.tests does the same for enquiries, repeats and reservations.
 
 ## A limit on photos
 The page shrinks a photo, and leaves out what's hidden in its file, such as where it was taken. The server doesn't, since invited members are trusted not to send photos around the page. One who calls the server directly can send a picture of up to 4 MB with anything hidden in it, which visitors get once it's released. Nor is there a limit on how many photos are stored.
