@@ -1,0 +1,77 @@
+// What becomes of an invitation when the person who sent it is disabled or demoted.
+import server/scenarios { TestClient, anonymous, checkpoint, wait }
+import ./account { mailed_code, signed_in }
+import ./main { play }
+import ./people { id_of, invited }
+import ./reset
+import ./roles { Role }
+
+with scenarios
+
+// Returns the code in the link that they're mailed.
+pub fn invite(sender: TestClient, name: Str, role: Role) -> Text {
+  since = checkpoint()
+  sender.send(Server.people.invite(name, "{name}@example.com", role))
+  mailed_code(name, since)
+}
+
+// Returns whether the link worked.
+pub fn accept(code: Str) -> Bool {
+  anonymous().send(Server.reset.set_password(code, "a-password")) catch error {
+    expect error.message == "This link has been used or has expired."
+    return false
+  }
+
+  true
+}
+
+fn invitees(staff: TestClient) -> List<Text> {
+  staff.send(Server.people.list()).filter(it => it.is_invited).map(it => copy it.name)
+}
+
+test "disabling an admin ends her invitations for good, and leaves those who have accepted" {
+  play(() => {
+    ((ada, ada_id), bo) = (invited("ada", :admin), signed_in("admin"))
+    link = invite(ada, "x", :admin)
+    expect accept(invite(ada, "y", :volunteer))
+    bo.send(Server.people.set_disabled(ada_id, true))
+    expect bo.send(Server.people.list()).map(it => copy it.name) == ["Admin", "ada", "y"]
+    expect not accept(link)
+
+    wait(15m)  // Nobody is mailed twice within ten minutes.
+    since = checkpoint()
+    for name in ["x", "y"] {
+      anonymous().send(Server.reset.send_link("{name}@example.com"))
+    }
+
+    _ = mailed_code("y", since)
+    wait(1m)
+    expect since.outgoing_calls("MAIL x@example.com").is_empty()
+    expect signed_in("y").send(Server.account.my_name()) == "y"
+
+    bo.send(Server.people.set_disabled(ada_id, false))
+    expect not accept(link)
+    fresh_link = invite(bo, "x", :admin)
+    expect not accept(link) and accept(fresh_link)
+    expect signed_in("x").send(Server.account.is_admin())
+  })
+}
+
+test "a demotion ends the invitations that are that person's, and that they couldn't now send" {
+  play(() => {
+    ((ada, ada_id), (sam, _), bo) =
+      (invited("ada", :admin), invited("sam", :staff), signed_in("admin"))
+    (x, y, z) =
+      (invite(ada, "x", :staff), invite(ada, "y", :volunteer), invite(sam, "z", :volunteer))
+    ada.send(Server.people.set_role(id_of(ada, "z"), :admin))
+    _ = invite(ada, "w", :admin)
+    w = invite(bo, "w", :admin)
+
+    bo.send(Server.people.set_role(ada_id, :staff))
+    expect invitees(bo) == ["y", "w"]
+    bo.send(Server.people.set_role(ada_id, :volunteer))
+    expect invitees(bo) == ["w"]
+    bo.send(Server.people.set_role(ada_id, :admin))
+    expect not accept(x) and not accept(y) and not accept(z) and accept(w)
+  })
+}
