@@ -27,6 +27,7 @@
 14. An enquiry stays open until staff close it, or record the adoption that it's reserved for. Closing is final.
 15. Being a repeat never gets an enquiry refused, and never changes, closes or moves another.
 16. An enquiry is marked "Asked before" just when it's open and matches an older open one.
+17. Nobody gets an account by an invitation whose owner has since been disabled, or has lost the right to send it.
 
 ## Other rules that a user would notice
 - Nobody is featured between the shelter's midnight and the day's confirmation.
@@ -56,6 +57,8 @@
 - Staff invite volunteers, and nobody can join by themselves, since volunteers can see animals who are on hold.
 - The page cleans a photo, and the server doesn't. Invited members are trusted not to send one around the page.
 - Staff can disable a volunteer, and can enable any volunteer, even one whom an admin disabled.
+- An invitation that hasn't been accepted belongs to whoever last sent it or changed its role. Giving it the role that it already has, or a new link by "Forgot your password?", doesn't change its owner.
+- It ends, as if deleted, when its owner is disabled or is given a role that couldn't send it. Enabling or promoting them doesn't bring it back, and an account that has been accepted is untouched.
 
 ### Enquiries
 - An enquiry has a name (up to 80 characters), an email address (254), a phone number (30) and a message (1,000). It needs the name, and the address or the number. An address that's given has to look like one, and a number is taken as it's typed. The visitor is thanked, and no mail is sent.

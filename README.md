@@ -68,7 +68,7 @@ These hold for every input, given that Stet's store and sign-in work as document
 - "End hold", "Release" and "Close" mean the mutations `end_hold`, `release` and `enquiries.close`. Which button calls each is only tested. A new mutation in the same file as one of those could call it, unless it claims not to, as today's all do.
 - The rules about changes don't judge data that an earlier version of the app saved. No proof covers a call that panics, as one does if a saved bond is one-sided.
 
-**Checked on every save, and not proved:** that only staff set someone else's name. The proved rules in `State.rules` are checked on every save too, and a change that fails one isn't saved.
+**Checked on every save, and not proved:** that only staff set someone else's name, and that no invitation is left standing whose recorded owner is disabled or couldn't send it. That the right owner is recorded is only tested. The proved rules in `State.rules` are checked on every save too, and a change that fails one isn't saved.
 
 **Only tested:** everything else, including these.
 - All the screens, the team's tables, the forecast and accounts.
@@ -79,7 +79,10 @@ These hold for every input, given that Stet's store and sign-in work as document
 - The reason and the date of a return's hold, and that erasing a note removes all of it.
 - That no other route gives away a draft, a note, an enquiry or an address. src/access.tests plays scenes with and without each secret.
 
-Other scenes cover lost replies, crashes, and staff or visitors acting at once, in about ten orders each. src/model.tests compares generated weeks with a plain model, through newcomers, drafts, holds, bonds, adoptions, returns and changes of the places and the time zone. src/enquiry_model.tests does the same for enquiries, repeats and reservations.
+Other scenes cover lost replies, crashes, and staff or visitors acting at once, in about ten orders each. src/model.tests compares generated weeks with a plain model, through newcomers, drafts, holds, bonds, adoptions, returns and changes of the places and the time zone. src/enquiry_model.tests does the same for enquiries, repeats and reservations, and src/invitation_model.tests for invitations.
+
+## A limit on invitations
+An invitation ends when whoever last sent it or changed its role is disabled, or is given a role that couldn't send it. One from before the app recorded that has no known sender, so it stands until it's sent again or given another role. After upgrading, look through People, and delete or send again those that are still waiting.
 
 ## A limit on photos
 The page shrinks a photo, and leaves out what's hidden in its file, such as where it was taken. The server doesn't, since invited members are trusted not to send photos around the page. One who calls the server directly can send a picture of up to 4 MB with anything hidden in it, which visitors get once it's released. Nor is there a limit on how many photos are stored.

@@ -1,5 +1,7 @@
 // What becomes of an invitation when the person who sent it is disabled or demoted.
-import server/scenarios { TestClient, anonymous, checkpoint, wait }
+import tasks
+import test_tabs { css }
+import server/scenarios { TestClient, anonymous, checkpoint, kill, start, wait }
 import ./account { mailed_code, signed_in }
 import ./main { play }
 import ./people { id_of, invited }
@@ -73,5 +75,50 @@ test "a demotion ends the invitations that are that person's, and that they coul
     expect invitees(bo) == ["w"]
     bo.send(Server.people.set_role(ada_id, :admin))
     expect not accept(x) and not accept(y) and not accept(z) and accept(w)
+  })
+}
+
+test "People explains that, and drops an invitation as it ends" with test_tabs {
+  play(() => {
+    _ = invite(invited("ada", :admin).0, "x", :admin)
+    tab = signed_in("admin").open_tab("/people")
+    expect tab.has_text(
+      css("form"),
+      "an invitation ends if whoever last sent it or changed its role",
+    )
+    expect tab.is_visible("Delete x@example.com")
+    tab.click("Disable ada@example.com")
+    expect not tab.is_visible("Delete x@example.com")
+  })
+}
+
+test "an invitation that's sent or accepted as its owner is disabled doesn't outlast that" {
+  play(() => {
+    ((ada, ada_id), bo) = (invited("ada", :admin), signed_in("admin"))
+    link = invite(ada, "x", :admin)
+    stopping =
+      each(Server.people.set_disabled(ada_id, true), Server.people.set_role(ada_id, :staff))
+    simulate(only: [], () => {
+      replies = tasks.map_index(3, i => match i {
+        0 => bo.post_call(stopping)
+        1 => ada.post_call(Server.people.invite("y", "y@example.com", :admin))
+        else => anonymous().post_call(Server.reset.set_password(link, "a-password"))
+      })
+
+      expect replies[0].status() == 200 and invitees(bo).is_empty()
+      has_account = bo.send(Server.people.list()).any(it => it.name == "x")
+      expect has_account == (replies[2].status() == 200)
+    })
+  })
+}
+
+test "an invitation still has its owner after a restart" {
+  play(() => {
+    (ada, ada_id) = invited("ada", :admin)
+    link = invite(ada, "x", :admin)
+    kill()
+    start([])
+    signed_in("admin").send(Server.people.set_disabled(ada_id, true))
+    expect not accept(link)
   })
 }

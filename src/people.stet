@@ -61,34 +61,55 @@ data Invitation { name: UserName, email: Text, role: Role }
 
 Invitation is backend.Change {
   fn save(self, staff: Staff, edit db: State, edit tx: Tx) {
-    if @role is not :volunteer { roles.check_at_least(staff.role, :admin) }
+    roles.check_at_least(staff.role, @role.lowest_inviter())
     member = password_reset.invite(edit tx, @email, members.as_staff(staff), database)
     members.set_role(edit tx, member.id, @role.rank(), members.as_staff(staff), database)
     db.names.put(member.id, @name)
+    db.invitation_owners.put(member.id, staff.id)
   }
 }
 
-// Removes someone who hasn't accepted, which ends their link and frees their address.
 export mutation withdraw(staff: Staff, edit db: State, edit tx: Tx, id: Text) {
-  members.withdraw_invitation(edit tx, id, members.as_staff(staff), database)
-  db.names.remove(id)
+  end_invitation(staff, edit db, edit tx, id)
 }
 
-export mutation set_role(staff: Staff, edit _db: State, edit tx: Tx, id: Text, role: Role) {
+// Removes someone who hasn't accepted, which ends their link and frees their address.
+fn end_invitation(staff: Staff, edit db: State, edit tx: Tx, id: Str) {
+  members.withdraw_invitation(edit tx, id, members.as_staff(staff), database)
+  db.names.remove(id)
+  db.invitation_owners.remove(id)
+}
+
+// Otherwise someone who is disabled or demoted could come back by a link that they'd sent earlier.
+fn end_lapsed_invitations(staff: Staff, edit db: State, edit tx: Tx) {
+  for (id, owner_id) in db.invitation_owners.all().to_list() {
+    invitee = tx.members.get(id) else panic("an invitee has an account")
+    owner = tx.members.get(owner_id) else panic("an account that's in use is never removed")
+    if not roles.could_invite(owner, invitee) { end_invitation(staff, edit db, edit tx, id) }
+  }
+}
+
+export mutation set_role(staff: Staff, edit db: State, edit tx: Tx, id: Text, role: Role) {
   roles.check_at_least(staff.role, :admin)
+  if tx.members.get(id) is some(member) and member.invited and member.role != role.rank() {
+    db.invitation_owners.put(id, staff.id)
+  }
+
   members.set_role(edit tx, id, role.rank(), members.as_staff(staff), database)
+  end_lapsed_invitations(staff, edit db, edit tx)
 }
 
 // For someone who has left. They're signed out and can't sign in, and their rows stay.
 export mutation set_disabled(
   staff: Staff,
-  edit _db: State,
+  edit db: State,
   edit tx: Tx,
   id: Text,
   is_disabled: Bool,
 ) {
   if is_disabled {
     members.disable(edit tx, id, members.as_staff(staff), database)
+    end_lapsed_invitations(staff, edit db, edit tx)
   } else {
     members.enable(edit tx, id, members.as_staff(staff), database)
   }

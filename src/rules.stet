@@ -6,6 +6,17 @@ fn sets_only_own_name(before: State, after: State, user_id: Str) -> Bool {
   after.names.all_changes(before.names, (id, _, _) => id == user_id)
 }
 
+// A change to an account isn't a change to any table, so this looks at every waiting invitation.
+fn owners_could_send(after: State, accounts: members.Members) -> Bool {
+  for row in after.invitation_owners.all() {
+    invitee = accounts.get(row.key()) else return false
+    owner = accounts.get(row.value()) else return false
+    if not invitee.invited or not roles.could_invite(owner, invitee) { return false }
+  }
+
+  true
+}
+
 fn leaves_releases_alone(before: State, after: State) -> Bool {
   after.animals.all_changes(before.animals, (_, old_animal, new_animal) => {
     old_animal?.released == new_animal?.released

@@ -19,6 +19,7 @@ import ../share/review { Review }
 import ../share/shelter { Shelter }
 import ../share/status { NoteText, Status }
 import ../share/tally { Tally, whole_day }
+import ./roles
 import ./roles { Role }
 
 // A form shows the message that follows each `where`.
@@ -119,6 +120,10 @@ pub type State {
   // By user id. Show these to others, and not email addresses.
   pub names: store.Table<Text, UserName> = store.Table(),
 
+  // Who last sent each invitation or changed its role, by the invitee's id, until it's accepted.
+  // One from before these were kept has no row.
+  pub invitation_owners: store.Table<Text, Text> = store.Table(),
+
   // By id, which sorts oldest first.
   pub animals: store.Table<Text, Animal, store.InMemory, AnimalIndexes> = store.Table(),
   pub readonly history: store.Table<(Text, Text), Event> = store.Table(),  // by animal and event
@@ -163,6 +168,7 @@ pub State is saved_state.Stored {
       animals,
       lists,
       names: _,
+      invitation_owners: _,
       history: _,
       notes: _,
       tallies: _,
@@ -175,6 +181,11 @@ pub State is saved_state.Stored {
     tx.guard_rule(
       "only staff can set someone else's name",
       is_staff or sets_only_own_name(before, after, tx.user_id),
+    )
+
+    tx.guard_rule(
+      "an invitation only stands while its owner could send it",
+      owners_could_send(after, tx.members),
     )
 
     kept_settings =

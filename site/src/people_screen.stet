@@ -44,6 +44,10 @@ view InviteForm(is_admin: Bool) {
         }
       </select>
     </label>
+    <p class="muted">
+      "Until it's accepted, an invitation ends if whoever last sent it or changed its role "
+      "is disabled, or is given a role that couldn't send it."
+    </p>
     if is_admin {
       <p class="muted">"An admin can demote or disable any other admin, including you."</p>
     }
