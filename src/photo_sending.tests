@@ -1,4 +1,5 @@
 // What becomes of the photos that someone chooses while their connection is bad.
+import test_server
 import test_tabs { BrowserTab, css }
 import server/scenarios { becomes_true, wait }
 import ./history
@@ -76,4 +77,97 @@ test "a second photo replaces one that has failed, which is then never sent" {
     expect saved_width(team, ace) == 2
     expect team.staff.send(Server.history.of(ace)).count(it => it.what is :edited) == 1
   })
+}
+
+// What happens to a photo as it's chosen. The connection is good again for the next.
+type Trouble =
+  | nothing
+  | outage
+  | blip        // It's still being tried when the next is chosen.
+  | slow        // It's still on its way when the next is chosen.
+  | slow_reply  // It's saved, but the page hasn't heard when the next is chosen.
+  | no_reply    // It's saved, and the page gives up without hearing.
+  | straggler   // The page gives up, and it reaches the server after all the others.
+
+data Pick { is_for_ace: Bool, trouble: Trouble }
+type Picks = List<Pick> where it.size <= 6
+
+test "whatever became of one photo, the next for that animal is the one that it keeps" {
+  set_time_limit(5m)
+  choose_all([each(Trouble.all), :nothing].map(trouble => Pick { is_for_ace: true, trouble }))
+}
+
+test "a photo is saved however many others have failed" {
+  set_time_limit(5m)
+  play(() => {
+    team = Team()
+    tab = team.volunteer.open_tab("/team")
+    for name in ["Ace", "Bea", "Cub", "Dot"] {
+      _ = team.write(name)
+      go_to(tab, name)
+      fail_to_send(tab, 1)
+    }
+
+    eve = team.write("Eve")
+    go_to(tab, "Eve")
+    choose_photo(tab, 2)
+    expect saved_width(team, eve) == 2
+  })
+}
+
+test "through any troubles, an animal's last photo is saved or shown, and no earlier one follows it" (
+  picks: Picks,
+) {
+  set_time_limit(5m)
+  choose_all(picks)
+}
+
+// Each photo is wider than the one before.
+fn choose_all(picks: [Pick]) {
+  play(() => {
+    team = Team()
+    ids = Map.of(["Ace", "Bea"], name => (Text(name), team.write(name)))
+    tab = team.volunteer.open_tab("/team")
+    var last = Map<Text, (Int, Trouble)>()
+    for i, pick in picks {
+      (name, width) = (if pick.is_for_ace { "Ace" } else { "Bea" }, i + 1)
+      go_to(tab, name)
+      choose_with(pick.trouble, tab, u8(width))
+      last[name] = (width, pick.trouble)
+      is_saved = saved_width(team, ids.get(name) else never) == width
+      expect is_saved or (pick.trouble is not :nothing and tab.is_visible(css(".uploads li")))
+    }
+
+    wait(straggling + 1m)
+    for name, (width, trouble) in last {
+      go_to(tab, name)
+
+      // At most the last is listed, and only if it failed.
+      expect tab.count(css(".uploads li"))
+        <= if trouble is :outage | :no_reply | :straggler { 1 } else { 0 }
+      if tab.is_visible(try_again) { tab.click(try_again) }
+      expect becomes_true(5s, () => saved_width(team, ids.get(name) else never) == width)
+    }
+  })
+}
+
+const straggling = 20m
+
+fn choose_with(trouble: Trouble, tab: BrowserTab, width: u8) {
+  match trouble {
+    :nothing => {}
+    :outage | :blip => tab.set_network(:offline)
+    :slow => tab.set_network(:late_request(8s), only: "/photos/set")
+    :slow_reply => tab.set_network(:late_reply(8s), only: "/photos/set")
+    :no_reply => tab.set_network(:lost_reply(test_server.every_time), only: "/photos/set")
+    :straggler => tab.set_network(:late_request(straggling), only: "/photos/set")
+  }
+
+  choose_photo(tab, width)
+  if trouble is :straggler { tab.set_network(:offline) }
+  if trouble is :outage | :no_reply | :straggler {
+    expect becomes_true(3m, () => tab.is_visible(css(".uploads li[data-stage=failed]")))
+  }
+
+  tab.set_network(:ok)
 }
