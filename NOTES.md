@@ -28,6 +28,7 @@
 15. Being a repeat never gets an enquiry refused, and never changes, closes or moves another.
 16. An enquiry is marked "Asked before" just when it's open and matches an older open one.
 17. Nobody gets an account by an invitation whose owner has since been disabled, or has lost the right to send it.
+18. A chosen photo is saved, or is shown as being sent or as failed, unless it was removed or replaced.
 
 ## Other rules that a user would notice
 - Nobody is featured between the shelter's midnight and the day's confirmation.
@@ -51,6 +52,8 @@
 - A profile needs a headline and a story before it's sent for review or released. Staff may release their own.
 - Edits to a released profile, including its photo, wait for staff, who release them, send them back or discard them.
 - Before a release, staff are shown every field that's new or changed, and a new photo with nothing cropped. Visitors' pages crop it, but they can fetch all of it.
+- A failed photo holds up no other, and keeps "Try again" on its own record until the page is closed or reloaded. If the server may already have it, the record says so instead.
+- Choosing another photo for the same animal replaces one that has failed or is still being sent, and an earlier choice on that page never overwrites a later one. A file that can't be read as a picture replaces nothing.
 - The samples come already released, which is why they only go in an empty shelter.
 - A duplicate is recorded as "Left another way".
 - Staff can erase a private note. One on a pair's adoption or departure is on both their records, and is erased from both.

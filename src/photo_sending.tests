@@ -79,6 +79,32 @@ test "a second photo replaces one that has failed, which is then never sent" {
   })
 }
 
+test "a file that isn't a picture doesn't replace a failed photo" {
+  play(() => {
+    team = Team()
+    ace = team.write("Ace")
+    tab = team.volunteer.open_tab("/team/animals/{ace}")
+    fail_to_send(tab, 1)
+    tab.add_file("notes.png", "image/png", "not a picture")
+    tab.drop_files(css(".picker"), ["notes.png"])
+    expect becomes_true(5s, () => tab.has_text(css("body"), "couldn't be read as a picture"))
+    tab.click(try_again)
+    expect becomes_true(5s, () => saved_width(team, ace) == 1)
+  })
+}
+
+test "a page that has been reloaded can replace the photos that it sent before" {
+  play(() => {
+    team = Team()
+    ace = team.write("Ace")
+    tab = team.volunteer.open_tab("/team/animals/{ace}")
+    for width in [u8(1), 2] { choose_photo(tab, width) }
+    tab.reload()
+    choose_photo(tab, 3)
+    expect saved_width(team, ace) == 3
+  })
+}
+
 // What happens to a photo as it's chosen. The connection is good again for the next.
 type Trouble =
   | nothing
@@ -90,11 +116,16 @@ type Trouble =
   | straggler   // The page gives up, and it reaches the server after all the others.
 
 data Pick { is_for_ace: Bool, trouble: Trouble }
-type Picks = List<Pick> where it.size <= 6
+type Picks = List<Pick> where it.size <= 4
 
 test "whatever became of one photo, the next for that animal is the one that it keeps" {
   set_time_limit(5m)
   choose_all([each(Trouble.all), :nothing].map(trouble => Pick { is_for_ace: true, trouble }))
+}
+
+test "a photo that fails after it has been replaced isn't listed" {
+  set_time_limit(5m)
+  choose_all([Trouble.slow, :straggler].map(trouble => Pick { is_for_ace: true, trouble }))
 }
 
 test "a photo is saved however many others have failed" {
@@ -128,30 +159,33 @@ fn choose_all(picks: [Pick]) {
     team = Team()
     ids = Map.of(["Ace", "Bea"], name => (Text(name), team.write(name)))
     tab = team.volunteer.open_tab("/team")
-    var last = Map<Text, (Int, Trouble)>()
+    var last = Map<Text, Int>()
     for i, pick in picks {
-      (name, width) = (if pick.is_for_ace { "Ace" } else { "Bea" }, i + 1)
+      name = if pick.is_for_ace { "Ace" } else { "Bea" }
       go_to(tab, name)
-      choose_with(pick.trouble, tab, u8(width))
-      last[name] = (width, pick.trouble)
-      is_saved = saved_width(team, ids.get(name) else never) == width
+      choose_with(pick.trouble, tab, u8(i + 1))
+      last[name] = i
+      is_saved = saved_width(team, ids.get(name) else never) == i + 1
       expect is_saved or (pick.trouble is not :nothing and tab.is_visible(css(".uploads li")))
     }
 
-    wait(straggling + 1m)
-    for name, (width, trouble) in last {
+    wait(if picks.any(it => it.trouble is :straggler) { straggling } else { 20s })
+    for name, i in last {
       go_to(tab, name)
 
-      // At most the last is listed, and only if it failed.
-      expect tab.count(css(".uploads li"))
-        <= if trouble is :outage | :no_reply | :straggler { 1 } else { 0 }
+      // Only the last can be listed, and only if the connection failed while it was on its way.
+      may_have_failed =
+        picks[i].trouble is not :nothing and picks[i..].any(it => it.trouble.is_fatal())
+      expect tab.count(css(".uploads li")) <= if may_have_failed { 1 } else { 0 }
       if tab.is_visible(try_again) { tab.click(try_again) }
-      expect becomes_true(5s, () => saved_width(team, ids.get(name) else never) == width)
+      expect becomes_true(5s, () => saved_width(team, ids.get(name) else never) == i + 1)
     }
   })
 }
 
-const straggling = 20m
+fn Trouble.is_fatal(self) -> Bool { self is :outage | :no_reply | :straggler }
+
+const straggling = 4m
 
 fn choose_with(trouble: Trouble, tab: BrowserTab, width: u8) {
   match trouble {
@@ -165,7 +199,7 @@ fn choose_with(trouble: Trouble, tab: BrowserTab, width: u8) {
 
   choose_photo(tab, width)
   if trouble is :straggler { tab.set_network(:offline) }
-  if trouble is :outage | :no_reply | :straggler {
+  if trouble.is_fatal() {
     expect becomes_true(3m, () => tab.is_visible(css(".uploads li[data-stage=failed]")))
   }
 

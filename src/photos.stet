@@ -11,18 +11,30 @@ import ./listings
 import ./pets
 import ./state { database, Photo, Profile, State }
 
-export mutation set(_user: User, id: Text, photo: calls.Upload<4_000_000>) -> After<NewPhoto, ()> {
+// A page picks a random id as it loads, and numbers its photos in the order that they're chosen.
+pub data Choice { page: Int, number: Int }
+
+export mutation set(
+  _user: User,
+  id: Text,
+  choice: Choice,
+  photo: calls.Upload<4_000_000>,
+) -> After<NewPhoto, ()> {
   run in background
 
-  After(NewPhoto { id, photo })
+  After(NewPhoto { id, choice, photo })
 }
 
-data NewPhoto { id: Text, photo: calls.Upload<4_000_000> }
+data NewPhoto { id: Text, choice: Choice, photo: calls.Upload<4_000_000> }
 
 NewPhoto is backend_uploads.Change {
   fn save(self, user: User, edit db: State, edit tx: Tx, file: SavedFile) {
     var animal = access.animal(db, user, @id)
     if not file.is_picture() { fail calls.invalid("That file isn't a picture.") }
+
+    // A page can't call back a photo that's on its way, so it may arrive after its replacement.
+    if db.photo_numbers.get((@id, @choice.page)) is some(last) and @choice.number < last { return }
+    db.photo_numbers.put((@id, @choice.page), @choice.number)
 
     // The sender's name for the file would reach visitors without staff having read it.
     photo = Photo { id: tx.new_id(), file: SavedFile { ..file, name: "photo" } }

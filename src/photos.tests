@@ -1,5 +1,6 @@
 import calls { ExportCall }
 import codec
+import tasks
 import test_tabs { css }
 import server/scenarios { anonymous, becomes_true }
 import ./main { play }
@@ -14,12 +15,12 @@ const one_pixel =
 // Returns a PNG that ends in some text, by which a test can tell it from another.
 fn picture(mark: Str) -> List<u8> { concat([codec.from_base64(one_pixel) else never, mark]) }
 
-pub fn uploading(id: Str, bytes: [u8]) -> ExportCall<()> {
-  Server.photos.set(id, calls.Upload {
-    client_file_name: "a.png",
-    client_content_type: "image/png",
-    bytes,
-  })
+pub fn uploading(id: Str, bytes: [u8], page: Int = 0, number: Int = 0) -> ExportCall<()> {
+  Server.photos.set(
+    id,
+    Choice { page, number },
+    calls.Upload { client_file_name: "a.png", client_content_type: "image/png", bytes },
+  )
 }
 
 pub fn add_photo(team: Team, id: Str, mark: Str = "") {
@@ -81,6 +82,27 @@ test "a profile isn't released if its photo has changed since staff saw it" {
     seen = Seen.of(team.record(ace).version)
     add_photo(team, ace)
     expect team.staff.send(Server.releases.release(seen)) fails e and e.code == "changed_elsewhere"
+  })
+}
+
+test "a page's earlier photo never overwrites its later one, whichever arrives first" {
+  play(() => {
+    team = Team()
+    (ace, bea) = (team.write("Ace"), team.write("Bea"))
+    simulate(only: [], () => {
+      _ = tasks.map_index(
+        3,
+        n => team.volunteer.send(uploading(ace, picture("no. {n}"), number: n)),
+      )
+      expect team.volunteer.get("/team/photos/{ace}").contains("no. 2")
+
+      // That holds up no other animal's photo, and no other page's.
+      add_photo(team, bea, mark: "for Bea")
+      expect team.volunteer.get("/team/photos/{bea}").contains("for Bea")
+      team.volunteer.send(uploading(ace, picture("from a phone"), page: 1))
+      team.volunteer.send(uploading(ace, picture("no. 1"), number: 1))
+      expect team.volunteer.get("/team/photos/{ace}").contains("from a phone")
+    })
   })
 }
 

@@ -130,6 +130,9 @@ pub type State {
   pub notes: store.Table<(Text, Text), Private<Note>> = store.Table(),     // by the same key
   pub lists: store.Table<time.Date, DayList> = store.Table(),
 
+  // The number of the last photo that each page saved, by animal and page (see photos.Choice).
+  pub photo_numbers: store.Table<(Text, Int), Int> = store.Table(),
+
   // What the lists add up to, by animal.
   pub tallies: store.Table<Text, Tally> = store.Table(),
 
@@ -171,6 +174,7 @@ pub State is saved_state.Stored {
       invitation_owners: _,
       history: _,
       notes: _,
+      photo_numbers: _,
       tallies: _,
       enquiries: _,
       letters: _,

@@ -5,16 +5,20 @@ import uploads
 import widgets/toasts
 import ../../share/pet { Face }
 import ../../src/photos
+import ../../src/photos { Choice }
 import ./portrait { Portrait }
 
 const longest_side = 1_400
+
+var last_choice = Choice { page: Random.below(1_000_000_000_000), number: 0 }
+var replaced_uploads = Set<Int>()
 
 pub view PhotoPicker(face: Face) {
   live decision = calls.deciding_on(face)
 
   <uploads.DropZone
     class="picker"
-    on.files={if value.first() is some(file) { upload(face.id, file) }}
+    on.files={if value.first() is some(file) { prepare(face.id, file) }}
   >
     <Portrait face={face} class="picture"/>
     <div class="buttons">
@@ -22,7 +26,7 @@ pub view PhotoPicker(face: Face) {
         class="small"
         accept="image/*"
         multiple={false}
-        on.files={if value.first() is some(file) { upload(face.id, file) }}
+        on.files={if value.first() is some(file) { prepare(face.id, file) }}
       >
         if face.photo_id is none { "Add a photo" } else { "Change photo" }
       </uploads.FileButton>
@@ -36,20 +40,47 @@ pub view PhotoPicker(face: Face) {
         </button>
       }
     </div>
+    if prepare.running_for(face.id) { <p class="muted" role="status">"Preparing the photo…"</p> }
     <uploads.UploadList group={face.id}/>
   </uploads.DropZone>
 }
 
-action upload(id: Text, original: File) {
-  queue if running
+// An animal's photos take turns here, so that they're sent in the order that they were chosen.
+action prepare(id: Text, original: File) {
+  queue if running for id
 
   photo = await redrawn(original) catch _ {
     toasts.show("That file couldn't be read as a picture. Try a JPEG or a PNG.", kind: :error)
     return
   }
 
-  _ = await uploads.send(photo, () => await Server.photos.set(id, photo), group: id)
+  send(id, photo)
 }
+
+// After a failure this waits for "Try again", which may never come, so nothing can wait for it.
+action send(id: Text, photo: File) {
+  overlap if running
+
+  for earlier in uploads.queue.filter(it => it.group == id) {
+    @replaced_uploads.add(earlier.id)
+    uploads.cancel(earlier.id)
+  }
+
+  @last_choice.number += 1
+  choice = copy @last_choice
+  _ = await uploads.send(photo, () => await Server.photos.set(id, choice, photo), group: id)
+}
+
+// A photo that was too far on to be canceled may still fail, and would then be listed again.
+task drop_replaced_failures {
+  restart on @replaced_failures
+
+  for id in @replaced_failures { uploads.cancel(id) }
+}
+
+live replaced_failures = uploads.queue
+  .filter(it => it.stage is :failed(_, _) and @replaced_uploads.has(it.id))
+  .map(it => it.id)
 
 // A phone's photo is huge, and may say where it was taken, which could be a foster home. Drawing it
 // afresh makes it smaller and leaves that out.
