@@ -4,36 +4,12 @@ import test_tabs { BrowserTab, css }
 import server/scenarios { becomes_true, wait }
 import ./history
 import ./main { play }
+import ./photos { choose_photo, saved_width }
 import ./team { Team }
 
 with scenarios, test_tabs
 
-// Returns a BMP that's one pixel high. The page redraws a photo, so a test knows one by its width.
-fn strip(width: u8) -> List<u8> {
-  var file = concat(["BM"])
-  for field in [54 + 4 * u32(width), 0, 54, 40, width, 1] { file.put_le32(field) }
-  for field in [u16(1), 32] { file.put_le16(field) }
-  file.grow_by(24 + 4 * Int(width), 0)
-  file
-}
-
-// Returns once the page has had time to send it, on a good connection.
-pub fn choose_photo(tab: BrowserTab, width: u8) {
-  tab.add_file("{width}.bmp", "image/bmp", strip(width))
-  tab.drop_files(css(".picker"), ["{width}.bmp"])
-  wait(1s)
-}
-
-// Returns the width of the photo that the team has for that animal.
-pub fn saved_width(team: Team, id: Str) -> Int? {
-  reply = team.volunteer.get("/team/photos/{id}")
-  if reply.status() == 404 { return none }
-  jpeg = reply.bytes()
-  frame = jpeg.find_bytes([0xFF, 0xC0]) else panic("a JPEG has a frame")
-  Int(jpeg.be16(frame + 7) else never)
-}
-
-pub fn go_to(tab: BrowserTab, name: Str) {
+fn go_to(tab: BrowserTab, name: Str) {
   tab.click("Animals")
   tab.click(name)
 }

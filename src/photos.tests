@@ -1,8 +1,8 @@
 import calls { ExportCall }
 import codec
 import tasks
-import test_tabs { css }
-import server/scenarios { anonymous, becomes_true }
+import test_tabs { BrowserTab, css }
+import server/scenarios { anonymous, becomes_true, wait }
 import ./main { play }
 import ./releases
 import ./team { Team }
@@ -25,6 +25,31 @@ pub fn uploading(id: Str, bytes: [u8], page: Int = 0, number: Int = 0) -> Export
 
 pub fn add_photo(team: Team, id: Str, mark: Str = "") {
   team.volunteer.send(uploading(id, picture(mark)))
+}
+
+// Returns a BMP that's one pixel high. The page redraws a photo, so a test knows one by its width.
+fn strip(width: u8) -> List<u8> {
+  var file = concat(["BM"])
+  for field in [54 + 4 * u32(width), 0, 54, 40, width, 1] { file.put_le32(field) }
+  for field in [u16(1), 32] { file.put_le16(field) }
+  file.grow_by(24 + 4 * Int(width), 0)
+  file
+}
+
+// Returns once the page has had time to send it, on a good connection.
+pub fn choose_photo(tab: BrowserTab, width: u8) {
+  tab.add_file("{width}.bmp", "image/bmp", strip(width))
+  tab.drop_files(css(".picker"), ["{width}.bmp"])
+  wait(1s)
+}
+
+// Returns the width of the photo that the team has for that animal.
+pub fn saved_width(team: Team, id: Str) -> Int? {
+  reply = team.volunteer.get("/team/photos/{id}")
+  if reply.status() == 404 { return none }
+  jpeg = reply.bytes()
+  frame = jpeg.find_bytes([0xFF, 0xC0]) else panic("a JPEG has a frame")
+  Int(jpeg.be16(frame + 7) else never)
 }
 
 test "visitors get a photo once it's released, and not while the animal or its partner is held" {
