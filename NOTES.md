@@ -51,6 +51,7 @@
 - A hold, an adoption, a return, a change of bond, a reservation or its cancellation is refused if the animal has had one of those since the screen showed it, even one that was undone.
 - A profile needs a headline and a story before it's sent for review or released. Staff may release their own.
 - Edits to a released profile, including its photo, wait for staff, who release them, send them back or discard them.
+- Release, Send back and Discard are stopped once if someone else has changed the profile while it was on the screen, and so is a photo's Remove if they've changed its picture or name. The person's own photo never stops them once it shows, whichever window they sent it from.
 - Before a release, staff are shown every field that's new or changed, and a new photo with nothing cropped. Visitors' pages crop it, but they can fetch all of it.
 - A failed photo holds up no other, and keeps "Try again" on its own record until the page is closed or reloaded. If the server may already have it, the record says so instead.
 - Choosing another photo for the same animal replaces one that has failed or is still being sent, and an earlier choice on that page never overwrites a later one. A file that can't be read as a picture replaces nothing.

@@ -72,7 +72,7 @@ These hold for every input, given that Stet's store and sign-in work as document
 
 **Only tested:** everything else, including these.
 - All the screens, the team's tables, the forecast and accounts.
-- That staff are shown what they release. That its photo isn't cropped has only been checked by eye, since a test's browser loads no photos.
+- That staff are shown what they release, and that their press is stopped by someone else's change but not by their own photo. That a photo isn't cropped has only been checked by eye, since a test's browser loads no photos.
 - That a valid call is answered and not refused, apart from a confirmation, a new enquiry and one animal's page.
 - That a hold, an adoption, a bond, a reservation or an action on an enquiry is refused from a screen that's out of date.
 - Which enquiries each list has and in what order, and that an animal is only reserved for an enquiry on its record.

@@ -38,6 +38,16 @@ pub fn last_of_care(db: State, animal_id: Str) -> Text? {
   none
 }
 
+// Returns the id of the last event by which anyone but that user changed an animal's profile.
+pub fn last_of_profile_by_others(db: State, animal_id: Str, user_id: Str) -> Text? {
+  for row in db.history.all().under(animal_id).reversed() {
+    event = row.value()
+    if event.user_id != user_id and not is_about_care(event.what) { return row.key().1 }
+  }
+
+  none
+}
+
 fn is_about_care(what: Happening) -> Bool {
   match what {
     :held(_) | :hold_ended | :departed(_) | :returned | :bonded(_) | :bond_ended(_) => true

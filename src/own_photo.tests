@@ -213,3 +213,17 @@ test "a new story doesn't stop Remove, nor a hold or their own steps a Release" 
     }
   })
 }
+
+test "staff are asked before a Release overtakes their photo" {
+  play(() => {
+    team = Team()
+    ace = team.write("Ace")
+    sam = team.staff.open_tab("/team/animals/{ace}")
+    sam.set_network(:late_request(5s), only: "/photos/set")
+    choose_photo(sam, 1)
+    sam.click("Release")  // A test's tab says no.
+    expect sam.browser_messages().size == 1 and shown_names().is_empty()
+    wait(10s)
+    expect press(team, ace, sam, :release)
+  })
+}

@@ -5,6 +5,7 @@ import ../share/status { Standing }
 import ../share/tally { Tally }
 import ./access
 import ./care { Situation }
+import ./history
 import ./listings
 import ./pets
 import ./releases { Version }
@@ -13,6 +14,7 @@ import ./state { Animal, State }
 
 pub data Record {
   version: Version,
+  others_revision: Text?,  // This changes whenever anyone else changes `version`.
   released: Pet?,
   situation: Situation,
   standing: Standing,
@@ -28,6 +30,7 @@ export query one(user: User, db: State, now: Now, id: Text) -> Record {
   today = db.today(now)
   Record {
     version: Version(id, animal, today),
+    others_revision: history.last_of_profile_by_others(db, id, user.id),
     released: animal.released.map(profile => pets.whole(id, profile, today)),
     situation: Situation(db, id, animal),
     standing: standing(db, id, animal),

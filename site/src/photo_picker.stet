@@ -1,20 +1,20 @@
 // An animal's picture, with the team's buttons to change it.
 import browser
-import calls
 import uploads
 import widgets/toasts
 import ../../share/pet { Face }
 import ../../src/photos
 import ../../src/photos { Choice }
 import ./portrait { Portrait }
+import ./profile_decision { profile_decision }
 
 const longest_side = 1_400
 
 var last_choice = Choice { page: Random.below(1_000_000_000_000), number: 0 }
 var replaced_uploads = Set<Int>()
 
-pub view PhotoPicker(face: Face) {
-  live decision = calls.deciding_on(face)
+pub view PhotoPicker(face: Face, others_revision: Text?) {
+  live decision = profile_decision(face, others_revision, is_offered: face.photo_id is not none)
 
   <uploads.DropZone
     class="picker"
@@ -34,7 +34,7 @@ pub view PhotoPicker(face: Face) {
         <button
           class="small ghost"
           aria-label="Remove photo"
-          on.click={await Server.photos.remove(@decision.seen)}
+          on.click={await @decision.decide(seen => await Server.photos.remove(seen))}
         >
           "Remove"
         </button>

@@ -1,18 +1,21 @@
 // What's next for a profile that visitors haven't been given yet.
-import calls { Seen }
 import extra/diff_view
 import extra/prose_diff { Paragraph }
 import widgets/dialog
 import widgets/toasts
 import ../../share/pet { Pet }
 import ../../share/profile { Details }
+import ../../share/review { Advice }
 import ../../src/releases
 import ../../src/releases { Version }
 import ./layout { FormDialog }
+import ./profile_decision { profile_decision }
 
 // `released` is the version that visitors have, if there is one.
-pub view ReviewPanel(version: Version, released: Pet?, is_staff: Bool) {
-  live decision = calls.deciding_on(version)
+pub view ReviewPanel(version: Version, others_revision: Text?, released: Pet?, is_staff: Bool) {
+  // Words are edited on another screen, so new ones always count, even if they're the person's own.
+  live revision = (others_revision, version.pet.details)
+  live decision = profile_decision(version, @revision, is_offered: version.review is not :released)
   live name = version.pet.details.name
 
   if version.review is :released { return }
@@ -42,7 +45,7 @@ pub view ReviewPanel(version: Version, released: Pet?, is_staff: Bool) {
         <button
           class="primary"
           on.click={
-            await Server.releases.release(@decision.seen)
+            await @decision.decide(seen => await Server.releases.release(seen))
             toasts.show("{@name}'s profile has been released.", kind: :success)
           }
         >
@@ -57,7 +60,7 @@ pub view ReviewPanel(version: Version, released: Pet?, is_staff: Bool) {
           "Send for review"
         </button>
       } else if is_staff {
-        <SendBackButton seen={@decision.seen} name={@name}/>
+        <SendBackButton decision={@decision} name={@name}/>
       }
       if is_staff and released is not none {
         <button
@@ -65,7 +68,7 @@ pub view ReviewPanel(version: Version, released: Pet?, is_staff: Bool) {
           on.click={
             question = "Discard the changes to {@name}'s profile?"
             if await dialog.confirm(question, accept: "Discard", is_destructive: true) {
-              await Server.releases.discard(@decision.seen)
+              await @decision.decide(seen => await Server.releases.discard(seen))
             }
           }
         >
@@ -77,15 +80,19 @@ pub view ReviewPanel(version: Version, released: Pet?, is_staff: Bool) {
 }
 
 // Its dialog goes with it, as soon as the profile is no longer waiting for review.
-view SendBackButton(seen: Seen<Version>, name: Str) {
+view SendBackButton(decision: profile_decision<Version, (Text?, Details)>, name: Str) {
   var is_sending_back = false
+
+  fn send_back(advice: Advice) {
+    await decision.decide(seen => await Server.releases.send_back(seen, advice))
+  }
 
   <button on.click={@is_sending_back = true}>"Send back"</button>
   if @is_sending_back {
     <FormDialog title="Send {name}'s profile back" on.close={@is_sending_back = false}>
       <form
         on.submit={
-          await Server.releases.send_back(seen, form)
+          await send_back(form)
           @is_sending_back = false
         }
       >
