@@ -1,7 +1,9 @@
 import test_tabs { css, open_tab, role }
 import server/scenarios { anonymous }
+import ../share/profile { Details, Headline, Sex }
 import ./gallery
 import ./main { play }
+import ./photos { add_photo }
 import ./team { Team, shown_names }
 
 with scenarios
@@ -26,6 +28,43 @@ test "staff bond two animals, who share a card and a page until the bond ends" w
     sam.click("End bond")
     sam.click("End it")
     expect shown_names() == ["Ace", "Bea", "Cub"]
+  })
+}
+
+// Adds a Labrador mix called Max, whose profile isn't released yet.
+fn write_max(team: Team, sex: Sex, headline: Headline) -> Text {
+  id = team.write("Max")
+  team.rewrite(id, it => it = Details { ..it, breed: "Labrador mix", sex, headline })
+  id
+}
+
+test "staff can tell three dogs called Max apart, and see the one they chose before saving"
+    with test_tabs {
+  play(() => {
+    team = Team()
+    clover = team.publish("Clover")
+    (him, her) = (write_max(team, :male, "Loves a ball"), write_max(team, :female, "Shy at first"))
+    add_photo(team, her, mark: "hers")
+    for id in [copy him, copy her] { team.release(id) }
+    team.hold(her)
+    _ = write_max(team, :unknown, "")
+
+    sam = team.staff.open_tab("/team/animals/{clover}")
+    sam.click("Bond with another animal")
+    sam.type("Partner", "max")
+    expect sam.texts(role(:option)) == [
+      "Max (dog, Labrador mix, male)",
+      "Max (dog, Labrador mix, female, on hold)",
+      "Max (dog, Labrador mix, not released)",
+    ]
+
+    expect not sam.is_visible(css("dialog .chosen"))
+    sam.click(role(:option, "Max (dog, Labrador mix, female, on hold)"))
+    expect sam.has_text(css("dialog .chosen"), "Shy at first")
+    expect team.staff.get(sam.attribute(css("dialog img"), "src") else never).contains("hers")
+    expect team.record(clover).partner is none
+    sam.click("Save bond")
+    expect team.record(clover).partner?.id == her
   })
 }
 
