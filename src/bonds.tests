@@ -1,5 +1,5 @@
 import test_tabs { css, open_tab, role }
-import server/scenarios { anonymous }
+import server/scenarios { anonymous, wait }
 import ../share/profile { Details, Headline, Sex }
 import ./gallery
 import ./main { play }
@@ -65,6 +65,74 @@ test "staff can tell three dogs called Max apart, and see the one they chose bef
     expect team.record(clover).partner is none
     sam.click("Save bond")
     expect team.record(clover).partner?.id == her
+  })
+}
+
+test "of namesakes, each choice is told apart, and the one that's shown is the one that's bonded"
+    with test_tabs {
+  play(() => {
+    team = Team()
+    clover = team.publish("Clover")
+    var ids = List<Text>()
+    for sex in Sex.all {
+      for (is_held, is_released) in [(false, false), (false, true), (true, false), (true, true)] {
+        id = write_max(team, sex, "Number {ids.size}.")
+        if is_released { team.release(id) }
+        if is_held { team.hold(id) }
+        ids.push(id)
+      }
+    }
+
+    sam = team.staff.open_tab("/team/animals/{clover}")
+    sam.click("Bond with another animal")
+    sam.type("Partner", "max")
+    labels = sam.texts(role(:option))
+    expect Set.of(labels).size == ids.size
+
+    // Staff pick one, and then change their mind.
+    sam.click(role(:option, labels[5]))
+    n = each(0..12)
+    sam.type("Partner", "max")
+    expect not sam.is_visible(css("dialog .chosen"))
+    sam.click(role(:option, labels[n]))
+    expect sam.has_text(css("dialog .chosen"), "Number {n}.")
+    sam.click("Save bond")
+    expect team.record(clover).partner?.id == ids[n]
+  })
+}
+
+test "however a choice is made, nobody is bonded but the one who is shown" with test_tabs {
+  play(() => {
+    team = Team()
+    clover = team.publish("Clover")
+    ids = List.filled_by(2, n => write_max(team, :male, "Number {n}."))
+    sam = team.staff.open_tab("/team/animals/{clover}")
+    sam.click("Bond with another animal")
+    sam.type("Partner", "max")
+    match each("click", "keys", "typing", "hold", "escape") {
+      "keys" => for key in ["down", "down", "enter"] { sam.press(key) }
+      "typing" => {
+        team.hold(ids[1])
+        wait(3s)
+        sam.type("Partner", "Max (dog, Labrador mix, male, on hold, not released)")
+      }
+      how => {
+        sam.click(css("[role=option]:last-child"))
+        if how == "hold" { team.hold(ids[1]) }
+        if how == "escape" {
+          sam.type("Partner", "nobody")
+          for _ in 0..2 { sam.press("escape") }
+        }
+      }
+    }
+
+    wait(3s)
+    shown = ids.filter(
+      id => sam.count(css("dialog .chosen"), showing: team.record(id).version.pet.details.headline)
+        == 1
+    )
+    sam.click("Save bond")
+    expect team.record(clover).partner?.id == shown.first()
   })
 }
 
