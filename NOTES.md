@@ -44,6 +44,7 @@
 - The animals who aren't featured are listed with the furthest behind first, and then in the order they were added. A search also finds the featured ones.
 - An animal's last turn is the latest date that it was featured on, whichever list was confirmed last.
 - A hold lasts until staff end it. Its date only puts a reminder on the Today screen.
+- Each choice of a partner gives the name, the species, any breed and the sex if it's known, and says "on hold" or "not released" if that's so. Once one is chosen, the form shows its picture and headline, in the team's version, and nothing is bonded until "Save bond".
 - A pair's card has each animal's name above its own facts and headline.
 - A hold on one of a pair, or its unreleased profile, hides both, and neither's share grows.
 - An adoption, a departure or a return applies to both of a pair. To move just one, staff end the bond first. An adoption or a departure takes the place of any hold.

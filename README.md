@@ -87,6 +87,9 @@ An invitation ends when whoever last sent it or changed its role is disabled, or
 ## A limit on photos
 The page shrinks a photo, and leaves out what's hidden in its file, such as where it was taken. The server doesn't, since invited members are trusted not to send photos around the page. One who calls the server directly can send a picture of up to 4 MB with anything hidden in it, which visitors get once it's released. Nor is there a limit on how many photos are stored.
 
+## A limit on bonding
+Two animals who have the same name, species, breed and sex, and who are alike in being on hold or released, look the same in the list of partners. The form shows the picture and headline of the one that's chosen. If they still look alike, staff have to edit one.
+
 ## Limits on enquiries
 The 200 a day are shared by all visitors, so one person can use them up, and the rest are then asked to phone or visit. Visitors aren't told that an enquiry is a repeat, for the reason at the top of NOTES.md. Erasing takes the person's details out of the app, but not out of a private note that staff wrote, a backup, or the store's log on disk before that's next compacted.
 

@@ -1,22 +1,39 @@
 // Pairs who must stay together. Each of the two names the other as its partner.
 import calls { Seen }
 import server/backend { Staff, Tx }
-import ../share/profile { Details, Species }
+import ../share/pet { Face }
+import ../share/profile { Details, Sex }
 import ./access
 import ./care
 import ./care { Situation }
 import ./history
+import ./pets
 import ./state { Animal, State }
 
-pub data Single { key id: Text, name: Text, species: Species, breed: Text }
+// Enough for staff to tell one animal from its namesakes.
+pub data Single {
+  face: Face,
+  breed: Text,
+  sex: Sex,
+  headline: Text,
+  is_on_hold: Bool,
+  is_released: Bool,
+}
 
 // Returns the animals at the shelter who have no partner.
 export query singles(staff: Staff, db: State) -> List<Single> {
   db.ids_here().filter_map(id => {
     animal = access.managed_animal(db, staff, id)
     if animal.partner_id is not none { return none }
-    Details { name, species, breed, .. } = animal.profile.details
-    some(Single { id, name, species, breed })
+    Details { breed, sex, headline, .. } = animal.profile.details
+    some(Single {
+      face: pets.face(id, animal.profile),
+      breed,
+      sex,
+      headline,
+      is_on_hold: animal.status is :on_hold(_),
+      is_released: animal.released is not none,
+    })
   })
 }
 

@@ -109,16 +109,26 @@ test "however a choice is made, nobody is bonded but the one who is shown" with 
     sam = team.staff.open_tab("/team/animals/{clover}")
     sam.click("Bond with another animal")
     sam.type("Partner", "max")
-    match each("click", "keys", "typing", "hold", "escape") {
+    how = each("click", "keys", "typing", "hold", "escape", "other words", "a slip")
+    match how {
       "keys" => for key in ["down", "down", "enter"] { sam.press(key) }
       "typing" => {
         team.hold(ids[1])
         wait(3s)
         sam.type("Partner", "Max (dog, Labrador mix, male, on hold, not released)")
       }
-      how => {
+      else => {
         sam.click(css("[role=option]:last-child"))
         if how == "hold" { team.hold(ids[1]) }
+        if how == "a slip" {
+          for key in ["x", "backspace", "tab"] { sam.press(key) }
+        }
+
+        if how == "other words" {
+          sam.type("Partner", "ma")
+          sam.press("tab")
+        }
+
         if how == "escape" {
           sam.type("Partner", "nobody")
           for _ in 0..2 { sam.press("escape") }
@@ -133,6 +143,7 @@ test "however a choice is made, nobody is bonded but the one who is shown" with 
     )
     sam.click("Save bond")
     expect team.record(clover).partner?.id == shown.first()
+    if how != "typing" and how != "other words" { expect shown == [ids[1]] }
   })
 }
 

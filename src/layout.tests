@@ -70,6 +70,12 @@ test "every screen fits a phone, when each text is one word that's as long as is
       expect not tab.overflows_horizontally(css("dialog"))
       tab.press("escape")
     }
+
+    tab.visit("/team/animals/{draft}")
+    tab.click("Bond with another animal")
+    tab.type("Partner", "W")
+    tab.click(css("[role=option]"))
+    expect tab.is_visible(css(".chosen")) and not tab.overflows_horizontally(css("dialog"))
   })
 }
 

@@ -21,7 +21,9 @@ pub fn check_at_least(rank: Int, least: Role) {
 }
 
 // The lowest role that may invite someone to this one.
-pub fn Role.lowest_inviter(self) -> Role { if self is :volunteer { :staff } else { :admin } }
+pub fn Role.lowest_inviter(self) -> Role {
+  if self is :volunteer { :staff } else { :admin }
+}
 
 pub fn could_invite(sender: Member, invitee: Member) -> Bool {
   not sender.disabled and sender.role >= with_rank(invitee.role).lowest_inviter().rank()

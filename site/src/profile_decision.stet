@@ -35,6 +35,7 @@ pub helper profile_decision<T: Owned + Copy + Equal, R: Owned + Copy + Equal>(
       ).with_code(changed)
     }
 
+    // allow(unchecked-edit): `watch` has looked for a change that a refresh brought.
     await send(Seen.of(shown)) catch error {
       if error.code == changed {
         await next_draw()  // so that `watch` has had the change that the refusal was about

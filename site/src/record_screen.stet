@@ -32,7 +32,12 @@ view RecordScreen(id: Text) at "/team/animals/{id}" in TeamFrame {
   </header>
   <div class="columns">
     <div class="wide stack">
-      <ReviewPanel version={@record.version} others_revision={@record.others_revision} released={@record.released} is_staff={@is_staff}/>
+      <ReviewPanel
+        version={@record.version}
+        others_revision={@record.others_revision}
+        released={@record.released}
+        is_staff={@is_staff}
+      />
       <article class="card about">
         <PhotoPicker face={@record.version.pet.face()} others_revision={@record.others_revision}/>
         <ProfileText pet={@record.version.pet}/>
