@@ -3,6 +3,7 @@ import server/scenarios { anonymous, wait }
 import ../share/shelter { Shelter }
 import ./bonds
 import ./main { play }
+import ./roster
 import ./settings { configure }
 import ./team { Team }
 
@@ -138,4 +139,31 @@ test "a bond that's made or ended after the list doesn't cost a turn, or count o
     expect spotlit(tab) == ["Bea & Cub", "Ace"]
     expect [ace, bea, cub].map(id => team.record(id).tally.days_featured) == [1, 1, 0]
   })
+}
+
+test "a pair is found by the name on their card, and by any of its words" with test_tabs {
+  play(() => {
+    team = Team()
+    team.run_samples(0)
+    tab = open_tab("/")
+    for search in ["Miso & Tofu", "tofu&miso", "miso and tofu", "Miso &", "tabby tofu"] {
+      expect searched(tab, search) == ["Miso & Tofu"]
+    }
+
+    expect searched(tab, "mix beagle") == ["Barnaby"]
+    expect searched(tab, "Miso & Clover").is_empty()
+
+    roster = team.staff.send(Server.roster.list(true))
+    team.hold(roster.first_where(it => it.face.name == "Tofu")?.face.id else never)
+    tab.reload()
+    for search in ["Miso & Tofu", "miso"] {
+      expect searched(tab, search).is_empty()
+      expect tab.is_visible("Nobody matches that today. Try a wider search.")
+    }
+  })
+}
+
+fn searched(tab: BrowserTab, search: Str) -> List<Text> {
+  tab.type("Search", search)
+  browsed(tab)
 }
