@@ -42,6 +42,7 @@
 - A tie goes to whoever has waited longest for a turn, and then to whoever was added first. An animal who has never had a turn has waited longest, even if it's new. A pair counts as having waited as long as either of them has. Each day's share is rounded down to a millionth of a day before that.
 - A newcomer starts level. An animal who comes back from a hold or an adoption keeps its balance.
 - The animals who aren't featured are listed with the furthest behind first, and then in the order they were added. A search also finds the featured ones.
+- A search is split into words at spaces and "&", and any "and" after the first word is dropped. A card is found when each word is somewhere in a name or a breed on it, whatever the capitals or accents.
 - An animal's last turn is the latest date that it was featured on, whichever list was confirmed last.
 - A hold lasts until staff end it. Its date only puts a reminder on the Today screen.
 - Each choice of a partner gives the name, the species, any breed and the sex if it's known, and says "on hold" or "not released" if that's so. Once one is chosen, the form shows its picture and headline, in the team's version, and nothing is bonded until "Save bond".

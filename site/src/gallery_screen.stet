@@ -1,6 +1,7 @@
 // The adoption page.
 import icons { Icon }
 import text_search
+import unicode
 import ../../share/profile { Companion, Species }
 import ../../src/gallery
 import ../../src/gallery { Card }
@@ -74,5 +75,17 @@ fn suits(card: Card, species: Species?, good_with: Companion?, search: Str) -> B
     return false
   }
 
-  all_details.any(it => text_search.contains("{it.name} {it.breed}", search.trim()))
+  search_words(search).all(word => {
+    all_details.any(it => text_search.contains("{it.name} {it.breed}", word))
+  })
+}
+
+// People join a pair's names with "&" or "and". A first "and" may be the start of a name.
+fn search_words(search: Str) -> List<Text> {
+  var words = List<Text>()
+  for word in unicode.words(search.replace("&", " ")) {
+    if words.is_empty() or text_search.fold(word) != "and" { words.push(word) }
+  }
+
+  words
 }
