@@ -1,7 +1,7 @@
 # Notes
 
 ## Open questions
-- **May a visitor be told that we already have their first enquiry?** The ticket on repeats says that whoever fills in the form is told, with its date. But nothing shows that an address or a number is the visitor's own, so anyone could type someone else's, and learn that they'd asked about that animal, and when. That breaks rule 13, so for now only staff are told, and everyone else gets the same thanks whether or not it's a repeat. To tell visitors, either relax rule 13, or have the app mail the address on the first enquiry, which wouldn't reach someone who only gave a number.
+None.
 
 ## Rules that always hold
 | Who | May see | May do |
@@ -23,7 +23,7 @@
 10. Only staff can read the private notes.
 11. An animal's record is never deleted, and its history has each change to its status, its bond or its reservation.
 12. An animal is reserved for one enquiry at most, even when two staff act at once. It's on hold, with any partner, for as long as it's reserved.
-13. Only staff can learn who sent an enquiry, or what they wrote.
+13. Only staff can learn who sent an enquiry, or what they wrote. So visitors and volunteers aren't told that we have their first enquiry: anyone can type someone else's address or number, and it would show a stranger who has asked.
 14. An enquiry stays open until staff close it, or record the adoption that it's reserved for. Closing is final.
 15. Being a repeat never gets an enquiry refused, and never changes, closes or moves another.
 16. An enquiry is marked "Asked before" just when it's open and matches an older open one.
