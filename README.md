@@ -91,7 +91,7 @@ The page shrinks a photo, and leaves out what's hidden in its file, such as wher
 Two animals who have the same name, species, breed and sex, and who are alike in being on hold or released, look the same in the list of partners. The form shows the picture and headline of the one that's chosen. If they still look alike, staff have to edit one.
 
 ## Limits on enquiries
-The 200 a day are shared by all visitors, so one person can use them up, and the rest are then asked to phone or visit. Visitors aren't told that an enquiry is a repeat, since that would show a stranger who has asked (rule 13 in NOTES.md). Erasing takes the person's details out of the app, but not out of a private note that staff wrote, a backup, or the store's log on disk before that's next compacted.
+The 200 a day are shared by all visitors, so one person can use them up, and the rest are then asked to phone or visit. Visitors aren't told that an enquiry is a repeat, since that would show a stranger who has asked (rule 10 in NOTES.md). Erasing takes the person's details out of the app, but not out of a private note that staff wrote, a backup, or the store's log on disk before that's next compacted.
 
 ## Ready-made parts
 The page uses Stet's look, data_table and its pagination, diff_view, uploads, icons, avatar, dialog, toasts, tabs and combobox. It leaves out zoomable, since a profile has one photo, which staff are shown whole, and tooltips, since the only hints are the dates on the strip of days, which a plain title gives. The people and the past lists are short lists with no columns to sort, so they aren't data tables. Nor are the enquiries, each of which has a message of up to 1,000 characters and keeps its place in line.
