@@ -5,13 +5,11 @@ import server/scenarios { Reply, TestClient, anonymous, wait }
 import server/two_worlds
 import ../share/profile { Details }
 import ../share/status { NoteText }
-import ./account { joined, signed_in }
 import ./featured
 import ./main { play }
-import ./people { invited }
 import ./photos { add_photo, uploading }
 import ./samples
-import ./team { Team, letter_from }
+import ./team { Team, id_of, letter_from, new_member, signed_in }
 import ./asking
 import ./bonds
 import ./care
@@ -20,6 +18,7 @@ import ./inbox
 import ./releases
 import ./reservations
 import ./profiles
+import ./people
 
 // The team works on the same animals, so this is about roles. It finds each export by itself, and
 // fails if someone can use one that their role doesn't allow.
@@ -190,10 +189,9 @@ const only_for_admins = """
   """
 
 fn set_up_team(name: Str) -> Customer {
-  (volunteer, admin) = (joined(name), signed_in("admin"))
-  ((clerk, _), (leaver, leaver_id)) =
-    (invited("clerk-{name}", :staff), invited("left-{name}", :staff))
-  admin.send(Server.people.set_disabled(leaver_id, true))
+  (volunteer, admin) = (new_member(name), signed_in("admin"))
+  (clerk, leaver) = (new_member("clerk-{name}", :staff), new_member("left-{name}", :staff))
+  admin.send(Server.people.set_disabled(id_of("left-{name}"), true))
   team = Team { volunteer, staff: clerk }
   ace = team.write("Ace")
   team.rewrite(ace, details => {

@@ -3,9 +3,8 @@ import time
 import server/scenarios { stored_rows, wait }
 import ./inbox { senders, senders_on }
 import ./main { play }
-import ./people { invited }
 import ./settings { configure }
-import ./team { Team, ask }
+import ./team { Team, ask, new_member }
 
 with scenarios
 
@@ -114,7 +113,7 @@ test "Close is stopped if a colleague acts on the enquiry while its dialog is op
   play(() => {
     team = Team()
     ask(team.publish("Ace"), "A")
-    sue = invited("sue", :staff).0.open_tab("/team/enquiries")
+    sue = new_member("sue", :staff).open_tab("/team/enquiries")
     sue.click("Close: Visitor A")
     team.contact("A")
     wait(5s)

@@ -2,9 +2,8 @@ import tasks
 import server/scenarios { kill, start, wait }
 import ./care
 import ./main { play }
-import ./people { invited }
 import ./settings { configure }
-import ./team { Team, shown_names }
+import ./team { Team, new_member, shown_names }
 
 with scenarios
 
@@ -57,7 +56,7 @@ test "three staff confirm at once, and the day is counted once" {
   play(() => {
     team = Team()
     ace = team.publish("Ace")
-    staff = [copy team.staff, invited("sue", :staff).0, invited("sid", :staff).0]
+    staff = [copy team.staff, new_member("sue", :staff), new_member("sid", :staff)]
     confirming = Server.featured.confirm(Seen.of(team.proposal()))
     simulate(only: [], () => {
       replies = tasks.map_index(staff.size, i => staff[i].post_call(confirming))
@@ -71,7 +70,7 @@ test "three staff confirm at once, and the day is counted once" {
 test "a hold made as the list is confirmed comes either before all of it or after" {
   play(() => {
     team = Team()
-    (ace, bea, (sue, _)) = (team.publish("Ace"), team.publish("Bea"), invited("sue", :staff))
+    (ace, bea, sue) = (team.publish("Ace"), team.publish("Bea"), new_member("sue", :staff))
     confirming = Server.featured.confirm(Seen.of(team.proposal()))
     holding = Server.care.hold(team.seen(ace), :medical, none, "")
     simulate(only: [], () => {

@@ -2,11 +2,10 @@
 // plain model of the rules for invitations.
 import random
 import server/scenarios { TestClient }
-import ./account { signed_in }
-import ./invitations { accept, invite }
 import ./main { play }
 import ./people
 import ./roles { Role }
+import ./team { accept, invite, signed_in }
 
 type Number = Int where 0 <= it < 5
 

@@ -2,30 +2,13 @@
 import tasks
 import test_tabs { css }
 import server/scenarios { TestClient, anonymous, checkpoint, kill, start, wait }
-import ./account { mailed_code, signed_in }
 import ./main { play }
-import ./people { id_of, invited }
 import ./reset
-import ./roles { Role }
+import ./team { accept, id_of, invite, mailed_code, new_member, signed_in }
+import ./people
+import ./account
 
 with scenarios
-
-// Returns the code in the link that they're mailed.
-pub fn invite(sender: TestClient, name: Str, role: Role) -> Text {
-  since = checkpoint()
-  sender.send(Server.people.invite(name, "{name}@example.com", role))
-  mailed_code(name, since)
-}
-
-// Returns whether the link worked.
-pub fn accept(code: Str) -> Bool {
-  anonymous().send(Server.reset.set_password(code, "a-password")) catch error {
-    expect error.message == "This link has been used or has expired."
-    return false
-  }
-
-  true
-}
 
 fn invitees(staff: TestClient) -> List<Text> {
   staff.send(Server.people.list()).filter(it => it.is_invited).map(it => copy it.name)
@@ -33,7 +16,7 @@ fn invitees(staff: TestClient) -> List<Text> {
 
 test "disabling an admin ends her invitations for good, and leaves those who have accepted" {
   play(() => {
-    ((ada, ada_id), bo) = (invited("ada", :admin), signed_in("admin"))
+    (ada, ada_id, bo) = (new_member("ada", :admin), id_of("ada"), signed_in("admin"))
     link = invite(ada, "x", :admin)
     expect accept(invite(ada, "y", :volunteer))
     bo.send(Server.people.set_disabled(ada_id, true))
@@ -61,11 +44,11 @@ test "disabling an admin ends her invitations for good, and leaves those who hav
 
 test "a demotion ends the invitations that are that person's, and that they couldn't now send" {
   play(() => {
-    ((ada, ada_id), (sam, _), bo) =
-      (invited("ada", :admin), invited("sam", :staff), signed_in("admin"))
+    (ada, ada_id, bo) = (new_member("ada", :admin), id_of("ada"), signed_in("admin"))
+    sam = new_member("sam", :staff)
     (x, y, z) =
       (invite(ada, "x", :staff), invite(ada, "y", :volunteer), invite(sam, "z", :volunteer))
-    ada.send(Server.people.set_role(id_of(ada, "z"), :admin))
+    ada.send(Server.people.set_role(id_of("z"), :admin))
     _ = invite(ada, "w", :admin)
     w = invite(bo, "w", :admin)
 
@@ -80,7 +63,7 @@ test "a demotion ends the invitations that are that person's, and that they coul
 
 test "People explains that, and drops an invitation as it ends" with test_tabs {
   play(() => {
-    _ = invite(invited("ada", :admin).0, "x", :admin)
+    _ = invite(new_member("ada", :admin), "x", :admin)
     tab = signed_in("admin").open_tab("/people")
     expect tab.has_text(
       css("form"),
@@ -94,7 +77,7 @@ test "People explains that, and drops an invitation as it ends" with test_tabs {
 
 test "an invitation that's sent or accepted as its owner is disabled doesn't outlast that" {
   play(() => {
-    ((ada, ada_id), bo) = (invited("ada", :admin), signed_in("admin"))
+    (ada, ada_id, bo) = (new_member("ada", :admin), id_of("ada"), signed_in("admin"))
     link = invite(ada, "x", :admin)
     stopping =
       each(Server.people.set_disabled(ada_id, true), Server.people.set_role(ada_id, :staff))
@@ -114,11 +97,10 @@ test "an invitation that's sent or accepted as its owner is disabled doesn't out
 
 test "an invitation still has its owner after a restart" {
   play(() => {
-    (ada, ada_id) = invited("ada", :admin)
-    link = invite(ada, "x", :admin)
+    link = invite(new_member("ada", :admin), "x", :admin)
     kill()
     start([])
-    signed_in("admin").send(Server.people.set_disabled(ada_id, true))
+    signed_in("admin").send(Server.people.set_disabled(id_of("ada"), true))
     expect not accept(link)
   })
 }

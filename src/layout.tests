@@ -4,7 +4,6 @@ import server/scenarios
 import ../share/enquiry { Letter }
 import ../share/profile { Details }
 import ../share/shelter { Shelter }
-import ./account { signed_in }
 import ./asking
 import ./care
 import ./inbox
@@ -14,7 +13,7 @@ import ./profiles
 import ./releases
 import ./reservations
 import ./settings { configure }
-import ./team { Team }
+import ./team { Team, signed_in }
 
 with scenarios, test_tabs
 

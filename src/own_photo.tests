@@ -1,11 +1,10 @@
 // Staff's own photo doesn't stop their next press, and anyone else's change does.
 import test_tabs { BrowserTab, css }
 import server/scenarios { anonymous, becomes_true, wait }
-import ./account { signed_in }
 import ./main { play }
 import ./photos { add_photo, choose_photo, saved_width }
 import ./releases
-import ./team { Team, shown_names }
+import ./team { Team, shown_names, signed_in }
 
 with scenarios, test_tabs
 

@@ -1,9 +1,8 @@
 import test_tabs { css }
 import server/scenarios { wait }
-import ./account { signed_in }
 import ./main { play }
 import ./settings { configure }
-import ./team { Team }
+import ./team { Team, signed_in }
 
 test "past lists say who was featured and what the day was worth" with scenarios, test_tabs {
   play(() => {

@@ -1,8 +1,8 @@
 import test_tabs { css }
 import server/scenarios { anonymous, wait }
-import ./account { joined }
 import ./main { play }
 import ./records
+import ./team { new_member }
 
 with scenarios
 
@@ -15,7 +15,7 @@ test "a visitor can't add an animal" {
 
 test "a volunteer starts a profile, and finishes it later" with test_tabs {
   play(() => {
-    tab = joined("vera").open_tab("/team/animals/new")
+    tab = new_member("vera").open_tab("/team/animals/new")
     tab.type("Name", "Biscuit")
     tab.type("Species", "rabbit")
     tab.click("Save profile")
@@ -37,7 +37,7 @@ test "a volunteer starts a profile, and finishes it later" with test_tabs {
 
 test "a birthday that hasn't come is explained, and what was typed stays" with test_tabs {
   play(() => {
-    tab = joined("vera").open_tab("/team/animals/new")
+    tab = new_member("vera").open_tab("/team/animals/new")
     tab.type("Name", "Biscuit")
     tab.type("Born (a guess is fine)", "2027-03-02")
     tab.click("Save profile")
@@ -47,7 +47,7 @@ test "a birthday that hasn't come is explained, and what was typed stays" with t
 
 test "one volunteer's edit doesn't silently overwrite another's" with test_tabs {
   play(() => {
-    (vera, walt) = (joined("vera"), joined("walt"))
+    (vera, walt) = (new_member("vera"), new_member("walt"))
     id = vera.send(Server.profiles.add(Details { name: "Biscuit" }))
     editor = "/team/animals/{id}/edit"
     (hers, his) = (vera.open_tab(editor), walt.open_tab(editor))

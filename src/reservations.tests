@@ -4,9 +4,8 @@ import server/scenarios { wait }
 import ../share/happenings { Happening }
 import ../share/status { HoldReason }
 import ./main { play }
-import ./people { invited }
 import ./settings { configure }
-import ./team { Team, ask, shown_names }
+import ./team { Team, ask, new_member, shown_names }
 import ./bonds
 
 with scenarios
@@ -57,7 +56,7 @@ test "two staff reserve an animal at once, for different people, and just one su
     ace = team.publish("Ace")
     initials = ["A", "B"]
     for initial in initials { ask(ace, initial) }
-    staff = [copy team.staff, invited("sue", :staff).0]
+    staff = [copy team.staff, new_member("sue", :staff)]
     reserving =
       initials.map(it => Server.reservations.reserve(team.seen(ace), Seen.of(team.progress(it))))
     simulate(only: [], () => {
@@ -164,7 +163,7 @@ test "a reservation and a colleague's decision that would clash with it are neve
     ask(ace, "A")
     team.hold(ace)
     (seen, a) = (team.seen(ace), Seen.of(team.progress("A")))
-    staff = [copy team.staff, invited("sue", :staff).0]
+    staff = [copy team.staff, new_member("sue", :staff)]
     clash = each(
       Server.care.end_hold(seen),
       Server.bonds.join(team.seen(bea), ace),

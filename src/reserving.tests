@@ -7,9 +7,8 @@ import ./chores { enquiries_due }
 import ./enquiries
 import ./inbox { senders }
 import ./main { play }
-import ./people { invited }
 import ./reservations
-import ./team { Team, ask, shown_names }
+import ./team { Team, ask, new_member, shown_names }
 
 with scenarios, test_tabs
 
@@ -136,7 +135,7 @@ test "an adoption form is refused once the reservation has changed, but not for 
     ace = team.publish("Ace")
     for initial in ["A", "B"] { ask(ace, initial) }
     team.reserve(ace, "A")
-    sue = invited("sue", :staff).0.open_tab("/team/animals/{ace}")
+    sue = new_member("sue", :staff).open_tab("/team/animals/{ace}")
     sue.click("Record adoption")
     expect sue.has_text(css("dialog"), "Reserved for Visitor A.")
 
@@ -167,7 +166,7 @@ test "Reserve is stopped after a colleague's decision, but not after a new enqui
     team = Team()
     ace = team.publish("Ace")
     ask(ace, "A")
-    sue = invited("sue", :staff).0.open_tab("/team/animals/{ace}")
+    sue = new_member("sue", :staff).open_tab("/team/animals/{ace}")
     change = each(0..3)
     match change {
       0 => ask(ace, "B")

@@ -6,11 +6,10 @@ import ./care
 import ./gallery
 import ./main { play }
 import ./history
-import ./people { invited }
 import ./photos { add_photo }
 import ./roster { column }
 import ./settings { configure }
-import ./team { Team, shown_names }
+import ./team { Team, new_member, shown_names }
 
 with scenarios, test_tabs
 
@@ -132,7 +131,7 @@ test "two staff record a pair's return at once, and it's saved once" {
     (ace, bea) = (team.publish("Ace"), team.publish("Bea"))
     team.bond(ace, bea)
     team.adopt(ace)
-    staff = [copy team.staff, invited("sue", :staff).0]
+    staff = [copy team.staff, new_member("sue", :staff)]
     returning = [Server.care.take_back(team.seen(ace)), Server.care.take_back(team.seen(bea))]
     simulate(only: [], () => {
       replies = tasks.map_index(2, i => staff[i].post_call(returning[i]))

@@ -1,9 +1,8 @@
 import test_tabs { css, open_tab }
 import server/scenarios
-import ./account { signed_in }
 import ./main { play }
 import ./roster
-import ./team { Team, shown_names }
+import ./team { Team, shown_names, signed_in }
 
 with scenarios
 

@@ -1,8 +1,7 @@
 import test_tabs
 import server/scenarios { anonymous }
-import ./account { signed_in }
 import ./main { play }
-import ./people { invited }
+import ./team { new_member, signed_in }
 
 with scenarios
 
@@ -39,7 +38,7 @@ test "a time zone that doesn't exist is refused" {
 
 test "staff aren't offered the settings, and can't change them" with test_tabs {
   play(() => {
-    (sam, _) = invited("sam", :staff)
+    sam = new_member("sam", :staff)
     expect not sam.open_tab("/team").is_visible("Settings")
     change = Edit.of(Shelter {}, Shelter { places: 12 })
     expect sam.send(Server.settings.update(change)) fails e and e.kind is :forbidden

@@ -1,10 +1,16 @@
-// What the scenes share: a small team, and the steps that most scenes start with.
+// Every helper that scenes share, apart from `play`, which starts the server in main.tests.
+//
+// `Server.FILE.NAME(…)` makes the call that the page would. A client's `send` sends it and returns
+// the result, or fails as it would on the page. `post_call` returns the whole reply.
 import calls { Edit, Seen }
+import test_tabs { BrowserTab }
 import time { Date }
-import server/scenarios { TestClient, anonymous, wait }
+import server/scenarios {
+  Checkpoint, TestClient, anonymous, as_user, becomes_true, checkpoint, last_as_reply, wait,
+}
 import ../share/enquiry { Letter, Reason }
 import ../share/profile { Details, Name, Species }
-import ./account { signed_in }
+import ./account
 import ./asking
 import ./bonds
 import ./care { Situation }
@@ -12,19 +18,74 @@ import ./enquiries { Progress }
 import ./featured { Proposal }
 import ./gallery
 import ./inbox
-import ./people { invited }
+import ./people
 import ./profiles
 import ./records { Record }
 import ./releases
 import ./reservations
+import ./reset
+import ./roles { Role }
 import ./samples
 import ./today
+
+// ## Accounts
+
+// The settings in `play` add an admin, who is `signed_in("admin")`.
+pub fn signed_in(name: Str) -> TestClient {
+  signing_in = Server.account.sign_in("{name}@example.com", "a-password")
+  as_user(name).with_login(anonymous().post_call(signing_in))
+}
+
+pub fn sign_in_by_form(tab: BrowserTab, name: Str, password: Str) {
+  tab.type("Email", "{name}@example.com")
+  tab.type("Password", password)
+  tab.click("Sign in")
+}
+
+// Has the admin invite someone, who accepts and signs in.
+pub fn new_member(name: Str, role: Role = :volunteer) -> TestClient {
+  expect accept(invite(signed_in("admin"), name, role))
+  signed_in(name)
+}
+
+// Returns the code in the link that they're mailed.
+pub fn invite(sender: TestClient, name: Str, role: Role) -> Text {
+  since = checkpoint()
+  sender.send(Server.people.invite(name, "{name}@example.com", role))
+  mailed_code(name, since)
+}
+
+// Returns whether the link worked.
+pub fn accept(code: Str) -> Bool {
+  anonymous().send(Server.reset.set_password(code, "a-password")) catch error {
+    expect error.message == "This link has been used or has expired."
+    return false
+  }
+
+  true
+}
+
+// Returns the code that ends the link in the newest mail to them.
+pub fn mailed_code(name: Str, since: Checkpoint) -> Text {
+  to_them: Text = "MAIL {name.lower_ascii()}@example.com"
+  expect becomes_true(20s, () => not since.outgoing_calls(to_them).is_empty())
+  link = copy last_as_reply(since.outgoing_calls(to_them)).body.lines()[0]
+  Text(link.cut('#').1 else panic("the mail starts with a link"))
+}
+
+// Returns the id of their account.
+pub fn id_of(name: Str) -> Text {
+  everyone = signed_in("admin").send(Server.people.list())
+  copy (everyone.first_where(it => it.email == "{name}@example.com") else panic("not listed")).id
+}
+
+// ## The team
 
 pub data Team { volunteer: TestClient, staff: TestClient }
 
 // Vera is the volunteer, and Sam is staff.
 pub fn Team.new() -> Team {
-  Team { volunteer: invited("vera").0, staff: invited("sam", :staff).0 }
+  Team { volunteer: new_member("vera"), staff: new_member("sam", :staff) }
 }
 
 // Has the volunteer write a whole profile, and returns the animal's id.

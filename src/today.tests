@@ -1,9 +1,8 @@
 import test_tabs { BrowserTab, css }
 import server/scenarios { becomes_true, wait }
 import ./main { play }
-import ./people { invited }
 import ./settings { configure }
-import ./team { Team }
+import ./team { Team, new_member }
 
 with scenarios, test_tabs
 
@@ -58,7 +57,7 @@ test "of two staff who press Confirm together, the slower is told who was first"
   play(() => {
     team = Team()
     ace = team.publish("Ace")
-    (sam, sue) = (team.staff.open_tab("/team"), invited("sue", :staff).0.open_tab("/team"))
+    (sam, sue) = (team.staff.open_tab("/team"), new_member("sue", :staff).open_tab("/team"))
     sue.set_network(:late_request(2s))
     sue.click("Confirm today's list")
     sam.click("Confirm today's list")
