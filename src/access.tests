@@ -7,9 +7,8 @@ import ../share/profile { Details }
 import ../share/status { NoteText }
 import ./featured
 import ./main { play }
-import ./photos { add_photo, uploading }
 import ./samples
-import ./team { Team, id_of, letter_from, new_member, signed_in }
+import ./team { Team, id_of, letter_from, new_member, signed_in, uploading }
 import ./asking
 import ./bonds
 import ./care
@@ -128,7 +127,7 @@ test "a visitor can't tell what an unreleased edit says, even of an animal they 
     }
 
     _ = worlds.secretly(owner: team.volunteer, outsiders: [anonymous()], () => {
-      add_photo(team, ace)
+      team.add_photo(ace)
       team.volunteer.post_call(Server.profiles.update(ace, Edit.of(before, after)))
     })
   })
@@ -142,7 +141,7 @@ test "a visitor can't tell a held, an adopted or an unreleased animal from one t
     _ = team.publish("Ace")
     _ = worlds.secretly(owner: team.staff, outsiders: [anonymous()], () => {
       (bea, cub) = (team.write("Bea"), team.publish("Cub"))
-      add_photo(team, bea)
+      team.add_photo(bea)
       team.release(bea)
       team.bond(bea, cub)
       team.hold(cub)
@@ -171,7 +170,7 @@ fn try_awkward_calls(outsiders: [TestClient], team: Team, id: Str) {
     expect outsider.send(uploading(id, "not a picture")) fails _
   }
 
-  add_photo(team, id)
+  team.add_photo(id)
 }
 
 // Each of these lists what a role may use after `except`, so a route that's added later is refused.
@@ -199,7 +198,7 @@ fn set_up_team(name: Str) -> Customer {
     details.born = Date.of(2020, 1, 1)
   })
 
-  add_photo(team, ace)
+  team.add_photo(ace)
   team.release(ace)
   for other in ["Bea", "Cub", "Dot"] { _ = team.publish(other) }
   for initial in ["A", "B", "C"] { team.enter(ace, "{initial}-{name}") }

@@ -3,7 +3,6 @@ import server/scenarios { anonymous, wait }
 import ../share/profile { Details, Headline, Sex }
 import ./gallery
 import ./main { play }
-import ./photos { add_photo }
 import ./team { Team, shown_names }
 
 with scenarios
@@ -44,7 +43,7 @@ test "staff can tell three dogs called Max apart, and see the one they chose bef
     team = Team()
     clover = team.publish("Clover")
     (him, her) = (write_max(team, :male, "Loves a ball"), write_max(team, :female, "Shy at first"))
-    add_photo(team, her, mark: "hers")
+    team.add_photo(her, mark: "hers")
     for id in [copy him, copy her] { team.release(id) }
     team.hold(her)
     _ = write_max(team, :unknown, "")

@@ -3,7 +3,6 @@ import server/scenarios { anonymous, becomes_true, wait }
 import ./bonds
 import ./gallery
 import ./main { play }
-import ./releases
 import ./team { Team, shown_names }
 
 with scenarios
@@ -34,7 +33,7 @@ test "ending a hold doesn't release an edit that's waiting for review" {
     ace = team.publish("Ace")
     team.hold(ace)
     team.rewrite(ace, details => details.name = "Max")
-    team.volunteer.send(Server.releases.submit(ace))
+    team.submit(ace)
     team.end_hold(ace)
     version = team.record(ace).version
     expect shown_names() == ["Ace"]
@@ -177,9 +176,9 @@ fn make_change(team: Team, id: Str, other_id: Str, change: Change) -> Bool {
   match (change, seen.value.status) {
     (:hold_or_end, :in_care) => team.hold(id)
     (:hold_or_end, :on_hold(_)) => team.end_hold(id)
-    (:adopt_or_return, :gone(_)) => team.staff.send(Server.care.take_back(seen))
+    (:adopt_or_return, :gone(_)) => team.take_back(id)
     (:adopt_or_return, _) => team.adopt(id)
-    (:bond_or_part, _) if seen.value.partner is not none => team.staff.send(Server.bonds.end(seen))
+    (:bond_or_part, _) if seen.value.partner is not none => team.part(id)
     (:bond_or_part, :in_care | :on_hold(_)) => team.bond(id, other_id)
     (:rewrite, _) => {
       team.rewrite(id, details => details.story = "Likes a walk.")

@@ -1,17 +1,15 @@
 import calls { Seen }
 import test_tabs { css }
 import server/scenarios { wait }
-import ./bonds
 import ./main { play }
-import ./releases
 import ./team { Team, ask }
 
 test "Today lists the holds that are due and the unreleased profiles" with scenarios, test_tabs {
   play(() => {
     team = Team()
     [_, bea, cub, dot] = ["Ace", "Bea", "Cub", "Dot"].map(name => team.write(name)) else never
-    for id in [copy bea, copy cub] { team.volunteer.send(Server.releases.submit(id)) }
-    team.staff.send(Server.releases.send_back(Seen.of(team.record(bea).version), "Say more."))
+    for id in [copy bea, copy cub] { team.submit(id) }
+    team.send_back(bea, "Say more.")
     team.adopt(dot)
     team.hold(team.publish("Eve"), check_on: Date.of(2027, 3, 2))
     team.hold(team.publish("Fig"), check_on: Date.of(2027, 3, 3))
@@ -24,24 +22,15 @@ test "Today lists the holds that are due and the unreleased profiles" with scena
   })
 }
 
-// Returns what "Needs attention" says of each enquiry, as in "From Visitor A: New enquiry".
-pub fn enquiries_due(team: Team) -> List<Text> {
-  sam = team.staff.open_tab("/team")
-  (senders, labels) =
-    (sam.texts(css("#chores small")), sam.texts(css("#chores li:has(small) .badge")))
-  sam.close()
-  List.filled_by(senders.size, i => "{senders[i]}: {labels[i]}")
-}
-
 test "a New enquiry needs the staff's attention until it's answered" with scenarios, test_tabs {
   play(() => {
     team = Team()
     ace = team.publish("Ace")
     for initial in ["A", "B"] { ask(ace, initial) }
-    expect enquiries_due(team) == ["From Visitor A: New enquiry", "From Visitor B: New enquiry"]
+    expect team.enquiries_due() == ["From Visitor A: New enquiry", "From Visitor B: New enquiry"]
     expect team.volunteer.send(Server.chores.list()) == (Chores {})
     if each(false, true) { team.contact("A") } else { team.close("A") }
-    expect enquiries_due(team) == ["From Visitor B: New enquiry"]
+    expect team.enquiries_due() == ["From Visitor B: New enquiry"]
   })
 }
 
@@ -54,18 +43,18 @@ test "an open enquiry needs attention while all of its animals have left"
     for initial in ["A", "B", "C"] { ask(ace, initial) }
     team.contact("A")
     team.close("C")
-    team.staff.send(Server.bonds.end(team.seen(ace)))
+    team.part(ace)
     (first, second) = each((ace, bea), (bea, ace))
     team.adopt(first)
-    expect enquiries_due(team) == ["From Visitor B: New enquiry"]
+    expect team.enquiries_due() == ["From Visitor B: New enquiry"]
 
     team.adopt(second)
-    expect enquiries_due(team)
+    expect team.enquiries_due()
       == ["From Visitor A: Left, so tell them", "From Visitor B: Left, so tell them"]
     expect team.staff.open_tab("/team/animals/{ace}").count(css(".enquiries .alert")) == 2
 
     team.take_back(first)
-    expect enquiries_due(team) == ["From Visitor B: New enquiry"]
+    expect team.enquiries_due() == ["From Visitor B: New enquiry"]
   })
 }
 

@@ -1,10 +1,9 @@
 import test_tabs { css }
 import time
 import server/scenarios { stored_rows, wait }
-import ./inbox { senders, senders_on }
 import ./main { play }
-import ./settings { configure }
-import ./team { Team, ask, new_member }
+import ./team { Team, ask, configure, new_member, senders }
+import ./inbox
 
 with scenarios
 
@@ -41,7 +40,7 @@ test "a closed enquiry is listed apart with its reason, and stays closed" with t
     sam.click("Closed")
     expect senders(sam) == ["Visitor B", "Visitor A"]
     expect sam.texts(css(".enquiries .badge")) == ["Closed: Spam", "Closed: Not a match"]
-    expect senders_on(team, ace) == ["Visitor C", "Visitor B", "Visitor A"]
+    expect team.senders_on(ace) == ["Visitor C", "Visitor B", "Visitor A"]
 
     expect team.contact("A") fails e and e.kind is :invalid
     expect team.close("A") fails e and e.message == "That enquiry is already closed."

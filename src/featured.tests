@@ -2,8 +2,7 @@ import tasks
 import server/scenarios { kill, start, wait }
 import ./care
 import ./main { play }
-import ./settings { configure }
-import ./team { Team, new_member, shown_names }
+import ./team { Team, configure, new_member, shown_names }
 
 with scenarios
 

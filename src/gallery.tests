@@ -1,11 +1,9 @@
 import test_tabs { BrowserTab, css, open_tab }
 import server/scenarios { anonymous, wait }
 import ../share/shelter { Shelter }
-import ./bonds
 import ./main { play }
 import ./roster
-import ./settings { configure }
-import ./team { Team }
+import ./team { Team, configure }
 
 with scenarios
 
@@ -130,7 +128,7 @@ test "a bond that's made or ended after the list doesn't cost a turn, or count o
     [ace, bea, cub] = ["Ace", "Bea", "Cub"].map(name => team.publish(name)) else never
     team.bond(ace, bea)
     team.confirm()
-    team.staff.send(Server.bonds.end(team.seen(ace)))
+    team.part(ace)
     tab = open_tab("/")
     expect spotlit(tab) == ["Ace", "Bea"] and browsed(tab) == ["Cub"]
 

@@ -1,13 +1,9 @@
 import test_tabs { BrowserTab, css }
 import server/scenarios { wait }
-import ./bonds
 import ./main { play }
-import ./settings { configure }
-import ./team { Team, ask }
+import ./team { Team, ask, configure, senders }
 
 with scenarios, test_tabs
-
-pub fn senders(tab: BrowserTab) -> List<Text> { tab.texts(css(".enquiries h3")) }
 
 test "staff read each enquiry's animals, its words, when it came and who last acted on it" {
   play(() => {
@@ -43,17 +39,13 @@ test "an enquiry is on the record of each animal that it's about, and of their p
     ask(bea, "B")
     team.bond(ace, bea)
     ask(ace, "C")
-    expect senders_on(team, ace) == ["Visitor A", "Visitor B", "Visitor C"]
-    expect senders_on(team, bea) == senders_on(team, ace) and senders_on(team, cub) == []
+    expect team.senders_on(ace) == ["Visitor A", "Visitor B", "Visitor C"]
+    expect team.senders_on(bea) == team.senders_on(ace) and team.senders_on(cub) == []
 
-    team.staff.send(Server.bonds.end(team.seen(ace)))
-    expect senders_on(team, ace) == ["Visitor A", "Visitor C"]
-    expect senders_on(team, bea) == ["Visitor B", "Visitor C"]
+    team.part(ace)
+    expect team.senders_on(ace) == ["Visitor A", "Visitor C"]
+    expect team.senders_on(bea) == ["Visitor B", "Visitor C"]
   })
-}
-
-pub fn senders_on(team: Team, animal_id: Str) -> List<Text> {
-  senders(team.staff.open_tab("/team/animals/{animal_id}"))
 }
 
 test "staff enter an enquiry about a hidden animal, but not about one who has left" {

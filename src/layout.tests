@@ -10,10 +10,8 @@ import ./inbox
 import ./main { play }
 import ./people
 import ./profiles
-import ./releases
 import ./reservations
-import ./settings { configure }
-import ./team { Team, signed_in }
+import ./team { Team, configure, signed_in }
 
 with scenarios, test_tabs
 
@@ -21,9 +19,9 @@ test "a link in the staff's advice doesn't push a record off a phone's screen" {
   play(() => {
     team = Team()
     ace = team.write("Ace")
-    team.volunteer.send(Server.releases.submit(ace))
+    team.submit(ace)
     link = "https://photos.example.com/albums/1BxiMVs0XRA5nFMdKvBdBZjgmUUqptlbs74OgvE2upms"
-    team.staff.send(Server.releases.send_back(Seen.of(team.record(ace).version), "Use {link}"))
+    team.send_back(ace, "Use {link}")
     tab = team.volunteer.open_tab("/team/animals/{ace}")
     tab.resize(360, 800)
     expect not tab.overflows_horizontally(css("html"))
@@ -45,8 +43,8 @@ test "every screen fits a phone, when each text is one word that's as long as is
     team.confirm()
     team.staff.send(Server.care.hold(team.seen(held), :other, none, word[..1_000]))
     team.rewrite(ace, it => it.story = "M".repeat(3_000))
-    team.volunteer.send(Server.releases.submit(draft))
-    team.staff.send(Server.releases.send_back(Seen.of(team.record(draft).version), word[..500]))
+    team.submit(draft)
+    team.send_back(draft, word[..500])
 
     tab = admin.open_tab("/")
     tab.resize(360, 800)

@@ -4,14 +4,12 @@ import calls { Seen }
 import time { Date }
 import server/scenarios { anonymous, wait }
 import ../share/tally { Tally }
-import ./bonds
 import ./featured
 import ./featured { Proposal }
 import ./gallery
 import ./gallery { Card }
 import ./main { play }
-import ./settings { configure }
-import ./team { Team, ask }
+import ./team { Team, ask, configure }
 import ./today
 
 const first_animals = 5
@@ -195,7 +193,7 @@ fn adopt_or_return(team: Team, edit animals: List<Plain>, n: Int) {
 
 fn bond_or_part(team: Team, edit animals: List<Plain>, n: Int, m: Int) {
   if animals[n].partner != n {
-    team.staff.send(Server.bonds.end(team.seen(animals[n].id)))
+    team.part(animals[n].id)
     for each_one in [n, animals[n].partner] { animals[each_one].partner = each_one }
     return
   }

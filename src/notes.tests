@@ -2,7 +2,6 @@ import test_tabs { css, in_row }
 import server/scenarios
 import ./main { play }
 import ./team { Team }
-import ./bonds
 import ./care
 import ./history
 
@@ -71,9 +70,7 @@ test "an erased note is gone from every record, and every other note stays"
       )
     )
 
-    if seen.value.partner is not none and each(false, true) {
-      team.staff.send(Server.bonds.end(team.seen(ids[0])))
-    }
+    if seen.value.partner is not none and each(false, true) { team.part(ids[0]) }
 
     sam = team.staff.open_tab("/team/animals/{ids[written_on]}")
     sam.click(in_row(note, "Erase note"))

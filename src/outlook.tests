@@ -1,8 +1,7 @@
 import test_tabs { css }
 import server/scenarios { wait }
 import ./main { play }
-import ./settings { configure }
-import ./team { Team }
+import ./team { Team, configure }
 
 with scenarios
 

@@ -2,9 +2,7 @@
 import test_tabs { BrowserTab, css }
 import server/scenarios { anonymous, becomes_true, wait }
 import ./main { play }
-import ./photos { add_photo, choose_photo, saved_width }
-import ./releases
-import ./team { Team, shown_names, signed_in }
+import ./team { Team, choose_photo, shown_names, signed_in }
 
 with scenarios, test_tabs
 
@@ -25,7 +23,7 @@ test "once staff's own photo shows, one press releases it" {
     sam = team.staff.open_tab("/team/animals/{ace}")
     change_photo(sam, 1)
     sam.click("Release")
-    expect shown_names() == ["Ace"] and saved_width(team, ace) == 1
+    expect shown_names() == ["Ace"] and team.saved_width(ace) == 1
     expect anonymous().get("/photos/{ace}").bytes() == team.staff.get("/team/photos/{ace}").bytes()
   })
 }
@@ -34,7 +32,7 @@ test "once staff's own photo shows, one press discards it or removes it" {
   play(() => {
     team = Team()
     ace = team.write("Ace")
-    add_photo(team, ace, mark: "released")
+    team.add_photo(ace, mark: "released")
     team.release(ace)
     team.rewrite(ace, details => details.story = "Bites.")
     sam = team.staff.open_tab("/team/animals/{ace}")
@@ -45,9 +43,9 @@ test "once staff's own photo shows, one press discards it or removes it" {
     expect team.staff.get("/team/photos/{ace}").contains("released")
 
     change_photo(sam, 2)
-    expect saved_width(team, ace) == 2
+    expect team.saved_width(ace) == 2
     sam.click("Remove photo")
-    expect saved_width(team, ace) is none
+    expect team.saved_width(ace) is none
   })
 }
 
@@ -64,7 +62,7 @@ test "a volunteer's change stops the first Release, during staff's photo or afte
     }
 
     if when == "over it" {
-      add_photo(team, ace)
+      team.add_photo(ace)
     } else {
       team.rewrite(ace, it => it.story = "Bites.")
     }
@@ -93,8 +91,8 @@ test "a press is stopped once if someone else changed the profile, and otherwise
   play(() => {
     team = Team()
     ace = team.publish("Ace")
-    add_photo(team, ace)
-    team.volunteer.send(Server.releases.submit(ace))
+    team.add_photo(ace)
+    team.submit(ace)
     sam = team.staff.open_tab("/team/animals/{ace}")
     timing = each(Timing.all)
     if timing is :before { meddle(team, ace) }
@@ -125,7 +123,7 @@ test "a press is stopped once if someone else changed the profile, and otherwise
 }
 
 fn meddle(team: Team, id: Str) {
-  if each(true, false) { team.rewrite(id, it => it.name = "Zed") } else { add_photo(team, id) }
+  if each(true, false) { team.rewrite(id, it => it.name = "Zed") } else { team.add_photo(id) }
   wait(1s)
 }
 
@@ -154,7 +152,7 @@ test "a button that someone's change brings for the first time isn't stopped by 
     team = Team()
     ace = team.publish("Ace")
     sam = team.staff.open_tab("/team/animals/{ace}")
-    add_photo(team, ace)
+    team.add_photo(ace)
     wait(1s)
     expect press(team, ace, sam, each(Press.release, :discard, :remove))
   })
@@ -199,7 +197,7 @@ test "a new story doesn't stop Remove, nor a hold or their own steps a Release" 
   play(() => {
     team = Team()
     ace = team.write("Ace")
-    add_photo(team, ace)
+    team.add_photo(ace)
     sam = team.staff.open_tab("/team/animals/{ace}")
     if each(true, false) {
       team.rewrite(ace, it => it.story = "Bites.")

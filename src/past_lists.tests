@@ -1,8 +1,7 @@
 import test_tabs { css }
 import server/scenarios { wait }
 import ./main { play }
-import ./settings { configure }
-import ./team { Team, signed_in }
+import ./team { Team, configure, signed_in }
 
 test "past lists say who was featured and what the day was worth" with scenarios, test_tabs {
   play(() => {

@@ -4,8 +4,7 @@ import test_tabs { BrowserTab, css }
 import server/scenarios { becomes_true, wait }
 import ./history
 import ./main { play }
-import ./photos { choose_photo, saved_width }
-import ./team { Team }
+import ./team { Team, choose_photo }
 
 with scenarios, test_tabs
 
@@ -32,12 +31,12 @@ test "a failed photo doesn't hold up another animal's, and can still be tried ag
     fail_to_send(tab, 1)
     go_to(tab, "Bea")
     choose_photo(tab, 2)
-    expect saved_width(team, bea) == 2 and saved_width(team, ace) is none
+    expect team.saved_width(bea) == 2 and team.saved_width(ace) is none
     expect tab.is_visible("Change photo") and not tab.is_visible(try_again)
 
     go_to(tab, "Ace")
     tab.click(try_again)
-    expect becomes_true(5s, () => tab.is_visible("Change photo")) and saved_width(team, ace) == 1
+    expect becomes_true(5s, () => tab.is_visible("Change photo")) and team.saved_width(ace) == 1
   })
 }
 
@@ -48,9 +47,9 @@ test "a second photo replaces one that has failed, which is then never sent" {
     tab = team.volunteer.open_tab("/team/animals/{ace}")
     fail_to_send(tab, 1)
     choose_photo(tab, 2)
-    expect saved_width(team, ace) == 2 and not tab.is_visible(try_again)
+    expect team.saved_width(ace) == 2 and not tab.is_visible(try_again)
     wait(2m)
-    expect saved_width(team, ace) == 2
+    expect team.saved_width(ace) == 2
     expect team.staff.send(Server.history.of(ace)).count(it => it.what is :edited) == 1
   })
 }
@@ -65,7 +64,7 @@ test "a file that isn't a picture doesn't replace a failed photo" {
     tab.drop_files(css(".picker"), ["notes.png"])
     expect becomes_true(5s, () => tab.has_text(css("body"), "couldn't be read as a picture"))
     tab.click(try_again)
-    expect becomes_true(5s, () => saved_width(team, ace) == 1)
+    expect becomes_true(5s, () => team.saved_width(ace) == 1)
   })
 }
 
@@ -77,7 +76,7 @@ test "a page that has been reloaded can replace the photos that it sent before" 
     for width in [u8(1), 2] { choose_photo(tab, width) }
     tab.reload()
     choose_photo(tab, 3)
-    expect saved_width(team, ace) == 3
+    expect team.saved_width(ace) == 3
   })
 }
 
@@ -118,7 +117,7 @@ test "a photo is saved however many others have failed" {
     eve = team.write("Eve")
     go_to(tab, "Eve")
     choose_photo(tab, 2)
-    expect saved_width(team, eve) == 2
+    expect team.saved_width(eve) == 2
   })
 }
 
@@ -141,7 +140,7 @@ fn choose_all(picks: [Pick]) {
       go_to(tab, name)
       choose_with(pick.trouble, tab, u8(i + 1))
       last[name] = i
-      is_saved = saved_width(team, ids.get(name) else never) == i + 1
+      is_saved = team.saved_width(ids.get(name) else never) == i + 1
       expect is_saved or (pick.trouble is not :nothing and tab.is_visible(css(".uploads li")))
     }
 
@@ -154,7 +153,7 @@ fn choose_all(picks: [Pick]) {
         picks[i].trouble is not :nothing and picks[i..].any(it => it.trouble.is_fatal())
       expect tab.count(css(".uploads li")) <= if may_have_failed { 1 } else { 0 }
       if tab.is_visible(try_again) { tab.click(try_again) }
-      expect becomes_true(5s, () => saved_width(team, ids.get(name) else never) == i + 1)
+      expect becomes_true(5s, () => team.saved_width(ids.get(name) else never) == i + 1)
     }
   })
 }

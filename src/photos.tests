@@ -1,67 +1,23 @@
 import calls { ExportCall }
-import codec
 import tasks
 import test_tabs { BrowserTab, css }
 import server/scenarios { anonymous, becomes_true, wait }
 import ./main { play }
 import ./releases
-import ./team { Team }
+import ./team { Team, picture, uploading }
 
 with scenarios
-
-const one_pixel =
-  "iVBORw0KGgoAAAANSUhEUgAAAAEAAAABCAIAAACQd1PeAAAADElEQVR4nGM4kKAAAAMkAUFJ1MklAAAAAElFTkSuQmCC"
-
-// Returns a PNG that ends in some text, by which a test can tell it from another.
-fn picture(mark: Str) -> List<u8> { concat([codec.from_base64(one_pixel) else never, mark]) }
-
-pub fn uploading(id: Str, bytes: [u8], page: Int = 0, number: Int = 0) -> ExportCall<()> {
-  Server.photos.set(
-    id,
-    Choice { page, number },
-    calls.Upload { client_file_name: "a.png", client_content_type: "image/png", bytes },
-  )
-}
-
-pub fn add_photo(team: Team, id: Str, mark: Str = "") {
-  team.volunteer.send(uploading(id, picture(mark)))
-}
-
-// Returns a BMP that's one pixel high. The page redraws a photo, so a test knows one by its width.
-fn strip(width: u8) -> List<u8> {
-  var file = concat(["BM"])
-  for field in [54 + 4 * u32(width), 0, 54, 40, width, 1] { file.put_le32(field) }
-  for field in [u16(1), 32] { file.put_le16(field) }
-  file.grow_by(24 + 4 * Int(width), 0)
-  file
-}
-
-// Returns once the page has had time to send it, on a good connection.
-pub fn choose_photo(tab: BrowserTab, width: u8) {
-  tab.add_file("{width}.bmp", "image/bmp", strip(width))
-  tab.drop_files(css(".picker"), ["{width}.bmp"])
-  wait(1s)
-}
-
-// Returns the width of the photo that the team has for that animal.
-pub fn saved_width(team: Team, id: Str) -> Int? {
-  reply = team.volunteer.get("/team/photos/{id}")
-  if reply.status() == 404 { return none }
-  jpeg = reply.bytes()
-  frame = jpeg.find_bytes([0xFF, 0xC0]) else panic("a JPEG has a frame")
-  Int(jpeg.be16(frame + 7) else never)
-}
 
 test "visitors get a photo once it's released, and not while the animal or its partner is held" {
   play(() => {
     team = Team()
     (ace, bea) = (team.publish("Ace"), team.publish("Bea"))
     (public, for_team) = ("/photos/{ace}", "/team/photos/{ace}")
-    add_photo(team, ace, mark: "first")
+    team.add_photo(ace, mark: "first")
     expect anonymous().get(public).status() == 404 and anonymous().get(for_team).status() == 401
 
     team.release(ace)
-    add_photo(team, ace, mark: "second")
+    team.add_photo(ace, mark: "second")
     expect anonymous().get(public).contains("first")
     expect team.volunteer.get(for_team).contains("second")
 
@@ -75,7 +31,7 @@ test "a visitor's pages point to a photo that a visitor can fetch" with test_tab
   play(() => {
     team = Team()
     ace = team.write("Ace")
-    add_photo(team, ace, mark: "first")
+    team.add_photo(ace, mark: "first")
     team.release(ace)
     tab = anonymous().open_tab(each("/", "/animals/{ace}"))
     expect anonymous().get(tab.attribute(css("img"), "src") else never).contains("first")
@@ -88,11 +44,11 @@ test "staff are shown the whole of a photo that they're about to release" with t
     team = Team()
     ace = team.write("Ace")
     if each(false, true) {
-      add_photo(team, ace, mark: "earlier")
+      team.add_photo(ace, mark: "earlier")
       team.release(ace)
     }
 
-    add_photo(team, ace, mark: "newest")
+    team.add_photo(ace, mark: "newest")
     (tab, uncropped) = (team.staff.open_tab("/team/animals/{ace}"), css("img:not(.portrait img)"))
     expect tab.count(uncropped) == 1
     expect team.staff.get(tab.attribute(uncropped, "src") else never).contains("newest")
@@ -103,9 +59,9 @@ test "a profile isn't released if its photo has changed since staff saw it" {
   play(() => {
     team = Team()
     ace = team.write("Ace")
-    add_photo(team, ace)
+    team.add_photo(ace)
     seen = Seen.of(team.record(ace).version)
-    add_photo(team, ace)
+    team.add_photo(ace)
     expect team.staff.send(Server.releases.release(seen)) fails e and e.code == "changed_elsewhere"
   })
 }
@@ -122,7 +78,7 @@ test "a page's earlier photo never overwrites its later one, whichever arrives f
       expect team.volunteer.get("/team/photos/{ace}").contains("no. 2")
 
       // That holds up no other animal's photo, and no other page's.
-      add_photo(team, bea, mark: "for Bea")
+      team.add_photo(bea, mark: "for Bea")
       expect team.volunteer.get("/team/photos/{bea}").contains("for Bea")
       team.volunteer.send(uploading(ace, picture("from a phone"), page: 1))
       team.volunteer.send(uploading(ace, picture("no. 1"), number: 1))

@@ -1,8 +1,6 @@
 import test_tabs { css }
 import server/scenarios { wait }
-import ./bonds
 import ./main { play }
-import ./releases
 import ./team { Team }
 
 test "no dialog on a record opens by itself, whatever colleagues do and undo"
@@ -10,7 +8,7 @@ test "no dialog on a record opens by itself, whatever colleagues do and undo"
   play(() => {
     team = Team()
     (ace, bea) = (team.write("Ace"), team.publish("Bea"))
-    team.volunteer.send(Server.releases.submit(ace))
+    team.submit(ace)
     sam = team.staff.open_tab("/team/animals/{ace}")
     sam.click(each("Send back", "Put on hold", "Record adoption", "Bond with another animal"))
 
@@ -19,9 +17,9 @@ test "no dialog on a record opens by itself, whatever colleagues do and undo"
       match step {
         0 => team.release(ace)
         1 => team.rewrite(ace, details => details.story = "Likes a walk.")
-        2 => team.volunteer.send(Server.releases.submit(ace))
+        2 => team.submit(ace)
         3 => team.bond(ace, bea)
-        4 => team.staff.send(Server.bonds.end(team.seen(ace)))
+        4 => team.part(ace)
         5 => team.hold(ace)
         6 => team.adopt(ace)
         else => team.take_back(ace)

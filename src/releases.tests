@@ -3,7 +3,6 @@ import tasks
 import test_tabs { css }
 import server/scenarios { becomes_true, wait }
 import ./main { play }
-import ./photos { add_photo }
 import ./profiles
 import ./team { Team, shown_names }
 
@@ -44,7 +43,7 @@ test "a profile with no story can't be sent for review or released" {
     team = Team()
     id = team.volunteer.send(Server.profiles.add(Details { name: "Biscuit", headline: "Hi" }))
     reason = "Biscuit's profile needs a headline and a story first."
-    expect team.volunteer.send(Server.releases.submit(id)) fails e and e.message == reason
+    expect team.submit(id) fails e and e.message == reason
     expect team.release(id) fails e and e.message == reason
   })
 }
@@ -133,7 +132,7 @@ test "staff are told the species of a new animal who has a breed and a photo" wi
     team = Team()
     id = team.write("Biscuit", species: :rabbit)
     team.rewrite(id, details => details.breed = "Rex")
-    add_photo(team, id)
+    team.add_photo(id)
     expect team.staff.open_tab("/team/animals/{id}").has_text(css("main"), "Rabbit")
   })
 }
@@ -143,7 +142,7 @@ test "staff can tell apart any two versions that they might release" with test_t
     team = Team()
     id = team.write("Biscuit")
     if each(false, true) { team.release(id) }
-    add_photo(team, id)  // There's then no drawing to give the species or the coat away.
+    team.add_photo(id)  // There's then no drawing to give the species or the coat away.
     team.rewrite(id, details => {
       details.breed = "Rex"
       details.born = Date.of(2020, 1, 1)
@@ -188,7 +187,7 @@ test "Send back doesn't open by itself, after a colleague has released the profi
   play(() => {
     team = Team()
     id = team.write("Biscuit")
-    team.volunteer.send(Server.releases.submit(id))
+    team.submit(id)
     sam = team.staff.open_tab("/team/animals/{id}")
     sam.click("Send back")
     team.release(id)

@@ -5,20 +5,11 @@ import time
 import server/scenarios { anonymous, wait }
 import ./asking
 import ./enquiries
-import ./inbox { senders }
 import ./main { play }
-import ./settings { configure }
-import ./team { Team }
+import ./team { Team, configure, letter_from, senders }
+import ./inbox
 
 with scenarios, test_tabs
-
-fn letter(initial: Str, email: Str = "", phone: Str = "") -> Letter {
-  Letter { name: "Visitor {initial}", email, phone, message: "A note from {initial}" }
-}
-
-fn enter(team: Team, animal_id: Str, initial: Str, email: Str = "", phone: Str = "") {
-  _ = team.staff.send(Server.asking.enter(animal_id, letter(initial, email: email, phone: phone)))
-}
 
 // Returns each enquiry's mark, or "". The Enquiries screen has to agree with the animal's record.
 fn marks(team: Team, animal_id: Str) -> List<Text> {
@@ -47,7 +38,7 @@ test "a repeat is New, in its own place with its own words, and is marked with i
   play(() => {
     team = Team()
     ace = team.publish("Ace")
-    _ = anonymous().send(Server.asking.send(ace, letter("A", email: "a@example.org")))
+    _ = anonymous().send(Server.asking.send(ace, letter_from("A", email: "a@example.org")))
     wait(48h)
     sam = team.staff.open_tab("/team/animals/{ace}")
     sam.click("Add an enquiry")
@@ -68,10 +59,10 @@ test "numbers are compared by their digits alone, and names not at all" {
   play(() => {
     team = Team()
     ace = team.publish("Ace")
-    enter(team, ace, "X", phone: "(555) 010-0100")
-    enter(team, ace, "X", email: "b@example.org", phone: "555 0100100")
-    enter(team, ace, "X", phone: "+1 555 010 0100")
-    for _ in 0..2 { enter(team, ace, "X", phone: "ask at the desk") }
+    team.enter(ace, "X", phone: "(555) 010-0100")
+    team.enter(ace, "X", email: "b@example.org", phone: "555 0100100")
+    team.enter(ace, "X", phone: "+1 555 010 0100")
+    for _ in 0..2 { team.enter(ace, "X", phone: "ask at the desk") }
     expect marks(team, ace) == ["", march(1), "", "", ""]
   })
 }
@@ -86,8 +77,8 @@ test "blank addresses don't match, nor those that differ by more than the capita
       ("zoë@example.org", "zoË@example.org"),
       ("a.b@example.org", "ab@example.org"),
     )
-    enter(team, ace, "A", email: one, phone: "1")
-    enter(team, ace, "B", email: other, phone: "01")
+    team.enter(ace, "A", email: one, phone: "1")
+    team.enter(ace, "B", email: other, phone: "01")
     expect marks(team, ace) == ["", ""]
   })
 }
@@ -96,13 +87,13 @@ test "a repeat has to share an animal with its first" {
   play(() => {
     team = Team()
     [ace, bea, cub] = ["Ace", "Bea", "Cub"].map(name => team.publish(name)) else never
-    enter(team, ace, "A", email: "a@example.org")
+    team.enter(ace, "A", email: "a@example.org")
     wait(24h)
-    enter(team, cub, "B", email: "a@example.org")
+    team.enter(cub, "B", email: "a@example.org")
     expect marks_at(team, "/team/enquiries") == ["", ""]
 
     team.bond(ace, bea)
-    enter(team, bea, "C", email: "a@example.org")
+    team.enter(bea, "C", email: "a@example.org")
     expect marks_at(team, "/team/enquiries") == ["", "", march(1)]
 
     team.part(ace)  // A is then no longer on Bea's record, but is still C's first.
@@ -114,8 +105,8 @@ test "a bond doesn't make a repeat of an enquiry that came before it" {
   play(() => {
     team = Team()
     (ace, bea) = (team.publish("Ace"), team.publish("Bea"))
-    enter(team, ace, "A", email: "a@example.org")
-    enter(team, bea, "B", email: "a@example.org")
+    team.enter(ace, "A", email: "a@example.org")
+    team.enter(bea, "B", email: "a@example.org")
     team.bond(ace, bea)
     expect marks(team, ace) == ["", ""]
   })
@@ -126,7 +117,7 @@ test "the marks go by the enquiries that are open now" {
     team = Team()
     ace = team.publish("Ace")
     for initial in ["A", "B", "C"] {
-      enter(team, ace, initial, email: "a@example.org")
+      team.enter(ace, initial, email: "a@example.org")
       wait(24h)
     }
 
@@ -150,11 +141,11 @@ test "a first is the oldest that the repeat matches itself" {
   play(() => {
     team = Team()
     ace = team.publish("Ace")
-    enter(team, ace, "A", email: "a@example.org")
+    team.enter(ace, "A", email: "a@example.org")
     wait(24h)
-    enter(team, ace, "B", email: "a@example.org", phone: "555-0100")
+    team.enter(ace, "B", email: "a@example.org", phone: "555-0100")
     wait(24h)
-    enter(team, ace, "C", phone: "555-0100")
+    team.enter(ace, "C", phone: "555-0100")
     expect marks(team, ace) == ["", march(1), march(2)]
   })
 }
@@ -165,9 +156,9 @@ test "the mark has the shelter's date" {
     configure(shelter => shelter.time_zone = "America/Los_Angeles")
     ace = team.publish("Ace")
     wait((time.parse("2027-03-02T07:59:00Z") else never) - Clock.now())
-    enter(team, ace, "A", email: "a@example.org")
+    team.enter(ace, "A", email: "a@example.org")
     wait(2m)
-    enter(team, ace, "B", email: "a@example.org")
+    team.enter(ace, "B", email: "a@example.org")
     expect marks(team, ace) == ["", march(1)]
   })
 }
@@ -176,9 +167,9 @@ test "a first may be on an earlier page" {
   play(() => {
     team = Team()
     ace = team.publish("Ace")
-    for n in 0..50 { enter(team, ace, "{n}", phone: "{n}") }
+    for n in 0..50 { team.enter(ace, "{n}", phone: "{n}") }
     wait(24h)
-    for n in [50, 7] { enter(team, ace, "{n}", phone: "{n}") }
+    for n in [50, 7] { team.enter(ace, "{n}", phone: "{n}") }
     expect marks_at(team, "/team/enquiries?page=2") == ["", march(1)]
   })
 }
@@ -187,7 +178,7 @@ test "staff aren't told of a first when there's none that's open" {
   play(() => {
     team = Team()
     ace = team.publish("Ace")
-    enter(team, ace, "A", phone: "555-0100")
+    team.enter(ace, "A", phone: "555-0100")
     team.close("A")
     sam = team.staff.open_tab("/team/animals/{ace}")
     sam.click("Add an enquiry")
@@ -202,7 +193,7 @@ test "on the public page, only staff are told of a first" {
   play(() => {
     team = Team()
     ace = team.publish("Ace")
-    enter(team, ace, "A", email: "a@example.org")
+    team.enter(ace, "A", email: "a@example.org")
     wait(48h)
     who = each(0..3)
     (is_staff, is_repeat) = (who == 2, each(false, true))
@@ -223,7 +214,7 @@ test "on the public page, only staff are told of a first" {
 test "of three staff who enter the same person at once, two are told of the first" {
   play(() => {
     team = Team()
-    entering = Server.asking.enter(team.publish("Ace"), letter("A", phone: "555-0100"))
+    entering = Server.asking.enter(team.publish("Ace"), letter_from("A", phone: "555-0100"))
     simulate(only: [], () => {
       days = tasks.map_index(3, _ => team.staff.send(entering))
       expect days.count(day => day is none) == 1

@@ -4,8 +4,7 @@ import server/scenarios { wait }
 import ../share/happenings { Happening }
 import ../share/status { HoldReason }
 import ./main { play }
-import ./settings { configure }
-import ./team { Team, ask, new_member, shown_names }
+import ./team { Team, ask, configure, new_member, shown_names }
 import ./bonds
 
 with scenarios

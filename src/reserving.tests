@@ -3,12 +3,10 @@ import calls { Seen }
 import test_tabs { BrowserTab, css }
 import server/scenarios { wait }
 import ./care
-import ./chores { enquiries_due }
 import ./enquiries
-import ./inbox { senders }
 import ./main { play }
 import ./reservations
-import ./team { Team, ask, new_member, shown_names }
+import ./team { Team, ask, new_member, senders, shown_names }
 
 with scenarios, test_tabs
 
@@ -85,12 +83,12 @@ test "the others who asked are told of an adoption, and are next in line after a
     sam.click("Save adoption")
     expect senders(sam) == ["Visitor B", "Visitor A"]
       and stages(sam) == ["Contacted", "Closed: Adopted"]
-    expect enquiries_due(team) == ["From Visitor B: Left, so tell them"]
+    expect team.enquiries_due() == ["From Visitor B: Left, so tell them"]
     expect not sam.is_visible("Reserve for Visitor B")
 
     sam.click("Record a return")
     sam.click("Yes, they're back")
-    expect stages(sam) == ["Contacted", "Closed: Adopted"] and enquiries_due(team) == []
+    expect stages(sam) == ["Contacted", "Closed: Adopted"] and team.enquiries_due() == []
     sam.click("Reserve for Visitor B")
     expect stages(sam) == ["Reserved", "Closed: Adopted"]
     expect sam.texts(css("#status"))
@@ -100,7 +98,7 @@ test "the others who asked are told of an adoption, and are next in line after a
     expect sam.has_text(css("dialog"), "Reserved for Visitor B. Saving cancels that reservation.")
     sam.click("Save")
     expect stages(sam) == ["Contacted", "Closed: Adopted"]
-    expect enquiries_due(team) == ["From Visitor B: Left, so tell them"]
+    expect team.enquiries_due() == ["From Visitor B: Left, so tell them"]
   })
 }
 

@@ -6,10 +6,7 @@ import ./care
 import ./gallery
 import ./main { play }
 import ./history
-import ./photos { add_photo }
-import ./roster { column }
-import ./settings { configure }
-import ./team { Team, new_member, shown_names }
+import ./team { Team, column, configure, new_member, shown_names }
 
 with scenarios, test_tabs
 
@@ -17,7 +14,7 @@ test "undoing a mistaken adoption doesn't show visitors an animal who was on hol
   play(() => {
     team = Team()
     ace = team.write("Ace")
-    add_photo(team, ace)
+    team.add_photo(ace)
     team.release(ace)
     team.hold(ace)
     team.adopt(ace)

@@ -1,19 +1,13 @@
 import test_tabs { BrowserTab, css }
 import server/scenarios
 import ./main { play }
-import ./releases
-import ./team { Team }
-
-// Returns the cells in one column of a table, counting from 1.
-pub fn column(tab: BrowserTab, number: Int) -> List<Text> {
-  tab.texts(css("tbody tr > :nth-child({number})"))
-}
+import ./team { Team, column }
 
 test "the team's table says where each animal stands" with scenarios, test_tabs {
   play(() => {
     team = Team()
     [ace, bea, cub, _] = ["Ace", "Bea", "Cub", "Dot"].map(name => team.publish(name)) else never
-    team.volunteer.send(Server.releases.submit(team.write("Eve", species: :cat)))
+    team.submit(team.write("Eve", species: :cat))
     team.bond(ace, bea)
     team.hold(bea)
     team.confirm()

@@ -1,17 +1,9 @@
 import test_tabs
 import server/scenarios { anonymous }
 import ./main { play }
-import ./team { new_member, signed_in }
+import ./team { configure, new_member, signed_in }
 
 with scenarios
-
-// Has the admin edit the settings.
-pub fn configure(make_edit: fn(edit Shelter)) {
-  before = anonymous().send(Server.settings.shelter())
-  var after = copy before
-  make_edit(edit after)
-  _ = signed_in("admin").send(Server.settings.update(Edit.of(before, after)))
-}
 
 test "an admin changes the settings, and is told of a mistake" with test_tabs {
   play(() => {

@@ -1,9 +1,7 @@
 import test_tabs { css }
 import server/scenarios { wait }
 import ./main { play }
-import ./roster { column }
-import ./settings { configure }
-import ./team { Team }
+import ./team { Team, column, configure }
 
 with scenarios, test_tabs
 

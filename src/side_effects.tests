@@ -1,14 +1,12 @@
 // Tries each action on an animal's record, to see that none does another's job on the side.
 import calls { Seen }
 import server/scenarios
-import ./bonds
 import ./care
 import ./history
 import ./inbox
 import ./main { play }
 import ./notes
 import ./photos
-import ./photos { add_photo }
 import ./releases
 import ./team { Team }
 
@@ -76,9 +74,9 @@ fn two_held_with_edits(team: Team) -> (Text, Text) {
   if each(false, true) { team.bond(ace, bea) }
   for id in [copy ace, copy bea] {
     team.staff.send(Server.care.hold(team.seen(id), :medical, none, "A sore paw"))
-    add_photo(team, id)
+    team.add_photo(id)
     team.rewrite(id, details => details.name = "Max")
-    team.volunteer.send(Server.releases.submit(id))
+    team.submit(id)
   }
 
   for initial in ["A", "B"] { team.enter(ace, initial) }
@@ -90,7 +88,7 @@ fn perform(team: Team, action: Action, id: Str, other_id: Str) {
   version = Seen.of(record.version)
   match action {
     :rewrite => team.rewrite(id, details => details.story = "Likes a walk.")
-    :set_photo => add_photo(team, id)
+    :set_photo => team.add_photo(id)
     :remove_photo => staff.send(Server.photos.remove(Seen.of(record.version.pet.face())))
     :submit => {
       staff.send(Server.releases.send_back(version, "Say more."))
@@ -106,7 +104,7 @@ fn perform(team: Team, action: Action, id: Str, other_id: Str) {
       team.take_back(id)
     }
     :bond_or_part if record.partner is none => team.bond(id, other_id)
-    :bond_or_part => staff.send(Server.bonds.end(team.seen(id)))
+    :bond_or_part => team.part(id)
     :erase_note => {
       entry = staff.send(Server.history.of(id)).first_where(it => it.private_note is not none)
       staff.send(Server.notes.erase(entry?.id else never))

@@ -2,14 +2,17 @@
 //
 // `Server.FILE.NAME(…)` makes the call that the page would. A client's `send` sends it and returns
 // the result, or fails as it would on the page. `post_call` returns the whole reply.
-import calls { Edit, Seen }
-import test_tabs { BrowserTab }
+import calls { Edit, ExportCall, Seen }
+import codec
+import test_tabs { BrowserTab, css }
 import time { Date }
 import server/scenarios {
   Checkpoint, TestClient, anonymous, as_user, becomes_true, checkpoint, last_as_reply, wait,
 }
 import ../share/enquiry { Letter, Reason }
 import ../share/profile { Details, Name, Species }
+import ../share/review { Advice }
+import ../share/shelter { Shelter }
 import ./account
 import ./asking
 import ./bonds
@@ -19,6 +22,7 @@ import ./featured { Proposal }
 import ./gallery
 import ./inbox
 import ./people
+import ./photos { Choice }
 import ./profiles
 import ./records { Record }
 import ./releases
@@ -26,6 +30,7 @@ import ./reservations
 import ./reset
 import ./roles { Role }
 import ./samples
+import ./settings
 import ./today
 
 // ## Accounts
@@ -88,6 +93,18 @@ pub fn Team.new() -> Team {
   Team { volunteer: new_member("vera"), staff: new_member("sam", :staff) }
 }
 
+// Has the admin edit the settings.
+pub fn configure(make_edit: fn(edit Shelter)) {
+  before = anonymous().send(Server.settings.shelter())
+  var after = copy before
+  make_edit(edit after)
+  _ = signed_in("admin").send(Server.settings.update(Edit.of(before, after)))
+}
+
+// ## Profiles
+
+pub fn Team.record(self, id: Str) -> Record { @staff.send(Server.records.one(id)) }
+
 // Has the volunteer write a whole profile, and returns the animal's id.
 pub fn Team.write(self, name: Name, species: Species = :dog) -> Text {
   details = Details { name, species, headline: "A good friend", story: "Likes a nap." }
@@ -101,6 +118,12 @@ pub fn Team.rewrite(self, id: Str, make_edit: fn(edit Details)) {
   _ = @volunteer.send(Server.profiles.update(id, Edit.of(before, after)))
 }
 
+pub fn Team.submit(self, id: Str) { @volunteer.send(Server.releases.submit(id)) }
+
+pub fn Team.send_back(self, id: Str, advice: Advice) {
+  @staff.send(Server.releases.send_back(Seen.of(@record(id).version), advice))
+}
+
 pub fn Team.release(self, id: Str) {
   @staff.send(Server.releases.release(Seen.of(@record(id).version)))
 }
@@ -112,7 +135,52 @@ pub fn Team.publish(self, name: Name, species: Species = :dog) -> Text {
   id
 }
 
-pub fn Team.record(self, id: Str) -> Record { @staff.send(Server.records.one(id)) }
+// ## Photos
+
+const one_pixel =
+  "iVBORw0KGgoAAAANSUhEUgAAAAEAAAABCAIAAACQd1PeAAAADElEQVR4nGM4kKAAAAMkAUFJ1MklAAAAAElFTkSuQmCC"
+
+// Returns a PNG that ends in some text, by which a test can tell it from another.
+pub fn picture(mark: Str) -> List<u8> { concat([codec.from_base64(one_pixel) else never, mark]) }
+
+pub fn uploading(id: Str, bytes: [u8], page: Int = 0, number: Int = 0) -> ExportCall<()> {
+  Server.photos.set(
+    id,
+    Choice { page, number },
+    calls.Upload { client_file_name: "a.png", client_content_type: "image/png", bytes },
+  )
+}
+
+pub fn Team.add_photo(self, id: Str, mark: Str = "") {
+  @volunteer.send(uploading(id, picture(mark)))
+}
+
+// Returns a BMP that's one pixel high. The page redraws a photo, so a test knows one by its width.
+fn strip(width: u8) -> List<u8> {
+  var file = concat(["BM"])
+  for field in [54 + 4 * u32(width), 0, 54, 40, width, 1] { file.put_le32(field) }
+  for field in [u16(1), 32] { file.put_le16(field) }
+  file.grow_by(24 + 4 * Int(width), 0)
+  file
+}
+
+// Returns once the page has had time to send it, on a good connection.
+pub fn choose_photo(tab: BrowserTab, width: u8) {
+  tab.add_file("{width}.bmp", "image/bmp", strip(width))
+  tab.drop_files(css(".picker"), ["{width}.bmp"])
+  wait(1s)
+}
+
+// Returns the width of the photo that the team has for that animal.
+pub fn Team.saved_width(self, id: Str) -> Int? {
+  reply = @volunteer.get("/team/photos/{id}")
+  if reply.status() == 404 { return none }
+  jpeg = reply.bytes()
+  frame = jpeg.find_bytes([0xFF, 0xC0]) else panic("a JPEG has a frame")
+  Int(jpeg.be16(frame + 7) else never)
+}
+
+// ## Holds, adoptions and bonds
 
 pub fn Team.seen(self, id: Str) -> Seen<Situation> { Seen.of(@record(id).situation) }
 
@@ -130,8 +198,54 @@ pub fn Team.bond(self, id: Str, partner_id: Str) {
   @staff.send(Server.bonds.join(@seen(id), partner_id))
 }
 
-pub fn Team.enter(self, animal_id: Str, initial: Str) {
-  _ = @staff.send(Server.asking.enter(animal_id, letter_from(initial)))
+pub fn Team.part(self, id: Str) { @staff.send(Server.bonds.end(@seen(id))) }
+
+// ## The daily list
+
+pub fn Team.proposal(self) -> Proposal {
+  :proposed(proposal) = @staff.send(Server.today.list()).stage else panic("it's been confirmed")
+  proposal
+}
+
+pub fn Team.confirm(self) { @staff.send(Server.featured.confirm(Seen.of(@proposal()))) }
+
+// Fills the shelter with the samples, and has staff confirm a list on each of several days.
+pub fn Team.run_samples(self, days: Int) {
+  signed_in("admin").send(Server.samples.load())
+  for _ in 0..days {
+    @confirm()
+    wait(24h)
+  }
+}
+
+// Returns the names on each card that a visitor is sent, as in "Ace & Bea".
+pub fn shown_names() -> List<Text> {
+  page = anonymous().send(Server.gallery.browse())
+  (page.featured + page.others).map(
+    card => card.pets.map(pet => Text(pet.details.name)).join(" & ")
+  )
+}
+
+// ## Enquiries and reservations
+
+// What Visitor A writes, if `initial` is "A". If neither an address nor a number is given, they
+// have one of each.
+pub fn letter_from(initial: Str, email: Str = "", phone: Str = "") -> Letter {
+  letter = Letter { name: "Visitor {initial}", email, phone, message: "A note from {initial}" }
+  if not email.is_empty() or not phone.is_empty() { return letter }
+  Letter {
+    ..letter,
+    email: "{initial.lower_ascii()}@example.org",
+    phone: "555-0100 ext. {initial}",
+  }
+}
+
+pub fn ask(animal_id: Str, initial: Str) {
+  _ = anonymous().send(Server.asking.send(animal_id, letter_from(initial)))
+}
+
+pub fn Team.enter(self, animal_id: Str, initial: Str, email: Str = "", phone: Str = "") {
+  _ = @staff.send(Server.asking.enter(animal_id, letter_from(initial, email: email, phone: phone)))
 }
 
 // Finds Visitor A's enquiry, if `initial` is "A".
@@ -161,42 +275,24 @@ pub fn Team.cancel(self, initial: Str) {
   @staff.send(Server.reservations.cancel(Seen.of(@progress(initial))))
 }
 
-pub fn Team.part(self, id: Str) { @staff.send(Server.bonds.end(@seen(id))) }
+// ## Reading a screen
 
-pub fn Team.proposal(self) -> Proposal {
-  :proposed(proposal) = @staff.send(Server.today.list()).stage else panic("it's been confirmed")
-  proposal
+// Returns the cells in one column of a table, counting from 1.
+pub fn column(tab: BrowserTab, number: Int) -> List<Text> {
+  tab.texts(css("tbody tr > :nth-child({number})"))
 }
 
-pub fn Team.confirm(self) { @staff.send(Server.featured.confirm(Seen.of(@proposal()))) }
+pub fn senders(tab: BrowserTab) -> List<Text> { tab.texts(css(".enquiries h3")) }
 
-// What Visitor A writes, if `initial` is "A".
-pub fn letter_from(initial: Str) -> Letter {
-  Letter {
-    name: "Visitor {initial}",
-    email: "{initial.lower_ascii()}@example.org",
-    phone: "555-0100 ext. {initial}",
-    message: "A note from {initial}",
-  }
+pub fn Team.senders_on(self, animal_id: Str) -> List<Text> {
+  senders(@staff.open_tab("/team/animals/{animal_id}"))
 }
 
-pub fn ask(animal_id: Str, initial: Str) {
-  _ = anonymous().send(Server.asking.send(animal_id, letter_from(initial)))
-}
-
-// Returns the names on each card that a visitor is sent, as in "Ace & Bea".
-pub fn shown_names() -> List<Text> {
-  page = anonymous().send(Server.gallery.browse())
-  (page.featured + page.others).map(
-    card => card.pets.map(pet => Text(pet.details.name)).join(" & ")
-  )
-}
-
-// Fills the shelter with the samples, and has staff confirm a list on each of several days.
-pub fn Team.run_samples(self, days: Int) {
-  signed_in("admin").send(Server.samples.load())
-  for _ in 0..days {
-    @confirm()
-    wait(24h)
-  }
+// Returns what "Needs attention" says of each enquiry, as in "From Visitor A: New enquiry".
+pub fn Team.enquiries_due(self) -> List<Text> {
+  sam = @staff.open_tab("/team")
+  (senders, labels) =
+    (sam.texts(css("#chores small")), sam.texts(css("#chores li:has(small) .badge")))
+  sam.close()
+  List.filled_by(senders.size, i => "{senders[i]}: {labels[i]}")
 }

@@ -1,8 +1,7 @@
 import test_tabs { BrowserTab, css }
 import server/scenarios { becomes_true, wait }
 import ./main { play }
-import ./settings { configure }
-import ./team { Team, new_member }
+import ./team { Team, configure, new_member }
 
 with scenarios, test_tabs
 
