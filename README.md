@@ -79,7 +79,7 @@ These hold for every input, given that Stet's store and sign-in work as document
 - The reason and the date of a return's hold, and that erasing a note removes all of it.
 - That no other route gives away a draft, a note, an enquiry or an address. src/access.tests plays scenes with and without each secret.
 
-Other scenes cover lost replies, crashes, and staff or visitors acting at once, in about ten orders each. src/model.tests compares generated weeks with a plain model, through newcomers, drafts, holds, bonds, adoptions, returns and changes of the places and the time zone. src/enquiry_model.tests does the same for enquiries, repeats and reservations, and src/invitation_model.tests for invitations. src/photo_sending.tests sends generated runs of photos through outages and slow or lost requests.
+Other scenes cover lost replies, crashes, and staff or visitors acting at once, in about ten orders each. src/list_model.tests compares generated weeks with a plain model, through newcomers, drafts, holds, bonds, adoptions, returns and changes of the places and the time zone. src/enquiry_model.tests does the same for enquiries, repeats and reservations, and src/invitation_model.tests for invitations. src/photo_sending.tests sends generated runs of photos through outages and slow or lost requests.
 
 ## A limit on invitations
 An invitation ends when whoever last sent it or changed its role is disabled, or is given a role that couldn't send it. One from before the app recorded that has no known sender, so it stands until it's sent again or given another role. After upgrading, look through People, and delete or send again those that are still waiting.

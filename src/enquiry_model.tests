@@ -1,6 +1,6 @@
 // Plays generated steps with three animals, and compares the server with a plain model of the
 // rules for enquiries, repeats and reservations.
-import calls { Seen }
+import calls
 import random
 import time { Date }
 import server/scenarios { anonymous, wait }

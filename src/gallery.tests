@@ -3,7 +3,8 @@ import server/scenarios { anonymous, wait }
 import ../share/shelter { Shelter }
 import ./main { play }
 import ./roster
-import ./team { Team, configure }
+import ./samples
+import ./team { Team, configure, signed_in }
 
 with scenarios
 
@@ -20,6 +21,18 @@ test "a single animal's card has its name just once" with test_tabs {
   play(() => {
     _ = Team().publish("Ace")
     expect open_tab("/").texts(css(".pet-card .words > *")) == ["Ace", "Dog", "A good friend"]
+  })
+}
+
+test "a pair's card puts each name with that animal's facts and headline" with test_tabs {
+  play(() => {
+    signed_in("admin").send(Server.samples.load())
+    visitor = open_tab("/?search=miso", browser: "visitor")
+    expect visitor.texts(css(".pet-card .words > *")) == [
+      "Miso & Tofu",
+      "Miso", "Tabby · Female · 4 years", "Does the talking for both of them",
+      "Tofu", "Shorthair · Male · 4 years", "Shy at first, then a lap for life",
+    ]
   })
 }
 

@@ -1,3 +1,4 @@
+// Every test of whether a screen fits.
 import calls { Seen }
 import test_tabs { css }
 import server/scenarios
@@ -11,9 +12,39 @@ import ./main { play }
 import ./people
 import ./profiles
 import ./reservations
+import ./roster
 import ./team { Team, configure, signed_in }
 
 with scenarios, test_tabs
+
+test "every screen fits a phone, and the tables fit a laptop" {
+  set_time_limit(3m)
+  play(() => {
+    team = Team()
+    team.run_samples(3)
+    team.confirm()
+    rows = team.staff.send(Server.roster.list(true))
+    (miso, tofu) = (rows[13].face.id, rows[12].face.id)
+    tab = signed_in("admin").open_tab("/")
+    tab.resize(360, 800)
+    screens: List<Text> = [
+      "/", "/animals/{miso}", "/team", "/team/animals", "/team/animals/new", "/team/animals/{miso}",
+      "/team/shares", "/team/shares/lists", "/team/settings", "/people", "/team/enquiries",
+    ]
+
+    for screen in screens {
+      tab.visit(screen)
+      expect not tab.overflows_horizontally(css("html"))
+    }
+
+    team.hold(tofu)
+    tab.resize(1280, 800)
+    for screen in ["/team/animals", "/team/shares"] {
+      tab.visit(screen)
+      expect not tab.overflows_horizontally(css(":has(> table)"))
+    }
+  })
+}
 
 test "a link in the staff's advice doesn't push a record off a phone's screen" {
   play(() => {

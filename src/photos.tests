@@ -1,7 +1,7 @@
-import calls { ExportCall }
+import calls
 import tasks
-import test_tabs { BrowserTab, css }
-import server/scenarios { anonymous, becomes_true, wait }
+import test_tabs { css }
+import server/scenarios { anonymous, becomes_true }
 import ./main { play }
 import ./releases
 import ./team { Team, picture, uploading }
