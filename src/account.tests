@@ -1,7 +1,8 @@
-import test_tabs { open_tab }
-import server/scenarios { Reply, anonymous, checkpoint }
+import test_tabs { css, open_tab }
+import server/scenarios { becomes_true, Reply, anonymous, checkpoint }
 import ./main { play }
-import ./team { mailed_code, new_member, sign_in_by_form }
+import ./team { Team, id_of, mailed_code, new_member, sign_in_by_form, signed_in }
+import ./people
 
 fn post_join(name: Str, code: Text?) -> Reply {
   anonymous().post_call(Server.account.join(name, "{name}@example.com", "a-password", code))
@@ -18,6 +19,26 @@ test "signing in takes the right password, which its owner can change" with scen
     tab.type("New password", "another-password")
     tab.click("Change password")
     expect tab.is_visible("Your password has been changed.")
+  })
+}
+
+test "a form is still there after its session has ended, and staff have signed in again"
+    with scenarios, test_tabs {
+  play(() => {
+    team = Team()
+    sam = team.staff.open_tab("/team/animals/{team.publish("Ace")}")
+    sam.click("Add an enquiry")
+    sam.type("Name", "Priya")
+    for is_disabled in [true, false] {
+      signed_in("admin").send(Server.people.set_disabled(id_of("sam"), is_disabled))
+    }
+
+    hidden_form = css(".signed-out form")  // A test's tab has no style sheet to hide it.
+    expect becomes_true(1m, () => sam.is_visible("Your session has ended."))
+    expect sam.count(hidden_form) == 1
+    sign_in_by_form(sam, "sam", "a-password")
+    expect not sam.is_visible("Your session has ended.") and sam.count(hidden_form) == 0
+    expect sam.is_visible("Save enquiry") and sam.value("Name") == "Priya"
   })
 }
 

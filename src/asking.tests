@@ -109,6 +109,30 @@ test "of three visitors who ask at once, just one gets the day's last place" {
   })
 }
 
+test "staff take the day's last place from the public page, and need none on a record"
+    with test_tabs {
+  set_time_limit(3m)
+  play(() => {
+    team = Team()
+    ace = team.publish("Ace")
+    for _ in 0..199 { ask(ace, "A") }
+    sam = team.staff.open_tab("/animals/{ace}")
+    sam.type("Name", "Visitor B")
+    sam.type("Email address", "b@example.org")
+    sam.click("Send enquiry")
+    expect sam.is_visible("Thank you. We have your enquiry, and will be in touch.")
+    expect ask(ace, "C") fails e
+      and e.message == "We can't take any more enquiries online today. Please phone or visit us."
+
+    sam.visit("/team/animals/{ace}")
+    sam.click("Add an enquiry")
+    sam.type("Name", "Visitor D")
+    sam.type("Email address", "d@example.org")
+    sam.click("Save enquiry")
+    expect saved_count() == 201
+  })
+}
+
 test "an enquiry whose reply is lost is saved once, and outlasts a restart" with test_tabs {
   play(() => {
     visitor = open_tab("/animals/{Team().publish("Ace")}", browser: "visitor")

@@ -85,6 +85,16 @@ test "an adopted animal leaves the page, and is back on it once its return's hol
   })
 }
 
+test "a single animal in care has no hold to end, no return to record and no bond to end" {
+  play(() => {
+    team = Team()
+    ace = team.write("Ace")
+    expect team.end_hold(ace) fails e and e.message == "Ace isn't on hold."
+    expect team.take_back(ace) fails e and e.message == "Ace is already at the shelter."
+    expect team.part(ace) fails e and e.message == "Ace isn't in a pair."
+  })
+}
+
 test "a screen that's out of date can't end a newer hold, or adopt an animal who's now held" {
   play(() => {
     team = Team()

@@ -61,6 +61,24 @@ test "a demotion ends the invitations that are that person's, and that they coul
   })
 }
 
+test "a link from Forgot your password? works, but ends with the invitation that it replaces" {
+  play(() => {
+    (ada, bo) = (new_member("ada", :admin), signed_in("admin"))
+    _ = invite(ada, "x", :admin)
+    wait(15m)
+    since = checkpoint()
+    anonymous().send(Server.reset.send_link("x@example.com"))
+    link = mailed_code("x", since)
+    if each(false, true) {
+      bo.send(Server.people.set_disabled(id_of("ada"), true))
+      expect bo.send(Server.people.list()).map(it => copy it.name) == ["Admin", "ada"]
+      expect not accept(link)
+    } else {
+      expect accept(link) and signed_in("x").send(Server.account.is_admin())
+    }
+  })
+}
+
 test "People explains that, and drops an invitation as it ends" with test_tabs {
   play(() => {
     _ = invite(new_member("ada", :admin), "x", :admin)

@@ -24,3 +24,13 @@ test "past lists say who was featured and what the day was worth" with scenarios
       == "4 available, for a share of 0.25 each. Confirmed by sam."
   })
 }
+
+test "a past list counts a pair as two who were available, and as one for the share"
+    with scenarios, test_tabs {
+  play(() => {
+    team = Team()
+    team.run_samples(1)
+    expect team.staff.open_tab("/team/shares/lists").texts(css("#lists small"))
+      == ["12 available, for a share of 0.30 each. Confirmed by sam."]
+  })
+}

@@ -28,6 +28,20 @@ test "once staff's own photo shows, one press releases it" {
   })
 }
 
+test "once a photo from their other window shows, one press releases it" {
+  play(() => {
+    team = Team()
+    ace = team.write("Ace")
+    screen = "/team/animals/{ace}"
+    (one, other) = (team.staff.open_tab(screen), team.staff.open_tab(screen))
+    change_photo(one, 1)
+    expect other.is_visible("Change photo")
+    other.click("Release")
+    expect shown_names() == ["Ace"] and team.saved_width(ace) == 1
+    expect anonymous().get("/photos/{ace}").bytes() == team.staff.get("/team/photos/{ace}").bytes()
+  })
+}
+
 test "once staff's own photo shows, one press discards it or removes it" {
   play(() => {
     team = Team()

@@ -48,6 +48,17 @@ test "a profile with no story can't be sent for review or released" {
   })
 }
 
+test "a draft that has never been released can't be sent back or discarded" {
+  play(() => {
+    team = Team()
+    ace = team.write("Ace")
+    expect team.send_back(ace, "Say more.") fails e
+      and e.message == "That profile isn't waiting for review."
+    expect team.staff.send(Server.releases.discard(Seen.of(team.record(ace).version))) fails e
+      and e.message == "There's no released profile to go back to."
+  })
+}
+
 test "a profile isn't released if it has changed since staff read it" {
   play(() => {
     team = Team()

@@ -36,3 +36,16 @@ test "staff aren't offered the settings, and can't change them" with test_tabs {
     expect sam.send(Server.settings.update(change)) fails e and e.kind is :forbidden
   })
 }
+
+test "only an admin is offered Open settings, and only until the settings are changed"
+    with test_tabs {
+  play(() => {
+    expect not new_member("sam", :staff).open_tab("/team").is_visible("Open settings")
+    tab = signed_in("admin").open_tab("/team")
+    tab.click("Open settings")
+    tab.type("Featured places", "2")
+    tab.click("Save settings")
+    tab.click("Today")
+    expect tab.is_visible("Load sample animals") and not tab.is_visible("Open settings")
+  })
+}

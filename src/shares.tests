@@ -43,6 +43,26 @@ test "the table compares each animal's featured days with its share" {
   })
 }
 
+test "newcomers are level, and a turn that's over 60 days away is given as Later" {
+  play(() => {
+    team = Team()
+    configure(shelter => shelter.places = 1)
+    names = List.filled_by(62, n => "Pet {n + 1}")
+    for name in names { _ = team.publish(name) }
+    tab = team.volunteer.open_tab("/team/shares")
+    var rows = List<(Text, Text, Text)>()
+    loop {
+      (shown, balances, turns) = (column(tab, 1), column(tab, 5), column(tab, 7))
+      for i, name in shown { rows.push((name, balances[i], turns[i])) }
+      if rows.size >= names.size { break }
+      tab.click("Next page")
+    }
+
+    expect rows.map(row => copy row.0) == names and rows.all(row => row.1 == "Level")
+    expect [0, 60, 61].map(i => copy rows[i].2) == ["Today", "Fri, Apr 30", "Later"]
+  })
+}
+
 test "an animal's record has its own figures" {
   play(() => {
     team = Team()
