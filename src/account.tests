@@ -1,12 +1,8 @@
 import test_tabs { css, open_tab }
-import server/scenarios { becomes_true, Reply, anonymous, checkpoint }
+import server/scenarios { becomes_true, anonymous, checkpoint, wait }
 import ./main { play }
-import ./team { Team, id_of, mailed_code, new_member, sign_in_by_form, signed_in }
+import ./team { Team, id_of, new_member, sign_in_by_form, signed_in }
 import ./people
-
-fn post_join(name: Str, code: Text?) -> Reply {
-  anonymous().post_call(Server.account.join(name, "{name}@example.com", "a-password", code))
-}
 
 test "signing in takes the right password, which its owner can change" with scenarios, test_tabs {
   play(() => {
@@ -42,13 +38,15 @@ test "a form is still there after its session has ended, and staff have signed i
   })
 }
 
-test "nobody joins without the code that was mailed to their address" with scenarios {
+test "a direct call to join is refused, and makes no account and no mail" with scenarios {
   play(() => {
-    since = checkpoint()
-    _ = post_join("ann", none)
-    code = if anyone_may_join { mailed_code("ann", since) } else { "" }
-    refusal = if anyone_may_join { "That code is wrong" } else { "You need an invitation" }
-    expect post_join("bo", code).contains(refusal)
+    (since, code) = (checkpoint(), each("null", `"k7qm-2x9d-ht4b"`))
+    body =
+      `{"name": "bo", "email": "bo@example.com", "password": "a-password", "code": ` + code + "}"
+    reply = anonymous().post("/_calls/account/join", body)
+    expect reply.status() == 403 and reply.contains("You need an invitation to join.")
+    wait(1m)
+    expect since.outgoing_calls("MAIL bo@example.com").is_empty()
     expect anonymous().send(Server.account.sign_in("bo@example.com", "a-password")) fails _
   })
 }

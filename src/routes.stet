@@ -67,7 +67,6 @@ pub fn add(edit router: backend.Router) {
   router.stream("GET /photos/:id", photos.send_released)
   router.stream("GET /team/photos/:id", photos.send_to_team)
   backend.add_sign_out(edit router, database)
-  router.background(() => account_mail.send_codes(database))
   router.background(() => account_mail.send_links(database))
 }
 
