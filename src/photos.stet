@@ -1,6 +1,7 @@
 // An animal's photo. It's part of the profile, so visitors only get it once that's released.
 import calls { Seen }
 import error
+import json { Json }
 import server/backend { After, Request, Tx, User }
 import server/backend_uploads { SavedFile }
 import server/http
@@ -11,8 +12,12 @@ import ./listings
 import ./pets
 import ./state { database, Photo, Profile, State }
 
-// A page picks a random id as it loads, and numbers its photos in the order that they're chosen.
-pub data Choice { page: Int, number: Int }
+// Each time that a browser loads the app, it picks a random id, and then numbers its photos in the
+// order that they're chosen.
+pub data Choice { load_id: Int, number: Int }
+
+// A window that's still on an earlier release sends the id by this name.
+pub Choice is Json { load_id as "page" }
 
 export mutation set(
   _user: User,
@@ -32,9 +37,10 @@ NewPhoto is backend_uploads.Change {
     var animal = access.animal(db, user, @id)
     if not file.is_picture() { fail calls.invalid("That file isn't a picture.") }
 
-    // A page can't call back a photo that's on its way, so it may arrive after its replacement.
-    if db.photo_numbers.get((@id, @choice.page)) is some(last) and @choice.number < last { return }
-    db.photo_numbers.put((@id, @choice.page), @choice.number)
+    // A browser can't call back a photo that's on its way, so it may arrive after its replacement.
+    key = (@id, @choice.load_id)
+    if db.photo_numbers.get(key) is some(last) and @choice.number < last { return }
+    db.photo_numbers.put(key, @choice.number)
 
     // The sender's name for the file would reach visitors without staff having read it.
     photo = Photo { id: tx.new_id(), file: SavedFile { ..file, name: "photo" } }

@@ -66,7 +66,7 @@ test "a profile isn't released if its photo has changed since staff saw it" {
   })
 }
 
-test "a page's earlier photo never overwrites its later one, whichever arrives first" {
+test "a window's earlier photo never overwrites its later one, whichever arrives first" {
   play(() => {
     team = Team()
     (ace, bea) = (team.write("Ace"), team.write("Bea"))
@@ -77,14 +77,18 @@ test "a page's earlier photo never overwrites its later one, whichever arrives f
       )
       expect team.volunteer.get("/team/photos/{ace}").contains("no. 2")
 
-      // That holds up no other animal's photo, and no other page's.
+      // That holds up no other animal's photo, and no other window's.
       team.add_photo(bea, mark: "for Bea")
       expect team.volunteer.get("/team/photos/{bea}").contains("for Bea")
-      team.volunteer.send(uploading(ace, picture("from a phone"), page: 1))
+      team.volunteer.send(uploading(ace, picture("from a phone"), load_id: 1))
       team.volunteer.send(uploading(ace, picture("no. 1"), number: 1))
       expect team.volunteer.get("/team/photos/{ace}").contains("from a phone")
     })
   })
+}
+
+test "a photo's call has the names that an earlier release sends" {
+  expect uploading("ace", picture(""), load_id: 7, number: 2).body.contains(`{"page":7,"number":2}`)
 }
 
 test "a file that only claims to be a picture is refused" {

@@ -130,7 +130,7 @@ pub type State {
   pub notes: store.Table<(Text, Text), Private<Note>> = store.Table(),     // by the same key
   pub lists: store.Table<time.Date, DayList> = store.Table(),
 
-  // The number of the last photo that each page saved, by animal and page (see photos.Choice).
+  // The number of the last photo that was saved, by animal and `load_id` (see photos.Choice).
   pub photo_numbers: store.Table<(Text, Int), Int> = store.Table(),
 
   // What the lists add up to, by animal.

@@ -143,10 +143,10 @@ const one_pixel =
 // Returns a PNG that ends in some text, by which a test can tell it from another.
 pub fn picture(mark: Str) -> List<u8> { concat([codec.from_base64(one_pixel) else never, mark]) }
 
-pub fn uploading(id: Str, bytes: [u8], page: Int = 0, number: Int = 0) -> ExportCall<()> {
+pub fn uploading(id: Str, bytes: [u8], load_id: Int = 0, number: Int = 0) -> ExportCall<()> {
   Server.photos.set(
     id,
-    Choice { page, number },
+    Choice { load_id, number },
     calls.Upload { client_file_name: "a.png", client_content_type: "image/png", bytes },
   )
 }
