@@ -4,10 +4,11 @@ import ../../share/pet { Face }
 import ../../src/photos
 import ./photo_sending
 import ./portrait { Portrait }
-import ./profile_decision { profile_decision }
+import ./profile_decision { Revision, profile_decision }
 
 pub view PhotoPicker(face: Face, others_revision: Text?) {
-  live decision = profile_decision(face, others_revision, is_offered: face.photo_id is not none)
+  live revision = Revision { by_others: others_revision }
+  live decision = profile_decision(face, @revision, is_offered: face.photo_id is not none)
 
   fn choose(files: [File]) {
     if files.first() is some(file) { photo_sending.prepare_and_send(face.id, file) }

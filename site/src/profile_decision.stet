@@ -4,25 +4,35 @@
 // the answer to a save, and a photo is saved in the background. So the person's own photo usually
 // comes before its answer, and someone else's change may come with it.
 import calls { CallError, Seen }
+import ../../share/profile { Details }
 
 const changed = "changed_elsewhere"
 
-// A change to `shown` is someone else's if `revision` changes with it. None counts until there has
-// been a button to press, since the change that brings one has been noticed.
-pub helper profile_decision<T: Owned + Copy + Equal, R: Owned + Copy + Equal>(
+// This changes with whatever should stop a press, and never with the person's own photo.
+pub data Revision {
+  by_others: Text?,        // the record's `others_revision`
+  words: Details? = none,  // given if new ones should count, whoever wrote them
+}
+
+pub helper profile_decision<T: Owned + Copy + Equal>(
   shown: T,
-  revision: R,
+  revision: Revision,
   is_offered: Bool,
 ) {
-  var last = (shown, revision)
+  var last_shown = shown
+  var last_revision = revision
   var was_offered = is_offered
   var is_stopped = false
 
+  // No change counts until there has been a button to press, since the one that brings a button has
+  // been noticed.
   task watch {
     restart on shown, revision, is_offered
 
-    if @was_offered and shown != @last.0 and revision != @last.1 { @is_stopped = true }
-    @last = (shown, revision)
+    is_changed_elsewhere = shown != @last_shown and revision != @last_revision
+    if @was_offered and is_changed_elsewhere { @is_stopped = true }
+    @last_shown = shown
+    @last_revision = revision
     if is_offered { @was_offered = true }
   }
 

@@ -9,12 +9,12 @@ import ../../share/review { Advice }
 import ../../src/releases
 import ../../src/releases { Version }
 import ./layout { FormDialog }
-import ./profile_decision { profile_decision }
+import ./profile_decision { Revision, profile_decision }
 
 // `released` is the version that visitors have, if there is one.
 pub view ReviewPanel(version: Version, others_revision: Text?, released: Pet?, is_staff: Bool) {
   // Words are edited on another screen, so new ones always count, even if they're the person's own.
-  live revision = (others_revision, version.pet.details)
+  live revision = Revision { by_others: others_revision, words: version.pet.details }
   live decision = profile_decision(version, @revision, is_offered: version.review is not :released)
   live name = version.pet.details.name
 
@@ -80,7 +80,7 @@ pub view ReviewPanel(version: Version, others_revision: Text?, released: Pet?, i
 }
 
 // Its dialog goes with it, as soon as the profile is no longer waiting for review.
-view SendBackButton(decision: profile_decision<Version, (Text?, Details)>, name: Str) {
+view SendBackButton(decision: profile_decision<Version>, name: Str) {
   var is_sending_back = false
 
   fn send_back(advice: Advice) {
