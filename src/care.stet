@@ -89,7 +89,7 @@ export mutation depart(
     reservations.end_by_departure(edit db, edit tx, seen.value.id, enquiry_id, how)
   }
 
-  ids = move_together(edit db, seen.value.id, :gone(how))
+  ids = db.update_with_partner(seen.value.id, it => it.status = :gone(how))
   history.add_for_all(edit db, edit tx, ids, :departed(how), private_note: note)
 }
 
@@ -104,18 +104,9 @@ export mutation take_back(staff: Staff, edit db: State, edit tx: Tx, seen: Seen<
   }
 
   terms = Hold { reason: :returned, since: tx.now, check_on: db.today(tx.now) }
-  ids = move_together(edit db, seen.value.id, :on_hold(terms))
+  ids = db.update_with_partner(seen.value.id, it => it.status = :on_hold(terms))
   history.add_for_all(edit db, edit tx, ids, :returned)
   history.add_for_all(edit db, edit tx, ids, :held(terms.reason))
-}
-
-// Gives the status to an animal and to any partner, and returns their ids.
-fn move_together(edit db: State, id: Str, status: Status) -> List<Text> {
-  partner = db.partner_of(id)
-  _ = db.animals.update(id, animal => animal.status = status)
-  (partner_id, _) = partner else return [id]
-  _ = db.animals.update(partner_id, animal => animal.status = status)
-  [id, partner_id]
 }
 
 pub fn as_seen(db: State, staff: Staff, seen: Seen<Situation>) -> Animal {

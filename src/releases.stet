@@ -41,8 +41,7 @@ export mutation release(staff: Staff, edit db: State, edit tx: Tx, seen: Seen<Ve
   claim db.animals.differs_only_at(old db.animals, seen.value.pet.id)
 
   id = seen.value.pet.id
-  var animal = access.managed_animal(db, staff, id)
-  seen.check_unchanged(Version(id, animal, db.today(tx.now)))
+  var animal = as_seen(db, staff, seen, tx.now)
   if animal.review is :released { return }
   check_is_finished(animal.profile.details)
   animal.released = copy animal.profile
@@ -61,8 +60,7 @@ export mutation send_back(
   claim never uses release
 
   id = seen.value.pet.id
-  var animal = access.managed_animal(db, staff, id)
-  seen.check_unchanged(Version(id, animal, db.today(tx.now)))
+  var animal = as_seen(db, staff, seen, tx.now)
   if animal.review is not :submitted {
     fail calls.invalid("That profile isn't waiting for review.")
   }
@@ -77,14 +75,19 @@ export mutation discard(staff: Staff, edit db: State, edit tx: Tx, seen: Seen<Ve
   claim never uses release
 
   id = seen.value.pet.id
-  var animal = access.managed_animal(db, staff, id)
-  seen.check_unchanged(Version(id, animal, db.today(tx.now)))
+  var animal = as_seen(db, staff, seen, tx.now)
   if animal.review is :released { return }
   released =
     copy (animal.released else fail calls.invalid("There's no released profile to go back to."))
   animal.revise(released)
   db.animals.put(id, animal)
   history.add(edit db, edit tx, id, :discarded)
+}
+
+fn as_seen(db: State, staff: Staff, seen: Seen<Version>, now: Moment) -> Animal {
+  animal = access.managed_animal(db, staff, seen.value.pet.id)
+  seen.check_unchanged(Version(seen.value.pet.id, animal, db.today(now)))
+  animal
 }
 
 fn check_is_finished(details: Details) {

@@ -43,9 +43,14 @@ export mutation reserve(
     fail calls.invalid("That enquiry isn't about {animal.name()}.")
   }
 
-  set_aside(edit db, edit tx, id, enquiry_id)
-  if db.partner_of(id) is some((partner_id, _)) {
-    set_aside(edit db, edit tx, partner_id, enquiry_id)
+  ids = db.ids_with_partner(id)
+  for done, animal_id in ids {
+    invariant identical(db.shelter, old db.shelter) and tx.now == old tx.now
+    invariant db.animals.row(id)?.partner_id == animal.partner_id
+    invariant every it in ids[..done] { is_set_aside(old db, db, it, enquiry_id, tx.now) }
+    invariant every it in ids[done..] { identical(db.animals.row(it), (old db).animals.row(it)) }
+
+    set_aside(edit db, edit tx, animal_id, enquiry_id)
   }
 
   db.move_enquiry(enquiry_id, :reserved(id), Act(edit tx))
@@ -89,7 +94,7 @@ pub fn end_by_departure(
   }
 
   if how is :adopted {
-    _ = unreserve(edit db, animal_id)
+    _ = db.update_with_partner(animal_id, it => it.reserved_for = none)
     db.move_enquiry(enquiry_id, :adopted, Act(edit tx))
   } else {
     call_off(edit db, edit tx, animal_id)
@@ -99,17 +104,8 @@ pub fn end_by_departure(
 
 // The holds stay, so that the next person can be offered the animal before visitors are.
 pub fn call_off(edit db: State, edit tx: Tx, animal_id: Str) {
-  ids = unreserve(edit db, animal_id)
+  ids = db.update_with_partner(animal_id, it => it.reserved_for = none)
   history.add_for_all(edit db, edit tx, ids, :reservation_cancelled)
-}
-
-// Returns the ids of the animal and of any partner.
-fn unreserve(edit db: State, id: Str) -> List<Text> {
-  partner = db.partner_of(id)
-  _ = db.animals.update(id, animal => animal.reserved_for = none)
-  (partner_id, _) = partner else return [id]
-  _ = db.animals.update(partner_id, animal => animal.reserved_for = none)
-  [id, partner_id]
 }
 
 // ## What the claims mean

@@ -360,6 +360,18 @@ pub fn State.partner_of(self, id: Str) -> (Text, Animal)? {
   (partner_id, partner)
 }
 
+// Returns an animal's id, and then its partner's, if it has one.
+pub fn State.ids_with_partner(self, id: Str) -> List<Text> {
+  if @partner_of(id) is some((partner_id, _)) { [id, partner_id] } else { [id] }
+}
+
+// Makes the same change to an animal and to any partner, and returns their ids.
+pub fn State.update_with_partner(edit self, id: Str, change: fn(edit Animal)) -> List<Text> {
+  ids = @ids_with_partner(id)
+  for animal_id in ids { _ = @animals.update(animal_id, change) }
+  ids
+}
+
 // The rules take an event as the warrant for a change, so main.stet limits who may add one.
 pub fn State.add_event(edit self, animal_id: Str, event_id: Str, event: Event) {
   @history.insert((animal_id, event_id), event)
