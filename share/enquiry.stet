@@ -13,9 +13,6 @@ pub data Letter { name: SenderName, email: Address = "", phone: Phone = "", mess
 
 pub Letter is Json
 
-// Visitors can send thousands in a month, so every list of them is drawn a page at a time.
-pub const page_size = 50
-
 // Why staff closed an enquiry.
 pub table Reason | label: Str {
   withdrew       | "Withdrew"

@@ -1,7 +1,8 @@
 // The enquiries, as staff read them.
 import time { Date, TimeOfDay }
 import server/backend { Staff, User }
-import ../share/enquiry { Letter, page_size }
+import ../share/enquiry { Letter }
+import ../share/paging { Paging }
 import ../share/pet { Face }
 import ./access
 import ./account
@@ -54,13 +55,11 @@ fn ids_about(db: State, animal_id: Str) -> List<Text> {
   db.enquiries.all_with_key(it => it.about, animal_id).keys()
 }
 
-// A list can shrink while it's being read, so a page that's past its end gives the last one.
 fn page_of(db: State, staff: Staff, ids: [Text], wanted: Int) -> Page {
   claim if succeeds { has_right_marks(db, staff, result) }
 
-  page_count = max(1, ids.size.ceil_div(page_size))
-  number = wanted.clamp(1, page_count)
-  shown = ids[(number - 1) * page_size..min(number * page_size, ids.size)]
+  Paging { number, page_count, start, end } = Paging(ids.size, wanted)
+  shown = ids[start..end]
   first_days = repeats.first_days(db, User.of_staff(staff), shown)
   Page { entries: shown.map(id => entry(db, staff, id, first_days.get(id))), number, page_count }
 }

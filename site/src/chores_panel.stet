@@ -1,17 +1,15 @@
 // The holds, profiles and enquiries that are waiting for someone.
 import locale
 import extra/data_table/pagination { Pagination }
-import ../../share/enquiry { page_size }
+import ../../share/paging { Paging }
 import ../../share/pet { Face }
 import ../../src/chores { Chores, DueEnquiry }
 import ./pet_chip { PetChip }
 
 pub view ChoresPanel(chores: Chores) {
   var wanted_page = 1
-  live page_count = max(1, chores.enquiries.size.ceil_div(page_size))
-  live page = min(@wanted_page, @page_count)
-  live enquiries =
-    chores.enquiries[(@page - 1) * page_size..min(@page * page_size, chores.enquiries.size)]
+  live paging = Paging(chores.enquiries.size, @wanted_page)
+  live enquiries = chores.enquiries[@paging.start..@paging.end]
 
   <div class="card stack">
     <h2>"Needs attention"</h2>
@@ -30,10 +28,10 @@ pub view ChoresPanel(chores: Chores) {
         for face in chores.to_finish { <Chore face={face} tone="muted" label="Draft to finish"/> }
         for enquiry in @enquiries { <EnquiryChore enquiry={enquiry}/> }
       </ul>
-      if @page_count > 1 {
+      if @paging.page_count > 1 {
         <Pagination
-          page={@page}
-          page_count={@page_count}
+          page={@paging.number}
+          page_count={@paging.page_count}
           label="Pages of enquiries"
           on.change={@wanted_page = value}
         />
