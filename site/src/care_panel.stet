@@ -2,11 +2,12 @@
 import calls
 import locale
 import widgets/dialog
-import ../../share/status { Departure, Standing, Status }
+import ../../share/status { Departure, Status }
 import ../../src/care
 import ../../src/records { Record }
 import ./care_forms { DepartureForm, HoldForm }
 import ./layout { FormDialog }
+import ./pet_names
 
 type Step = hold | depart(Departure)
 
@@ -26,7 +27,7 @@ pub view CarePanel(record: Record, is_staff: Bool) {
     if is_staff and record.situation.status is :gone(_) {
       <button
         on.click={
-          question = "Record the return of {names(record)}?"
+          question = "Record the return of {pet_names.on_record(record)}?"
           detail = "They'll be on hold as “Just returned”, so that staff can check them over."
           if await dialog.confirm(question, detail: detail, accept: "Yes, they're back") {
             await Server.care.take_back(@decision.seen)
@@ -59,7 +60,7 @@ pub view CarePanel(record: Record, is_staff: Bool) {
     }
     some(:depart(how)) => {
       verb = if how is :adopted { "Adoption" } else { "Departure" }
-      <FormDialog title="{verb} of {names(record)}" on.close={@step = none}>
+      <FormDialog title="{verb} of {pet_names.on_record(record)}" on.close={@step = none}>
         <DepartureForm
           seen={@decision.seen}
           how={how}
@@ -70,16 +71,6 @@ pub view CarePanel(record: Record, is_staff: Bool) {
     }
     none => {}
   }
-}
-
-pub view StandingBadge(standing: Standing) {
-  <span class="badge {standing.tone}">{standing.label}</span>
-}
-
-// Names the animal and any partner, as in "Ace and Bea".
-pub fn names(record: Record) -> Text {
-  name = record.version.pet.details.name
-  if record.partner is some(it) { "{name} and {it.name}" } else { "{name}" }
 }
 
 fn explanation(record: Record) -> Text {

@@ -4,10 +4,10 @@ import widgets/toasts
 import ../../src/asking
 import ../../src/inbox
 import ../../src/records { Record }
-import ./care_panel { names }
 import ./enquiry_list { EnquiryList }
 import ./layout { FormDialog }
 import ./letter_fields { LetterFields, repeat_notice }
+import ./pet_names
 
 pub view EnquiriesPanel(record: Record) {
   var page = 1
@@ -42,7 +42,7 @@ view AddButton(record: Record) {
 
   <button class="end" on.click={@is_adding = true}>"Add an enquiry"</button>
   if @is_adding {
-    <FormDialog title="Enquiry about {names(record)}" on.close={@is_adding = false}>
+    <FormDialog title="Enquiry about {pet_names.on_record(record)}" on.close={@is_adding = false}>
       // Volunteers may share the device, so neither the page nor the browser should remember this.
       <form
         data-never-store=""

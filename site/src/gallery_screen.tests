@@ -1,6 +1,6 @@
 import ../../share/pet { Pet }
 import ../../share/profile { Breed, Details, Name }
-import ./pet_card { names }
+import ./pet_names
 
 fn card_of(animals: [(Name, Breed)]) -> Card {
   pets = animals.map(((name, breed)) => Pet {
@@ -20,7 +20,8 @@ test "any card is found by its heading, and by any breed on it" (
   partner: (Name, Breed)?,
 ) {
   card = card_of(if partner is some(second) { [first, second] } else { [first] })
-  expect finds(names(card), card) and card.pets.all(pet => finds(pet.details.breed, card))
+  expect finds(pet_names.on_card(card), card)
+    and card.pets.all(pet => finds(pet.details.breed, card))
 }
 
 // None of these is part of another, or has "and" in it.

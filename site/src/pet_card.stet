@@ -1,6 +1,7 @@
 // The cards that visitors browse.
 import icons { Icon }
 import ../../src/gallery { Card }
+import ./pet_names
 import ./portrait { Portrait }
 import ./profile_view { facts }
 
@@ -19,7 +20,7 @@ view PetCard(card: Card) {
       <span class="pair"><Icon name={icons.heart_handshake}/>"Bonded pair"</span>
     }
     <div class="words">
-      <h3><a href="/animals/{card.id}">{names(card)}</a></h3>
+      <h3><a href="/animals/{card.id}">{pet_names.on_card(card)}</a></h3>
       for pet in card.pets {
         if card.pets.size > 1 { <h4>{pet.details.name}</h4> }
         <p class="muted facts">{facts(pet)}</p>
@@ -28,5 +29,3 @@ view PetCard(card: Card) {
     </div>
   </li>
 }
-
-pub fn names(card: Card) -> Text { card.pets.map(pet => Text(pet.details.name)).join(" & ") }

@@ -5,7 +5,7 @@ import ../../src/asking
 import ../../src/gallery
 import ../../src/settings
 import ./letter_fields { LetterFields, repeat_notice }
-import ./pet_card { names }
+import ./pet_names
 import ./portrait { Portrait }
 import ./profile_view { ProfileText }
 import ./public_frame { PublicFrame }
@@ -13,12 +13,13 @@ import ./public_frame { PublicFrame }
 view PetScreen(id: Text) at "/animals/{id}" in PublicFrame {
   live card = await Server.gallery.one(id)
   live shelter = await Server.settings.shelter()
+  live names = pet_names.on_card(@card)
 
-  <title>"Meet {names(@card)} at {@shelter.name}"</title>
+  <title>"Meet {@names} at {@shelter.name}"</title>
   <meta name="description" content={@card.pets.map(pet => Text(pet.details.headline)).join(". ")}/>
   <header class="stack">
     <a class="back" href="/"><Icon name={icons.arrow_left}/>"All the animals"</a>
-    <h1>"Meet {names(@card)}"</h1>
+    <h1>"Meet {@names}"</h1>
     if @card.pets.size > 1 {
       <p class="muted">"These two are a bonded pair, and are looking for one home together."</p>
     }
@@ -34,14 +35,14 @@ view PetScreen(id: Text) at "/animals/{id}" in PublicFrame {
   }
   <div class="next-steps">
     <section class="card stack adopt">
-      <h2>"Could yours be the home for {names(@card)}?"</h2>
+      <h2>"Could yours be the home for {@names}?"</h2>
       if @shelter.how_to_adopt.is_blank() {
         <p>"Come and say hello. We'd love to introduce you."</p>
       } else {
         <p>{@shelter.how_to_adopt.trim()}</p>
       }
     </section>
-    <AskPanel id={id} names={names(@card)}/>
+    <AskPanel id={id} names={@names}/>
   </div>
 }
 

@@ -4,12 +4,13 @@ import ../../src/account
 import ../../src/history
 import ../../src/records
 import ./bond_panel { BondPanel }
-import ./care_panel { CarePanel, StandingBadge }
+import ./care_panel { CarePanel }
 import ./enquiries_panel { EnquiriesPanel }
 import ./history_panel { HistoryPanel }
 import ./photo_picker { PhotoPicker }
 import ./profile_view { ProfileText }
 import ./review_panel { ReviewPanel }
+import ./standing_badge { StandingBadge }
 import ./team_frame { TeamFrame }
 import ./turns_panel { TurnsPanel }
 

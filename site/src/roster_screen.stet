@@ -6,8 +6,8 @@ import ../../share/profile { Species }
 import ../../share/status { Standing }
 import ../../src/roster
 import ../../src/roster { Row }
-import ./care_panel { StandingBadge }
 import ./pet_chip { PetChip }
+import ./standing_badge { StandingBadge }
 import ./team_frame { TeamFrame }
 
 view RosterScreen(edit is_here: Bool = true) at "/team/animals" in TeamFrame {

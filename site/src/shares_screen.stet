@@ -4,9 +4,9 @@ import extra/data_table { Column, DataTable, column }
 import ../../share/tally { Tally, whole_day }
 import ../../src/shares
 import ../../src/shares { Mark, Share }
-import ./care_panel { StandingBadge }
 import ./figures
 import ./pet_chip { PetChip }
+import ./standing_badge { StandingBadge }
 import ./team_frame { TeamFrame }
 
 view SharesScreen() at "/team/shares" in TeamFrame {

@@ -9,11 +9,11 @@ import ../../src/featured { Proposal }
 import ../../src/outlook
 import ../../src/today
 import ../../src/today { Member, Place, Today }
-import ./care_panel { StandingBadge }
 import ./chores_panel { ChoresPanel }
 import ./figures
 import ./outlook_panel { OutlookPanel }
 import ./portrait { Portrait }
+import ./standing_badge { StandingBadge }
 import ./team_frame { TeamFrame }
 import ./welcome_panel { WelcomePanel }
 
