@@ -21,7 +21,7 @@ Start reading at src/fairness.stet, which chooses the list, src/listings.stet, w
 ## What's proved
 These hold for every input, given that Stet's store and sign-in work as documented. They're about what the server saves and sends, so they don't cover the screens, or timing. A *mutation* is a call to the server that saves something.
 
-**The daily list** (src/featured.stet, src/list_rules.stet)
+**The daily list** (src/featured.stet, src/rules/lists.stet)
 - Every saved list counts each available animal once, and nobody else. It keeps pairs whole, fills every place that it can, and gives the places to those who are furthest behind, with ties settled as NOTES.md says.
 - Each animal who is counted gains one available day and an equal share. Each featured one also gains a featured day, and has its last turn brought up to date. Nothing else changes those figures. A day's shares add up to the places filled, but for rounding, with a pair counting once.
 - Staff can confirm the proposal that they were sent, if anyone is available, unless the day or the proposal has changed or the day already has its list. What's saved is the proposal that they confirmed. That the names and pictures sent with it are those of its animals is only tested.
@@ -45,7 +45,7 @@ These hold for every input, given that Stet's store and sign-in work as document
 - Being a repeat has no bearing on whether an enquiry is accepted. It's saved with its own words, and no other enquiry, or what was written in it, changes.
 - A visitor or a volunteer who sends an enquiry can't tell from the reply who has asked before. A refusal does tell them that the day's 200 are used up (src/privacy.stet).
 
-**Reservations** (src/reservations.stet, src/reservation_rules.stet)
+**Reservations** (src/reservations.stet, src/rules/reservations.stet)
 - An animal is reserved for one enquiry at most. It's on hold and hidden, and so is any partner, who is reserved for the same one. That enquiry is Reserved, and has no other reservation.
 - Only an unreserved animal can be reserved, and only for a New or Contacted enquiry. It and any partner go on hold as "Adoption pending", due in 7 days, but one who is already on hold keeps that hold.
 - Cancelling a reservation makes its enquiry Contacted. Neither that nor closing the enquiry changes any hold. A reserved animal's adoption closes its enquiry as "Adopted", and any other departure makes it Contacted.

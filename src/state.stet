@@ -1,8 +1,11 @@
 // What the server saves, and the rules that it follows. Rows are held in memory, and each change is
 // synced to a log on disk before the reply is sent.
-part list_rules
-part reservation_rules
-part rules
+part rules/accounts
+part rules/care
+part rules/enquiries
+part rules/lists
+part rules/profiles
+part rules/reservations
 
 import time
 import tzdata
@@ -156,190 +159,6 @@ pub const store_options: saved_state.Options = saved_state.Options {
   },
 }
 
-pub State is saved_state.Stored {
-  keeps_members = true
-  keeps_jobs = true
-  keeps_files = true
-  staff_role = Role.staff.rank()  // The lowest rank for an export that takes `Staff`.
-
-  // This runs after every change, and nothing is saved if a rule is broken. Those that say
-  // `keeps_rule` are also proved for every mutation. Mutations check first, to explain a refusal.
-  fn rules(before: State, after: State, edit tx: Tx) {
-    // A new table won't compile until it's listed here, which is a reminder to give it a rule.
-    State {
-      shelter,
-      animals,
-      lists,
-      names: _,
-      invitation_owners: _,
-      history: _,
-      notes: _,
-      photo_numbers: _,
-      tallies: _,
-      enquiries: _,
-      letters: _,
-    } = after
-
-    (is_staff, is_admin) = (tx.role >= Role.staff.rank(), tx.role >= Role.admin.rank())
-
-    tx.guard_rule(
-      "only staff can set someone else's name",
-      is_staff or sets_only_own_name(before, after, tx.user_id),
-    )
-
-    tx.guard_rule(
-      "an invitation only stands while its owner could send it",
-      owners_could_send(after, tx.members),
-    )
-
-    kept_settings =
-      tx.keeps_rule("only an admin can change the settings", is_admin or shelter == before.shelter)
-    proved require kept_settings
-
-    kept_releases = tx.keeps_rule(
-      "only staff can change what visitors read",
-      is_staff or leaves_releases_alone(before, after),
-    )
-    proved require kept_releases
-
-    kept_reviews = tx.keeps_rule(
-      "what visitors read only changes by a recorded release of the saved profile",
-      changes_only_by_release(before, after),
-    )
-    proved require kept_reviews
-
-    kept_marks = tx.keeps_rule(
-      "a profile is only marked as released while visitors have that version",
-      keeps_edits_marked(before, after),
-    )
-    proved require kept_marks
-
-    kept_animals = tx.keeps_rule(
-      "an animal's record is never deleted",
-      animals.all_changes(before.animals, (_, _, new_animal) => new_animal is not none),
-    )
-    proved require kept_animals
-
-    kept_care = tx.keeps_rule(
-      "only staff can record a hold, an adoption, a bond or a reservation",
-      is_staff or leaves_care_alone(before, after),
-    )
-    proved require kept_care
-
-    kept_records = tx.keeps_rule(
-      "a status or a bond only changes as the history records",
-      records_changes_of_care(before, after),
-    )
-    proved require kept_records
-
-    kept_reservations = tx.keeps_rule(
-      "a reservation only starts or ends as the history records",
-      records_reservations(before, after),
-    )
-    proved require kept_reservations
-
-    kept_returns = tx.keeps_rule(
-      "an animal who has left only comes back on hold, by a recorded return",
-      holds_whoever_returns(before, after),
-    )
-    proved require kept_returns
-
-    kept_notes = tx.keeps_rule(
-      "only staff can write or erase a private note",
-      is_staff or leaves_notes_alone(before, after),
-    )
-    proved require kept_notes
-
-    kept_history = tx.keeps_rule(
-      "history is only added to, in one's own name",
-      only_adds_history(before, after, tx.user_id),
-    )
-    proved require kept_history
-
-    kept_lists = tx.keeps_rule(
-      "a day's list is never changed or replaced",
-      lists.all_old_rows(before.lists, _ => false),
-    )
-    proved require kept_lists
-
-    kept_days = tx.keeps_rule(
-      "only staff confirm a list, and only on its day",
-      lists.all_changes(before.lists, (day, _, _) => is_staff and day == before.today(tx.now)),
-    )
-    proved require kept_days
-
-    kept_turns = tx.keeps_rule(
-      "a list features those who are furthest behind",
-      adds_only_fair_lists(before, after),
-    )
-    proved require kept_turns
-
-    kept_tallies = tx.keeps_rule(
-      "tallies count each list once, and nothing else",
-      tallies_follow(before, after, tx),
-    )
-    proved require kept_tallies
-
-    kept_limit = tx.keeps_rule(
-      "only staff can add an enquiry outside the day's limit",
-      is_staff or stays_within_limit(before, after, before.today(tx.now)),
-    )
-    proved require kept_limit
-
-    kept_answers = tx.keeps_rule(
-      "only staff can act on an enquiry, or change what was written",
-      is_staff or leaves_enquiries_alone(before, after),
-    )
-    proved require kept_answers
-
-    kept_enquiries = tx.keeps_rule(
-      "an enquiry starts as New, keeps its animals and is never deleted",
-      keeps_enquiries(before, after),
-    )
-    proved require kept_enquiries
-
-    kept_letters = tx.keeps_rule(
-      "what was written is only ever erased, and only once the enquiry is closed",
-      keeps_letters(before, after),
-    )
-    proved require kept_letters
-
-    is_final = keeps_closings(before, after)
-    tx.guard_rule("closing an enquiry is final", is_final)
-    is_as_reserved = adopts_only_as_reserved(before, after)
-    tx.guard_rule(
-      "an enquiry is only closed as Adopted by the adoption that it's reserved for",
-      is_as_reserved,
-    )
-
-    // Those two are proved from sound reservations, which `invariants` guards, and which every
-    // mutation is proved to keep without that guard's help.
-    if not tx.skips_proof {
-      proved require if before.has_sound_reservations() { is_final and is_as_reserved }
-      proved require if before.has_sound_reservations() { after.has_sound_reservations() }
-    }
-  }
-
-  fn invariants(before: State, after: State, edit checks: saved_state.Checks) {
-    kept_pairs = checks.keeps_rule(
-      "partners name each other, and leave the shelter together",
-      keeps_pairs_whole(before, after),
-    )
-    proved require kept_pairs
-
-    is_whole = keeps_reservations_whole(before, after)
-    checks.guard_rule(
-      "a reserved animal is on hold, with any partner, for just one enquiry",
-      is_whole,
-    )
-
-    // So a server that has started has sound reservations, whoever saved them.
-    proved require if before.has_sound_reservations() and is_whole and checks.have_passed() {
-      after.has_sound_reservations()
-    }
-  }
-}
-
 // Returns what the shelter's calendar and clock show at a moment.
 pub fn State.local_time(self, at: Moment) -> zone.LocalTime {
   // A zone is checked when it's saved, and the tz database never drops a name.
@@ -409,4 +228,54 @@ pub fn State.have_all_left(self, enquiry: Enquiry) -> Bool {
 
 pub fn State.enquiries_sent_on(self, day: time.Date) -> Int {
   @enquiries.count_by(it => it.counted_on, day)
+}
+
+pub State is saved_state.Stored {
+  keeps_members = true
+  keeps_jobs = true
+  keeps_files = true
+  staff_role = Role.staff.rank()  // The lowest rank for an export that takes `Staff`.
+
+  // This runs after every change, and nothing is saved if a rule is broken. Mutations check first,
+  // to explain a refusal. The rules are in rules/, by subject, and each that has a `proved require`
+  // after it is also proved for every mutation.
+  fn rules(before: State, after: State, edit tx: Tx) {
+    // A new table won't compile until it's listed here, which is a reminder to give it a rule.
+    State {
+      shelter: _,
+      names: _,
+      invitation_owners: _,
+      animals: _,
+      history: _,
+      notes: _,
+      lists: _,
+      photo_numbers: _,
+      tallies: _,
+      enquiries: _,
+      letters: _,
+    } = after
+
+    guard_accounts(before, after, edit tx)
+    guard_profiles(before, after, edit tx)
+    guard_care(before, after, edit tx)
+    guard_lists(before, after, edit tx)
+    guard_enquiries(before, after, edit tx)
+    guard_reservations(before, after, edit tx)
+
+    // Some of those proofs rest on this, which every mutation keeps with no help from `invariants`.
+    if not tx.skips_proof {
+      proved require if before.has_sound_reservations() { after.has_sound_reservations() }
+    }
+  }
+
+  // These run after every change too, and on all the rows when a new release starts.
+  fn invariants(before: State, after: State, edit checks: saved_state.Checks) {
+    guard_whole_pairs(before, after, edit checks)
+    guard_whole_reservations(before, after, edit checks)
+
+    // So a server that has started has sound reservations, whoever saved them.
+    proved require if before.has_sound_reservations() and checks.have_passed() {
+      after.has_sound_reservations()
+    }
+  }
 }

@@ -1,7 +1,38 @@
-// The tests behind the rules about featured lists. They judge a list by the saved rows, and on
-// purpose call nothing in fairness.stet or listings.stet, nor `Tally.after`, so a slip there can't
-// save an unfair list.
+// The rules about featured lists, and the checks behind them. Those judge a list by the saved rows,
+// and on purpose call nothing in fairness.stet or listings.stet, nor `Tally.after`, so a slip there
+// can't save an unfair list.
 part of state
+
+fn guard_lists(before: State, after: State, edit tx: Tx) {
+  kept_lists = tx.keeps_rule(
+    "a day's list is never changed or replaced",
+    after.lists.all_old_rows(before.lists, _ => false),
+  )
+  proved require kept_lists
+
+  kept_days = tx.keeps_rule(
+    "only staff confirm a list, and only on its day",
+    after.lists.all_changes(
+      before.lists,
+      (day, _, _) => is_by_staff(tx) and day == before.today(tx.now),
+    ),
+  )
+  proved require kept_days
+
+  kept_turns = tx.keeps_rule(
+    "a list features those who are furthest behind",
+    adds_only_fair_lists(before, after),
+  )
+  proved require kept_turns
+
+  kept_tallies = tx.keeps_rule(
+    "tallies count each list once, and nothing else",
+    tallies_follow(before, after, tx),
+  )
+  proved require kept_tallies
+}
+
+// ## The checks
 
 fn adds_only_fair_lists(before: State, after: State) -> Bool {
   after.lists.all_changes(before.lists, (_, _, new_list) => {

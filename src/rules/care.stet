@@ -1,63 +1,53 @@
-// The tests behind the rules that `State.rules` lists. Each compares the State before a change with
-// the State after it.
+// The rules about an animal's status, bond, history and notes, and the checks behind them.
 part of state
 
-fn sets_only_own_name(before: State, after: State, user_id: Str) -> Bool {
-  after.names.all_changes(before.names, (id, _, _) => id == user_id)
+fn guard_care(before: State, after: State, edit tx: Tx) {
+  kept_animals = tx.keeps_rule(
+    "an animal's record is never deleted",
+    after.animals.all_changes(before.animals, (_, _, new_animal) => new_animal is not none),
+  )
+  proved require kept_animals
+
+  kept_care = tx.keeps_rule(
+    "only staff can record a hold, an adoption, a bond or a reservation",
+    is_by_staff(tx) or leaves_care_alone(before, after),
+  )
+  proved require kept_care
+
+  kept_records = tx.keeps_rule(
+    "a status or a bond only changes as the history records",
+    records_changes_of_care(before, after),
+  )
+  proved require kept_records
+
+  kept_returns = tx.keeps_rule(
+    "an animal who has left only comes back on hold, by a recorded return",
+    holds_whoever_returns(before, after),
+  )
+  proved require kept_returns
+
+  kept_notes = tx.keeps_rule(
+    "only staff can write or erase a private note",
+    is_by_staff(tx) or leaves_notes_alone(before, after),
+  )
+  proved require kept_notes
+
+  kept_history = tx.keeps_rule(
+    "history is only added to, in one's own name",
+    only_adds_history(before, after, tx.user_id),
+  )
+  proved require kept_history
 }
 
-// A change to an account isn't a change to any table, so this looks at every waiting invitation.
-fn owners_could_send(after: State, accounts: members.Members) -> Bool {
-  for row in after.invitation_owners.all() {
-    invitee = accounts.get(row.key()) else return false
-    owner = accounts.get(row.value()) else return false
-    if not invitee.invited or not roles.could_invite(owner, invitee) { return false }
-  }
-
-  true
+fn guard_whole_pairs(before: State, after: State, edit checks: saved_state.Checks) {
+  kept_pairs = checks.keeps_rule(
+    "partners name each other, and leave the shelter together",
+    keeps_pairs_whole(before, after),
+  )
+  proved require kept_pairs
 }
 
-fn leaves_releases_alone(before: State, after: State) -> Bool {
-  after.animals.all_changes(before.animals, (_, old_animal, new_animal) => {
-    old_animal?.released == new_animal?.released
-  })
-}
-
-// One change can't both edit a saved profile and release the edit, since nobody would have read it.
-fn changes_only_by_release(before: State, after: State) -> Bool {
-  after.animals.all_changes(before.animals, (id, old_animal, new_animal) => {
-    animal = new_animal else return true
-    animal.released == old_animal?.released
-      or (animal.released == (old_animal else animal).profile
-        and records_release(before, after, id))
-  })
-}
-
-fn records_release(before: State, after: State, id: Text) -> Bool {
-  claim if after.history.has_same_origin(before.history) and gains_release(before, after, id) {
-    result
-  }
-
-  not after.history.all_changes(before.history, (key, _, new_event) => {
-    key.0 != id or new_event?.what is not some(:released)
-  })
-}
-
-pub spec fn gains_release(before: State, after: State, id: Text) -> Bool {
-  any event_id: Text {
-    before.history.row((id, event_id)) is none
-      and after.history.row((id, event_id))?.what is some(:released)
-  }
-}
-
-// Staff aren't asked to read a profile that's marked as released, so an edit to it would be lost.
-fn keeps_edits_marked(before: State, after: State) -> Bool {
-  after.animals.all_changes(before.animals, (_, old_animal, new_animal) => {
-    new_animal?.hides_an_edit() != true or old_animal?.hides_an_edit() == true
-  })
-}
-
-fn Animal.hides_an_edit(self) -> Bool { @review is :released and @released != @profile }
+// ## The checks
 
 // A new animal has to start out in care, with no partner and no reservation.
 fn leaves_care_alone(before: State, after: State) -> Bool {
@@ -149,41 +139,4 @@ fn State.is_properly_paired(self, id: Str) -> Bool {
   partner_id = animal.partner_id else return true
   partner = @animals.get(partner_id) else return false
   partner_id != id and partner.partner_id == id and partner.is_here() == animal.is_here()
-}
-
-fn stays_within_limit(before: State, after: State, today: time.Date) -> Bool {
-  after.enquiries.all_changes(before.enquiries, (_, old_enquiry, new_enquiry) => {
-    old_enquiry is not none
-      or (new_enquiry?.counted_on == today and after.enquiries_sent_on(today) <= daily_enquiries)
-  })
-}
-
-fn leaves_enquiries_alone(before: State, after: State) -> Bool {
-  after.enquiries.all_old_rows(before.enquiries, _ => false)
-    and after.letters.all_old_rows(before.letters, _ => false)
-}
-
-fn keeps_enquiries(before: State, after: State) -> Bool {
-  after.enquiries.all_changes(before.enquiries, (id, old_enquiry, new_enquiry) => {
-    now = new_enquiry else return false
-    was = old_enquiry else return now.stage is :new and after.letters.has(id)
-    now == (Enquiry { ..was, stage: now.stage, last_act: now.last_act })
-  })
-}
-
-fn keeps_closings(before: State, after: State) -> Bool {
-  after.enquiries.all_changes(before.enquiries, (_, old_enquiry, new_enquiry) => {
-    was = old_enquiry else return true
-    was.stage.is_open() or new_enquiry?.stage == was.stage
-  })
-}
-
-fn keeps_letters(before: State, after: State) -> Bool {
-  after.letters.all_changes(before.letters, (id, _, new_letter) => {
-    if new_letter is none {
-      before.enquiries.get(id)?.stage.is_open() == false
-    } else {
-      after.enquiries.has(id) and not before.enquiries.has(id)
-    }
-  })
 }

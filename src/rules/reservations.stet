@@ -1,6 +1,34 @@
-// The tests behind the rules about reservations. A reserved animal names its enquiry, and that
-// enquiry names the animal or its partner.
+// The rules about reservations, and the checks behind them. A reserved animal names its enquiry,
+// and that enquiry names the animal or its partner.
 part of state
+
+fn guard_reservations(before: State, after: State, edit tx: Tx) {
+  kept_reservations = tx.keeps_rule(
+    "a reservation only starts or ends as the history records",
+    records_reservations(before, after),
+  )
+  proved require kept_reservations
+
+  // This is proved too. Its proof rests on sound reservations, so it can't use `keeps_rule`.
+  is_as_reserved = adopts_only_as_reserved(before, after)
+  tx.guard_rule(
+    "an enquiry is only closed as Adopted by the adoption that it's reserved for",
+    is_as_reserved,
+  )
+  if not tx.skips_proof {
+    proved require if before.has_sound_reservations() { is_as_reserved }
+  }
+}
+
+// The last lines of `State.rules` prove this too.
+fn guard_whole_reservations(before: State, after: State, edit checks: saved_state.Checks) {
+  checks.guard_rule(
+    "a reserved animal is on hold, with any partner, for just one enquiry",
+    keeps_reservations_whole(before, after),
+  )
+}
+
+// ## The checks
 
 fn records_reservations(before: State, after: State) -> Bool {
   after.animals.all_changes(before.animals, (id, old_animal, new_animal) => {
