@@ -2,17 +2,13 @@
 part privacy
 part proofs/gallery
 
-import calls
 import time { Date }
-import server/backend { Now, Tx, User }
-import ../share/enquiry { Letter }
+import server/backend { Now, User }
 import ../share/pet { Pet }
-import ./asking
 import ./featured
 import ./listings
 import ./listings { Listing }
 import ./pets
-import ./roles { Role }
 import ./state
 import ./state { State }
 

@@ -1,6 +1,14 @@
 // Proves that visitors can't tell two shelters apart by anything that's kept from them: a draft, a
-// hidden animal, the reason for a hold, the history, a note or a name. Nothing calls this code.
+// hidden animal, the reason for a hold, the history, a note, a name or an enquiry. Also proves that
+// sending an enquiry gives away neither a hidden animal nor, to anyone but staff, who has asked
+// before. Nothing calls this code.
 part of gallery
+
+import calls
+import server/backend { Tx }
+import ../share/enquiry { Letter }
+import ./asking
+import ./roles { Role }
 
 // The two have the same settings, the same available animals with the same released profiles and
 // partners, and the same turns. All else may differ.

@@ -3,7 +3,7 @@ import locale
 import time { Date }
 import ../../share/tally { Tally, whole_day }
 
-// Writes an amount of share in days, as in "1.5".
+// Writes an amount of share in days, as in "1.50".
 pub fn days(amount: Int) -> Text { (F64(amount) / F64(whole_day)).to_fixed(2) }
 
 pub fn balance(tally: Tally) -> Text {

@@ -23,7 +23,8 @@ pub view SignInForm() {
 
 // For a session that ends while a screen is open. The same member signs in with no reload.
 pub view SignInAgain() {
-  // Escape does nothing, since there's no screen to go back to.
+  // Escape doesn't dismiss this, since there's no screen to go back to. But a third press reaches
+  // any form's dialog that's hidden behind it, which closes and loses its typing.
   <dialog aria-label="Sign in again" class="sign-in-again" on.cancel={}>
     <SignInForm/>
 
