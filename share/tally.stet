@@ -21,13 +21,10 @@ pub fn Tally.behind(self) -> Int {
   @share - @days_featured * whole_day
 }
 
-// Counts a day on which the animal was available.
+// Counts a day on which the animal was available. A change of time zone can bring a list for an
+// earlier date than the last one, and that doesn't move the last turn back.
 pub fn Tally.after(self, day: Date, share: Int, is_featured: Bool) -> Tally {
   claim result.is_after(self, day, share, is_featured)
-
-  // Nobody is made to look as if they'd waited longer than they have. A change of time zone can
-  // bring a list for an earlier date than the last one.
-  claim if @last_featured is some(was) { result.last_featured is some(last) and last >= was }
 
   Tally {
     days_available: @days_available + 1,

@@ -36,11 +36,9 @@ pub data Round { featured: List<Candidate>, waiting: List<Candidate> }
 pub fn choose(candidates: [Candidate], places: Places) -> Round {
   claim is_permutation(result.featured + result.waiting, candidates)
   claim result.featured.size == min(places, candidates.size)
-  claim every chosen in result.featured {
-    every other in result.waiting { chosen.behind() >= other.behind() }
-  }
 
-  // Ties are settled too, so nobody's turn depends on the order that the candidates come in.
+  // The furthest behind go first. Ties are settled too, so nobody's turn depends on the order that
+  // the candidates come in.
   claim every chosen in result.featured {
     every other in result.waiting { chosen.goes_before(other) }
   }
