@@ -271,10 +271,10 @@ pub State is saved_state.Stored {
   // These run after every change too, and on all the rows when a new release starts.
   fn invariants(before: State, after: State, edit checks: saved_state.Checks) {
     guard_whole_pairs(before, after, edit checks)
-    guard_whole_reservations(before, after, edit checks)
+    is_whole = guard_whole_reservations(before, after, edit checks)
 
     // So a server that has started has sound reservations, whoever saved them.
-    proved require if before.has_sound_reservations() and checks.have_passed() {
+    proved require if before.has_sound_reservations() and is_whole and checks.have_passed() {
       after.has_sound_reservations()
     }
   }

@@ -20,12 +20,14 @@ fn guard_reservations(before: State, after: State, edit tx: Tx) {
   }
 }
 
-// The last lines of `State.rules` prove this too.
-fn guard_whole_reservations(before: State, after: State, edit checks: saved_state.Checks) {
+// Returns whether the rule held. It's proved too, by the last lines of `State.rules`.
+fn guard_whole_reservations(before: State, after: State, edit checks: saved_state.Checks) -> Bool {
+  is_whole = keeps_reservations_whole(before, after)
   checks.guard_rule(
     "a reserved animal is on hold, with any partner, for just one enquiry",
-    keeps_reservations_whole(before, after),
+    is_whole,
   )
+  is_whole
 }
 
 // ## The checks
