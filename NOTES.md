@@ -1,7 +1,7 @@
 # Notes
 
 ## Rules that always hold
-1. Nobody sees or does more than this table allows.
+1. Each role has the rights in its row and in the rows above, and none that only a later row gives.
 
    | Who | May see | May do |
    |-|-|-|
@@ -42,12 +42,11 @@ The person's own photo stops none of them once it shows, whichever window they s
 - Nobody is featured between the shelter's midnight and the day's confirmation.
 - Staff can't change the proposed list, and only confirm it. An animal who shouldn't be featured goes on hold.
 - An animal is "available" on a day if visitors could see it at the moment that day's list was confirmed. A day with no confirmed list counts for nobody.
-- Turns are whole days. A list that's confirmed at 23:58 uses up its animals' turns, and so does a hold just after confirming, which leaves the place empty.
 - A change of time zone takes effect at once. A list belongs to a date, so the change can end the current list early, allow a second within minutes, or put the next one back.
-- A bonded pair takes one featured place, and each is counted as featured. Their turn goes by the one who is further behind.
+- A pair's turn goes by the one who is further behind, and each of them is counted as featured.
 - A bond that's made or ended after the day's list doesn't cost a featured animal its turn. A new partner is shown beside it, uncounted, and a parted pair get a card each, even if that's more cards than places. But a new partner who is hidden hides both.
 - A tie goes to whoever has waited longest for a turn, and then to whoever was added first. An animal who has never had a turn has waited longest, even if it's new. A pair counts as having waited as long as either of them has. Each day's share is rounded down to a millionth of a day before that.
-- A newcomer starts level. An animal who comes back from a hold or an adoption keeps its balance.
+- A newcomer starts level whenever it comes, and an animal who comes back from a hold or an adoption keeps its balance.
 - An animal's last turn is the latest date that it was featured on, whichever list was confirmed last.
 
 ### The adoption page
@@ -69,11 +68,8 @@ The person's own photo stops none of them once it shows, whichever window they s
 - Before a release, staff are shown every field that's new or changed, and a new photo with nothing cropped. Visitors' pages crop it, but they can fetch all of it.
 - A failed photo holds up no other, and keeps "Try again" on its own record until the page is closed or reloaded. If the server may already have it, the record says so instead.
 - Choosing another photo for the same animal replaces one that has failed or is still being sent. Until the page is reloaded, an earlier choice never overwrites a later one. A file that can't be read as a picture replaces nothing.
-- The samples come already released, which is why they only go in an empty shelter. They have two New enquiries.
 
-### Accounts
-- Nobody can join by themselves, since volunteers can see animals who are on hold.
-- Staff can enable any volunteer, even one whom an admin disabled.
+### Invitations
 - An invitation that hasn't been accepted belongs to whoever last sent it or changed its role. Giving it the role that it already has, or a new link by "Forgot your password?", doesn't count. When its owner is disabled, or is given a role that couldn't send it, it ends as if deleted, and enabling or promoting them doesn't bring it back.
 
 ### Enquiries
@@ -85,6 +81,7 @@ The person's own photo stops none of them once it shows, whichever window they s
 - The Enquiries screen has the open ones oldest first, and the closed ones apart, newest first. An enquiry is also on the record of each animal that it's about, and of their present partners, with the open ones first. Each list has 50 to a page, and times are the shelter's.
 - For staff, "Needs attention" has each New enquiry, and each open one whose animals have all left. They come after the other chores, oldest first and 50 to a page.
 - Staff can erase just a closed one's name, address, number and message.
+- The samples have two New enquiries.
 
 ### Repeats
 - An open enquiry is a repeat if an older open one is about any of the same animals, and has the same address or the same number. Its "first" is the oldest that it matches itself, so matches aren't chained. An enquiry's animals are those that it came with, whatever bonds are made or ended later.

@@ -1,7 +1,7 @@
-import test_tabs { css }
+import test_tabs { css, open_tab }
 import server/scenarios
 import ./main { play }
-import ./team { Team, shown_names, signed_in }
+import ./team { Team, shown_names, sign_in_by_form, signed_in }
 
 with scenarios
 
@@ -15,6 +15,23 @@ test "an admin fills an empty shelter with samples, once" with test_tabs {
     expect shown_names().size == 10 and not tab.is_visible("Load sample animals")
     expect admin.send(Server.samples.load()) fails e
       and e.message == "Samples can only go in an empty shelter."
+  })
+}
+
+test "the example in README.md goes as it says" with test_tabs {
+  play(() => {
+    tab = open_tab("/team")
+    sign_in_by_form(tab, "admin", "a-password")
+    for button in [
+      "Load sample animals",
+      "Load them",
+      "Confirm today's list",
+      "See it as a visitor",
+    ] {
+      tab.click(button)
+    }
+
+    expect tab.texts(css("#featured h3")) == ["Barnaby", "Miso & Tofu", "Clover"]
   })
 }
 
